@@ -1,0 +1,11 @@
+// How much may be stored. The quotas keep one customer from filling the server.
+import error
+
+pub const properties_per_creator = 100
+
+// Fails unless `total`, which includes what's being added, is within `quota`.
+pub fn enforce(total: Int, quota: Int, what: Literal) {
+  if total > quota {
+    fail error.conflict("the limit is {quota} {what}", code: "over_quota")
+  }
+}
