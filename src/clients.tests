@@ -1,6 +1,31 @@
 // Helpers for the tests that call the server.
+import json
 import server/scenarios { TestClient, anonymous, as_user }
 
-pub fn sign_up(name: Str) -> TestClient {
-  as_user(name).with_login(anonymous().post("/join", "name={name}&password={name}+password", :form))
+// Returns the new account's client and id.
+pub fn sign_up(name: Str) -> (TestClient, Text) {
+  joined = anonymous().post("/join", "name={name}&password={name}+password", :form)
+  (as_user(name).with_login(joined), joined.text_at("id"))
+}
+
+// A property with one manager and one agent.
+pub data Office {
+  path: Text,
+  manager: TestClient,
+  manager_id: Text,
+  agent: TestClient,
+  agent_id: Text,
+}
+
+pub fn open_office(name: Str = "ann", time_zone: Str = "UTC") -> Office {
+  (manager, manager_id) = sign_up(name)
+  (agent, agent_id) = sign_up("{name}-agent")
+  property = json.object().put("name", "{name} tower").put("time_zone", time_zone).finish()
+  path = "/properties/{manager.post("/properties", property).text_at("id")}"
+  expect manager.post("{path}/people", person(agent_id, "agent")).status() == 200
+  Office { path, manager, manager_id, agent, agent_id }
+}
+
+pub fn person(account: Str, role: Str) -> Text {
+  json.object().put("account", account).put("role", role).finish()
 }

@@ -1,7 +1,9 @@
 // These tests run the real server on a simulated network, disk and clock. Each begins on
 // 2027-03-01, just after 09:00 UTC.
+import server/access_test { Customer }
+import server/request_search
 import server/scenarios { anonymous }
-import ./clients { sign_up }
+import ./clients { Office, open_office, person, sign_up }
 
 fn with_server(scene: fn()) { scenarios.run(main, scene) }
 
@@ -9,9 +11,52 @@ test "a property needs an account, a name and a real time zone" with scenarios {
   with_server(() => {
     tower = `{"name":"Tower","time_zone":"America/Chicago"}`
     expect anonymous().post("/properties", tower).status() == 401
-    ann = sign_up("ann")
+    (ann, _) = sign_up("ann")
     expect ann.post("/properties", tower).text_at("time_zone") == "America/Chicago"
     expect ann.post("/properties", tower.replace("Tower", " ")).status() == 400
     expect ann.post("/properties", tower.replace("Chicago", "Gotham")).status() == 400
   })
+}
+
+test "managers choose a property's people, and one manager always stays" with scenarios {
+  with_server(() => {
+    Office { path, manager, manager_id, agent, agent_id } = open_office()
+    people = "{path}/people"
+    expect agent.get("/properties").text_at("items.0.role") == "agent"
+    expect agent.get(people).int_at("items.size") == 2
+    expect agent.post(people, person(agent_id, "manager")).status() == 403
+    expect sign_up("bo").0.get(people).status() == 404
+    expect manager.post(people, person("bo", "agent")).status() == 400
+    expect manager.post(people, person(manager_id, "agent")).status() == 409
+
+    expect manager.delete("{people}/{agent_id}").status() == 204
+    expect agent.get(people).status() == 404
+    expect agent.get("/properties").int_at("items.size") == 0
+  })
+}
+
+// The next two tests find every route by themselves, and start from this.
+fn set_up_customer(name: Str) -> Customer {
+  Office { path, manager, agent, .. } = open_office(name)
+  (spare, spare_id) = sign_up("{name}-spare")
+  expect manager.post("{path}/people", person(spare_id, "manager")).status() == 200
+  Customer {
+    people: [manager, agent],
+    leavers: [(spare, manager.new_request("DELETE", "{path}/people/{spare_id}", ""))],
+    refused: [(agent, "POST DELETE /properties/:property/*")],
+  }
+}
+
+test "each route keeps customers apart" with scenarios {
+  set_time_limit(5m)
+
+  // An agent may work for several landlords, so any manager who has an account's id may add it.
+  access_test.run(with_server, set_up_customer, [
+    :shared_input("POST /properties/:property/people", "account"),
+  ])
+}
+
+test "no sequence of requests breaks a rule" (seed: request_search.Seed) with scenarios {
+  set_time_limit(5m)
+  request_search.run(with_server, seed, set_up_customer)
 }

@@ -3,6 +3,9 @@ import error
 
 pub const properties_per_creator = 100
 
+// These are for each property.
+pub const people = 1_000
+
 // Fails unless `total`, which includes what's being added, is within `quota`.
 pub fn enforce(total: Int, quota: Int, what: Literal) {
   if total > quota {

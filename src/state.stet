@@ -12,8 +12,23 @@ pub PropertyIndexes is store.Indexes<Text, Property> {
   fn add_keys(edit self, _id: Text, property: Property) { @creator.add(property.creator) }
 }
 
+// Managers keep the records and speak for the tenants. Agents request suites.
+pub type Role = manager | agent
+
+pub data PersonIndexes { member: store.Index<Text>, manages: store.Index<Text> }
+
+pub PersonIndexes is store.Indexes<(Text, Text), Role> {
+  fn add_keys(edit self, key: (Text, Text), role: Role) {
+    (property, member) = key
+    @member.add(member)
+    if role is :manager { @manages.add(property) }
+  }
+}
+
+// A key of two parts begins with the property's id.
 pub type State {
   pub properties: store.Table<Text, Property, store.InMemory, PropertyIndexes> = store.Table(),
+  pub people: store.Table<(Text, Text), Role, store.InMemory, PersonIndexes> = store.Table(),
 }
 
 pub State is store.Tables
@@ -21,7 +36,15 @@ pub State is store.Tables
 pub State is saved_state.Stored {
   keeps_members = true
 
-  fn rules(_before: State, _after: State, edit _tx: saved_state.Tx) {}
+  // This runs after every change, whichever route or job made it. If a rule is broken, nothing is
+  // saved.
+  fn rules(before: State, after: State, edit tx: saved_state.Tx) {
+    has_manager = after.people.all_changes(before.people, ((property, _), _, _) => {
+      after.people.count_by(it => it.manages, property) > 0
+    })
+
+    tx.guard_rule("a property has a manager", has_manager, message: "A property needs a manager.")
+  }
 }
 
 pub const database = saved_state.Database<State>.new()
