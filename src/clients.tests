@@ -8,7 +8,7 @@ pub fn sign_up(name: Str) -> (TestClient, Text) {
   (as_user(name).with_login(joined), joined.text_at("id"))
 }
 
-// A property with one manager and one agent.
+// A property with one manager and one agent, and the suites A, B and C.
 pub data Office {
   path: Text,
   manager: TestClient,
@@ -23,6 +23,7 @@ pub fn open_office(name: Str = "ann", time_zone: Str = "UTC") -> Office {
   property = json.object().put("name", "{name} tower").put("time_zone", time_zone).finish()
   path = "/properties/{manager.post("/properties", property).text_at("id")}"
   expect manager.post("{path}/people", person(agent_id, "agent")).status() == 200
+  expect manager.post("{path}/suites", `{"suites":["A","B","C"]}`).status() == 204
   Office { path, manager, manager_id, agent, agent_id }
 }
 

@@ -13,11 +13,13 @@ import ./accounts
 import ./people
 import ./properties
 import ./state { database }
+import ./suites
 
 fn add_routes(edit router: http.Router<Text>) {
   accounts.add_routes(edit router)
   properties.add_routes(edit router)
   people.add_routes(edit router)
+  suites.add_routes(edit router)
   router.health("/healthz", () => true)
 }
 

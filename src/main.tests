@@ -35,6 +35,18 @@ test "managers choose a property's people, and one manager always stays" with sc
   })
 }
 
+test "suites are listed once each, in pages" with scenarios {
+  with_server(() => {
+    Office { path, manager, agent, .. } = open_office()
+    expect manager.post("{path}/suites", `{"suites":["C","D"]}`).status() == 204
+    expect manager.post("{path}/suites", `{"suites":["D "]}`).status() == 400
+    first = agent.get("{path}/suites?limit=3")
+    expect first.json_at("items") == `["A","B","C"]`
+    rest = agent.get("{path}/suites?from={first.text_at("next")}")
+    expect rest.body == `{"items":["D"],"next":null}`
+  })
+}
+
 // The next two tests find every route by themselves, and start from this.
 fn set_up_customer(name: Str) -> Customer {
   Office { path, manager, agent, .. } = open_office(name)

@@ -5,6 +5,7 @@ pub const properties_per_creator = 100
 
 // These are for each property.
 pub const people = 1_000
+pub const suites = 5_000
 
 // Fails unless `total`, which includes what's being added, is within `quota`.
 pub fn enforce(total: Int, quota: Int, what: Literal) {

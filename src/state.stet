@@ -25,10 +25,14 @@ pub PersonIndexes is store.Indexes<(Text, Text), Role> {
   }
 }
 
+// All that's known of a suite is its name, which is in its key.
+pub data Suite {}
+
 // A key of two parts begins with the property's id.
 pub type State {
   pub properties: store.Table<Text, Property, store.InMemory, PropertyIndexes> = store.Table(),
   pub people: store.Table<(Text, Text), Role, store.InMemory, PersonIndexes> = store.Table(),
+  pub suites: store.Table<(Text, Text), Suite> = store.Table(),
 }
 
 pub State is store.Tables
