@@ -1,0 +1,6 @@
+// Why a change to a Book can be refused. A case's name is the error's code in the API.
+pub table Refusal | status: u16 | reason: Literal {
+  not_found       | 404         | "it wasn't found"
+  occupied        | 409         | "some of that space is occupied"
+  not_in_term     | 409         | "that day isn't in the term"
+}

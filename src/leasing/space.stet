@@ -1,0 +1,41 @@
+// Space is what's occupied, claimed and requested: some suites, for a run of days.
+import time { Date }
+
+// Both the first and the last day are included.
+pub data Space { suites: Set<Text>, first_day: Date, last_day: Date } where first_day <= last_day
+
+pub spec fn Space.includes(self, suite: Text, day: Date) -> Bool {
+  @suites.has(suite) and @first_day <= day <= @last_day
+}
+
+// Whether some suite is in both spaces on some day.
+pub spec fn collide(a: Space, b: Space) -> Bool {
+  a.first_day <= b.last_day
+    and b.first_day <= a.last_day
+    and any suite in a.suites { b.suites.has(suite) }
+}
+
+// `collide` misses no suite and no day.
+pub proof fn sharing_a_day_collides(a: Space, b: Space, suite: Text, day: Date) {
+  claim if a.includes(suite, day) and b.includes(suite, day) { collide(a, b) }
+}
+
+pub fn Space.overlaps(self, other: Space) -> Bool {
+  claim result == collide(self, other)
+
+  @first_day <= other.last_day and other.first_day <= @last_day and @suites.has_any(other.suites)
+}
+
+pub fn Space.contains(self, other: Space) -> Bool {
+  @first_day <= other.first_day and other.last_day <= @last_day and @suites.has_all(other.suites)
+}
+
+// Returns the part that's in both spaces, or none if they don't overlap.
+pub fn Space.shared_with(self, other: Space) -> Space? {
+  if not @overlaps(other) { return none }
+  Space {
+    suites: @suites.intersection(other.suites),
+    first_day: max(@first_day, other.first_day),
+    last_day: min(@last_day, other.last_day),
+  }
+}
