@@ -1,6 +1,7 @@
 // Helpers for the tests that call the server.
 import json
 import server/scenarios { TestClient, anonymous, as_user }
+import ./leasing/samples { day }
 
 // Returns the new account's client and id.
 pub fn sign_up(name: Str) -> (TestClient, Text) {
@@ -29,4 +30,13 @@ pub fn open_office(name: Str = "ann", time_zone: Str = "UTC") -> Office {
 
 pub fn person(account: Str, role: Str) -> Text {
   json.object().put("account", account).put("role", role).finish()
+}
+
+// The start of a body that names a tenant and a space. Each letter of `suites` is a suite.
+pub fn lease(tenant: Str, suites: Str, first: Int, last: Int) -> json.Writer {
+  json.object()
+    .put("tenant", tenant)
+    .put("suites", suites.char_list().map(letter => "{letter}"))
+    .put("first_day", day(first))
+    .put("last_day", day(last))
 }

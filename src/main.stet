@@ -10,6 +10,7 @@ import server/http
 import server/members
 import server/saved_state
 import ./accounts
+import ./occupancies
 import ./people
 import ./properties
 import ./state { database }
@@ -20,6 +21,7 @@ fn add_routes(edit router: http.Router<Text>) {
   properties.add_routes(edit router)
   people.add_routes(edit router)
   suites.add_routes(edit router)
+  occupancies.add_routes(edit router)
   router.health("/healthz", () => true)
 }
 

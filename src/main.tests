@@ -3,7 +3,7 @@
 import server/access_test { Customer }
 import server/request_search
 import server/scenarios { anonymous }
-import ./clients { Office, open_office, person, sign_up }
+import ./clients { Office, lease, open_office, person, sign_up }
 
 fn with_server(scene: fn()) { scenarios.run(main, scene) }
 
@@ -52,6 +52,7 @@ fn set_up_customer(name: Str) -> Customer {
   Office { path, manager, agent, .. } = open_office(name)
   (spare, spare_id) = sign_up("{name}-spare")
   expect manager.post("{path}/people", person(spare_id, "manager")).status() == 200
+  expect manager.post("{path}/occupancies", lease("{name} co", "A", 1, 30).finish()).status() == 201
   Customer {
     people: [manager, agent],
     leavers: [(spare, manager.new_request("DELETE", "{path}/people/{spare_id}", ""))],

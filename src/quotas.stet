@@ -2,6 +2,7 @@
 import error
 
 pub const properties_per_creator = 100
+pub const suites_per_space = 100
 
 // These are for each property.
 pub const people = 1_000

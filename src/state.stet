@@ -1,7 +1,11 @@
 // The stored data.
-import server/saved_state
+import server/saved_state { Tx }
 import server/store
-import ./calendar { TimeZone }
+import ./access { Viewer }
+import ./calendar { Now, TimeZone }
+import ./leasing/book { Book }
+import ./leasing/refusal { Refusal }
+import ./records { Records }
 
 pub type Name = Text where 1 <= it.size <= 200 and not it.is_blank(), "must have 1 to 200 bytes"
 
@@ -33,6 +37,7 @@ pub type State {
   pub properties: store.Table<Text, Property, store.InMemory, PropertyIndexes> = store.Table(),
   pub people: store.Table<(Text, Text), Role, store.InMemory, PersonIndexes> = store.Table(),
   pub suites: store.Table<(Text, Text), Suite> = store.Table(),
+  pub records: Records = Records(),
 }
 
 pub State is store.Tables
@@ -42,13 +47,28 @@ pub State is saved_state.Stored {
 
   // This runs after every change, whichever route or job made it. If a rule is broken, nothing is
   // saved.
-  fn rules(before: State, after: State, edit tx: saved_state.Tx) {
+  fn rules(before: State, after: State, edit tx: Tx) {
     has_manager = after.people.all_changes(before.people, ((property, _), _, _) => {
       after.people.count_by(it => it.manages, property) > 0
     })
 
     tx.guard_rule("a property has a manager", has_manager, message: "A property needs a manager.")
+    after.records.check_rules(before.records, edit tx)
   }
 }
 
 pub const database = saved_state.Database<State>.new()
+
+fn State.time_at(self, property: Str, moment: Moment) -> Now {
+  Now(moment, (@properties.get(property) else panic("a property is never removed")).time_zone)
+}
+
+// Runs `action` on the Book of the viewer's property, and returns the new Book.
+pub fn State.change_book(
+  edit self,
+  viewer: Viewer,
+  tx: Tx,
+  action: fn(edit Book) fails Refusal,
+) -> Book {
+  @records.change(viewer, @time_at(viewer.property, tx.now), action)
+}

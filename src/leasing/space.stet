@@ -1,8 +1,12 @@
 // Space is what's occupied, claimed and requested: some suites, for a run of days.
+import json { Json }
 import time { Date }
 
 // Both the first and the last day are included.
-pub data Space { suites: Set<Text>, first_day: Date, last_day: Date } where first_day <= last_day
+pub data Space { suites: Set<Text>, first_day: Date, last_day: Date }
+  where first_day <= last_day, "last_day can't be before first_day"
+
+pub Space is Json
 
 pub spec fn Space.includes(self, suite: Text, day: Date) -> Bool {
   @suites.has(suite) and @first_day <= day <= @last_day

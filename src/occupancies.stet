@@ -1,0 +1,71 @@
+// The routes by which managers record who is in which suites.
+import format { Flat }
+import json { Json }
+import time { Date }
+import server/http { Created, Reply, Request, Response, SignedIn }
+import server/verbs { Verbs }
+import ./access
+import ./leasing/book { Occupancy }
+import ./leasing/space { Space }
+import ./paging { Page, Wanted }
+import ./state { database, Name }
+import ./suites
+
+pub fn add_routes(edit router: http.Router<Text>) {
+  router.read("GET /properties/:property/occupancies", list)
+  router.write("POST /properties/:property/occupancies", record)
+  router.write("POST /properties/:property/occupancies/:id/end", end)
+  router.write("DELETE /properties/:property/occupancies/:id", remove)
+}
+
+data NewOccupancy is Json { tenant: Name, space: Flat<Space> }
+data Ending is Json { last_day: Date }
+data OccupancyView is Json { id: Text, tenant: Text, space: Flat<Space> }
+
+fn view(id: Str, occupancy: Occupancy) -> OccupancyView {
+  OccupancyView { id, tenant: occupancy.tenant, space: Flat(occupancy.space) }
+}
+
+fn list(
+  caller: SignedIn<Text>,
+  request: Request,
+  property: Str,
+  wanted: Wanted,
+) -> Page<OccupancyView> {
+  database.read(request, state => {
+    state.records.list_occupancies(access.manager(state, caller.id, property), wanted, view)
+  })
+}
+
+fn record(caller: SignedIn<Text>, request: Request, property: Str, new: NewOccupancy) -> Response {
+  database.write(request, caller, (state, tx) => {
+    viewer = access.manager(state, tx.user_id, property)
+    suites.check_listed(state, viewer, new.space.value)
+    id = tx.new_id()
+    occupancy = Occupancy { tenant: new.tenant, space: new.space.value }
+    _ = state.change_book(viewer, tx, book => book.record_occupancy(id, occupancy))
+    Created(view(id, occupancy)).respond()
+  })
+}
+
+fn end(
+  caller: SignedIn<Text>,
+  request: Request,
+  property: Str,
+  id: Str,
+  ending: Ending,
+) -> Response {
+  database.write(request, caller, (state, tx) => {
+    viewer = access.manager(state, tx.user_id, property)
+    after = state.change_book(viewer, tx, book => book.end_occupancy(id, ending.last_day))
+    http.json_of(200, view(id, after.occupancies[id]))
+  })
+}
+
+fn remove(caller: SignedIn<Text>, request: Request, property: Str, id: Str) -> Response {
+  database.write(request, caller, (state, tx) => {
+    viewer = access.manager(state, tx.user_id, property)
+    _ = state.change_book(viewer, tx, book => book.remove_occupancy(id))
+    http.empty(204)
+  })
+}

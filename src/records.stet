@@ -1,0 +1,67 @@
+// Stores each property's Book as rows. The tables are private, so a handler can reach them only
+// with a Viewer, and can change them only through a Book's methods.
+part records_rules
+
+import error
+import server/saved_state { Tx }
+import server/store
+import ./access { Viewer }
+import ./calendar { Now }
+import ./leasing/book { Book, Occupancy }
+import ./leasing/refusal { Refusal }
+import ./paging { Page, Wanted }
+
+// The property's id, and the row's.
+type Key = (Text, Text)
+
+pub type Records { occupancies: store.Table<Key, Occupancy> = store.Table() }
+pub Records is store.Tables { may edit }
+
+pub fn Records.new() -> Records { Records {} }
+
+pub fn Records.list_occupancies<T: Owned>(
+  self,
+  viewer: Viewer,
+  wanted: Wanted,
+  view: fn(Str, Occupancy) -> T,
+) -> Page<T> {
+  rows = @occupancies.all().under(viewer.property)
+  Page(rows.page<T>(wanted.from, wanted.limit, ((_, id), row) => view(id, row)))
+}
+
+// Runs `action` on the property's Book, saves the rows that it changed, and returns the new Book.
+pub fn Records.change(
+  edit self,
+  viewer: Viewer,
+  now: Now,
+  action: fn(edit Book) fails Refusal,
+) -> Book {
+  before = @load(viewer.property, now)
+  var after = copy before
+  action(edit after) catch refusal {
+    fail error.new(refusal.status, "{refusal.reason}", code: "{refusal}")
+  }
+
+  @save(viewer.property, before, after)
+  after
+}
+
+fn Records.load(self, property: Str, now: Now) -> Book {
+  Book(now.today, by_id(@occupancies.all().under(property).to_list()))
+}
+
+fn by_id<T: Owned>(take rows: List<(Key, T)>) -> Map<Text, T> {
+  var found = Map<Text, T>()
+  for ((_, id), row) in take rows { found[id] = row }
+  found
+}
+
+fn Records.save(edit self, property: Str, before: Book, after: Book) {
+  for id, _ in before.occupancies {
+    if not after.occupancies.has(id) { @occupancies.remove((property, id)) }
+  }
+
+  for id, row in after.occupancies {
+    if before.occupancies.get(id) != row { @occupancies.put((property, id), row) }
+  }
+}
