@@ -40,3 +40,18 @@ pub fn lease(tenant: Str, suites: Str, first: Int, last: Int) -> json.Writer {
     .put("first_day", day(first))
     .put("last_day", day(last))
 }
+
+// The start of a body for an option on days 100 to 200, whose notice can be given from day 1.
+pub fn option(
+  tenant: Str,
+  kind: Str,
+  suites: Str,
+  notice_until: Int = 90,
+  granted: Int = -100,
+) -> json.Writer {
+  lease(tenant, suites, 100, 200)
+    .put("kind", kind)
+    .put("granted_on", day(granted))
+    .put("notice_from", day(1))
+    .put("notice_until", day(notice_until))
+}

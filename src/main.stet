@@ -11,6 +11,7 @@ import server/members
 import server/saved_state
 import ./accounts
 import ./occupancies
+import ./options
 import ./people
 import ./properties
 import ./state { database }
@@ -22,6 +23,7 @@ fn add_routes(edit router: http.Router<Text>) {
   people.add_routes(edit router)
   suites.add_routes(edit router)
   occupancies.add_routes(edit router)
+  options.add_routes(edit router)
   router.health("/healthz", () => true)
 }
 

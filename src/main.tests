@@ -3,7 +3,7 @@
 import server/access_test { Customer }
 import server/request_search
 import server/scenarios { anonymous }
-import ./clients { Office, lease, open_office, person, sign_up }
+import ./clients { Office, lease, open_office, option, person, sign_up }
 
 fn with_server(scene: fn()) { scenarios.run(main, scene) }
 
@@ -53,6 +53,8 @@ fn set_up_customer(name: Str) -> Customer {
   (spare, spare_id) = sign_up("{name}-spare")
   expect manager.post("{path}/people", person(spare_id, "manager")).status() == 200
   expect manager.post("{path}/occupancies", lease("{name} co", "A", 1, 30).finish()).status() == 201
+  expect manager.post("{path}/options", option("{name} co", "renewal", "A").finish()).status()
+    == 201
   Customer {
     people: [manager, agent],
     leavers: [(spare, manager.new_request("DELETE", "{path}/people/{spare_id}", ""))],

@@ -9,12 +9,17 @@ import ./access { Viewer }
 import ./calendar { Now }
 import ./leasing/book { Book, Occupancy }
 import ./leasing/refusal { Refusal }
+import ./leasing/right { Right }
 import ./paging { Page, Wanted }
 
 // The property's id, and the row's.
 type Key = (Text, Text)
 
-pub type Records { occupancies: store.Table<Key, Occupancy> = store.Table() }
+pub type Records {
+  occupancies: store.Table<Key, Occupancy> = store.Table(),
+  rights: store.Table<Key, Right> = store.Table(),
+}
+
 pub Records is store.Tables { may edit }
 
 pub fn Records.new() -> Records { Records {} }
@@ -26,6 +31,16 @@ pub fn Records.list_occupancies<T: Owned>(
   view: fn(Str, Occupancy) -> T,
 ) -> Page<T> {
   rows = @occupancies.all().under(viewer.property)
+  Page(rows.page<T>(wanted.from, wanted.limit, ((_, id), row) => view(id, row)))
+}
+
+pub fn Records.list_rights<T: Owned>(
+  self,
+  viewer: Viewer,
+  wanted: Wanted,
+  view: fn(Str, Right) -> T,
+) -> Page<T> {
+  rows = @rights.all().under(viewer.property)
   Page(rows.page<T>(wanted.from, wanted.limit, ((_, id), row) => view(id, row)))
 }
 
@@ -47,7 +62,11 @@ pub fn Records.change(
 }
 
 fn Records.load(self, property: Str, now: Now) -> Book {
-  Book(now.today, by_id(@occupancies.all().under(property).to_list()))
+  Book(
+    now.today,
+    by_id(@occupancies.all().under(property).to_list()),
+    by_id(@rights.all().under(property).to_list()),
+  )
 }
 
 fn by_id<T: Owned>(take rows: List<(Key, T)>) -> Map<Text, T> {
@@ -63,5 +82,9 @@ fn Records.save(edit self, property: Str, before: Book, after: Book) {
 
   for id, row in after.occupancies {
     if before.occupancies.get(id) != row { @occupancies.put((property, id), row) }
+  }
+
+  for id, row in after.rights {
+    if before.rights.get(id) != row { @rights.put((property, id), row) }
   }
 }

@@ -59,7 +59,7 @@ pub State is saved_state.Stored {
 
 pub const database = saved_state.Database<State>.new()
 
-fn State.time_at(self, property: Str, moment: Moment) -> Now {
+pub fn State.time_at(self, property: Str, moment: Moment) -> Now {
   Now(moment, (@properties.get(property) else panic("a property is never removed")).time_zone)
 }
 

@@ -2,11 +2,16 @@
 // and its methods are the only way to change it.
 import time { Date }
 import ./refusal { Refusal }
+import ./right { Right }
 import ./space { collide, Space }
 
 pub data Occupancy { tenant: Text, space: Space }
 
-pub type Book { pub readonly today: Date, pub readonly occupancies: Map<Text, Occupancy> }
+pub type Book {
+  pub readonly today: Date,
+  pub readonly occupancies: Map<Text, Occupancy>,
+  pub readonly rights: Map<Text, Right>,
+}
   claim every method {
     if (old self).has_single_occupants() { @has_single_occupants() }
   }
@@ -18,8 +23,12 @@ spec fn Book.has_single_occupants(self) -> Bool {
   }
 }
 
-pub fn Book.new(today: Date, take occupancies: Map<Text, Occupancy> = Map()) -> Book {
-  Book { today, occupancies }
+pub fn Book.new(
+  today: Date,
+  take occupancies: Map<Text, Occupancy> = Map(),
+  take rights: Map<Text, Right> = Map(),
+) -> Book {
+  Book { today, occupancies, rights }
 }
 
 pub fn Book.is_occupied(self, space: Space) -> Bool {
@@ -43,4 +52,17 @@ pub fn Book.end_occupancy(edit self, id: Str, last_day: Date) {
 
 pub fn Book.remove_occupancy(edit self, id: Str) {
   _ = @occupancies.swap_remove(id) else fail Refusal.not_found
+}
+
+pub fn Book.record_right(edit self, id: Str, take right: Right) {
+  require not @rights.has(id)
+
+  @rights[id] = right
+}
+
+// Gives up a right for good.
+pub fn Book.waive(edit self, id: Str) {
+  edit right = @rights.get(id) else fail Refusal.not_found
+  if not right.is_live(@today) { fail Refusal.option_ended }
+  right.standing = :waived
 }

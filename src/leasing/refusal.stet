@@ -3,4 +3,5 @@ pub table Refusal | status: u16 | reason: Literal {
   not_found       | 404         | "it wasn't found"
   occupied        | 409         | "some of that space is occupied"
   not_in_term     | 409         | "that day isn't in the term"
+  option_ended    | 409         | "the option has expired, or been waived or exercised"
 }

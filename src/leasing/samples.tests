@@ -1,5 +1,6 @@
 // Short ways to write the values that the tests of leasing need.
 import time { Date }
+import ./right { Kind, Right }
 import ./space { Space }
 
 // Day 1 is 2027-03-01.
@@ -11,4 +12,21 @@ pub fn day(number: Int) -> Date {
 pub fn space(suites: Str, first: Int, last: Int) -> Space {
   names = Set.of(suites.char_list().map(letter => "{letter}"))
   Space { suites: names, first_day: day(first), last_day: day(last) }
+}
+
+// `notice` is the first and the last day for notice.
+pub fn right(
+  kind: Kind,
+  take claims: Space,
+  notice: (Int, Int) = (1, 90),
+  granted: Int = -100,
+) -> Right {
+  Right {
+    tenant: "holder",
+    kind,
+    space: claims,
+    granted_on: day(granted),
+    notice_from: day(notice.0),
+    notice_until: day(notice.1),
+  }
 }

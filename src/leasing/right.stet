@@ -1,0 +1,44 @@
+// A right is a tenant's option to claim some space. The API calls it an option.
+import time { Date }
+import ./space { Space }
+
+pub type ResponseDays = Int where it >= 1
+
+// A tenant may renew or expand of their own accord. A right of first offer is used only by
+// accepting an offer, and holds the number of days that the tenant has to answer one.
+pub type Kind = renewal | expansion | first_offer(ResponseDays)
+
+pub type Standing = held | exercised | waived
+
+pub data Right {
+  tenant: Text,
+  kind: Kind,
+  space: Space,
+  granted_on: Date,
+  notice_from: Date,
+  notice_until: Date,
+  standing: Standing = :held,
+} where notice_from <= notice_until
+
+// A live right ties up its space, even before its dates for notice have begun.
+pub fn Right.is_live(self, today: Date) -> Bool { @standing is :held and today <= @notice_until }
+
+// The last day to answer an offer that opens today.
+pub fn Right.deadline(self, today: Date) -> Date {
+  claim result <= @notice_until
+  claim if @kind is not :first_offer(_) { result == @notice_until }
+
+  // An offer that's made early doesn't use up the tenant's days.
+  claim if @kind is :first_offer(days) and result != @notice_until {
+    result.day_number() == max(today, @notice_from).day_number() + days
+  }
+
+  claim if @kind is :first_offer(days) {
+    result.day_number() <= max(today, @notice_from).day_number() + days
+  }
+
+  :first_offer(days) = @kind else return @notice_until
+  start = max(today, @notice_from)
+  if time.days_between(start, @notice_until) <= days { return @notice_until }
+  start.plus_days(days) else panic("it's before notice_until")
+}
