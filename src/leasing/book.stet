@@ -1,8 +1,11 @@
 // A Book is what's been promised in one property. It's a plain value that uses no clock or disk,
 // and its methods are the only way to change it.
+part settling
+
 import time { Date }
 import ./refusal { Refusal }
-import ./right { Right }
+import ./reservation { Reservation }
+import ./right { Rank, Right }
 import ./space { collide, Space }
 
 pub data Occupancy { tenant: Text, space: Space }
@@ -11,6 +14,7 @@ pub type Book {
   pub readonly today: Date,
   pub readonly occupancies: Map<Text, Occupancy>,
   pub readonly rights: Map<Text, Right>,
+  pub readonly reservations: Map<Text, Reservation>,  // Those that have finished may be left out.
 }
   claim every method {
     if (old self).has_single_occupants() { @has_single_occupants() }
@@ -27,8 +31,9 @@ pub fn Book.new(
   today: Date,
   take occupancies: Map<Text, Occupancy> = Map(),
   take rights: Map<Text, Right> = Map(),
+  take reservations: Map<Text, Reservation> = Map(),
 ) -> Book {
-  Book { today, occupancies, rights }
+  Book { today, occupancies, rights, reservations }
 }
 
 pub fn Book.is_occupied(self, space: Space) -> Bool {
@@ -38,6 +43,7 @@ pub fn Book.is_occupied(self, space: Space) -> Bool {
 pub fn Book.record_occupancy(edit self, id: Str, take occupancy: Occupancy) {
   if @is_occupied(occupancy.space) { fail Refusal.occupied }
   @occupancies[id] = occupancy
+  @settle()
 }
 
 // Moves an occupancy's last day earlier.
@@ -48,16 +54,19 @@ pub fn Book.end_occupancy(edit self, id: Str, last_day: Date) {
   }
 
   occupancy.space.last_day = last_day
+  @settle()
 }
 
 pub fn Book.remove_occupancy(edit self, id: Str) {
   _ = @occupancies.swap_remove(id) else fail Refusal.not_found
+  @settle()
 }
 
 pub fn Book.record_right(edit self, id: Str, take right: Right) {
   require not @rights.has(id)
 
   @rights[id] = right
+  @settle()
 }
 
 // Gives up a right for good.
@@ -65,4 +74,33 @@ pub fn Book.waive(edit self, id: Str) {
   edit right = @rights.get(id) else fail Refusal.not_found
   if not right.is_live(@today) { fail Refusal.option_ended }
   right.standing = :waived
+  @settle()
+}
+
+// Puts an agent's request at the back of the line.
+pub fn Book.request(edit self, id: Str, tenant: Str, take space: Space, agent: Str) {
+  require not @reservations.has(id)
+
+  if space.first_day < @today { fail Refusal.in_the_past }
+  if @is_occupied(space) { fail Refusal.occupied }
+  @reservations[id] = Reservation { tenant, space, rank: Rank.of_request(id), requested_by: agent }
+  @settle()
+}
+
+pub fn Book.withdraw(edit self, id: Str) {
+  edit reservation = @reservations.get(id) else fail Refusal.not_pending
+  if reservation.status is not :pending { fail Refusal.not_pending }
+  reservation.finish(:withdrawn, @today)
+  @settle()
+}
+
+// A right of first offer is waived for this reservation alone. A renewal or an expansion is for all
+// of its space or none, so giving up part of it waives it for good.
+pub fn Book.decline(edit self, id: Str, right_id: Str) {
+  edit reservation = @reservations.get(id) else fail Refusal.no_offer
+  if reservation.offer?.right != right_id { fail Refusal.no_offer }
+  reservation.close_offer(:declined, @today)
+  edit right = @rights.get(right_id) else panic("a right is never removed")
+  if right.kind is not :first_offer(_) { right.standing = :waived }
+  @settle()
 }

@@ -20,6 +20,16 @@ pub data Right {
   standing: Standing = :held,
 } where notice_from <= notice_until
 
+// A place in the line for a space, where the lower rank goes first. Rights go by the day that they
+// were granted, and agents' requests come after all of them. Later ids sort after earlier ones, so
+// a tie goes to whichever was recorded first.
+pub data Rank { day: Int, id: Text }
+pub Rank is Ordered
+
+pub fn Rank.of_request(id: Str) -> Rank { Rank { day: Int.max_value(), id } }
+
+pub fn Right.rank(self, id: Str) -> Rank { Rank { day: @granted_on.day_number(), id } }
+
 // A live right ties up its space, even before its dates for notice have begun.
 pub fn Right.is_live(self, today: Date) -> Bool { @standing is :held and today <= @notice_until }
 

@@ -43,3 +43,8 @@ pub fn Space.shared_with(self, other: Space) -> Space? {
     last_day: min(@last_day, other.last_day),
   }
 }
+
+// The number of suites times the number of days.
+pub fn Space.suite_days(self) -> Int {
+  @suites.size * (time.days_between(@first_day, @last_day) + 1)
+}
