@@ -27,3 +27,8 @@ pub fn manager(state: State, member: Str, property: Str) -> Viewer {
 
 // The key of one of the property's rows.
 pub fn Viewer.key(self, id: Str) -> (Text, Text) { (@property, id) }
+
+// An agent sees and changes only their own reservations, since agents compete for space.
+pub fn Viewer.handles(self, requested_by: Str) -> Bool {
+  @role is :manager or requested_by == @member
+}

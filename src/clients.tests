@@ -55,3 +55,14 @@ pub fn option(
     .put("notice_from", day(1))
     .put("notice_until", day(notice_until))
 }
+
+// Has the manager record an occupancy or an option, and returns its id.
+pub fn Office.add(self, collection: Str, take body: json.Writer) -> Text {
+  @manager.post("{@path}/{collection}", body.finish()).text_at("id")
+}
+
+// Has the agent request suites for days 100 to 200, and returns the reservation's path.
+pub fn Office.reserve(self, suites: Str) -> Text {
+  created = @agent.post("{@path}/reservations", lease("newco", suites, 100, 200).finish())
+  "{@path}/reservations/{created.text_at("id")}"
+}

@@ -14,6 +14,7 @@ import ./occupancies
 import ./options
 import ./people
 import ./properties
+import ./reservations
 import ./state { database }
 import ./suites
 
@@ -24,6 +25,7 @@ fn add_routes(edit router: http.Router<Text>) {
   suites.add_routes(edit router)
   occupancies.add_routes(edit router)
   options.add_routes(edit router)
+  reservations.add_routes(edit router)
   router.health("/healthz", () => true)
 }
 

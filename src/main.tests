@@ -49,16 +49,23 @@ test "suites are listed once each, in pages" with scenarios {
 
 // The next two tests find every route by themselves, and start from this.
 fn set_up_customer(name: Str) -> Customer {
-  Office { path, manager, agent, .. } = open_office(name)
+  office = open_office(name)
+  Office { path, manager, agent, .. } = office
   (spare, spare_id) = sign_up("{name}-spare")
   expect manager.post("{path}/people", person(spare_id, "manager")).status() == 200
-  expect manager.post("{path}/occupancies", lease("{name} co", "A", 1, 30).finish()).status() == 201
-  expect manager.post("{path}/options", option("{name} co", "renewal", "A").finish()).status()
-    == 201
+  _ = office.add("occupancies", lease("{name} co", "A", 1, 99))
+  _ = office.add("options", option("{name} co", "renewal", "A"))
+  _ = office.add("options", option("{name} co", "first_offer", "BC").put("response_days", 2))
+  for suites in ["AB", "B", "C"] { _ = office.reserve(suites) }
   Customer {
     people: [manager, agent],
     leavers: [(spare, manager.new_request("DELETE", "{path}/people/{spare_id}", ""))],
-    refused: [(agent, "POST DELETE /properties/:property/*")],
+    refused: [
+      (agent, "POST DELETE /properties/:property/people/*"),
+      (agent, "POST /properties/:property/suites"),
+      (agent, "/properties/:property/occupancies/*"),
+      (agent, "/properties/:property/options/*"),
+    ],
   }
 }
 

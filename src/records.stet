@@ -9,15 +9,27 @@ import ./access { Viewer }
 import ./calendar { Now }
 import ./leasing/book { Book, Occupancy }
 import ./leasing/refusal { Refusal }
+import ./leasing/reservation { Reservation }
 import ./leasing/right { Right }
 import ./paging { Page, Wanted }
 
 // The property's id, and the row's.
 type Key = (Text, Text)
 
+data ReservationIndexes { pending: store.Index<Text>, requester: store.Index<(Text, Text)> }
+
+ReservationIndexes is store.Indexes<Key, Reservation> {
+  fn add_keys(edit self, key: Key, reservation: Reservation) {
+    if reservation.status is :pending { @pending.add(key.0) }
+    @requester.add((key.0, reservation.requested_by))
+  }
+}
+
+// A firm reservation's occupancy has the same key as the reservation.
 pub type Records {
   occupancies: store.Table<Key, Occupancy> = store.Table(),
   rights: store.Table<Key, Right> = store.Table(),
+  reservations: store.Table<Key, Reservation, store.InMemory, ReservationIndexes> = store.Table(),
 }
 
 pub Records is store.Tables { may edit }
@@ -44,6 +56,25 @@ pub fn Records.list_rights<T: Owned>(
   Page(rows.page<T>(wanted.from, wanted.limit, ((_, id), row) => view(id, row)))
 }
 
+pub fn Records.list_reservations<T: Owned>(
+  self,
+  viewer: Viewer,
+  wanted: Wanted,
+  view: fn(Str, Reservation) -> T,
+) -> Page<T> {
+  rows = @reservations.all().under(viewer.property)
+  Page(rows.page<T>(wanted.from, wanted.limit, ((_, id), row) => {
+    if viewer.handles(row.requested_by) { view(id, row) } else { none }
+  }))
+}
+
+// Another agent's reservation gets 404, as if it didn't exist.
+pub fn Records.reservation(self, viewer: Viewer, id: Str) -> Reservation {
+  found = error.found(@reservations.get(viewer.key(id)))
+  if not viewer.handles(found.requested_by) { fail error.not_found() }
+  found
+}
+
 // Runs `action` on the property's Book, saves the rows that it changed, and returns the new Book.
 pub fn Records.change(
   edit self,
@@ -53,6 +84,7 @@ pub fn Records.change(
 ) -> Book {
   before = @load(viewer.property, now)
   var after = copy before
+  after.settle()  // A deadline may have passed since the last change.
   action(edit after) catch refusal {
     fail error.new(refusal.status, "{refusal.reason}", code: "{refusal}")
   }
@@ -66,6 +98,7 @@ fn Records.load(self, property: Str, now: Now) -> Book {
     now.today,
     by_id(@occupancies.all().under(property).to_list()),
     by_id(@rights.all().under(property).to_list()),
+    by_id(@reservations.all_with_key(it => it.pending, property).to_list()),
   )
 }
 
@@ -77,7 +110,11 @@ fn by_id<T: Owned>(take rows: List<(Key, T)>) -> Map<Text, T> {
 
 fn Records.save(edit self, property: Str, before: Book, after: Book) {
   for id, _ in before.occupancies {
-    if not after.occupancies.has(id) { @occupancies.remove((property, id)) }
+    if after.occupancies.has(id) { continue }
+    @occupancies.remove((property, id))
+
+    // If it came from a reservation, that's firm, and so isn't in the Book.
+    _ = @reservations.update((property, id), reservation => { reservation.status = :withdrawn })
   }
 
   for id, row in after.occupancies {
@@ -86,5 +123,9 @@ fn Records.save(edit self, property: Str, before: Book, after: Book) {
 
   for id, row in after.rights {
     if before.rights.get(id) != row { @rights.put((property, id), row) }
+  }
+
+  for id, row in after.reservations {
+    if before.reservations.get(id) != row { @reservations.put((property, id), row) }
   }
 }
