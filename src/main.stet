@@ -11,6 +11,7 @@ import server/members
 import server/saved_state
 import ./accounts
 import ./occupancies
+import ./offers
 import ./options
 import ./people
 import ./properties
@@ -26,6 +27,7 @@ fn add_routes(edit router: http.Router<Text>) {
   occupancies.add_routes(edit router)
   options.add_routes(edit router)
   reservations.add_routes(edit router)
+  offers.add_routes(edit router)
   router.health("/healthz", () => true)
 }
 

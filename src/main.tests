@@ -65,6 +65,8 @@ fn set_up_customer(name: Str) -> Customer {
       (agent, "POST /properties/:property/suites"),
       (agent, "/properties/:property/occupancies/*"),
       (agent, "/properties/:property/options/*"),
+      (agent, "/properties/:property/offers"),
+      (agent, "/properties/:property/reservations/:id/offers/*"),
     ],
   }
 }

@@ -9,7 +9,7 @@ import ./access { Viewer }
 import ./calendar { Now }
 import ./leasing/book { Book, Occupancy }
 import ./leasing/refusal { Refusal }
-import ./leasing/reservation { Reservation }
+import ./leasing/reservation { Offer, Reservation }
 import ./leasing/right { Right }
 import ./paging { Page, Wanted }
 
@@ -25,11 +25,20 @@ ReservationIndexes is store.Indexes<Key, Reservation> {
   }
 }
 
+// When a property's next deadline will have passed.
+data Alarm { at: Moment }
+data AlarmIndexes { due: store.Due }
+
+AlarmIndexes is store.Indexes<Text, Alarm> {
+  fn add_keys(edit self, _property: Text, alarm: Alarm) { @due.add(alarm.at) }
+}
+
 // A firm reservation's occupancy has the same key as the reservation.
 pub type Records {
   occupancies: store.Table<Key, Occupancy> = store.Table(),
   rights: store.Table<Key, Right> = store.Table(),
   reservations: store.Table<Key, Reservation, store.InMemory, ReservationIndexes> = store.Table(),
+  alarms: store.Table<Text, Alarm, store.InMemory, AlarmIndexes> = store.Table(),
 }
 
 pub Records is store.Tables { may edit }
@@ -68,6 +77,20 @@ pub fn Records.list_reservations<T: Owned>(
   }))
 }
 
+// `view` is given the reservation's id, its open offer, and the right that it's made to.
+pub fn Records.list_open_offers<T: Owned>(
+  self,
+  viewer: Viewer,
+  wanted: Wanted,
+  view: fn(Str, Offer, Right) -> T,
+) -> Page<T> {
+  rows = @reservations.all_with_key(it => it.pending, viewer.property)
+  Page(rows.page<T>(wanted.from, wanted.limit, ((_, id), row) => {
+    offer = try row.offer
+    view(id, offer, @rights.get(viewer.key(offer.right)) else panic("a right is never removed"))
+  }))
+}
+
 // Another agent's reservation gets 404, as if it didn't exist.
 pub fn Records.reservation(self, viewer: Viewer, id: Str) -> Reservation {
   found = error.found(@reservations.get(viewer.key(id)))
@@ -89,8 +112,19 @@ pub fn Records.change(
     fail error.new(refusal.status, "{refusal.reason}", code: "{refusal}")
   }
 
-  @save(viewer.property, before, after)
+  @save(viewer.property, now, before, after)
   after
+}
+
+// The properties that have a deadline to come, by when it will have passed.
+pub fn Records.alarm_times(self) -> store.Times<Text> { @alarms.times(it => it.due) }
+
+// Acts on the deadlines that have passed.
+pub fn Records.catch_up(edit self, property: Str, now: Now) {
+  before = @load(property, now)
+  var after = copy before
+  after.settle()
+  @save(property, now, before, after)
 }
 
 fn Records.load(self, property: Str, now: Now) -> Book {
@@ -108,7 +142,7 @@ fn by_id<T: Owned>(take rows: List<(Key, T)>) -> Map<Text, T> {
   found
 }
 
-fn Records.save(edit self, property: Str, before: Book, after: Book) {
+fn Records.save(edit self, property: Str, now: Now, before: Book, after: Book) {
   for id, _ in before.occupancies {
     if after.occupancies.has(id) { continue }
     @occupancies.remove((property, id))
@@ -127,5 +161,11 @@ fn Records.save(edit self, property: Str, before: Book, after: Book) {
 
   for id, row in after.reservations {
     if before.reservations.get(id) != row { @reservations.put((property, id), row) }
+  }
+
+  if after.next_deadline() is some(deadline) and now.end_of(deadline) is some(at) {
+    @alarms.put(property, Alarm { at })
+  } else {
+    @alarms.remove(property)
   }
 }

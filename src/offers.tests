@@ -1,0 +1,66 @@
+import server/scenarios { kill, start, wait }
+import ./clients { open_office, option }
+import ./main
+
+test "offers move on by themselves at the property's midnight" with scenarios {
+  scenarios.run(main.main, () => {
+    office = open_office(time_zone: "Asia/Tokyo")
+    (manager, offers) = (office.manager, "{office.path}/offers")
+    for (tenant, granted) in [("junior", -1), ("senior", -3), ("middle", -2)] {
+      _ = office.add(
+        "options",
+        option(tenant, "first_offer", "A", granted: granted).put("response_days", 1),
+      )
+    }
+
+    path = office.reserve("A")
+    expect office.agent.get(offers).status() == 403
+    senior = manager.get(offers)
+    expect senior.int_at("items.size") == 1 and senior.text_at("items.0.tenant") == "senior"
+    decline = "{path}/offers/{senior.text_at("items.0.option")}/decline"
+    expect manager.post(decline, "").text_at("closed_offers.0.outcome") == "declined"
+    expect manager.post(decline, "").text_at("error") == "no_offer"
+
+    wait(29h + 59m)  // It began at 18:00 in Tokyo, so it's now 23:59 on day 2.
+    expect manager.get(offers).text_at("items.0.tenant") == "middle"
+    wait(2m)
+    expect manager.get(offers).text_at("items.0.tenant") == "junior"
+    wait(48h)
+    expect office.agent.get(path).text_at("status") == "firm"
+    expect manager.get(offers).int_at("items.size") == 0
+  })
+}
+
+test "time that the server spends down isn't taken from the next tenant" with scenarios {
+  scenarios.run(main.main, () => {
+    office = open_office()
+    for tenant in ["senior", "junior"] {
+      _ = office.add("options", option(tenant, "first_offer", "A").put("response_days", 2))
+    }
+
+    path = office.reserve("A")
+    kill()
+    wait(240h)
+    start([])
+    wait(1m)
+    reservation = office.agent.get(path)
+    expect reservation.text_at("closed_offers.0.outcome") == "lapsed"
+    expect reservation.text_at("open_offer.deadline") == "2027-03-13"
+  })
+}
+
+test "a deadline may be the calendar's last day" with scenarios {
+  scenarios.run(main.main, () => {
+    office = open_office(time_zone: each("Pacific/Kiritimati", "Pacific/Pago_Pago"))
+    last_day = each("9999-12-30", "9999-12-31")
+    space = `"tenant":"acme","suites":["A"],"first_day":"2030-01-01","last_day":"END"`
+    terms = `"kind":"renewal","granted_on":"0000-01-01","notice_from":"END","notice_until":"END"`
+    expect office.manager.post(
+      "{office.path}/options",
+      "\{{space},{terms}}".replace("END", last_day),
+    ).status() == 201
+    reservation =
+      office.agent.post("{office.path}/reservations", "\{{space}}".replace("END", last_day))
+    expect reservation.text_at("open_offer.deadline") == last_day
+  })
+}
