@@ -57,6 +57,8 @@ fn set_up_customer(name: Str) -> Customer {
   _ = office.add("options", option("{name} co", "renewal", "A"))
   _ = office.add("options", option("{name} co", "first_offer", "BC").put("response_days", 2))
   for suites in ["AB", "B", "C"] { _ = office.reserve(suites) }
+  expansion = office.add("options", option("{name} co", "expansion", "C"))
+  expect manager.post("{path}/options/{expansion}/exercise", "").status() == 201
   Customer {
     people: [manager, agent],
     leavers: [(spare, manager.new_request("DELETE", "{path}/people/{spare_id}", ""))],

@@ -18,6 +18,7 @@ import ./state { database, State }
 pub fn add_routes(edit router: http.Router<Text>) {
   router.read("GET /properties/:property/offers", list)
   router.write("POST /properties/:property/reservations/:id/offers/:option/decline", decline)
+  router.write("POST /properties/:property/reservations/:id/offers/:option/accept", accept)
   router.background(() => jobs.when_due(database, state => state.records.alarm_times(), catch_up))
 }
 
@@ -61,6 +62,22 @@ fn decline(
     viewer = access.manager(state, tx.user_id, property)
     _ = state.records.reservation(viewer, id)  // This fails unless there's such a reservation.
     after = state.change_book(viewer, tx, book => book.decline(id, option))
+    http.json_of(200, reservations.view(id, after.reservations[id]))
+  })
+}
+
+fn accept(
+  caller: SignedIn<Text>,
+  request: Request,
+  property: Str,
+  id: Str,
+  option: Str,
+) -> Response {
+  database.write(request, caller, (state, tx) => {
+    viewer = access.manager(state, tx.user_id, property)
+    _ = state.records.reservation(viewer, id)  // This fails unless there's such a reservation.
+    new_id = tx.new_id()
+    after = state.change_book(viewer, tx, book => book.accept(new_id, id, option, viewer.member))
     http.json_of(200, reservations.view(id, after.reservations[id]))
   })
 }

@@ -1,3 +1,4 @@
+import tasks
 import server/scenarios { kill, start, wait }
 import ./clients { open_office, option }
 import ./main
@@ -62,5 +63,31 @@ test "a deadline may be the calendar's last day" with scenarios {
     reservation =
       office.agent.post("{office.path}/reservations", "\{{space}}".replace("END", last_day))
     expect reservation.text_at("open_offer.deadline") == last_day
+  })
+}
+
+test "when a senior's acceptance races a junior's notice, the senior gets the suite"
+    with scenarios {
+  scenarios.run(main.main, () => {
+    office = open_office()
+    senior = office.add("options", option("senior", "first_offer", "A").put("response_days", 5))
+    junior = office.add("options", option("junior", "expansion", "A", granted: -1))
+    path = office.reserve("A")
+    calls = ["{path}/offers/{senior}/accept", "{office.path}/options/{junior}/exercise"]
+    replies = simulate(only: [], () => tasks.map_index(2, i => office.manager.post(calls[i], "")))
+
+    // If the notice came first, the senior's offer has moved to the notice's reservation.
+    if replies[1].status() == 201 {
+      expect replies[0].text_at("error") == "no_offer"
+      notice = "{office.path}/reservations/{replies[1].text_at("id")}"
+      expect office.manager.post("{notice}/offers/{senior}/accept", "").status() == 200
+    } else {
+      expect replies[0].status() == 200 and replies[1].text_at("error") == "occupied"
+    }
+
+    occupancies = office.manager.get("{office.path}/occupancies")
+    expect occupancies.int_at("items.size") == 1
+    expect occupancies.text_at("items.0.tenant") == "senior"
+    expect office.agent.get(path).text_at("status") == "lost"
   })
 }

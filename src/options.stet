@@ -9,6 +9,7 @@ import ./access
 import ./leasing/right { Kind, ResponseDays, Right }
 import ./leasing/space { Space }
 import ./paging { Page, Wanted }
+import ./reservations
 import ./state { database, Name }
 import ./suites
 
@@ -16,6 +17,7 @@ pub fn add_routes(edit router: http.Router<Text>) {
   router.read("GET /properties/:property/options", list)
   router.write("POST /properties/:property/options", record)
   router.write("POST /properties/:property/options/:id/waive", waive)
+  router.write("POST /properties/:property/options/:id/exercise", exercise)
 }
 
 type KindName = renewal | expansion | first_offer
@@ -44,7 +46,7 @@ fn Terms.to_right(self) -> Right {
   Right { tenant, kind, space: @space.value, granted_on, notice_from, notice_until }
 }
 
-type Status = live | expired | exercised | waived
+type Status = live | expired | noticed | exercised | waived
 
 data OptionView is Json {
   id: Text,
@@ -61,6 +63,7 @@ data OptionView is Json {
 fn view(id: Str, right: Right, today: Date) -> OptionView {
   status: Status = match right.standing {
     :held => if right.is_live(today) { :live } else { :expired }
+    :noticed => :noticed
     :exercised => :exercised
     :waived => :waived
   }
@@ -115,5 +118,14 @@ fn waive(caller: SignedIn<Text>, request: Request, property: Str, id: Str) -> Re
     viewer = access.manager(state, tx.user_id, property)
     after = state.change_book(viewer, tx, book => book.waive(id))
     http.json_of(200, view(id, after.rights[id], after.today))
+  })
+}
+
+fn exercise(caller: SignedIn<Text>, request: Request, property: Str, id: Str) -> Response {
+  database.write(request, caller, (state, tx) => {
+    viewer = access.manager(state, tx.user_id, property)
+    new_id = tx.new_id()
+    after = state.change_book(viewer, tx, book => book.exercise(new_id, id, viewer.member))
+    Created(reservations.view(new_id, after.reservations[new_id])).respond()
   })
 }

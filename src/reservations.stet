@@ -26,6 +26,7 @@ data Summary is Json {
   tenant: Text,
   space: Flat<Space>,
   requested_by: Text,
+  exercises: Text?,
 }
 
 data OpenOfferView is Json { option: Text, space: Flat<Space>, opened_on: Date, deadline: Date }
@@ -47,8 +48,8 @@ pub data ReservationView {
 pub ReservationView is Json { writes_null = true }
 
 fn summarize(id: Str, reservation: Reservation) -> Summary {
-  Reservation { status, tenant, space, requested_by, .. } = reservation
-  Summary { id, status, tenant, space: Flat(space), requested_by }
+  Reservation { status, tenant, space, requested_by, exercises, .. } = reservation
+  Summary { id, status, tenant, space: Flat(space), requested_by, exercises }
 }
 
 pub fn view(id: Str, reservation: Reservation) -> ReservationView {

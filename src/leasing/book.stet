@@ -1,10 +1,10 @@
 // A Book is what's been promised in one property. It's a plain value that uses no clock or disk,
 // and its methods are the only way to change it.
-part settling
+part exercising, settling
 
 import time { Date }
 import ./refusal { Refusal }
-import ./reservation { Reservation }
+import ./reservation { Reservation, Status }
 import ./right { Rank, Right }
 import ./space { collide, Space }
 
@@ -72,6 +72,7 @@ pub fn Book.record_right(edit self, id: Str, take right: Right) {
 // Gives up a right for good.
 pub fn Book.waive(edit self, id: Str) {
   edit right = @rights.get(id) else fail Refusal.not_found
+  if right.standing is :noticed { fail Refusal.notice_pending }
   if not right.is_live(@today) { fail Refusal.option_ended }
   right.standing = :waived
   @settle()
@@ -88,9 +89,8 @@ pub fn Book.request(edit self, id: Str, tenant: Str, take space: Space, agent: S
 }
 
 pub fn Book.withdraw(edit self, id: Str) {
-  edit reservation = @reservations.get(id) else fail Refusal.not_pending
-  if reservation.status is not :pending { fail Refusal.not_pending }
-  reservation.finish(:withdrawn, @today)
+  if @reservations.get(id)?.status is not some(:pending) { fail Refusal.not_pending }
+  @finish(id, :withdrawn)
   @settle()
 }
 

@@ -109,3 +109,66 @@ test "a request expires if its term ends before it's clear" {
   book.go_to(11)
   expect book.status("1") == "expired" and book.offered("1") is none
 }
+
+test "notice is taken once, within its dates, for space that's free" {
+  var book = Book(day(1))
+  book.record_right("renewal", right(:renewal, space("A", 100, 200), notice: (10, 20)))
+  book.record_right("missed", right(:renewal, space("B", 100, 200), notice: (10, 19)))
+  book.record_right("taken", right(:expansion, space("C", 100, 200)))
+  book.record_right("first", right(:first_offer(5), space("D", 100, 200)))
+  book.move_in("acme", space("C", 1, 100))
+  book.go_to(9)
+  expect book.exercise("1", "renewal", "ann") fails :too_early
+  book.go_to(20)
+  expect book.exercise("1", "missed", "ann") fails :option_ended
+  expect book.exercise("1", "taken", "ann") fails :occupied
+  expect book.exercise("1", "first", "ann") fails :needs_offer
+  book.exercise("1", "renewal", "ann")
+  expect book.status("1") == "firm" and book.occupancies["1"].space == space("A", 100, 200)
+  expect book.exercise("2", "renewal", "ann") fails :option_ended
+}
+
+fn book_with_junior_notice() -> Book {
+  var book = Book(day(1))
+  book.record_right("senior", right(:renewal, space("A", 100, 200), notice: (1, 50), granted: -2))
+  book.record_right(
+    "junior",
+    right(:expansion, space("AB", 100, 200), notice: (1, 10), granted: -1),
+  )
+  book.ask("1", space("B", 100, 200))
+  book.exercise("2", "junior", "ann")
+  book
+}
+
+test "a junior's notice keeps its place until the senior right expires" {
+  var book = book_with_junior_notice()
+  expect book.exercise("3", "junior", "ann") fails :notice_pending
+  expect book.waive("junior") fails :notice_pending
+  book.go_to(50)
+  expect book.offered("2") == ("senior", day(50)) and book.status("1") == "pending"
+  book.go_to(51)
+  expect book.status("2") == "firm" and book.status("1") == "lost"
+}
+
+test "a senior can take the space from a junior who gave notice first" {
+  var book = book_with_junior_notice()
+  book.accept("3", "2", "senior", "ann")
+  expect book.status("3") == "firm" and book.status("2") == "lost"
+
+  // The junior's right wasn't used, so it's still in the agent's way.
+  expect book.offered("1") == ("junior", day(10))
+}
+
+test "accepting a first offer takes just the offered space" {
+  var book = Book(day(1))
+  book.record_right("first", right(:first_offer(5), space("AB", 50, 150), notice: (3, 90)))
+  book.ask("1", space("BC", 100, 200))
+  expect book.accept("2", "1", "first", "ann") fails :too_early
+  book.go_to(8)
+  book.accept("2", "1", "first", "ann")
+  expect book.occupancies["2"].space == space("B", 100, 150) and book.status("1") == "pending"
+  book.ask("3", space("A", 100, 200))
+  expect book.offered("3") == ("first", day(13))
+  book.go_to(14)
+  expect book.accept("4", "3", "first", "ann") fails :no_offer
+}

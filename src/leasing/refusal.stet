@@ -7,4 +7,7 @@ pub table Refusal | status: u16 | reason: Literal {
   in_the_past     | 409         | "the term can't begin before today"
   not_pending     | 409         | "the reservation is no longer pending"
   no_offer        | 409         | "that option has no open offer for this reservation"
+  needs_offer     | 409         | "a right of first offer is used by accepting an offer"
+  too_early       | 409         | "the option's dates for notice haven't begun"
+  notice_pending  | 409         | "notice has been given, and its reservation is pending"
 }

@@ -10,7 +10,7 @@ pub type Status = pending | firm | withdrawn | lost | expired
 pub data Offer { right: Text, space: Space, opened_on: Date, deadline: Date }
 
 // An offer is withdrawn if it stops being the one that's needed. That costs its tenant nothing.
-pub type Outcome = declined | lapsed | withdrawn
+pub type Outcome = accepted | declined | lapsed | withdrawn
 
 pub data ClosedOffer { opened_on: Date, deadline: Date, closed_on: Date, outcome: Outcome }
 
@@ -19,6 +19,7 @@ pub data Reservation {
   space: Space,
   rank: Rank,
   requested_by: Text,
+  exercises: Text? = none,  // The id of the right, if this is a tenant's notice to renew or expand.
   status: Status = :pending,
   offer: Offer? = none,
   closed_offers: Map<Text, ClosedOffer> = Map(),  // The latest for each right, by the right's id.
@@ -52,9 +53,4 @@ pub fn Reservation.offer_to(edit self, right_id: Str, right: Right, today: Date)
   @close_offer(:withdrawn, today)
   space = @space.shared_with(right.space) else panic("only a conflicting right gets an offer")
   @offer = Offer { right: right_id, space, opened_on: today, deadline: right.deadline(today) }
-}
-
-pub fn Reservation.finish(edit self, status: Status, today: Date) {
-  @close_offer(:withdrawn, today)
-  @status = status
 }

@@ -1,5 +1,6 @@
 // A right is a tenant's option to claim some space. The API calls it an option.
 import time { Date }
+import ./refusal { Refusal }
 import ./space { Space }
 
 pub type ResponseDays = Int where it >= 1
@@ -8,7 +9,8 @@ pub type ResponseDays = Int where it >= 1
 // accepting an offer, and holds the number of days that the tenant has to answer one.
 pub type Kind = renewal | expansion | first_offer(ResponseDays)
 
-pub type Standing = held | exercised | waived
+// A right is `noticed` while its tenant's notice waits for senior rights.
+pub type Standing = held | noticed | exercised | waived
 
 pub data Right {
   tenant: Text,
@@ -31,7 +33,18 @@ pub fn Rank.of_request(id: Str) -> Rank { Rank { day: Int.max_value(), id } }
 pub fn Right.rank(self, id: Str) -> Rank { Rank { day: @granted_on.day_number(), id } }
 
 // A live right ties up its space, even before its dates for notice have begun.
-pub fn Right.is_live(self, today: Date) -> Bool { @standing is :held and today <= @notice_until }
+pub fn Right.is_live(self, today: Date) -> Bool {
+  @standing is :held | :noticed and today <= @notice_until
+}
+
+// Why the tenant can't claim the space today, or none if they can.
+pub fn Right.notice_refusal(self, today: Date) -> Refusal? {
+  claim (result is none) == (@standing is :held and @notice_from <= today <= @notice_until)
+
+  if @standing is :noticed { return :notice_pending }
+  if not @is_live(today) { return :option_ended }
+  if today < @notice_from { :too_early } else { none }
+}
 
 // The last day to answer an offer that opens today.
 pub fn Right.deadline(self, today: Date) -> Date {

@@ -11,31 +11,41 @@ pub fn Book.settle(edit self) {
 }
 
 fn Book.advance(edit self, id: Str) {
-  var reservation = copy @reservations[id]
-  if reservation.status is not :pending { return }
-  if reservation.offer is some(offer) and offer.deadline < @today {
-    reservation.close_offer(:lapsed, @today)
+  if @reservations[id].status is not :pending { return }
+  if @reservations[id].offer is some(offer) and offer.deadline < @today {
+    @reservations[id].close_offer(:lapsed, @today)
   }
 
-  match @next_step(reservation) {
-    :expire => reservation.finish(:expired, @today)
-    :lose => reservation.finish(:lost, @today)
-    :wait => reservation.close_offer(:withdrawn, @today)
-    :offer(right_id) => reservation.offer_to(right_id, @rights[right_id], @today)
-    :confirm => {
-      reservation.finish(:firm, @today)
-      @occupancies[id] = Occupancy { tenant: reservation.tenant, space: reservation.space }
-    }
+  match @next_step(@reservations[id]) {
+    :expire => @finish(id, :expired)
+    :lose => @finish(id, :lost)
+    :wait => @reservations[id].close_offer(:withdrawn, @today)
+    :offer(right_id) => @reservations[id].offer_to(right_id, @rights[right_id], @today)
+    :confirm => @finish(id, :firm)
+  }
+}
+
+fn Book.finish(edit self, id: Str, status: Status) {
+  edit reservation = @reservations[id]
+  reservation.close_offer(:withdrawn, @today)
+  reservation.status = status
+  if status is :firm {
+    @occupancies[id] = Occupancy { tenant: reservation.tenant, space: reservation.space }
   }
 
-  @reservations[id] = reservation
+  // A notice that comes to nothing doesn't use up its right.
+  if reservation.exercises is some(right_id) and @rights[right_id].standing is :noticed {
+    @rights[right_id].standing = if status is :firm { :exercised } else { :held }
+  }
 }
 
 // No tenant is made an offer for a reservation that couldn't go ahead if they declined.
 fn Book.next_step(self, reservation: Reservation) -> Step {
   if reservation.space.last_day < @today { return :expire }
   if @is_occupied(reservation.space) {
-    return if @is_fully_occupied(reservation.space) { :lose } else { :wait }
+    // A notice is for all of its space or none, but an agent may settle for what's left.
+    is_lost = reservation.exercises is not none or @is_fully_occupied(reservation.space)
+    return if is_lost { :lose } else { :wait }
   }
 
   if @reservations.any((_, other) => reservation.is_behind(other)) { return :wait }

@@ -1,0 +1,47 @@
+// How tenants take the space that they have a right to. `new_id` is for the reservation or the
+// occupancy that this makes.
+part of book
+
+// Gives notice to renew or expand. The notice is a reservation with the right's rank, so it goes
+// ahead of every agent's request, and still has to clear any senior right.
+pub fn Book.exercise(edit self, new_id: Str, right_id: Str, manager: Str) {
+  require not @reservations.has(new_id)
+
+  right = @rights.get(right_id) else fail Refusal.not_found
+  if right.kind is :first_offer(_) { fail Refusal.needs_offer }
+  if right.notice_refusal(@today) is some(refusal) { fail refusal }
+  if @is_occupied(right.space) { fail Refusal.occupied }
+  for _, edit reservation in @reservations {
+    if reservation.offer?.right == right_id { reservation.close_offer(:accepted, @today) }
+  }
+
+  @reservations[new_id] = Reservation {
+    tenant: right.tenant,
+    space: right.space,
+    rank: right.rank(right_id),
+    requested_by: manager,
+    exercises: right_id,
+  }
+
+  @rights[right_id].standing = :noticed
+  @settle()
+}
+
+// Accepts the reservation's open offer. For a renewal or an expansion, that's giving notice. With a
+// right of first offer, the tenant gets just the offered space, and keeps their right to the rest.
+// They get it at once, since every senior right has had its turn.
+pub fn Book.accept(edit self, new_id: Str, id: Str, right_id: Str, manager: Str) {
+  require not @reservations.has(new_id)
+
+  var reservation = copy (@reservations.get(id) else fail Refusal.no_offer)
+  offer = reservation.offer else fail Refusal.no_offer
+  if offer.right != right_id or offer.deadline < @today { fail Refusal.no_offer }
+  right = @rights[right_id]
+  if right.kind is not :first_offer(_) { return @exercise(new_id, right_id, manager) }
+  if right.notice_refusal(@today) is some(refusal) { fail refusal }
+  if @is_occupied(offer.space) { fail Refusal.occupied }
+  @occupancies[new_id] = Occupancy { tenant: right.tenant, space: offer.space }
+  reservation.close_offer(:accepted, @today)
+  @reservations[id] = reservation
+  @settle()
+}
