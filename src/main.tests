@@ -1,9 +1,11 @@
 // These tests run the real server on a simulated network, disk and clock. Each begins on
 // 2027-03-01, just after 09:00 UTC.
+import json
 import server/access_test { Customer }
 import server/request_search
 import server/scenarios { anonymous }
 import ./clients { Office, lease, open_office, option, person, sign_up }
+import ./leasing/samples { space }
 
 fn with_server(scene: fn()) { scenarios.run(main, scene) }
 
@@ -56,7 +58,9 @@ fn set_up_customer(name: Str) -> Customer {
   _ = office.add("occupancies", lease("{name} co", "A", 1, 99))
   _ = office.add("options", option("{name} co", "renewal", "A"))
   _ = office.add("options", option("{name} co", "first_offer", "BC").put("response_days", 2))
-  for suites in ["AB", "B", "C"] { _ = office.reserve(suites) }
+  narrower = json.encode(space("AB", 100, 150))
+  expect agent.post("{office.reserve("AB")}/narrow", narrower).status() == 200
+  for suites in ["B", "C"] { _ = office.reserve(suites) }
   expansion = office.add("options", option("{name} co", "expansion", "C"))
   expect manager.post("{path}/options/{expansion}/exercise", "").status() == 201
   Customer {

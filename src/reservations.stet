@@ -16,6 +16,7 @@ pub fn add_routes(edit router: http.Router<Text>) {
   router.write("POST /properties/:property/reservations", create)
   router.read("GET /properties/:property/reservations/:id", show)
   router.write("POST /properties/:property/reservations/:id/withdraw", withdraw)
+  router.write("POST /properties/:property/reservations/:id/narrow", narrow)
 }
 
 data NewReservation is Json { tenant: Name, space: Flat<Space> }
@@ -101,6 +102,22 @@ fn withdraw(caller: SignedIn<Text>, request: Request, property: Str, id: Str) ->
     viewer = access.colleague(state, tx.user_id, property)
     _ = state.records.reservation(viewer, id)  // This fails unless the viewer may handle it.
     after = state.change_book(viewer, tx, book => book.withdraw(id))
+    http.json_of(200, view(id, after.reservations[id]))
+  })
+}
+
+fn narrow(
+  caller: SignedIn<Text>,
+  request: Request,
+  property: Str,
+  id: Str,
+  space: Space,
+) -> Response {
+  database.write(request, caller, (state, tx) => {
+    viewer = access.colleague(state, tx.user_id, property)
+    _ = state.records.reservation(viewer, id)  // This fails unless the viewer may handle it.
+    suites.check_listed(state, viewer, space)
+    after = state.change_book(viewer, tx, book => book.narrow(id, space))
     http.json_of(200, view(id, after.reservations[id]))
   })
 }

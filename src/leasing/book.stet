@@ -94,6 +94,24 @@ pub fn Book.withdraw(edit self, id: Str) {
   @settle()
 }
 
+// Lets an agent settle for part of their request. It keeps its rank, and the waivers that it has.
+pub fn Book.narrow(edit self, id: Str, take space: Space) {
+  reservation = @reservations.get(id) else fail Refusal.not_pending
+  if reservation.status is not :pending { fail Refusal.not_pending }
+  if reservation.exercises is not none { fail Refusal.all_or_none }
+  if not reservation.space.contains(space) { fail Refusal.not_narrower }
+  if space.last_day < @today { fail Refusal.in_the_past }
+  if @is_occupied(space) { fail Refusal.occupied }
+
+  // A tenant who is now offered less gets a new offer, and all of their time to answer it.
+  if reservation.offer is some(offer) and not space.contains(offer.space) {
+    @reservations[id].close_offer(:withdrawn, @today)
+  }
+
+  @reservations[id].space = space
+  @settle()
+}
+
 // A right of first offer is waived for this reservation alone. A renewal or an expansion is for all
 // of its space or none, so giving up part of it waives it for good.
 pub fn Book.decline(edit self, id: Str, right_id: Str) {

@@ -172,3 +172,24 @@ test "accepting a first offer takes just the offered space" {
   book.go_to(14)
   expect book.accept("4", "3", "first", "ann") fails :no_offer
 }
+
+test "narrowing keeps the waivers so far, and restarts an offer only if it shrinks" {
+  var book = Book(day(1))
+  book.record_right("senior", right(:first_offer(5), space("A", 100, 200), granted: -2))
+  book.record_right("junior", right(:first_offer(5), space("BC", 100, 200), granted: -1))
+  book.ask("1", space("ABCD", 100, 200))
+  book.decline("1", "senior")
+  book.go_to(3)
+  book.narrow("1", space("ABC", 100, 200))
+  expect book.offered("1") == ("junior", day(6))
+  book.narrow("1", space("AB", 100, 200))
+  expect book.offered("1") == ("junior", day(8))
+  expect book.narrow("1", each(space("AC", 100, 200), space("A", 100, 201))) fails :not_narrower
+  book.narrow("1", space("A", 100, 200))
+  expect book.status("1") == "firm"
+}
+
+test "a tenant's notice can't be narrowed" {
+  var book = book_with_junior_notice()
+  expect book.narrow("2", space("B", 100, 200)) fails :all_or_none
+}

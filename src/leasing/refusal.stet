@@ -10,4 +10,6 @@ pub table Refusal | status: u16 | reason: Literal {
   needs_offer     | 409         | "a right of first offer is used by accepting an offer"
   too_early       | 409         | "the option's dates for notice haven't begun"
   notice_pending  | 409         | "notice has been given, and its reservation is pending"
+  all_or_none     | 409         | "a tenant's notice is for all of the option's space"
+  not_narrower    | 409         | "the new space has to be within the old one"
 }

@@ -30,6 +30,9 @@ pub Rank is Ordered
 
 pub fn Rank.of_request(id: Str) -> Rank { Rank { day: Int.max_value(), id } }
 
+// The rank of a request that hasn't been made yet. Ids are hex digits, which sort before a tilde.
+pub fn Rank.last() -> Rank { Rank.of_request("~") }
+
 pub fn Right.rank(self, id: Str) -> Rank { Rank { day: @granted_on.day_number(), id } }
 
 // A live right ties up its space, even before its dates for notice have begun.

@@ -1,6 +1,7 @@
 // Space is what's occupied, claimed and requested: some suites, for a run of days.
 import json { Json }
 import time { Date }
+import ./days { Days }
 
 // Both the first and the last day are included.
 pub data Space { suites: Set<Text>, first_day: Date, last_day: Date }
@@ -48,3 +49,5 @@ pub fn Space.shared_with(self, other: Space) -> Space? {
 pub fn Space.suite_days(self) -> Int {
   @suites.size * (time.days_between(@first_day, @last_day) + 1)
 }
+
+pub fn Space.days(self) -> Days { Days { first_day: @first_day, last_day: @last_day } }

@@ -1,0 +1,153 @@
+// What can be promised now, and when the rest could become clear. A report names no tenants, so
+// that agents may see it.
+import format { Flat }
+import json { Json }
+import time { Date }
+import ./book { Book }
+import ./days { Days, gaps }
+import ./reservation { Offer, Reservation }
+import ./right { Rank, Right }
+import ./space { Space }
+
+// Each `clear_on` supposes that no tenant answers, and that nothing else changes. It's today for
+// what's already clear, and none for what won't clear by waiting before the term is over.
+pub data Report { clear_on: Date?, suites: List<SuiteReport>, obstacles: List<Obstacle> }
+pub Report is Json { writes_null = true }
+
+pub data SuiteReport {
+  suite: Text,
+  promisable: List<Days>,
+  clear_on: Date?,
+  clear_alone_on: Date?,  // If the request were narrowed to this suite today.
+}
+
+pub SuiteReport is Json { writes_null = true }
+
+pub type ObstacleKind = occupancy | reservation | option
+
+// `space` has the requested suites that it's about, and all of its own days.
+pub data Obstacle { kind: ObstacleKind, id: Text, space: Flat<Space>, clear_on: Date? = none }
+pub Obstacle is Json { writes_null = true }
+
+// The report that a request for `space` would get if it were made now.
+pub fn on_inquiry(book: Book, space: Space) -> Report {
+  on_pending(book, Reservation { tenant: "", space, rank: Rank.last(), requested_by: "" })
+}
+
+pub fn on_pending(book: Book, wanted: Reservation) -> Report {
+  var obstacles = occupants_and_rivals(book, wanted)
+  is_waiting = not obstacles.is_empty()
+  queue = rights_to_clear(book, wanted)
+  var turns = Turns { today: book.today, offer: wanted.offer }
+  for (id, right) in queue {
+    // A request that's waiting opens no offers, so a right can only expire.
+    held_until = if is_waiting { right.notice_until } else { turns.take_turn(id, right) }
+    clear_on = day_after(held_until, book.today, wanted.space)
+    obstacles.push(Obstacle { ..obstacle(:option, id, right.space, wanted.space), clear_on })
+  }
+
+  suites = wanted.space.suites.keys().sorted().map(suite => {
+    in_way = obstacles.filter_map(found => {
+      if found.space.value.suites.has(suite) {
+        (found.kind, found.space.value.days(), found.clear_on)
+      } else {
+        none
+      }
+    })
+
+    only_rights = in_way.all(((kind, _, _)) => kind is :option)
+    SuiteReport {
+      suite,
+      promisable: gaps(wanted.space.days(), in_way.map(((_, days, _)) => days)),
+      clear_on: latest(book.today, in_way.map(((_, _, clear_on)) => clear_on)),
+      clear_alone_on: if only_rights {
+        clear_alone_on(book.today, wanted, queue, suite)
+      } else {
+        none
+      },
+    }
+  })
+
+  Report { clear_on: latest(book.today, obstacles.map(found => found.clear_on)), suites, obstacles }
+}
+
+fn obstacle(kind: ObstacleKind, id: Str, space: Space, wanted: Space) -> Obstacle {
+  Obstacle {
+    kind,
+    id,
+    space: Flat(Space { ..space, suites: space.suites.intersection(wanted.suites) }),
+  }
+}
+
+fn occupants_and_rivals(book: Book, wanted: Reservation) -> List<Obstacle> {
+  var found = List<Obstacle>()
+  for id, occupancy in book.occupancies {
+    if occupancy.space.overlaps(wanted.space) {
+      found.push(obstacle(:occupancy, id, occupancy.space, wanted.space))
+    }
+  }
+
+  for id, other in book.reservations {
+    if wanted.is_behind(other) {
+      found.push(obstacle(:reservation, id, other.space, wanted.space))
+    }
+  }
+
+  found
+}
+
+// The most senior is first.
+fn rights_to_clear(book: Book, wanted: Reservation) -> List<(Text, Right)> {
+  var queue = List<(Text, Right)>()
+  for id, right in book.rights {
+    if wanted.must_clear(id, right, book.today) { queue.push((id, right)) }
+  }
+
+  queue.sort_by(((id, right)) => right.rank(id))
+  queue
+}
+
+// Plays out a queue of offers that nobody answers.
+type Turns { today: Date, offer: Offer?, busy_until: Date? = none }
+
+// Returns the last day on which this right is in the way.
+fn Turns.take_turn(edit self, id: Str, right: Right) -> Date {
+  if @busy_until is some(busy) and busy >= right.notice_until { return right.notice_until }
+  opens = match @busy_until {
+    some(busy) => max(@today, busy.plus_days(1) else panic("it's before notice_until"))
+    none => @today
+  }
+
+  deadline = if @offer is some(open) and open.right == id {
+    open.deadline
+  } else {
+    right.deadline(opens)
+  }
+
+  @busy_until = deadline
+  deadline
+}
+
+fn clear_alone_on(today: Date, wanted: Reservation, queue: [(Text, Right)], suite: Str) -> Date? {
+  // Narrowing restarts an offer that's about other suites too.
+  keeps_offer = wanted.offer is some(open) and open.space.suites.all(name => name == suite)
+  var turns = Turns { today, offer: if keeps_offer { wanted.offer } else { none } }
+  for (id, right) in queue {
+    if right.space.suites.has(suite) { _ = turns.take_turn(id, right) }
+  }
+
+  day_after(turns.busy_until else return today, today, wanted.space)
+}
+
+// The day on which something that's held until `held_until` is clear, if that's in time.
+fn day_after(held_until: Date, today: Date, wanted: Space) -> Date? {
+  if held_until >= wanted.last_day { return none }
+  max(today, held_until.plus_days(1) else panic("the term ends later"))
+}
+
+// None stands for never, so it's later than any day.
+fn latest(today: Date, days: [Date?]) -> Date? {
+  var found = today
+  for day in days { found = max(found, try day) }
+  found
+}
