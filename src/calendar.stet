@@ -6,11 +6,11 @@ import zone { Zone }
 pub type TimeZone = Text where tzdata.load(it) is not none, "must be an IANA time zone"
 
 // What day it is at a property.
-pub type Now { pub readonly today: Date, local: Zone }
+pub type Now { pub readonly moment: Moment, pub readonly today: Date, local: Zone }
 
 pub fn Now.new(moment: Moment, time_zone: TimeZone) -> Now {
   local = tzdata.load(time_zone) else panic("a TimeZone can be loaded")
-  Now { today: local.to_local(moment).date, local }
+  Now { moment, today: local.to_local(moment).date, local }
 }
 
 // The moment at which `day` is over at the property, or none for the calendar's last day.

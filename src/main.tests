@@ -63,6 +63,8 @@ fn set_up_customer(name: Str) -> Customer {
   for suites in ["B", "C"] { _ = office.reserve(suites) }
   expansion = office.add("options", option("{name} co", "expansion", "C"))
   expect manager.post("{path}/options/{expansion}/exercise", "").status() == 201
+  expect agent.get("{path}/availability?suite=A&first_day=2027-03-09&last_day=2027-09-01").status()
+    == 200
   Customer {
     people: [manager, agent],
     leavers: [(spare, manager.new_request("DELETE", "{path}/people/{spare_id}", ""))],

@@ -62,7 +62,7 @@ fn decline(
     viewer = access.manager(state, tx.user_id, property)
     _ = state.records.reservation(viewer, id)  // This fails unless there's such a reservation.
     after = state.change_book(viewer, tx, book => book.decline(id, option))
-    http.json_of(200, reservations.view(id, after.reservations[id]))
+    http.json_of(200, reservations.view(id, after.reservations[id], after))
   })
 }
 
@@ -78,6 +78,6 @@ fn accept(
     _ = state.records.reservation(viewer, id)  // This fails unless there's such a reservation.
     new_id = tx.new_id()
     after = state.change_book(viewer, tx, book => book.accept(new_id, id, option, viewer.member))
-    http.json_of(200, reservations.view(id, after.reservations[id]))
+    http.json_of(200, reservations.view(id, after.reservations[id], after))
   })
 }

@@ -126,6 +126,6 @@ fn exercise(caller: SignedIn<Text>, request: Request, property: Str, id: Str) ->
     viewer = access.manager(state, tx.user_id, property)
     new_id = tx.new_id()
     after = state.change_book(viewer, tx, book => book.exercise(new_id, id, viewer.member))
-    Created(reservations.view(new_id, after.reservations[new_id])).respond()
+    Created(reservations.view(new_id, after.reservations[new_id], after)).respond()
   })
 }

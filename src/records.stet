@@ -3,6 +3,7 @@
 part records_rules
 
 import error
+import time { Date }
 import server/saved_state { Tx }
 import server/store
 import ./access { Viewer }
@@ -10,7 +11,7 @@ import ./calendar { Now }
 import ./leasing/book { Book, Occupancy }
 import ./leasing/refusal { Refusal }
 import ./leasing/reservation { Offer, Reservation }
-import ./leasing/right { Right }
+import ./leasing/right { Rank, Right }
 import ./paging { Page, Wanted }
 
 // The property's id, and the row's.
@@ -98,6 +99,8 @@ pub fn Records.reservation(self, viewer: Viewer, id: Str) -> Reservation {
   found
 }
 
+pub fn Records.book(self, viewer: Viewer, now: Now) -> Book { @load(viewer.property, now) }
+
 // Runs `action` on the property's Book, saves the rows that it changed, and returns the new Book.
 pub fn Records.change(
   edit self,
@@ -105,9 +108,13 @@ pub fn Records.change(
   now: Now,
   action: fn(edit Book) fails Refusal,
 ) -> Book {
+  // The job that acts on a deadline may be late.
+  if @alarms.get(viewer.property) is some(alarm) and alarm.at <= now.moment {
+    @catch_up(viewer.property, now)
+  }
+
   before = @load(viewer.property, now)
   var after = copy before
-  after.settle()  // A deadline may have passed since the last change.
   action(edit after) catch refusal {
     fail error.new(refusal.status, "{refusal.reason}", code: "{refusal}")
   }

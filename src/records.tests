@@ -1,11 +1,13 @@
 // These tests break each stored rule on purpose. The routes never do, so nothing else would notice
 // if a rule were weakened.
-import ./leasing/samples { day, space }
+import ./leasing/samples { day, right, space }
+import ./access
+import ./state { State }
 
 fn is_allowed(before: Records, make_edit: fn(edit Records)) -> Bool {
   var after = copy before, tx = saved_state.fake_tx("ann", day(1).start_of_day())
   make_edit(edit after)
-  after.check_rules(before, edit tx)
+  after.check_rules(before, edit tx, _ => day(1))
   tx.broken_rule is none
 }
 
@@ -15,4 +17,57 @@ test "the store refuses a second occupant, but only in the same property" {
   second = Occupancy { tenant: "bolt", space: space("B", 10, 20) }
   expect not is_allowed(before, after => after.occupancies.put(("tower", "2"), second))
   expect is_allowed(before, after => after.occupancies.put(("annex", "2"), second))
+}
+
+fn at(number: Int) -> Now { Now(day(number).start_of_day(), "UTC") }
+
+// Request 1 is for suite A, and has an offer open to the right "senior" until day 6.
+fn with_open_offer() -> (Records, Viewer) {
+  var state = State {}, records = Records {}
+  state.people.put(("tower", "ann"), :manager)
+  viewer = access.manager(state, "ann", "tower")
+  _ = records.change(viewer, at(1), book => {
+    book.record_right("senior", right(:first_offer(5), space("A", 100, 200), granted: -2))
+    book.request("1", "newco", space("A", 100, 200), "ann")
+  })
+
+  (records, viewer)
+}
+
+test "a change that comes before the job sees that a deadline has passed" {
+  (pending, viewer) = with_open_offer()
+  var records = copy pending
+  _ = records.change(viewer, at(7), book => book.remove_occupancy("1"))
+  expect records.reservation(viewer, "1").status is :withdrawn
+}
+
+fn Records.force_firm(edit self) {
+  _ = @reservations.update(("tower", "1"), reservation => {
+    reservation.offer = none
+    reservation.status = :firm
+  })
+}
+
+test "the store refuses a firm reservation until the right is waived" {
+  (before, _) = with_open_offer()
+  expect not is_allowed(before, after => after.force_firm())
+  expect is_allowed(before, after => {
+    _ = after.rights.update(("tower", "senior"), senior => { senior.standing = :waived })
+    after.force_firm()
+  })
+}
+
+test "the store refuses an offer that skips a senior right" {
+  (before, _) = with_open_offer()
+  granted = each(-3, -1)
+  other = right(:renewal, space("A", 100, 200), granted: granted)
+  is_offered = is_allowed(before, after => {
+    after.rights.put(("tower", "other"), other)
+    _ = after.reservations.update(
+      ("tower", "1"),
+      waiting => waiting.offer_to("other", other, day(1)),
+    )
+  })
+
+  expect is_offered == (granted == -3)
 }

@@ -2,7 +2,8 @@
 // after every change, so they also cover the loading and saving.
 part of records
 
-pub fn Records.check_rules(self, before: Records, edit tx: Tx) {
+// `today_at` gives the date at a property.
+pub fn Records.check_rules(self, before: Records, edit tx: Tx, today_at: fn(Str) -> Date) {
   single_occupants = @occupancies.all_changes(before.occupancies, (key, _, row) => {
     added = row else return true
     @occupancies.all().under(key.0).all(other => {
@@ -11,4 +12,44 @@ pub fn Records.check_rules(self, before: Records, edit tx: Tx) {
   })
 
   tx.guard_rule("no suite has two occupants on any day", single_occupants)
+
+  firm_when_clear = @reservations.all_changes(before.reservations, ((property, _), was, row) => {
+    reservation = row else return true
+    if reservation.status is not :firm or was?.status is some(:firm) { return true }
+
+    // A change that's late may make a reservation firm, and only then record a new right.
+    in_way = @rights_in_way(property, reservation, today_at(property))
+    not in_way.any(rank => before.rights.has((property, rank.id)))
+  })
+
+  tx.guard_rule("a reservation becomes firm only when no right is in its way", firm_when_clear)
+
+  senior_first = @reservations.all_changes(before.reservations, ((property, _), _, row) => {
+    reservation = row else return true
+    offer = reservation.offer else return true
+    @rights_in_way(property, reservation, today_at(property)).min()?.id == offer.right
+  })
+
+  tx.guard_rule("an open offer is to the most senior right in the way", senior_first)
+}
+
+// This doesn't call `must_clear`, so that a slip there isn't repeated here.
+fn Records.rights_in_way(self, property: Str, reservation: Reservation, today: Date) -> List<Rank> {
+  var found = List<Rank>()
+  for row in @rights.all().under(property) {
+    (id, right) = (row.key().1, row.value())
+    if right.standing is :waived | :exercised or right.notice_until < today { continue }
+    if right.rank(id) >= reservation.rank or not right.space.overlaps(reservation.space) {
+      continue
+    }
+
+    if reservation.closed_offers.get(id) is some(closed) {
+      if closed.outcome is :declined { continue }
+      if closed.outcome is :lapsed and closed.deadline < closed.closed_on { continue }
+    }
+
+    found.push(right.rank(id))
+  }
+
+  found
 }

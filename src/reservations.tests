@@ -1,6 +1,7 @@
 import tasks
 import server/scenarios { kill, start }
 import ./clients { lease, open_office, option, person, sign_up }
+import ./leasing/samples { day, space }
 import ./main
 
 test "a reservation is firm once the right in its way is waived" with scenarios {
@@ -50,5 +51,32 @@ test "when several requests race for a free suite, one gets it" with scenarios {
     }))
 
     expect statuses.sorted() == [201, 409, 409]
+  })
+}
+
+test "an inquiry, a refusal and a reservation each say what can be promised" with scenarios {
+  scenarios.run(main.main, () => {
+    office = open_office()
+    _ = office.add("occupancies", lease("acme", "A", 1, 120))
+    _ = office.add("options", option("acme", "first_offer", "B").put("response_days", 5))
+    availability = "{office.path}/availability?suite=A&suite=B&suite=C"
+    inquiry = office.agent.get("{availability}&first_day={day(100)}&last_day={day(200)}")
+    expect inquiry.text_at("suites.0.promisable.0.first_day") == "{day(121)}"
+    expect inquiry.text_at("suites.1.clear_alone_on") == "{day(7)}"
+    expect inquiry.text_at("suites.2.clear_on") == "{day(1)}"
+    expect not inquiry.contains("acme")
+    expect office.agent.get("{availability}&first_day={day(2)}&last_day={day(1)}").status() == 400
+    expect office.agent.get("{availability}&first_day={day(0)}&last_day={day(1)}").status() == 400
+
+    refused =
+      office.agent.post("{office.path}/reservations", lease("newco", "ABC", 100, 200).finish())
+    expect refused.status() == 409 and refused.text_at("error") == "occupied"
+    expect refused.json_at("report") == inquiry.body
+    expect office.manager.get("{office.path}/offers").int_at("items.size") == 0
+
+    path = office.reserve("BC")
+    expect office.agent.get(path).text_at("report.clear_on") == "{day(7)}"
+    narrowed = office.agent.post("{path}/narrow", json.encode(space("C", 100, 200)))
+    expect narrowed.text_at("status") == "firm" and narrowed.json_at("report") == "null"
   })
 }

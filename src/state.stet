@@ -53,7 +53,12 @@ pub State is saved_state.Stored {
     })
 
     tx.guard_rule("a property has a manager", has_manager, message: "A property needs a manager.")
-    after.records.check_rules(before.records, edit tx)
+    now = tx.now
+    after.records.check_rules(
+      before.records,
+      edit tx,
+      property => after.time_at(property, now).today,
+    )
   }
 }
 
@@ -61,6 +66,10 @@ pub const database = saved_state.Database<State>.new()
 
 pub fn State.time_at(self, property: Str, moment: Moment) -> Now {
   Now(moment, (@properties.get(property) else panic("a property is never removed")).time_zone)
+}
+
+pub fn State.book(self, viewer: Viewer, moment: Moment) -> Book {
+  @records.book(viewer, @time_at(viewer.property, moment))
 }
 
 // Runs `action` on the Book of the viewer's property, and returns the new Book.

@@ -4,7 +4,7 @@ pub table Refusal | status: u16 | reason: Literal {
   occupied        | 409         | "some of that space is occupied"
   not_in_term     | 409         | "that day isn't in the term"
   option_ended    | 409         | "the option has expired, or been waived or exercised"
-  in_the_past     | 409         | "the term can't begin before today"
+  in_the_past     | 409         | "that term is in the past, or has begun"
   not_pending     | 409         | "the reservation is no longer pending"
   no_offer        | 409         | "that option has no open offer for this reservation"
   needs_offer     | 409         | "a right of first offer is used by accepting an offer"
