@@ -1,0 +1,201 @@
+// Plays random histories in a small, crowded building. After each step, it checks the rules by
+// looking at every suite on every day, and shares no logic with the code.
+import random { Rng }
+import time { Date }
+import ./book { Book, Occupancy }
+import ./report
+import ./reservation { Reservation }
+import ./right as rights { Kind }
+import ./samples { day, right, space }
+import ./space as spaces { Space }
+
+type Cell = (Text, Date)
+
+fn cells(area: Space) -> Set<Cell> {
+  Set.of(area.suites.keys().flat_map(suite => {
+    area.first_day.through(area.last_day).map(date => (suite, date))
+  }))
+}
+
+fn meet(a: Space, b: Space) -> Bool { cells(a).has_any(cells(b)) }
+
+fn next_day(book: Book) -> Book {
+  tomorrow = book.today.plus_days(1) else panic("it's 2027")
+  var later = Book(tomorrow, book.occupancies, book.rights, book.reservations)
+  later.settle()
+  later
+}
+
+// `passes` has a reservation's id and a right's, for each offer that was declined or ran out.
+type History { book: Book, rng: Rng, passes: Set<(Text, Text)> = Set(), steps: Int = 0 }
+
+fn History.pick(edit self, ids: [Text]) -> Text { copy (@rng.choice(ids) else "none") }
+
+fn History.any_space(edit self) -> Space {
+  first = 8 + @rng.below(12)
+  space(@pick(["A", "B", "C", "AB", "BC", "ABC"]), first, first + @rng.below(8))
+}
+
+// Returns false if the step was a manager's new record, which may take space that was promisable.
+fn History.step(edit self) -> Bool {
+  @steps += 1
+  id = @steps.zero_pad(3)  // Later ids sort later, as the server's do.
+  pending = @pick(@book.reservations.filter_map((key, it) => if it.status is :pending {
+    key
+  } else {
+    none
+  }))
+
+  offered = @book.reservations.get(pending)?.offer?.right else "none"
+  some_right = @pick(@book.rights.keys())
+  area = @any_space()
+  choice = if @steps <= 5 { 0 } else { @rng.below(22) }
+  {
+    match choice {
+      0 | 1 => {
+        kinds: List<Kind> = [:renewal, :expansion, :first_offer(1), :first_offer(3)]
+        from = @rng.below(6)
+        notice = (from, from + @rng.below(14))
+        @book.record_right(id, right(kinds[@rng.below(4)], area, notice, granted: -@rng.below(3)))
+      }
+      2 => @book.record_occupancy(id, Occupancy { tenant: "acme", space: area })
+      3 => @book.remove_occupancy(@pick(@book.occupancies.keys()))
+      4 => @book.end_occupancy(@pick(@book.occupancies.keys()), area.first_day)
+      5 => @book.waive(some_right)
+      6 => @book.withdraw(pending)
+      7 => @book.narrow(pending, @book.reservations.get(pending)?.space.shared_with(area) else area)
+      8 | 9 => @book.exercise(id, some_right, "ann")
+      10 => @book.accept(id, pending, offered, "ann")
+      11 | 12 => {
+        @book.decline(pending, offered)
+        @passes.add((pending, offered))
+      }
+      13..=16 => @book.request(id, "newco", area, "agent")
+      else => {
+        for key, reservation in @book.reservations {
+          if reservation.offer is some(offer) and offer.deadline == @book.today {
+            @passes.add((key, offer.right))
+          }
+        }
+
+        @book = next_day(@book)
+      }
+    }
+  } catch _ {}  // A refused step has to keep the rules too.
+
+  choice > 2
+}
+
+// Rights go by the day of their grant and then their id, and agents' requests follow by id.
+fn History.place_of(self, id: Str) -> (Date, Text) {
+  holder = @book.reservations.get(id)?.exercises else id
+  (@book.rights.get(holder)?.granted_on else day(9999), holder)
+}
+
+// The ids of the rights that the reservation still has to clear, most senior first.
+fn History.rights_in_way(self, id: Str) -> List<Text> {
+  found = @book.rights.filter_map<Text>((key, it) => {
+    if it.standing is :waived | :exercised or it.notice_until < @book.today { return none }
+    if @passes.has((id, key)) or @place_of(key) >= @place_of(id) { return none }
+    if meet(it.space, @book.reservations[id].space) { key } else { none }
+  })
+
+  found.sorted_by(key => @place_of(key))
+}
+
+// The cells that are occupied, or wanted by a reservation that's ahead of this one.
+fn History.taken_from(self, id: Str) -> Set<Cell> {
+  var taken = Set<Cell>()
+  for _, occupancy in @book.occupancies { taken.add_all(cells(occupancy.space)) }
+  for key, other in @book.reservations {
+    if other.status is :pending and @place_of(key) < @place_of(id) {
+      taken.add_all(cells(other.space))
+    }
+  }
+
+  taken
+}
+
+fn promisable(book: Book, id: Str) -> Set<Cell> {
+  Set.of(report.on_pending(book, book.reservations[id]).suites.flat_map(it => {
+    it.promisable.flat_map(run => run.first_day.through(run.last_day)).map(date => (it.suite, date))
+  }))
+}
+
+fn History.check_rules(self, before: Book) {
+  var occupied = Set<Cell>()
+  for _, occupancy in @book.occupancies {
+    expect not occupied.has_any(cells(occupancy.space))
+    occupied.add_all(cells(occupancy.space))
+  }
+
+  for id, reservation in @book.reservations {
+    if before.reservations.get(id) is some(was) and was.status is not :pending {
+      expect reservation == was
+      continue
+    }
+
+    in_way = @rights_in_way(id)
+    if reservation.status is :firm {
+      expect in_way.is_empty() and @book.occupancies[id].space == reservation.space
+    }
+
+    // An offer is open just when it's needed, so no reservation is left pending for nothing.
+    is_free = not @taken_from(id).has_any(cells(reservation.space))
+    if reservation.status is :pending and is_free {
+      expect not in_way.is_empty() and reservation.offer?.right == in_way[0]
+    } else {
+      expect reservation.offer is none
+    }
+  }
+}
+
+fn History.check_promises(self, before: Book, keeps_promises: Bool) {
+  for id, reservation in @book.reservations {
+    if reservation.status is :pending {
+      var free = cells(reservation.space).difference(@taken_from(id))
+      for key in @rights_in_way(id) { free = free.difference(cells(@book.rights[key].space)) }
+      expect promisable(@book, id) == free
+    }
+
+    // Nothing that a tenant or another agent does can take what was promisable.
+    was_pending = before.reservations.get(id)?.status is some(:pending)
+    if keeps_promises and was_pending and reservation.exercises is none {
+      promised = promisable(before, id).intersection(cells(reservation.space))
+      if reservation.status is :pending { expect promisable(@book, id).has_all(promised) }
+      if reservation.status is :lost { expect promised.is_empty() }
+    }
+  }
+}
+
+// The day on which the reservation becomes firm if nobody does anything.
+fn firm_on(take book: Book, id: Str) -> Date? {
+  while book.reservations[id].status is :pending { book = next_day(book) }
+  if book.reservations[id].status is :firm { book.today } else { none }
+}
+
+fn check_forecasts(book: Book, id: Str, reservation: Reservation) {
+  forecast = report.on_pending(book, reservation)
+  if reservation.offer is not none { expect forecast.clear_on == firm_on(book, id) }
+  if reservation.exercises is not none { return }
+  for suite in forecast.suites {
+    if suite.clear_alone_on is none { continue }
+    var narrowed = copy book
+    narrowed.narrow(id, Space { ..reservation.space, suites: Set.of([suite.suite]) })
+    expect suite.clear_alone_on == firm_on(narrowed, id)
+  }
+}
+
+test "every history keeps the rules, and its reports come true" (seed: u64) {
+  set_time_limit(5m)
+  var history = History { book: Book(day(1)), rng: random.new(seed) }
+  for _ in 0..50 {
+    before = copy history.book
+    keeps_promises = history.step()
+    history.check_rules(before)
+    history.check_promises(before, keeps_promises)
+    for id, reservation in history.book.reservations {
+      if reservation.status is :pending { check_forecasts(history.book, id, reservation) }
+    }
+  }
+}
