@@ -1,9 +1,10 @@
 // These tests run the real server on a simulated network, disk and clock. Each begins on
 // 2027-03-01, just after 09:00 UTC.
 import json
+import tasks
 import server/access_test { Customer }
 import server/request_search
-import server/scenarios { anonymous }
+import server/scenarios { Reply, anonymous }
 import ./clients { Office, lease, open_office, option, person, sign_up }
 import ./leasing/samples { space }
 
@@ -91,4 +92,30 @@ test "each route keeps customers apart" with scenarios {
 test "no sequence of requests breaks a rule" (seed: request_search.Seed) with scenarios {
   set_time_limit(5m)
   request_search.run(with_server, seed, set_up_customer)
+}
+
+fn request_suite(office: Office, i: Int) -> Reply {
+  body = lease("newco", ["A", "B", "C"][i], 100, 200).finish()
+  office.agent.with_header("idempotency-key", "key-{i}").post("{office.path}/reservations", body)
+}
+
+// This runs many times, each with a crash, a power loss or a disk fault at a different point.
+test "whatever fails, an acknowledged reservation is kept and a retry doesn't repeat it"
+    with scenarios {
+  set_time_limit(5m)
+  with_server(() => {
+    office = open_office()
+    _ = office.add("options", option("acme", "renewal", "A"))
+    replies = simulate(() => tasks.map_index(3, i => request_suite(office, i)))
+    saved = office.agent.get("{office.path}/reservations")
+    for reply in replies {
+      if reply.end is :status(201) { expect saved.contains(reply.text_at("id")) }
+    }
+
+    statuses = tasks.map_index(3, i => request_suite(office, i).text_at("status"))
+    expect statuses == ["pending", "firm", "firm"]
+    expect office.agent.get("{office.path}/reservations").int_at("items.size") == 3
+    expect office.manager.get("{office.path}/occupancies").int_at("items.size") == 2
+    expect office.manager.get("{office.path}/offers").int_at("items.size") == 1
+  })
 }

@@ -8,6 +8,7 @@ import ./access
 import ./leasing/book { Occupancy }
 import ./leasing/space { Space }
 import ./paging { Page, Wanted }
+import ./quotas
 import ./state { database, Name }
 import ./suites
 
@@ -43,7 +44,8 @@ fn record(caller: SignedIn<Text>, request: Request, property: Str, new: NewOccup
     suites.check_listed(state, viewer, new.space.value)
     id = tx.new_id()
     occupancy = Occupancy { tenant: new.tenant, space: new.space.value }
-    _ = state.change_book(viewer, tx, book => book.record_occupancy(id, occupancy))
+    after = state.change_book(viewer, tx, book => book.record_occupancy(id, occupancy))
+    quotas.check_new_occupancy(after)
     Created(view(id, occupancy)).respond()
   })
 }

@@ -12,6 +12,7 @@ import ./leasing/reservation { Offer }
 import ./leasing/right { Right }
 import ./leasing/space { Space }
 import ./paging { Page, Wanted }
+import ./quotas
 import ./reservations
 import ./state { database, State }
 
@@ -78,6 +79,7 @@ fn accept(
     _ = state.records.reservation(viewer, id)  // This fails unless there's such a reservation.
     new_id = tx.new_id()
     after = state.change_book(viewer, tx, book => book.accept(new_id, id, option, viewer.member))
+    quotas.check_new_notice(after)
     http.json_of(200, reservations.view(id, after.reservations[id], after))
   })
 }

@@ -9,6 +9,7 @@ import ./access
 import ./leasing/right { Kind, ResponseDays, Right }
 import ./leasing/space { Space }
 import ./paging { Page, Wanted }
+import ./quotas
 import ./reservations
 import ./state { database, Name }
 import ./suites
@@ -109,6 +110,7 @@ fn record(caller: SignedIn<Text>, request: Request, property: Str, terms: Terms)
     suites.check_listed(state, viewer, right.space)
     id = tx.new_id()
     after = state.change_book(viewer, tx, book => book.record_right(id, right))
+    quotas.check_new_option(after)
     Created(view(id, right, after.today)).respond()
   })
 }
@@ -126,6 +128,7 @@ fn exercise(caller: SignedIn<Text>, request: Request, property: Str, id: Str) ->
     viewer = access.manager(state, tx.user_id, property)
     new_id = tx.new_id()
     after = state.change_book(viewer, tx, book => book.exercise(new_id, id, viewer.member))
+    quotas.check_new_notice(after)
     Created(reservations.view(new_id, after.reservations[new_id], after)).respond()
   })
 }

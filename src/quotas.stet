@@ -1,5 +1,7 @@
-// How much may be stored. The quotas keep one customer from filling the server.
+// How much may be stored. The quotas keep one customer from filling the server, and since a change
+// settles its property's whole Book, they also bound how long other writers wait for it.
 import error
+import ./leasing/book { Book }
 
 pub const properties_per_creator = 100
 pub const suites_per_space = 100
@@ -7,10 +9,52 @@ pub const suites_per_space = 100
 // These are for each property.
 pub const people = 1_000
 pub const suites = 5_000
+pub const reservations_per_person = 10_000
+const options = 2_000
+const occupancies = 5_000
+const pending_requests = 100
+const pending_notices = 100
+
+// A suite counts once for each occupancy, option and pending reservation that names it.
+const suite_mentions = 30_000
 
 // Fails unless `total`, which includes what's being added, is within `quota`.
 pub fn enforce(total: Int, quota: Int, what: Literal) {
   if total > quota {
     fail error.conflict("the limit is {quota} {what}", code: "over_quota")
   }
+}
+
+// Each of these is given the Book as it is after the addition.
+pub fn check_new_option(book: Book) {
+  enforce(book.rights.size, options, "options for each property")
+  check_mentions(book)
+}
+
+pub fn check_new_occupancy(book: Book) {
+  enforce(book.occupancies.size, occupancies, "occupancies for each property")
+  check_mentions(book)
+}
+
+pub fn check_new_request(book: Book) {
+  pending = book.reservations.count((_, it) => it.status is :pending and it.exercises is none)
+  enforce(pending, pending_requests, "pending requests for each property")
+  check_new_occupancy(book)
+}
+
+// Notices have a quota of their own, so that agents can't crowd out a tenant.
+pub fn check_new_notice(book: Book) {
+  pending = book.reservations.count((_, it) => it.status is :pending and it.exercises is not none)
+  enforce(pending, pending_notices, "pending notices for each property")
+}
+
+fn check_mentions(book: Book) {
+  var mentions = 0
+  for _, it in book.occupancies { mentions += it.space.suites.size }
+  for _, it in book.rights { mentions += it.space.suites.size }
+  for _, it in book.reservations {
+    if it.status is :pending { mentions += it.space.suites.size }
+  }
+
+  enforce(mentions, suite_mentions, "mentions of suites for each property")
 }

@@ -13,6 +13,7 @@ import ./leasing/refusal { Refusal }
 import ./leasing/reservation { Offer, Reservation }
 import ./leasing/right { Rank, Right }
 import ./paging { Page, Wanted }
+import ./quotas
 
 // The property's id, and the row's.
 type Key = (Text, Text)
@@ -117,6 +118,11 @@ pub fn Records.change(
   var after = copy before
   action(edit after) catch refusal {
     fail error.new(refusal.status, "{refusal.reason}", code: "{refusal}")
+  }
+
+  if after.reservations.size > before.reservations.size {
+    made = @reservations.count_by(it => it.requester, viewer.key(viewer.member))
+    quotas.enforce(made + 1, quotas.reservations_per_person, "reservations for each person")
   }
 
   @save(viewer.property, now, before, after)

@@ -12,6 +12,7 @@ import ./leasing/report { Report }
 import ./leasing/reservation { ClosedOffer, Offer, Outcome, Reservation, Status }
 import ./leasing/space { Space }
 import ./paging { Page, Wanted }
+import ./quotas
 import ./state { database, Name }
 import ./suites
 
@@ -134,6 +135,7 @@ fn create(
       return http.json(409, json.encode(refused))
     }
 
+    quotas.check_new_request(after)
     Created(view(id, after.reservations[id], after)).respond()
   })
 }

@@ -1,0 +1,127 @@
+#!/usr/bin/env python3
+"""Fills a property to its quotas on the built server, in the shapes that are slowest to settle.
+Then it calls the routes, kills the server, and checks that nothing was lost."""
+import http.client
+import json
+import os
+import subprocess
+import sys
+import time
+from datetime import date, timedelta
+
+slowest = {}
+token = ""
+
+
+def start():
+    global connection
+    server = subprocess.Popen([os.environ["PROGRAM"]], stdout=subprocess.PIPE, stderr=log)
+    assert server.stdout.readline(), "the server didn't start"
+    connection = http.client.HTTPConnection("127.0.0.1", int(os.environ["PORT"]), timeout=60)
+    return server
+
+
+def call(method, path, body=None, status=(200, 201, 204)):
+    headers = {"content-type": "application/json"}
+    if token:
+        headers["authorization"] = f"Bearer {token}"
+    began = time.monotonic()
+    connection.request(method, path, None if body is None else json.dumps(body), headers)
+    response = connection.getresponse()
+    text = response.read()
+    route = method + " " + "/".join(p for p in path.split("?")[0].split("/") if len(p) < 32)
+    slowest[route] = max(slowest.get(route, 0), time.monotonic() - began)
+    assert response.status in status, (route, response.status, text[:300])
+    return json.loads(text) if text else None
+
+
+def over_quota(path, body):
+    assert call("POST", path, body, status=(409,))["error"] == "over_quota"
+
+
+def day(number):
+    return str(date.today() + timedelta(days=1000 + number))
+
+
+def names(first, count):
+    return [f"{n:040}" for n in range(first, first + count)]
+
+
+def lease(suites, first, last):
+    return {"tenant": "t" * 200, "suites": suites, "first_day": day(first), "last_day": day(last)}
+
+
+def option(suites, first, last):
+    dates = {"granted_on": day(-2000), "notice_from": day(-2000), "notice_until": day(-1)}
+    return {**lease(suites, first, last), **dates, "kind": "expansion"}
+
+
+def new_property():
+    path = "/properties/" + call("POST", "/properties", {"name": "T", "time_zone": "UTC"})["id"]
+    for first in range(0, 5000, 1000):
+        call("POST", f"{path}/suites", {"suites": names(first, 1000)})
+    over_quota(f"{path}/suites", {"suites": ["one more"]})
+    return path
+
+
+def many_rows():
+    """100 requests all become firm at once, and each is compared with every other row."""
+    path = new_property()
+    blocker = call("POST", f"{path}/options", option(names(0, 1), 0, 999))["id"]
+    for n in range(1999):
+        call("POST", f"{path}/options", option(names(100 + n, 4), 0, 999))
+    over_quota(f"{path}/options", option(names(0, 1), 0, 999))
+    for n in range(4900):
+        call("POST", f"{path}/occupancies", lease(names(3000 + n % 400 * 4, 4), n // 400, n // 400))
+    for n in range(100):
+        last = call("POST", f"{path}/reservations", lease(names(0, 24), n, n))
+    query = "&".join(f"suite={name}" for name in names(3000, 100))
+    report = call("GET", f"{path}/availability?{query}&first_day={day(0)}&last_day={day(999)}")
+    assert len(report["obstacles"]) == 325
+    call("POST", f"{path}/options/{blocker}/waive")
+    over_quota(f"{path}/occupancies", lease(names(50, 1), 0, 0))
+    return f"{path}/reservations/{last['id']}"
+
+
+def large_rows():
+    """Every row has 100 suites, and most of those that overlap in their days share no suite."""
+    path = new_property()
+    blocker = call("POST", f"{path}/options", option(names(0, 100), 0, 999))["id"]
+    for n in range(100):
+        last = call("POST", f"{path}/reservations", lease(names(0, 100), n, n))
+    over_quota(f"{path}/reservations", lease(names(0, 1), 500, 500))
+    others = [call("POST", f"{path}/options", option(names(100, 100), 0, 999)) for _ in range(199)]
+    over_quota(f"{path}/options", option(names(0, 1), 0, 999))
+
+    # Agents have used up their quotas, and tenants can still give notice, up to their own.
+    for junior in others[1:101]:
+        assert call("POST", f"{path}/options/{junior['id']}/exercise")["status"] == "pending"
+    over_quota(f"{path}/options/{others[101]['id']}/exercise", None)
+
+    query = "&".join(f"suite={name}" for name in names(50, 100))
+    report = call("GET", f"{path}/availability?{query}&first_day={day(0)}&last_day={day(999)}")
+    assert len(report["obstacles"]) == 400
+    for collection in ["offers", "options", "reservations", "suites"]:
+        assert call("GET", f"{path}/{collection}?limit=200")["items"]
+    reservation = f"{path}/reservations/{last['id']}"
+    call("POST", f"{reservation}/narrow", {k: last[k] for k in ["suites", "first_day", "last_day"]})
+    call("POST", f"{reservation}/offers/{blocker}/decline")
+    return reservation
+
+
+with open("server.log", "w") as log:
+    server = start()
+    try:
+        token = call("POST", "/join", {"name": "ann", "password": "a long password"})["token"]
+        reservation = many_rows() if sys.argv[1:] == ["many_rows"] else large_rows()
+        server.kill()
+        server.wait()
+        server = start()
+        assert call("GET", reservation)["status"] == "firm"
+        server.terminate()
+        assert server.wait(30) == 0, "the server didn't stop cleanly"
+    finally:
+        server.kill()
+
+for route, seconds in slowest.items():
+    print(f"{seconds * 1000:6.0f} ms  {route}")
