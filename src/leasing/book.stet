@@ -1,6 +1,6 @@
 // A Book is what's been promised in one property. It's a plain value that uses no clock or disk,
 // and its methods are the only way to change it.
-part exercising, settling
+part exercising, promises, settling
 
 import time { Date }
 import ./refusal { Refusal }
@@ -19,13 +19,8 @@ pub type Book {
   claim every method {
     if (old self).has_single_occupants() { @has_single_occupants() }
   }
-
-// No suite has two occupants on any day.
-spec fn Book.has_single_occupants(self) -> Bool {
-  every a, first in @occupancies {
-    every b, second in @occupancies { a == b or not collide(first.space, second.space) }
-  }
-}
+  claim every method { @confirmed_only_when_clear(old self) }
+  claim every method { @offered_seniors_first(old self) }
 
 pub fn Book.new(
   today: Date,
@@ -81,6 +76,7 @@ pub fn Book.waive(edit self, id: Str) {
 // Puts an agent's request at the back of the line.
 pub fn Book.request(edit self, id: Str, tenant: Str, take space: Space, agent: Str) {
   require not @reservations.has(id)
+  claim if succeeds { @reservations.get(id)?.rank == Rank.of_request(id) }
 
   if space.first_day < @today { fail Refusal.in_the_past }
   if @is_occupied(space) { fail Refusal.occupied }

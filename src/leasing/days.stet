@@ -6,10 +6,31 @@ import time { Date }
 pub data Days { first_day: Date, last_day: Date }
 pub Days is Json
 
+spec fn are_apart(a: Days, b: Days) -> Bool { a.last_day < b.first_day or b.last_day < a.first_day }
+
 // Returns the runs of days in `term` that aren't in any of `taken`, in order.
 pub fn gaps(term: Days, taken: [Days]) -> List<Days> {
+  claim every free in result {
+    term.first_day <= free.first_day and free.last_day <= term.last_day
+  }
+
+  claim every free in result {
+    every busy in taken { are_apart(free, busy) }
+  }
+
   var found = List<Days>(), next = term.first_day
-  for busy in taken.sorted_by(days => days.first_day) {
+  in_order = taken.sorted_by(days => days.first_day)
+  for done, busy in in_order {
+    invariant term.first_day <= next
+    invariant every i in 0..done { in_order[i].last_day < next }
+    invariant every free in found {
+      term.first_day <= free.first_day and free.last_day <= term.last_day
+    }
+
+    invariant every free in found {
+      every other in in_order { are_apart(free, other) }
+    }
+
     if busy.first_day > term.last_day { break }
     if busy.first_day > next {
       day_before = busy.first_day.plus_days(-1) else panic("`next` is earlier")

@@ -6,14 +6,16 @@ part of book
 // ahead of every agent's request, and still has to clear any senior right.
 pub fn Book.exercise(edit self, new_id: Str, right_id: Str, manager: Str) {
   require not @reservations.has(new_id)
+  claim if succeeds { (old self).is_in_time(right_id) }
+  claim if succeeds {
+    @reservations.get(new_id)?.rank == (old @rights).get(right_id)?.rank(right_id)
+  }
 
   right = @rights.get(right_id) else fail Refusal.not_found
   if right.kind is :first_offer(_) { fail Refusal.needs_offer }
   if right.notice_refusal(@today) is some(refusal) { fail refusal }
   if @is_occupied(right.space) { fail Refusal.occupied }
-  for _, edit reservation in @reservations {
-    if reservation.offer?.right == right_id { reservation.close_offer(:accepted, @today) }
-  }
+  close_accepted(edit @reservations, right_id, @today)
 
   @reservations[new_id] = Reservation {
     tenant: right.tenant,
@@ -32,6 +34,7 @@ pub fn Book.exercise(edit self, new_id: Str, right_id: Str, manager: Str) {
 // They get it at once, since every senior right has had its turn.
 pub fn Book.accept(edit self, new_id: Str, id: Str, right_id: Str, manager: Str) {
   require not @reservations.has(new_id)
+  claim if succeeds { (old self).is_in_time(right_id) }
 
   var reservation = copy (@reservations.get(id) else fail Refusal.no_offer)
   offer = reservation.offer else fail Refusal.no_offer
@@ -44,4 +47,17 @@ pub fn Book.accept(edit self, new_id: Str, id: Str, right_id: Str, manager: Str)
   reservation.close_offer(:accepted, @today)
   @reservations[id] = reservation
   @settle()
+}
+
+// One notice answers every offer that's open to its right.
+fn close_accepted(edit reservations: Map<Text, Reservation>, right_id: Str, today: Date) {
+  claim every id, now in reservations {
+    (old reservations).get(id) is some(was)
+      and now.status == was.status
+      and (now.offer is none or identical(now.offer, was.offer))
+  }
+
+  for _, edit reservation in reservations {
+    if reservation.offer?.right == right_id { reservation.close_offer(:accepted, today) }
+  }
 }

@@ -24,6 +24,10 @@ pub data Reservation {
   offer: Offer? = none,
   closed_offers: Map<Text, ClosedOffer> = Map(),  // The latest for each right, by the right's id.
 }
+  // A right that has let the reservation go by isn't asked again.
+  where not (offer is some(open)
+    and closed_offers.get(open.right) is some(closed)
+    and closed.outcome is :declined | :lapsed)
 
 // Whether that right's tenant has let this reservation go by.
 pub fn Reservation.was_passed_by(self, right_id: Str) -> Bool {
@@ -43,6 +47,9 @@ pub fn Reservation.is_behind(self, other: Reservation) -> Bool {
 
 // Does nothing if no offer is open.
 pub fn Reservation.close_offer(edit self, outcome: Outcome, today: Date) {
+  // No offer lapses before its deadline has passed.
+  proved require if outcome is :lapsed and @offer is some(open) { open.deadline < today }
+
   Offer { right, opened_on, deadline, .. } = @offer.take() else return
   @closed_offers[right] = ClosedOffer { opened_on, deadline, closed_on: today, outcome }
 }

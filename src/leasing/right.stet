@@ -68,3 +68,11 @@ pub fn Right.deadline(self, today: Date) -> Date {
   if time.days_between(start, @notice_until) <= days { return @notice_until }
   start.plus_days(days) else panic("it's before notice_until")
 }
+
+pub proof fn earlier_grants_rank_first(earlier: Right, a: Str, later: Right, b: Str) {
+  claim if earlier.granted_on < later.granted_on { earlier.rank(a) < later.rank(b) }
+}
+
+pub proof fn every_right_ranks_before_a_request(right: Right, right_id: Str, request_id: Str) {
+  claim right.rank(right_id) < Rank.of_request(request_id)
+}

@@ -6,11 +6,25 @@ type Step = expire | lose | wait | offer(Text) | confirm
 
 // A reservation waits only for those that rank before it, so one pass in that order is enough.
 pub fn Book.settle(edit self) {
+  claim @keeps_ranks(old self)
+
   line = @reservations.map((id, reservation) => (reservation.rank, id)).sorted()
-  for (_, id) in line { @advance(id) }
+  for (_, id) in line {
+    invariant if (old self).has_single_occupants() { @has_single_occupants() }
+    invariant @keeps_ranks(old self)
+    invariant @confirmed_only_when_clear(old self)
+    invariant @offered_seniors_first(old self)
+
+    spec earlier = self
+    @advance(id)
+    proof stays_clear(old self, earlier, self)
+    proof stays_most_senior(old self, earlier, self)
+  }
 }
 
 fn Book.advance(edit self, id: Str) {
+  claim @only_eases(old self) and @keeps_ranks(old self)
+
   if @reservations[id].status is not :pending { return }
   if @reservations[id].offer is some(offer) and offer.deadline < @today {
     @reservations[id].close_offer(:lapsed, @today)
@@ -26,6 +40,17 @@ fn Book.advance(edit self, id: Str) {
 }
 
 fn Book.finish(edit self, id: Str, status: Status) {
+  proved require status is not :pending
+  proved require if status is :firm and @reservations.get(id) is some(it) {
+    @is_vacant(it.space) and @is_clear(it) and @is_first_in_line(it)
+  }
+
+  claim @only_eases(old self)
+  claim @reservations.get(id) is some(it) and it.status == status and it.offer is none
+  claim every other: Text {
+    other == id or identical(@reservations.get(other), (old @reservations).get(other))
+  }
+
   edit reservation = @reservations[id]
   reservation.close_offer(:withdrawn, @today)
   reservation.status = status
@@ -41,6 +66,19 @@ fn Book.finish(edit self, id: Str, status: Status) {
 
 // No tenant is made an offer for a reservation that couldn't go ahead if they declined.
 fn Book.next_step(self, reservation: Reservation) -> Step {
+  claim if result is :confirm {
+    @is_vacant(reservation.space) and @is_clear(reservation) and @is_first_in_line(reservation)
+  }
+
+  claim if result is :offer(right_id) { @is_most_senior(right_id, reservation) }
+
+  // Nothing is held up without a reason.
+  claim if @is_vacant(reservation.space)
+      and @is_clear(reservation)
+      and @is_first_in_line(reservation) {
+    result is :confirm or reservation.space.last_day < @today
+  }
+
   if reservation.space.last_day < @today { return :expire }
   if @is_occupied(reservation.space) {
     // A notice is for all of its space or none, but an agent may settle for what's left.
@@ -59,8 +97,23 @@ fn Book.is_fully_occupied(self, space: Space) -> Bool {
 }
 
 fn Book.most_senior_to_clear(self, reservation: Reservation) -> Text? {
+  claim (result is none) == @is_clear(reservation)
+  claim if result is some(right_id) { @is_most_senior(right_id, reservation) }
+
   var senior: Rank? = none
   for id, right in @rights {
+    invariant every key, it in @rights {
+      if not _rest.has(key) and is_in_way(key, it, reservation, @today) {
+        senior is some(best) and best <= it.rank(key)
+      }
+    }
+
+    invariant if senior is some(best) {
+      @rights.get(best.id) is some(it)
+        and it.rank(best.id) == best
+        and is_in_way(best.id, it, reservation, @today)
+    }
+
     if not reservation.must_clear(id, right, @today) { continue }
     if senior is some(found) and found < right.rank(id) { continue }
     senior = right.rank(id)
