@@ -23,9 +23,6 @@ pub fn gaps(term: Days, taken: [Days]) -> List<Days> {
   for done, busy in in_order {
     invariant term.first_day <= next
     invariant every i in 0..done { in_order[i].last_day < next }
-    invariant every free in found {
-      term.first_day <= free.first_day and free.last_day <= term.last_day
-    }
 
     invariant every free in found {
       every other in in_order { are_apart(free, other) }

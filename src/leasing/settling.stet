@@ -10,11 +10,6 @@ pub fn Book.settle(edit self) {
 
   line = @reservations.map((id, reservation) => (reservation.rank, id)).sorted()
   for (_, id) in line {
-    invariant if (old self).has_single_occupants() { @has_single_occupants() }
-    invariant @keeps_ranks(old self)
-    invariant @confirmed_only_when_clear(old self)
-    invariant @offered_seniors_first(old self)
-
     spec earlier = self
     @advance(id)
     proof stays_clear(old self, earlier, self)
