@@ -8,6 +8,10 @@
 - **What makes a right senior?** The earlier `granted_on` date, and on a tie, being recorded first.
 - **May notice be backdated?** We say no. It counts on the day that a manager records it, because
   the space may have been promised to somebody else since.
+- **Does a waiver survive when the agent narrows the request?** We say yes, or nothing could be
+  promised early. Some leases would call the smaller space a new deal, which has to be offered again.
+- **May a manager record an occupancy on space that an option covers, or the reverse?** We say yes,
+  since they record facts. It opens no offers, and the option can't take space that's occupied.
 
 ## Rules that must always hold
 1. No suite has two occupants on any day, whoever exercises an option.
@@ -17,3 +21,39 @@
 4. A tenant gets all of their time to answer, and can't claim space outside their dates.
 5. Space that's reported as promisable has no occupant, right or earlier reservation in its way.
 6. Only a property's own people can see it, and only its managers can record or give up a right.
+
+## Other rules
+**Options**
+- The service contacts no tenant. Managers deliver the open offers and record the answers.
+- A tenant is only a name, so an option also stands in the way of its own tenant's request.
+- An option ties up its space from when it's recorded until `notice_until`, even before
+  `notice_from`. `notice_until` can't be after its `last_day`.
+- A renewal or an expansion is for all of its space or none. It's refused if any of that is occupied,
+  and declining its offer waives it for good.
+- Notice that's given in time keeps its place after `notice_until`, while it waits for senior options.
+  If it's lost or withdrawn, the option isn't used up. It has to be withdrawn before a waiver.
+- A first offer's deadline is `response_days` after it opens, or after `notice_from` if that's later,
+  and never after `notice_until`. It can be declined before `notice_from`, but not accepted.
+- Declining a first offer, or letting it lapse, waives the option for that reservation alone.
+  Accepting takes the suites and days that the option and the reservation share, and keeps the option.
+- An option can expire while it waits for its turn, and then gets no offer.
+
+**Reservations**
+- A request can't begin before today. One for occupied space gets 409 `occupied`, with a report.
+- Requests are served in the order that they came, after tenants' notices. One that's behind an
+  overlapping reservation opens no offers.
+- If part of a request's space is taken, it opens no offers but keeps its place, until it's narrowed
+  or withdrawn or the space is freed. It's `lost` once all of it is taken, and a notice once any is.
+- A pending reservation can still become firm after its first day. It's `expired` after its last.
+- An open offer is withdrawn if its reservation ends or has to wait, if a more senior option is
+  recorded, or if the offered space shrinks. If it's made again, it has a fresh deadline.
+- A deadline ends at midnight at the property. After an outage, the next offer counts from the day
+  that it really opens.
+- A firm reservation makes an occupancy with the same id. Removing that withdraws the reservation.
+  An option that was exercised stays used.
+
+**People and limits**
+- Anyone may sign up. Agents see their own reservations alone, and no other tenant's name.
+- Someone who is removed leaves their reservations in place, for a manager to handle.
+- Suite names are compared exactly. Suites, options and properties are never deleted.
+- Past a quota in src/quotas.stet, a write gets 409 `over_quota`. A space has at most 100 suites.
