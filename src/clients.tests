@@ -28,6 +28,13 @@ pub fn open_office(name: Str = "ann", time_zone: Str = "UTC") -> Office {
   Office { path, manager, manager_id, agent, agent_id }
 }
 
+// Signs up one more person, and gives them a role at the property. Returns their client and id.
+pub fn Office.hire(self, name: Str, role: Str) -> (TestClient, Text) {
+  (client, id) = sign_up(name)
+  expect @manager.post("{@path}/people", person(id, role)).status() == 200
+  (client, id)
+}
+
 pub fn person(account: Str, role: Str) -> Text {
   json.object().put("account", account).put("role", role).finish()
 }

@@ -1,0 +1,83 @@
+// What one of a property's people can learn of the others, or do to them. main.tests keeps whole
+// properties apart.
+import json
+import server/scenarios { Reply, TestClient }
+import server/two_worlds
+import ./clients { Office, lease, open_office, option }
+import ./leasing/samples { day, space }
+import ./main
+
+fn with_server(scene: fn()) { scenarios.run(main.main, scene) }
+
+// Puts a name in each place that holds one: occupancies, each kind of option, a tenant's notice,
+// and a rival agent's firm and pending reservations. Returns the list of options.
+fn name_tenants(office: Office, rival: TestClient, name: Str) -> Reply {
+  Office { path, manager, .. } = office
+  _ = office.add("occupancies", lease("{name} occupant", "A", 1, 120))
+  first = option("{name} first", "first_offer", "AB", granted: -300).put("response_days", 5)
+  _ = office.add("options", first)
+  _ = office.add("options", option("{name} senior", "renewal", "C", granted: -200))
+  junior = office.add("options", option("{name} junior", "expansion", "C"))
+  expect manager.post("{path}/options/{junior}/exercise", "").text_at("status") == "pending"
+  firm = rival.post("{path}/reservations", lease("{name} firm", "B", 10, 20).finish())
+  pending = rival.post("{path}/reservations", lease("{name} pending", "B", 190, 200).finish())
+  expect firm.text_at("status") == "firm" and pending.text_at("status") == "pending"
+  manager.get("{path}/options")
+}
+
+// two_worlds tries every route by itself, but seldom gets as far as a conflict. So the agent meets
+// each kind of obstacle, refusal and ending here, and every reply is compared.
+fn meet_every_tenant(office: Office, first_offer: Str) {
+  Office { path, manager, agent, .. } = office
+  reservations = "{path}/reservations"
+  query = "suite=A&suite=B&suite=C&first_day={day(1)}&last_day={day(200)}"
+  expect agent.get("{path}/availability?{query}").int_at("obstacles.size") == 7
+  expect agent.post(reservations, lease("newco", "ABC", 1, 200).finish()).text_at("error")
+    == "occupied"
+  expect agent.post(reservations, lease("newco", "A", 0, 200).finish()).text_at("error")
+    == "in_the_past"
+
+  // The request waits behind the notice and the rival, until it's narrowed and opens an offer.
+  created = agent.post(reservations, lease("newco", "BC", 90, 200).finish())
+  own = "{reservations}/{created.text_at("id")}"
+  narrow = "{own}/narrow"
+  expect agent.post(narrow, json.encode(space("A", 90, 200))).text_at("error") == "not_narrower"
+  smaller = json.encode(space("B", 90, 150))
+  expect agent.post(narrow, smaller).text_at("open_offer.option") == first_offer
+
+  offer = "{own}/offers/{first_offer}"
+  for answer in ["accept", "decline"] { expect agent.post("{offer}/{answer}", "").status() == 403 }
+  expect manager.post("{offer}/accept", "").status() == 200
+  expect agent.get(own).text_at("closed_offers.0.outcome") == "accepted"
+  expect agent.post(narrow, smaller).text_at("error") == "occupied"
+  expect agent.post("{own}/withdraw", "").text_at("status") == "withdrawn"
+  expect agent.post("{own}/withdraw", "").text_at("error") == "not_pending"
+  expect agent.post(narrow, smaller).text_at("error") == "not_pending"
+
+  // These are left for two_worlds to work on.
+  expect agent.post(reservations, lease("newco", "AC", 130, 140).finish()).status() == 201
+  expect agent.post(reservations, lease("newco", "C", 10, 20).finish()).status() == 201
+}
+
+// two_worlds would try these with every pair of words in the scene, which doesn't finish. So
+// `meet_every_tenant` sends them.
+const answers: List<Str> = [
+  "POST /properties/:property/reservations/:id/offers/:option/accept",
+  "POST /properties/:property/reservations/:id/offers/:option/decline",
+]
+
+test "nothing that an agent is sent depends on another tenant's name" with scenarios {
+  set_time_limit(5m)
+  two_worlds.run(with_server, worlds => {
+    office = open_office()
+    (rival, _) = office.hire("rival", "agent")
+    options = worlds.secretly_either(
+      owner: office.manager,
+      outsiders: [office.agent],
+      () => name_tenants(office, rival, "acme"),
+      () => name_tenants(office, rival, "zenith"),
+    )
+
+    meet_every_tenant(office, options.text_at("items.0.id"))
+  }, except: answers)
+}
