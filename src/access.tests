@@ -3,7 +3,7 @@
 import json
 import server/scenarios { Reply, TestClient }
 import server/two_worlds
-import ./clients { Office, lease, open_office, option }
+import ./clients { Office, lease, open_office, option, person }
 import ./leasing/samples { day, space }
 import ./main
 
@@ -80,4 +80,26 @@ test "nothing that an agent is sent depends on another tenant's name" with scena
 
     meet_every_tenant(office, options.text_at("items.0.id"))
   }, except: answers)
+}
+
+test "a manager who is made an agent or removed can't replay a reply that names a tenant"
+    with scenarios {
+  with_server(() => {
+    office = open_office()
+    (former, former_id) = office.hire("bo", "manager")
+    waive = "{office.path}/options/{office.add("options", option("acme", "renewal", "A"))}/waive"
+    keyed = former.with_header("idempotency-key", "key-1")
+    first = keyed.post(waive, "")
+    expect first.text_at("tenant") == "acme" and keyed.post(waive, "").body == first.body
+
+    people = "{office.path}/people"
+    if each(true, false) {
+      expect office.manager.post(people, person(former_id, "agent")).status() == 200
+    } else {
+      expect office.manager.delete("{people}/{former_id}").status() == 204
+    }
+
+    repeat = keyed.post(waive, "")
+    expect repeat.text_at("error") == "already_done" and not repeat.contains("acme")
+  })
 }
