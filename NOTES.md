@@ -54,6 +54,7 @@
 
 **People and limits**
 - Anyone may sign up. Agents see their own reservations alone, and no other tenant's name.
+- A tenant's notice is for managers alone. A manager who is made an agent loses those they recorded.
 - Someone who is removed leaves their reservations in place, for a manager to handle.
 - Suite names are compared exactly. Suites, options and properties are never deleted.
 - Past a quota in src/quotas.stet, a write gets 409 `over_quota`. A space has at most 100 suites.

@@ -1,5 +1,6 @@
 // Who may do what. Handlers get their keys from a Viewer, and don't test the caller themselves.
 import error
+import ./leasing/reservation { Reservation }
 import ./state { Role, State }
 
 // Someone who works on a property. Each read or change makes its own, from the current people.
@@ -28,7 +29,8 @@ pub fn manager(state: State, member: Str, property: Str) -> Viewer {
 // The key of one of the property's rows.
 pub fn Viewer.key(self, id: Str) -> (Text, Text) { (@property, id) }
 
-// An agent sees and changes only their own reservations, since agents compete for space.
-pub fn Viewer.handles(self, requested_by: Str) -> Bool {
-  @role is :manager or requested_by == @member
+// An agent sees and changes only their own reservations, since agents compete for space. A notice
+// is its tenant's, even if this agent recorded it when they were a manager.
+pub fn Viewer.handles(self, reservation: Reservation) -> Bool {
+  @role is :manager or (reservation.requested_by == @member and reservation.exercises is none)
 }

@@ -103,3 +103,24 @@ test "a manager who is made an agent or removed can't replay a reply that names 
     expect repeat.text_at("error") == "already_done" and not repeat.contains("acme")
   })
 }
+
+test "a manager who is made an agent keeps their requests, but not the notices that they recorded"
+    with scenarios {
+  with_server(() => {
+    office = open_office()
+    Office { path, manager, .. } = office
+    (former, former_id) = office.hire("bo", "manager")
+    _ = office.add("options", option("senior", "renewal", "A", granted: -200))
+    junior = office.add("options", option("acme", "expansion", "A"))
+    notice_id = former.post("{path}/options/{junior}/exercise", "").text_at("id")
+    own = former.post("{path}/reservations", lease("newco", "A", 100, 200).finish()).text_at("id")
+    expect manager.post("{path}/people", person(former_id, "agent")).status() == 200
+
+    notice = "{path}/reservations/{notice_id}"
+    expect former.post("{notice}/withdraw", "").status() == 404
+    expect former.get(notice).status() == 404
+    listed = former.get("{path}/reservations")
+    expect listed.int_at("items.size") == 1 and listed.text_at("items.0.id") == own
+    expect manager.post("{notice}/withdraw", "").text_at("status") == "withdrawn"
+  })
+}

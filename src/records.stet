@@ -75,7 +75,7 @@ pub fn Records.list_reservations<T: Owned>(
 ) -> Page<T> {
   rows = @reservations.all().under(viewer.property)
   Page(rows.page<T>(wanted.from, wanted.limit, ((_, id), row) => {
-    if viewer.handles(row.requested_by) { view(id, row) } else { none }
+    if viewer.handles(row) { view(id, row) } else { none }
   }))
 }
 
@@ -96,7 +96,7 @@ pub fn Records.list_open_offers<T: Owned>(
 // Another agent's reservation gets 404, as if it didn't exist.
 pub fn Records.reservation(self, viewer: Viewer, id: Str) -> Reservation {
   found = error.found(@reservations.get(viewer.key(id)))
-  if not viewer.handles(found.requested_by) { fail error.not_found() }
+  if not viewer.handles(found) { fail error.not_found() }
   found
 }
 
