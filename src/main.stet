@@ -10,14 +10,26 @@ import server/http
 import server/members
 import server/saved_state
 import ./accounts
+import ./leasing/book { Book }
 import ./occupancies
 import ./offers
 import ./options
 import ./people
 import ./properties
+import ./records { Records }
 import ./reservations
 import ./state { database }
 import ./suites
+
+// These hold for every route, including any that's added later. A reservation is narrowed or
+// withdrawn only by a write that has found it among those that its viewer may handle.
+claim before Book.narrow(_, id, _) inside saved_state.Database.write {
+  any Records.reservation(_, _, found) returned _ { found == id }
+}
+
+claim before Book.withdraw(_, id) inside saved_state.Database.write {
+  any Records.reservation(_, _, found) returned _ { found == id }
+}
 
 fn add_routes(edit router: http.Router<Text>) {
   accounts.add_routes(edit router)

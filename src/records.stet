@@ -95,6 +95,8 @@ pub fn Records.list_open_offers<T: Owned>(
 
 // Another agent's reservation gets 404, as if it didn't exist.
 pub fn Records.reservation(self, viewer: Viewer, id: Str) -> Reservation {
+  claim succeeds == (@reservations.row((viewer.property, id)) is some(row) and viewer.may_see(row))
+
   found = error.found(@reservations.get(viewer.key(id)))
   if not viewer.handles(found) { fail error.not_found() }
   found

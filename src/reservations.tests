@@ -1,6 +1,6 @@
 import tasks
 import server/scenarios { kill, start }
-import ./clients { lease, open_office, option, person, sign_up }
+import ./clients { lease, open_office, option }
 import ./leasing/samples { day, space }
 import ./main
 
@@ -28,14 +28,24 @@ test "a reservation is firm once the right in its way is waived" with scenarios 
   })
 }
 
-test "an agent can't see or withdraw another's reservation" with scenarios {
+test "an agent can't see, narrow or withdraw another's reservation" with scenarios {
   scenarios.run(main.main, () => {
     office = open_office()
-    (rival, rival_id) = sign_up("rival")
-    expect office.manager.post("{office.path}/people", person(rival_id, "agent")).status() == 200
+    (rival, _) = office.hire("rival", "agent")
     _ = office.add("options", option("acme", "renewal", "A"))
     path = office.reserve("A")
+    before = office.agent.get(path)
     expect rival.get(path).status() == 404 and rival.post("{path}/withdraw", "").status() == 404
+
+    // Whether the space is smaller, the same or larger, the reply is as if there were no such id.
+    for last_day in [150, 200, 250] {
+      body = json.encode(space("A", 100, last_day))
+      refused = rival.post("{path}/narrow", body)
+      expect refused.status() == 404
+      expect refused.body == rival.post("{office.path}/reservations/none/narrow", body).body
+    }
+
+    expect office.agent.get(path).body == before.body
     expect rival.get("{office.path}/reservations").int_at("items.size") == 0
     expect office.manager.get("{office.path}/reservations").int_at("items.size") == 1
     expect office.agent.post("{path}/withdraw", "").text_at("status") == "withdrawn"
