@@ -8,7 +8,8 @@ import server/auth
 import server/config
 import server/http
 import server/members
-import server/saved_state
+import server/saved_state { Database }
+import ./access
 import ./accounts
 import ./leasing/book { Book }
 import ./occupancies
@@ -21,15 +22,25 @@ import ./reservations
 import ./state { database }
 import ./suites
 
-// These hold for every route, including any that's added later. A reservation is narrowed or
-// withdrawn only by a write that has found it among those that its viewer may handle.
-claim before Book.narrow(_, id, _) inside saved_state.Database.write {
-  any Records.reservation(_, _, found) returned _ { found == id }
+// These claims cover every route, including any that's added later. A Book is changed only by
+// someone whom the same write found among the property's people.
+claim before Records.change(_, viewer, _, _) inside Database.write {
+  any access.colleague(_, _, _) returned admitted { admitted == viewer }
 }
 
-claim before Book.withdraw(_, id) inside saved_state.Database.write {
-  any Records.reservation(_, _, found) returned _ { found == id }
-}
+// Only a manager records an occupancy or a right, or speaks for a tenant.
+claim before Book.record_occupancy inside Database.write { access.manager returned _ }
+claim before Book.end_occupancy inside Database.write { access.manager returned _ }
+claim before Book.remove_occupancy inside Database.write { access.manager returned _ }
+claim before Book.record_right inside Database.write { access.manager returned _ }
+claim before Book.waive inside Database.write { access.manager returned _ }
+claim before Book.exercise inside Database.write { access.manager returned _ }
+claim before Book.accept inside Database.write { access.manager returned _ }
+claim before Book.decline inside Database.write { access.manager returned _ }
+
+// A reservation is narrowed or withdrawn only if it was found among those that the viewer handles.
+claim before Book.narrow(_, id, _) inside Database.write { Records.reservation(id: id) returned _ }
+claim before Book.withdraw(_, id) inside Database.write { Records.reservation(id: id) returned _ }
 
 fn add_routes(edit router: http.Router<Text>) {
   accounts.add_routes(edit router)

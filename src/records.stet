@@ -53,6 +53,8 @@ pub fn Records.list_occupancies<T: Owned>(
   wanted: Wanted,
   view: fn(Str, Occupancy) -> T,
 ) -> Page<T> {
+  proved require viewer.role is :manager
+
   rows = @occupancies.all().under(viewer.property)
   Page(rows.page<T>(wanted.from, wanted.limit, ((_, id), row) => view(id, row)))
 }
@@ -63,6 +65,8 @@ pub fn Records.list_rights<T: Owned>(
   wanted: Wanted,
   view: fn(Str, Right) -> T,
 ) -> Page<T> {
+  proved require viewer.role is :manager
+
   rows = @rights.all().under(viewer.property)
   Page(rows.page<T>(wanted.from, wanted.limit, ((_, id), row) => view(id, row)))
 }
@@ -86,6 +90,8 @@ pub fn Records.list_open_offers<T: Owned>(
   wanted: Wanted,
   view: fn(Str, Offer, Right) -> T,
 ) -> Page<T> {
+  proved require viewer.role is :manager
+
   rows = @reservations.all_with_key(it => it.pending, viewer.property)
   Page(rows.page<T>(wanted.from, wanted.limit, ((_, id), row) => {
     offer = try row.offer

@@ -53,6 +53,24 @@ pub State is saved_state.Stored {
     })
 
     tx.guard_rule("a property has a manager", has_manager, message: "A property needs a manager.")
+
+    // Whoever creates a property makes themselves its first manager.
+    managers_appoint = after.people.all_changes(before.people, ((property, _), _, _) => {
+      before.people.get((property, tx.user_id)) is some(:manager)
+        or (not before.properties.has(property)
+          and after.properties.get(property)?.creator == tx.user_id)
+    })
+
+    kept_managers_appoint = tx.keeps_rule("only a manager changes the people", managers_appoint)
+    proved require kept_managers_appoint
+
+    managers_add_suites = after.suites.all_changes(before.suites, ((property, _), _, _) => {
+      before.people.get((property, tx.user_id)) is some(:manager)
+    })
+
+    kept_managers_add_suites = tx.keeps_rule("only a manager adds suites", managers_add_suites)
+    proved require kept_managers_add_suites
+
     now = tx.now
     after.records.check_rules(
       before.records,
