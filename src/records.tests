@@ -71,3 +71,43 @@ test "the store refuses an offer that skips a senior right" {
 
   expect is_offered == (granted == -3)
 }
+
+// Ann made request 1, and is now an agent like Bo. Cy is the manager.
+fn who_may(before: Records, make_edit: fn(edit Records)) -> List<Str> {
+  var after = copy before
+  make_edit(edit after)
+  ["ann", "bo", "cy"].filter(who => {
+    var tx = saved_state.fake_tx(who, day(1).start_of_day())
+    after.check_author(before, edit tx, _ => who == "cy")
+    tx.broken_rule is none
+  })
+}
+
+test "the store lets only a manager change a right or an occupancy" {
+  var before = with_open_offer().0
+  key = ("tower", "senior")
+  senior = before.rights.get(key) else panic("it was recorded")
+  before.occupancies.put(key, Occupancy { tenant: "acme", space: space("B", 1, 10) })
+  waived = Right { ..senior, standing: :waived }
+  expect who_may(before, after => after.rights.put(key, waived)) == ["cy"]
+  expect who_may(before, after => after.rights.put(("tower", "new"), senior)) == ["cy"]
+  expect who_may(before, after => after.occupancies.remove(key)) == ["cy"]
+}
+
+test "the store lets an agent narrow or withdraw only their own request, and no notice" {
+  var before = with_open_offer().0
+  key = ("tower", "1")
+  is_notice = each(false, true)
+  if is_notice {
+    _ = before.reservations.update(key, it => { it.exercises = "senior" })
+  }
+
+  narrows = each(false, true)
+  allowed = who_may(before, after => {
+    _ = after.reservations.update(key, it => {
+      if narrows { it.space = space("A", 100, 150) } else { it.status = :withdrawn }
+    })
+  })
+
+  expect allowed == if is_notice { ["cy"] } else { ["ann", "cy"] }
+}

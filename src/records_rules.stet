@@ -33,6 +33,32 @@ pub fn Records.check_rules(self, before: Records, edit tx: Tx, today_at: fn(Str)
   tx.guard_rule("an open offer is to the most senior right in the way", senior_first)
 }
 
+// The claims in main.stet trust each route to name its real caller, and these rules don't.
+// `manages` says whether the caller is a manager of a property.
+pub fn Records.check_author(self, before: Records, edit tx: Tx, manages: fn(Str) -> Bool) {
+  // Any change, or the job, may settle a notice that was waiting.
+  rights = @rights.all_changes(before.rights, ((property, _), was, row) => {
+    settles_notice = was?.standing is some(:noticed) and row?.standing is some(:held | :exercised)
+    settles_notice or manages(property)
+  })
+
+  tx.guard_rule("only a manager records, uses or waives a right", rights)
+
+  occupancies = @occupancies.all_changes(before.occupancies, ((property, _), was, _) => {
+    was is none or manages(property)
+  })
+
+  tx.guard_rule("only a manager ends or removes an occupancy", occupancies)
+
+  reservations = @reservations.all_changes(before.reservations, ((property, _), earlier, row) => {
+    was = earlier else return true
+    if row is some(now) and now.space == was.space and now.status is not :withdrawn { return true }
+    manages(property) or (was.requested_by == tx.user_id and was.exercises is none)
+  })
+
+  tx.guard_rule("only its agent or a manager narrows or withdraws a reservation", reservations)
+}
+
 // This doesn't call `must_clear`, so that a slip there isn't repeated here.
 fn Records.rights_in_way(self, property: Str, reservation: Reservation, today: Date) -> List<Rank> {
   var found = List<Rank>()

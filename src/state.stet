@@ -71,7 +71,11 @@ pub State is saved_state.Stored {
     kept_managers_add_suites = tx.keeps_rule("only a manager adds suites", managers_add_suites)
     proved require kept_managers_add_suites
 
-    now = tx.now
+    (user_id, now) = (copy tx.user_id, tx.now)
+    after.records.check_author(before.records, edit tx, property => {
+      before.people.get((property, user_id)) is some(:manager)
+    })
+
     after.records.check_rules(
       before.records,
       edit tx,
