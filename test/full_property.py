@@ -78,6 +78,11 @@ def many_rows():
     query = "&".join(f"suite={name}" for name in names(3000, 100))
     report = call("GET", f"{path}/availability?{query}&first_day={day(0)}&last_day={day(999)}")
     assert len(report["obstacles"]) == 325
+
+    # This report has to work out what will become of every request.
+    query = f"suite={names(0, 1)[0]}"
+    report = call("GET", f"{path}/availability?{query}&first_day={day(0)}&last_day={day(999)}")
+    assert len(report["obstacles"]) == 101
     call("POST", f"{path}/options/{blocker}/waive")
     over_quota(f"{path}/occupancies", lease(names(50, 1), 0, 0))
     return f"{path}/reservations/{last['id']}"

@@ -3,6 +3,7 @@
 import random { Rng }
 import time { Date }
 import ./book { Book, Occupancy }
+import ./forecast as forecasts { Forecast }
 import ./report
 import ./reservation { Reservation }
 import ./right as rights { Kind }
@@ -168,21 +169,55 @@ fn History.check_promises(self, before: Book, keeps_promises: Bool) {
   }
 }
 
-// The day on which the reservation becomes firm if nobody does anything.
-fn firm_on(take book: Book, id: Str) -> Date? {
+// The Book on the day that the reservation stops being pending, if nobody does anything.
+fn wait_out(take book: Book, id: Str) -> Book {
   while book.reservations[id].status is :pending { book = next_day(book) }
-  if book.reservations[id].status is :firm { book.today } else { none }
+  book
+}
+
+fn firm_on(take book: Book, id: Str) -> Date? {
+  later = wait_out(book, id)
+  if later.reservations[id].status is :firm { later.today } else { none }
 }
 
 fn check_forecasts(book: Book, id: Str, reservation: Reservation) {
-  forecast = report.on_pending(book, reservation)
-  if reservation.offer is not none { expect forecast.clear_on == firm_on(book, id) }
+  later = wait_out(book, id)
+  is_firm = later.reservations[id].status is :firm
+  var forecast = Forecast(book)
+  fate = forecast.fate(id)
+  expect fate.is_firm == is_firm and fate.last_day.plus_days(1) == later.today
+
+  told = report.on_pending(book, reservation)
+  expect told.clear_on == if is_firm { later.today } else { none }
+
+  // An earlier reservation clears by ending without its space, while there's still time.
+  for obstacle in told.obstacles {
+    if obstacle.kind is not :reservation { continue }
+    ended = wait_out(book, obstacle.id)
+    clears = ended.reservations[obstacle.id].status is not :firm
+      and ended.today <= reservation.space.last_day
+    expect obstacle.clear_on == if clears { ended.today } else { none }
+  }
+
   if reservation.exercises is not none { return }
-  for suite in forecast.suites {
-    if suite.clear_alone_on is none { continue }
+  for suite in told.suites {
     var narrowed = copy book
-    narrowed.narrow(id, Space { ..reservation.space, suites: Set.of([suite.suite]) })
+    narrowed.narrow(id, Space { ..reservation.space, suites: Set.of([suite.suite]) }) catch _ {
+      expect suite.clear_alone_on is none
+      continue
+    }
+
     expect suite.clear_alone_on == firm_on(narrowed, id)
+  }
+}
+
+// An inquiry is told what a request would be.
+fn check_inquiry(take book: Book, area: Space) {
+  told = report.on_inquiry(book, area)
+  book.request("999", "newco", area, "agent") catch _ { return }
+  expect told.clear_on == firm_on(book, "999")
+  if book.reservations["999"].status is :pending {
+    expect told == report.on_pending(book, book.reservations["999"])
   }
 }
 
@@ -194,6 +229,8 @@ test "every history keeps the rules, and its reports come true" (seed: u64) {
     keeps_promises = history.step()
     history.check_rules(before)
     history.check_promises(before, keeps_promises)
+    area = history.any_space()
+    check_inquiry(history.book, area)
     for id, reservation in history.book.reservations {
       if reservation.status is :pending { check_forecasts(history.book, id, reservation) }
     }

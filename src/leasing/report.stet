@@ -5,6 +5,7 @@ import json { Json }
 import time { Date }
 import ./book { Book }
 import ./days { Days, gaps }
+import ./forecast { Forecast, Turns }
 import ./reservation { Offer, Reservation }
 import ./right { Rank, Right }
 import ./space { Space }
@@ -36,12 +37,11 @@ pub fn on_inquiry(book: Book, space: Space) -> Report {
 
 pub fn on_pending(book: Book, wanted: Reservation) -> Report {
   var obstacles = occupants_and_rivals(book, wanted)
-  is_waiting = not obstacles.is_empty()
   queue = rights_to_clear(book, wanted)
-  var turns = Turns { today: book.today, offer: wanted.offer }
+  var turns = first_turns(book.today, obstacles.map(found => found.clear_on), wanted.offer)
   for (id, right) in queue {
-    // A request that's waiting opens no offers, so a right can only expire.
-    held_until = if is_waiting { right.notice_until } else { turns.take_turn(id, right) }
+    // A request that will always be waiting opens no offers, so a right can only expire.
+    held_until = if edit turns is some(it) { it.take_turn(id, right) } else { right.notice_until }
     clear_on = day_after(held_until, book.today, wanted.space)
     obstacles.push(Obstacle { ..obstacle(:option, id, right.space, wanted.space), clear_on })
   }
@@ -55,16 +55,12 @@ pub fn on_pending(book: Book, wanted: Reservation) -> Report {
       }
     })
 
-    only_rights = in_way.all(((kind, _, _)) => kind is :option)
+    ahead = in_way.filter(((kind, _, _)) => kind is not :option).map(((_, _, day)) => day)
     SuiteReport {
       suite,
       promisable: gaps(wanted.space.days(), in_way.map(((_, days, _)) => days)),
       clear_on: latest(book.today, in_way.map(((_, _, clear_on)) => clear_on)),
-      clear_alone_on: if only_rights {
-        clear_alone_on(book.today, wanted, queue, suite)
-      } else {
-        none
-      },
+      clear_alone_on: clear_alone_on(book.today, wanted, ahead, queue, suite),
     }
   })
 
@@ -87,10 +83,12 @@ fn occupants_and_rivals(book: Book, wanted: Reservation) -> List<Obstacle> {
     }
   }
 
+  var forecast = Forecast(book)
   for id, other in book.reservations {
-    if wanted.is_behind(other) {
-      found.push(obstacle(:reservation, id, other.space, wanted.space))
-    }
+    if not wanted.is_behind(other) { continue }
+    fate = forecast.fate(id)
+    clear_on = if fate.is_firm { none } else { day_after(fate.last_day, book.today, wanted.space) }
+    found.push(Obstacle { ..obstacle(:reservation, id, other.space, wanted.space), clear_on })
   }
 
   found
@@ -107,36 +105,28 @@ fn rights_to_clear(book: Book, wanted: Reservation) -> List<(Text, Right)> {
   queue
 }
 
-// Plays out a queue of offers that nobody answers.
-type Turns { today: Date, offer: Offer?, busy_until: Date? = none }
-
-// Returns the last day on which this right is in the way.
-fn Turns.take_turn(edit self, id: Str, right: Right) -> Date {
-  if @busy_until is some(busy) and busy >= right.notice_until { return right.notice_until }
-  opens = match @busy_until {
-    some(busy) => max(@today, busy.plus_days(1) else panic("it's before notice_until"))
-    none => @today
-  }
-
-  deadline = if @offer is some(open) and open.right == id {
-    open.deadline
-  } else {
-    right.deadline(opens)
-  }
-
-  @busy_until = deadline
-  deadline
+// Offers begin once all that's ahead has cleared. Returns none if it never will.
+fn first_turns(today: Date, ahead: [Date?], take offer: Offer?) -> Turns? {
+  begins = try latest(today, ahead)
+  Turns { busy_until: begins.plus_days(-1) else panic("the calendar began before today"), offer }
 }
 
-fn clear_alone_on(today: Date, wanted: Reservation, queue: [(Text, Right)], suite: Str) -> Date? {
+// `ahead` says when each occupancy and earlier reservation of the suite will clear.
+fn clear_alone_on(
+  today: Date,
+  wanted: Reservation,
+  ahead: [Date?],
+  queue: [(Text, Right)],
+  suite: Str,
+) -> Date? {
   // Narrowing restarts an offer that's about other suites too.
   keeps_offer = wanted.offer is some(open) and open.space.suites.all(name => name == suite)
-  var turns = Turns { today, offer: if keeps_offer { wanted.offer } else { none } }
+  var turns = try first_turns(today, ahead, if keeps_offer { wanted.offer } else { none })
   for (id, right) in queue {
     if right.space.suites.has(suite) { _ = turns.take_turn(id, right) }
   }
 
-  day_after(turns.busy_until else return today, today, wanted.space)
+  day_after(turns.busy_until, today, wanted.space)
 }
 
 // The day on which something that's held until `held_until` is clear, if that's in time.

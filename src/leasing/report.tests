@@ -39,7 +39,7 @@ test "a report says what's promisable, and when each suite clears in turn or alo
   ]
 }
 
-test "waiting doesn't clear an occupant or an earlier request" {
+test "waiting doesn't clear an occupant, or an earlier request that will be firm" {
   var book = encumbered_book()
   book.record_occupancy("lease", Occupancy { tenant: "acme", space: space("CD", 1, 120) })
   book.request("1", "newco", space("A", 100, 200), "agent")
@@ -57,4 +57,31 @@ test "a right that outlasts the term never clears" {
   book.record_right("renewal", right(:renewal, space("A", 1, 200), notice: (1, 10)))
   expect on_inquiry(book, space("A", 5, 10)).clear_on is none
   expect on_inquiry(book, space("A", 5, 11)).clear_on == day(11)
+}
+
+test "a request behind one that will expire clears on the day after that one's term" {
+  var book = Book(day(1))
+  book.record_right("expansion", right(:expansion, space("B", 1, 306), notice: (1, 122)))
+  book.request("1", "newco", space("AB", 2, 4), "agent")
+  book.request("2", "newco", space("A", 4, 306), "rival")
+  report = on_pending(book, book.reservations["2"])
+  expect report.clear_on == day(5) and report.obstacles.map(found => found.clear_on) == [day(5)]
+  expect report.suites[0].clear_on == day(5) and report.suites[0].clear_alone_on == day(5)
+
+  // The second one's own offers can't open until then.
+  book.record_right("late", right(:first_offer(2), space("A", 100, 200)))
+  expect on_pending(book, book.reservations["2"]).clear_on == day(8)
+
+  // Once the first one is going to be firm, waiting won't help.
+  book.record_right("short", right(:first_offer(1), space("B", 2, 2)))
+  book.waive("expansion")
+  expect book.reservations["1"].status is :pending
+  expect on_pending(book, book.reservations["2"]).clear_on is none
+}
+
+test "a report that's read before the late job has run counts the next offer from today" {
+  var book = encumbered_book()
+  book.request("1", "newco", space("B", 100, 200), "agent")
+  late = Book(day(20), book.occupancies, book.rights, book.reservations)
+  expect on_pending(late, late.reservations["1"]).clear_on == day(23)
 }
