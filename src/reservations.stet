@@ -66,6 +66,9 @@ fn summarize(id: Str, reservation: Reservation) -> Summary {
 }
 
 pub fn view(id: Str, reservation: Reservation, book: Book) -> ReservationView {
+  claim (result.report is not none) == (reservation.status is :pending)
+  claim if result.report is some(sent) { sent.promises_safely(book, reservation) }
+
   ReservationView {
     summary: Flat(summarize(id, reservation)),
     open_offer: reservation.offer.map(offer => {

@@ -3,6 +3,7 @@
 part exercising, promises, settling
 
 import time { Date }
+import ./days { Days }
 import ./refusal { Refusal }
 import ./reservation { Reservation, Status }
 import ./right { Rank, Right }

@@ -13,7 +13,7 @@ spec fn Book.is_vacant(self, space: Space) -> Bool {
 }
 
 // The right conflicts with the reservation, and has neither ended nor let it go by.
-spec fn is_in_way(right_id: Text, right: Right, reservation: Reservation, today: Date) -> Bool {
+pub spec fn is_in_way(right_id: Text, right: Right, reservation: Reservation, today: Date) -> Bool {
   collide(right.space, reservation.space)
     and right.rank(right_id) < reservation.rank
     and right.standing is not :waived | :exercised
@@ -35,6 +35,23 @@ spec fn Book.is_first_in_line(self, reservation: Reservation) -> Bool {
       and other.rank < reservation.rank
       and collide(other.space, reservation.space))
   }
+}
+
+// `wanted` asks for this suite on these days, and no occupant, right or earlier reservation is in
+// its way there.
+pub spec fn Book.can_promise(self, wanted: Reservation, suite: Text, run: Days) -> Bool {
+  wanted.space.suites.has(suite)
+    and wanted.space.first_day <= run.first_day
+    and run.last_day <= wanted.space.last_day
+    and (every _, occupancy in @occupancies { not occupancy.space.touches(suite, run) })
+    and (every right_id, right in @rights {
+      not (is_in_way(right_id, right, wanted, @today) and right.space.touches(suite, run))
+    })
+    and every _, other in @reservations {
+      not (other.status is :pending
+        and other.rank < wanted.rank
+        and other.space.touches(suite, run))
+    }
 }
 
 spec fn Book.is_most_senior(self, offered: Text, reservation: Reservation) -> Bool {

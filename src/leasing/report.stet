@@ -3,16 +3,22 @@
 import format { Flat }
 import json { Json }
 import time { Date }
-import ./book { Book }
+import ./book { Book, is_in_way }
 import ./days { Days, gaps }
 import ./forecast { Forecast, Turns }
 import ./reservation { Offer, Reservation }
 import ./right { Rank, Right }
-import ./space { Space }
+import ./space { collide, Space }
 
 // Each `clear_on` supposes that no tenant answers, and that nothing else changes. It's today for
 // what's already clear, and none for what won't clear by waiting before the term is over.
-pub data Report { clear_on: Date?, suites: List<SuiteReport>, obstacles: List<Obstacle> }
+// Only this module can make or change a Report, so a route sends one that its claims cover.
+pub type Report {
+  pub readonly clear_on: Date?,
+  pub readonly suites: List<SuiteReport>,
+  pub readonly obstacles: List<Obstacle>,
+}
+
 pub Report is Json { writes_null = true }
 
 pub data SuiteReport {
@@ -30,36 +36,43 @@ pub type ObstacleKind = occupancy | reservation | option
 pub data Obstacle { kind: ObstacleKind, id: Text, space: Flat<Space>, clear_on: Date? = none }
 pub Obstacle is Json { writes_null = true }
 
+// Whatever it calls promisable was asked for, and has nothing in its way.
+pub spec fn Report.promises_safely(self, book: Book, wanted: Reservation) -> Bool {
+  every report in @suites {
+    every run in report.promisable { book.can_promise(wanted, report.suite, run) }
+  }
+}
+
+// The request that an inquiry stands for.
+pub fn inquiry(take space: Space) -> Reservation {
+  claim identical(result.space, space) and result.rank == Rank.last()
+  claim result.closed_offers.is_empty()
+
+  Reservation { tenant: "", space, rank: Rank.last(), requested_by: "" }
+}
+
 // The report that a request for `space` would get if it were made now.
 pub fn on_inquiry(book: Book, space: Space) -> Report {
-  on_pending(book, Reservation { tenant: "", space, rank: Rank.last(), requested_by: "" })
+  claim result.promises_safely(book, inquiry(space))
+
+  on_pending(book, inquiry(space))
 }
 
 pub fn on_pending(book: Book, wanted: Reservation) -> Report {
-  var obstacles = occupants_and_rivals(book, wanted)
-  queue = rights_to_clear(book, wanted)
-  var turns = first_turns(book.today, obstacles.map(found => found.clear_on), wanted.offer)
-  for (id, right) in queue {
-    // A request that will always be waiting opens no offers, so a right can only expire.
-    held_until = if edit turns is some(it) { it.take_turn(id, right) } else { right.notice_until }
-    clear_on = day_after(held_until, book.today, wanted.space)
-    obstacles.push(Obstacle { ..obstacle(:option, id, right.space, wanted.space), clear_on })
-  }
+  claim result.promises_safely(book, wanted)
 
+  queue = rights_to_clear(book, wanted)
+  obstacles = find_obstacles(book, wanted, queue)
   suites = wanted.space.suites.keys().sorted().map(suite => {
     in_way = obstacles.filter_map(found => {
-      if found.space.value.suites.has(suite) {
-        (found.kind, found.space.value.days(), found.clear_on)
-      } else {
-        none
-      }
+      if found.space.value.suites.has(suite) { (found.kind, found.clear_on) } else { none }
     })
 
-    ahead = in_way.filter(((kind, _, _)) => kind is not :option).map(((_, _, day)) => day)
+    ahead = in_way.filter(((kind, _)) => kind is not :option).map(((_, day)) => day)
     SuiteReport {
       suite,
-      promisable: gaps(wanted.space.days(), in_way.map(((_, days, _)) => days)),
-      clear_on: latest(book.today, in_way.map(((_, _, clear_on)) => clear_on)),
+      promisable: promisable(obstacles, suite, wanted.space.days()),
+      clear_on: latest(book.today, in_way.map(((_, day)) => day)),
       clear_alone_on: clear_alone_on(book.today, wanted, ahead, queue, suite),
     }
   })
@@ -67,19 +80,55 @@ pub fn on_pending(book: Book, wanted: Reservation) -> Report {
   Report { clear_on: latest(book.today, obstacles.map(found => found.clear_on)), suites, obstacles }
 }
 
-fn obstacle(kind: ObstacleKind, id: Str, space: Space, wanted: Space) -> Obstacle {
-  Obstacle {
-    kind,
-    id,
-    space: Flat(Space { ..space, suites: space.suites.intersection(wanted.suites) }),
+fn promisable(obstacles: [Obstacle], suite: Str, term: Days) -> List<Days> {
+  claim every run in result {
+    term.first_day <= run.first_day and run.last_day <= term.last_day
   }
+
+  claim every run in result {
+    every found in obstacles { not found.space.value.touches(suite, run) }
+  }
+
+  gaps(term, obstacles.filter_map(found => {
+    if found.space.value.suites.has(suite) { found.space.value.days() } else { none }
+  }))
 }
 
-fn occupants_and_rivals(book: Book, wanted: Reservation) -> List<Obstacle> {
+// One of the obstacles has all of `taken`'s days, in each of its suites that's wanted.
+spec fn lists(obstacles: [Obstacle], taken: Space, wanted: Space) -> Bool {
+  any found in obstacles { stands_for(found.space.value, taken, wanted) }
+}
+
+spec fn stands_for(listed: Space, taken: Space, wanted: Space) -> Bool {
+  listed.first_day == taken.first_day
+    and listed.last_day == taken.last_day
+    and every suite in taken.suites {
+      if wanted.suites.has(suite) { listed.suites.has(suite) }
+    }
+}
+
+fn obstacle(kind: ObstacleKind, id: Str, space: Space, wanted: Space, clear_on: Date?) -> Obstacle {
+  claim stands_for(result.space.value, space, wanted)
+
+  suites = space.suites.intersection(wanted.suites)
+  Obstacle { kind, id, space: Flat(Space { ..space, suites }), clear_on }
+}
+
+fn find_obstacles(book: Book, wanted: Reservation, queue: [(Text, Right)]) -> List<Obstacle> {
+  claim every _, occupancy in book.occupancies {
+    if collide(occupancy.space, wanted.space) { lists(result, occupancy.space, wanted.space) }
+  }
+
+  claim every _, other in book.reservations {
+    if wanted.is_behind(other) { lists(result, other.space, wanted.space) }
+  }
+
+  claim every entry in queue { lists(result, entry.1.space, wanted.space) }
+
   var found = List<Obstacle>()
   for id, occupancy in book.occupancies {
     if occupancy.space.overlaps(wanted.space) {
-      found.push(obstacle(:occupancy, id, occupancy.space, wanted.space))
+      found.push(obstacle(:occupancy, id, occupancy.space, wanted.space, none))
     }
   }
 
@@ -88,7 +137,15 @@ fn occupants_and_rivals(book: Book, wanted: Reservation) -> List<Obstacle> {
     if not wanted.is_behind(other) { continue }
     fate = forecast.fate(id)
     clear_on = if fate.is_firm { none } else { day_after(fate.last_day, book.today, wanted.space) }
-    found.push(Obstacle { ..obstacle(:reservation, id, other.space, wanted.space), clear_on })
+    found.push(obstacle(:reservation, id, other.space, wanted.space, clear_on))
+  }
+
+  var turns = first_turns(book.today, found.map(ahead => ahead.clear_on), wanted.offer)
+  for (id, right) in queue {
+    // A request that will always be waiting opens no offers, so a right can only expire.
+    held_until = if edit turns is some(it) { it.take_turn(id, right) } else { right.notice_until }
+    clear_on = day_after(held_until, book.today, wanted.space)
+    found.push(obstacle(:option, id, right.space, wanted.space, clear_on))
   }
 
   found
@@ -96,6 +153,12 @@ fn occupants_and_rivals(book: Book, wanted: Reservation) -> List<Obstacle> {
 
 // The most senior is first.
 fn rights_to_clear(book: Book, wanted: Reservation) -> List<(Text, Right)> {
+  claim every id, right in book.rights {
+    if is_in_way(id, right, wanted, book.today) {
+      any entry in result { identical(entry.1.space, right.space) }
+    }
+  }
+
   var queue = List<(Text, Right)>()
   for id, right in book.rights {
     if wanted.must_clear(id, right, book.today) { queue.push((id, right)) }

@@ -76,3 +76,8 @@ pub proof fn earlier_grants_rank_first(earlier: Right, a: Str, later: Right, b: 
 pub proof fn every_right_ranks_before_a_request(right: Right, right_id: Str, request_id: Str) {
   claim right.rank(right_id) < Rank.of_request(request_id)
 }
+
+// The server's ids are hex digits.
+pub proof fn every_request_ranks_before_an_inquiry(id: Str) {
+  claim if id.size > 0 and id[0] is '0'..='9' | 'a'..='f' { Rank.of_request(id) < Rank.last() }
+}

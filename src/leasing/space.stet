@@ -13,6 +13,11 @@ pub spec fn Space.includes(self, suite: Text, day: Date) -> Bool {
   @suites.has(suite) and @first_day <= day <= @last_day
 }
 
+// Whether it has this suite on any of these days.
+pub spec fn Space.touches(self, suite: Text, run: Days) -> Bool {
+  @suites.has(suite) and @first_day <= run.last_day and run.first_day <= @last_day
+}
+
 // Whether some suite is in both spaces on some day.
 pub spec fn collide(a: Space, b: Space) -> Bool {
   a.first_day <= b.last_day
