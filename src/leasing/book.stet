@@ -1,13 +1,13 @@
 // A Book is what's been promised in one property. It's a plain value that uses no clock or disk,
 // and its methods are the only way to change it.
-part exercising, promises, settling
+part exercising, lemmas, promises, settling
 
 import time { Date }
 import ./days { Days }
 import ./refusal { Refusal }
-import ./reservation { Reservation, Status }
+import ./reservation { Offer, Reservation, Status }
 import ./right { Rank, Right }
-import ./space { collide, Space }
+import ./space { collide, is_shared_part, Space }
 
 pub data Occupancy { tenant: Text, space: Space }
 
@@ -17,11 +17,17 @@ pub type Book {
   pub readonly rights: Map<Text, Right>,
   pub readonly reservations: Map<Text, Reservation>,  // Those that have finished may be left out.
 }
-  claim every method {
+  claim every pub method {
     if (old self).has_single_occupants() { @has_single_occupants() }
   }
-  claim every method { @confirmed_only_when_clear(old self) }
-  claim every method { @offered_seniors_first(old self) }
+  claim every pub method { @confirmed_only_when_clear(old self) }
+  claim every pub method { @offered_seniors_first(old self) }
+  claim every pub method {
+    if (old self).offers_what_is_shared() { @offers_what_is_shared() }
+  }
+  claim every pub method {
+    if succeeds { @offers_in_turn() } else { identical(self, old self) }
+  }
 
 pub fn Book.new(
   today: Date,

@@ -54,6 +54,8 @@ fn close_accepted(edit reservations: Map<Text, Reservation>, right_id: Str, toda
   claim every id, now in reservations {
     (old reservations).get(id) is some(was)
       and now.status == was.status
+      and now.rank == was.rank
+      and identical(now.space, was.space)
       and (now.offer is none or identical(now.offer, was.offer))
   }
 

@@ -81,6 +81,45 @@ spec fn Book.offered_seniors_first(self, before: Book) -> Bool {
   }
 }
 
+// Each open offer, however old, is to the most senior right in its reservation's way, and no
+// reservation is ahead of that one.
+spec fn Book.offers_in_turn(self) -> Bool {
+  every _, reservation in @reservations {
+    if reservation.status is :pending { @is_in_turn(reservation) }
+  }
+}
+
+spec fn Book.is_in_turn(self, reservation: Reservation) -> Bool {
+  if reservation.offer is some(offer) {
+    @is_most_senior(offer.right, reservation) and @is_first_in_line(reservation)
+  } else {
+    true
+  }
+}
+
+// Each open offer is for a pending reservation, to a right that ranks before it, and of just the
+// space that they share.
+spec fn Book.offers_what_is_shared(self) -> Bool {
+  every _, reservation in @reservations {
+    if reservation.offer is some(offer) {
+      reservation.status is :pending and @is_of_shared_space(offer, reservation)
+    }
+  }
+}
+
+spec fn Book.is_of_shared_space(self, offer: Offer, reservation: Reservation) -> Bool {
+  @rights.get(offer.right) is some(right)
+    and right.rank(offer.right) < reservation.rank
+    and is_shared_part(offer.space, reservation.space, right.space)
+}
+
+// The passing of days spoils neither, so both hold of a Book that's loaded as it was saved.
+pub proof fn offers_stay_fair(book: Book, later: Date) {
+  require book.today <= later
+  claim if book.offers_in_turn() { Book { ..book, today: later }.offers_in_turn() }
+  claim if book.offers_what_is_shared() { Book { ..book, today: later }.offers_what_is_shared() }
+}
+
 // Today is within the right's dates for notice, and it hasn't been waived or used.
 spec fn Book.is_in_time(self, right_id: Text) -> Bool {
   @rights.get(right_id) is some(right)
@@ -90,45 +129,4 @@ spec fn Book.is_in_time(self, right_id: Text) -> Bool {
 
 spec fn Book.keeps_ranks(self, before: Book) -> Bool {
   every id, was in before.reservations { @reservations.get(id)?.rank == was.rank }
-}
-
-// Nothing new has come into anyone's way since `before`. Each step of settling keeps to this, so
-// what an earlier step made sure of is still true at the end.
-spec fn Book.only_eases(self, before: Book) -> Bool {
-  @today == before.today
-    and (every id, _ in before.rights { @rights.has(id) })
-    and (every id, right in @rights {
-      before.rights.get(id) is some(was) and right_eases(was, right)
-    })
-    and every id, reservation in @reservations {
-      before.reservations.get(id) is some(was) and reservation_eases(was, reservation)
-    }
-}
-
-spec fn right_eases(was: Right, now: Right) -> Bool {
-  identical(now.space, was.space)
-    and now.granted_on == was.granted_on
-    and now.notice_until == was.notice_until
-    and (was.standing is :held | :noticed or now.standing == was.standing)
-}
-
-spec fn reservation_eases(was: Reservation, now: Reservation) -> Bool {
-  identical(now.space, was.space)
-    and now.rank == was.rank
-    and (now.status is not :pending or was.status is :pending)
-    and every right_id: Text {
-      if has_passed(right_id, was) { has_passed(right_id, now) }
-    }
-}
-
-proof fn stays_clear(first: Book, second: Book, third: Book) {
-  require second.confirmed_only_when_clear(first), third.confirmed_only_when_clear(second)
-  require third.only_eases(second)
-  claim third.confirmed_only_when_clear(first)
-}
-
-proof fn stays_most_senior(first: Book, second: Book, third: Book) {
-  require second.offered_seniors_first(first), third.offered_seniors_first(second)
-  require third.only_eases(second)
-  claim third.offered_seniors_first(first)
 }

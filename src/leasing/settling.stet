@@ -9,42 +9,55 @@ pub fn Book.settle(edit self) {
   claim @keeps_ranks(old self)
 
   line = @reservations.map((id, reservation) => (reservation.rank, id)).sorted()
-  for (_, id) in line {
+  prove every key, _ in @reservations {
+    any i in 0..line.size { line[i].1 == key }
+  }
+
+  for done, (_, id) in line {
+    invariant @is_settling(old self)
+    invariant every i in 0..done { @has_turn(line[i].1) }
+
     spec earlier = self
     @advance(id)
-    proof stays_clear(old self, earlier, self)
-    proof stays_most_senior(old self, earlier, self)
+    proof keeps_settling(old self, earlier, self, id)
+    proof step_keeps_turns(earlier, self, id)
   }
 }
 
 fn Book.advance(edit self, id: Str) {
-  claim @only_eases(old self) and @keeps_ranks(old self)
+  claim @is_step(old self, id)
 
   if @reservations[id].status is not :pending { return }
   if @reservations[id].offer is some(offer) and offer.deadline < @today {
     @reservations[id].close_offer(:lapsed, @today)
   }
 
-  match @next_step(@reservations[id]) {
+  spec lapsed = self
+  @take_step(id, @next_step(@reservations[id]))
+  proof lapse_then_step(old self, lapsed, self, id)
+}
+
+fn Book.take_step(edit self, id: Str, step: Step) {
+  proved require @reservations.get(id) is some(it) and it.status is :pending and @is_due(step, it)
+  claim @is_step(old self, id)
+
+  match step {
     :expire => @finish(id, :expired)
     :lose => @finish(id, :lost)
     :wait => @reservations[id].close_offer(:withdrawn, @today)
     :offer(right_id) => @reservations[id].offer_to(right_id, @rights[right_id], @today)
     :confirm => @finish(id, :firm)
   }
+
+  prove @moves_only(old self, id)
+  proof eased_has_no_more_in_way(old self, (old @reservations)[id], @reservations[id])
 }
 
 fn Book.finish(edit self, id: Str, status: Status) {
   proved require status is not :pending
-  proved require if status is :firm and @reservations.get(id) is some(it) {
-    @is_vacant(it.space) and @is_clear(it) and @is_first_in_line(it)
-  }
-
-  claim @only_eases(old self)
+  proved require @reservations.get(id)?.status is some(:pending)
+  claim @moves_only(old self, id)
   claim @reservations.get(id) is some(it) and it.status == status and it.offer is none
-  claim every other: Text {
-    other == id or identical(@reservations.get(other), (old @reservations).get(other))
-  }
 
   edit reservation = @reservations[id]
   reservation.close_offer(:withdrawn, @today)
@@ -59,13 +72,21 @@ fn Book.finish(edit self, id: Str, status: Status) {
   }
 }
 
+spec fn Book.is_due(self, step: Step, reservation: Reservation) -> Bool {
+  match step {
+    :confirm =>
+      @is_vacant(reservation.space) and @is_clear(reservation) and @is_first_in_line(reservation)
+    :offer(right_id) => @rights.get(right_id) is some(right)
+      and is_in_way(right_id, right, reservation, @today)
+      and @is_most_senior(right_id, reservation)
+      and @is_first_in_line(reservation)
+    :expire | :lose | :wait => true
+  }
+}
+
 // No tenant is made an offer for a reservation that couldn't go ahead if they declined.
 fn Book.next_step(self, reservation: Reservation) -> Step {
-  claim if result is :confirm {
-    @is_vacant(reservation.space) and @is_clear(reservation) and @is_first_in_line(reservation)
-  }
-
-  claim if result is :offer(right_id) { @is_most_senior(right_id, reservation) }
+  claim @is_due(result, reservation)
 
   // Nothing is held up without a reason.
   claim if @is_vacant(reservation.space)
@@ -93,7 +114,10 @@ fn Book.is_fully_occupied(self, space: Space) -> Bool {
 
 fn Book.most_senior_to_clear(self, reservation: Reservation) -> Text? {
   claim (result is none) == @is_clear(reservation)
-  claim if result is some(right_id) { @is_most_senior(right_id, reservation) }
+  claim if result is some(right_id) {
+    @is_most_senior(right_id, reservation)
+      and is_in_way(right_id, @rights[right_id], reservation, @today)
+  }
 
   var senior: Rank? = none
   for id, right in @rights {

@@ -25,6 +25,15 @@ pub spec fn collide(a: Space, b: Space) -> Bool {
     and any suite in a.suites { b.suites.has(suite) }
 }
 
+// `part` has just the suites and the days that are in both `a` and `b`.
+pub spec fn is_shared_part(part: Space, a: Space, b: Space) -> Bool {
+  part.first_day == max(a.first_day, b.first_day)
+    and part.last_day == min(a.last_day, b.last_day)
+    and every suite: Text {
+      part.suites.has(suite) == (a.suites.has(suite) and b.suites.has(suite))
+    }
+}
+
 // `collide` misses no suite and no day.
 pub proof fn sharing_a_day_collides(a: Space, b: Space, suite: Text, day: Date) {
   claim if a.includes(suite, day) and b.includes(suite, day) { collide(a, b) }
@@ -42,6 +51,9 @@ pub fn Space.contains(self, other: Space) -> Bool {
 
 // Returns the part that's in both spaces, or none if they don't overlap.
 pub fn Space.shared_with(self, other: Space) -> Space? {
+  claim (result is not none) == collide(self, other)
+  claim if result is some(part) { is_shared_part(part, self, other) }
+
   if not @overlaps(other) { return none }
   Space {
     suites: @suites.intersection(other.suites),
