@@ -28,6 +28,11 @@ pub type Book {
   claim every pub method {
     if succeeds { @offers_in_turn() } else { identical(self, old self) }
   }
+  claim every pub method { @houses_the_firm(old self) }
+  // Each method that's left out here makes the same claim of all but the row that it names.
+  claim every pub method except [record_occupancy, end_occupancy, remove_occupancy, accept] {
+    @spares_occupancies(old self, none)
+  }
 
 pub fn Book.new(
   today: Date,
@@ -43,6 +48,11 @@ pub fn Book.is_occupied(self, space: Space) -> Bool {
 }
 
 pub fn Book.record_occupancy(edit self, id: Str, take occupancy: Occupancy) {
+  require not @occupancies.has(id)
+  claim @spares_occupancies(old self, id)
+  claim succeeds == (old self).is_vacant(occupancy.space)
+  claim if succeeds { identical(@occupancies.get(id), occupancy) }
+
   if @is_occupied(occupancy.space) { fail Refusal.occupied }
   @occupancies[id] = occupancy
   @settle()
@@ -50,6 +60,8 @@ pub fn Book.record_occupancy(edit self, id: Str, take occupancy: Occupancy) {
 
 // Moves an occupancy's last day earlier.
 pub fn Book.end_occupancy(edit self, id: Str, last_day: Date) {
+  claim @spares_occupancies(old self, id)
+
   edit occupancy = @occupancies.get(id) else fail Refusal.not_found
   if not occupancy.space.first_day <= last_day <= occupancy.space.last_day {
     fail Refusal.not_in_term
@@ -60,6 +72,8 @@ pub fn Book.end_occupancy(edit self, id: Str, last_day: Date) {
 }
 
 pub fn Book.remove_occupancy(edit self, id: Str) {
+  claim @spares_occupancies(old self, id)
+
   _ = @occupancies.swap_remove(id) else fail Refusal.not_found
   @settle()
 }

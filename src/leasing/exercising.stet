@@ -33,8 +33,9 @@ pub fn Book.exercise(edit self, new_id: Str, right_id: Str, manager: Str) {
 // right of first offer, the tenant gets just the offered space, and keeps their right to the rest.
 // They get it at once, since every senior right has had its turn.
 pub fn Book.accept(edit self, new_id: Str, id: Str, right_id: Str, manager: Str) {
-  require not @reservations.has(new_id)
+  require not @reservations.has(new_id), not @occupancies.has(new_id)
   claim if succeeds { (old self).is_in_time(right_id) }
+  claim @spares_occupancies(old self, new_id)
 
   var reservation = copy (@reservations.get(id) else fail Refusal.no_offer)
   offer = reservation.offer else fail Refusal.no_offer

@@ -18,7 +18,10 @@ spec fn Book.moves_only(self, before: Book, id: Text) -> Bool {
     })
     and every key: Text {
       if key == id and was.status is :pending and now.status is :firm {
-        @occupancies.get(id) is some(made) and identical(made.space, now.space)
+        not before.occupancies.has(id)
+          and @occupancies.get(id) is some(made)
+          and made.tenant == now.tenant
+          and identical(made.space, now.space)
       } else {
         identical(@occupancies.get(key), before.occupancies.get(key))
       }
@@ -169,6 +172,15 @@ proof fn stays_most_senior(first: Book, second: Book, third: Book) {
   claim third.offered_seniors_first(first)
 }
 
+proof fn step_spares_occupancies(first: Book, second: Book, third: Book, id: Text) {
+  require second.houses_the_firm(first),
+    second.spares_occupancies(first, none),
+    second.only_eases(first)
+  require third.is_step(second, id)
+  claim third.houses_the_firm(first)
+  claim third.spares_occupancies(first, none)
+}
+
 // All that `settle` has to keep true, from how the Book was at `first`.
 spec fn Book.is_settling(self, first: Book) -> Bool {
   opaque
@@ -179,6 +191,8 @@ spec fn Book.is_settling(self, first: Book) -> Bool {
     and @confirmed_only_when_clear(first)
     and @offered_seniors_first(first)
     and (not first.offers_what_is_shared() or @offers_what_is_shared())
+    and @houses_the_firm(first)
+    and @spares_occupancies(first, none)
 }
 
 proof fn stays_eased(first: Book, second: Book, third: Book) {
@@ -197,4 +211,5 @@ proof fn keeps_settling(first: Book, second: Book, third: Book, id: Text) {
   stays_eased(first, second, third)
   stays_clear(first, second, third)
   stays_most_senior(first, second, third)
+  step_spares_occupancies(first, second, third, id)
 }

@@ -127,6 +127,32 @@ spec fn Book.is_in_time(self, right_id: Text) -> Bool {
     and right.notice_from <= @today <= right.notice_until
 }
 
+// Each reservation that has become firm since `before` occupies its space, for its tenant.
+spec fn Book.houses_the_firm(self, before: Book) -> Bool {
+  every id, reservation in @reservations {
+    if @became_firm(before, id) {
+      @occupancies.get(id) is some(made)
+        and made.tenant == reservation.tenant
+        and identical(made.space, reservation.space)
+    }
+  }
+}
+
+spec fn Book.became_firm(self, before: Book, id: Text) -> Bool {
+  @reservations.get(id)?.status is some(:firm)
+    and before.reservations.get(id)?.status is not some(:firm)
+}
+
+// Apart from the one that's `named`, no occupancy has been changed or removed since `before`, and
+// each new one is a newly firm reservation's.
+spec fn Book.spares_occupancies(self, before: Book, named: Text?) -> Bool {
+  every id: Text {
+    named == id
+      or identical(@occupancies.get(id), before.occupancies.get(id))
+      or (not before.occupancies.has(id) and @became_firm(before, id))
+  }
+}
+
 spec fn Book.keeps_ranks(self, before: Book) -> Bool {
   every id, was in before.reservations { @reservations.get(id)?.rank == was.rank }
 }

@@ -63,6 +63,7 @@ fn Book.finish(edit self, id: Str, status: Status) {
   reservation.close_offer(:withdrawn, @today)
   reservation.status = status
   if status is :firm {
+    if @occupancies.has(id) { panic("an id is never used twice") }
     @occupancies[id] = Occupancy { tenant: reservation.tenant, space: reservation.space }
   }
 
