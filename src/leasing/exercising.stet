@@ -6,7 +6,12 @@ part of book
 // ahead of every agent's request, and still has to clear any senior right.
 pub fn Book.exercise(edit self, new_id: Str, right_id: Str, manager: Str) {
   require not @reservations.has(new_id)
-  claim if succeeds { (old self).is_in_time(right_id) }
+  claim succeeds
+    == ((old self).is_in_time(right_id)
+      and (old @rights).get(right_id) is some(held)
+      and held.kind is not :first_offer(_)
+      and (old self).is_vacant(held.space))
+
   claim if succeeds {
     @reservations.get(new_id)?.rank == (old @rights).get(right_id)?.rank(right_id)
   }
@@ -34,8 +39,19 @@ pub fn Book.exercise(edit self, new_id: Str, right_id: Str, manager: Str) {
 // They get it at once, since every senior right has had its turn.
 pub fn Book.accept(edit self, new_id: Str, id: Str, right_id: Str, manager: Str) {
   require not @reservations.has(new_id), not @occupancies.has(new_id)
-  claim if succeeds { (old self).is_in_time(right_id) }
-  claim @spares_occupancies(old self, new_id)
+  spec was = old self
+  spec is_first_offer = was.rights.get(right_id)?.kind is some(:first_offer(_))
+  claim succeeds == was.can_accept(right_id, id)
+  claim @spares_occupancies(was, if is_first_offer { new_id } else { none })
+
+  // Every change keeps both of these conditions true, and so does the passing of days.
+  claim if succeeds and is_first_offer and was.offers_in_turn() and was.offers_what_is_shared() {
+    @occupancies.get(new_id) is some(taken) and was.may_take(right_id, id, taken)
+  }
+
+  claim if succeeds and not is_first_offer {
+    @reservations.get(new_id)?.rank == was.rights.get(right_id)?.rank(right_id)
+  }
 
   var reservation = copy (@reservations.get(id) else fail Refusal.no_offer)
   offer = reservation.offer else fail Refusal.no_offer

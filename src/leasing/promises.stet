@@ -153,6 +153,40 @@ spec fn Book.spares_occupancies(self, before: Book, named: Text?) -> Bool {
   }
 }
 
+// `taken` is just the space that a right shares with the reservation that it was offered for. Every
+// senior right to any of it has ended or let that reservation go by, and no earlier reservation
+// wants any of it. A senior tenant's notice is such a reservation.
+spec fn Book.may_take(self, right_id: Text, id: Text, taken: Occupancy) -> Bool {
+  right = @rights.get(right_id) else return false
+  reservation = @reservations.get(id) else return false
+  taken.tenant == right.tenant
+    and is_shared_part(taken.space, reservation.space, right.space)
+    and right.rank(right_id) < reservation.rank
+    and (every senior_id, senior in @rights {
+      if senior.rank(senior_id) < right.rank(right_id) and collide(senior.space, taken.space) {
+        senior.standing is :waived | :exercised
+          or senior.notice_until < @today
+          or has_passed(senior_id, reservation)
+      }
+    })
+    and every _, other in @reservations {
+      if other.status is :pending and other.rank < reservation.rank {
+        not collide(other.space, taken.space)
+      }
+    }
+}
+
+// The right has the reservation's open offer, it's within the dates for notice and the deadline,
+// and the space that the tenant would get is vacant.
+spec fn Book.can_accept(self, right_id: Text, id: Text) -> Bool {
+  right = @rights.get(right_id) else return false
+  offer = @reservations.get(id)?.offer else return false
+  offer.right == right_id
+    and @today <= offer.deadline
+    and @is_in_time(right_id)
+    and @is_vacant(if right.kind is :first_offer(_) { offer.space } else { right.space })
+}
+
 spec fn Book.keeps_ranks(self, before: Book) -> Bool {
   every id, was in before.reservations { @reservations.get(id)?.rank == was.rank }
 }
