@@ -29,7 +29,9 @@ pub type Book {
     if succeeds { @offers_in_turn() } else { identical(self, old self) }
   }
   claim every pub method { @houses_the_firm(old self) }
-  // Each method that's left out here makes the same claim of all but the row that it names.
+  claim every pub method { @keeps_terms(old self) and @uses_rights_by_notice(old self) }
+  // Each method that's left out below makes the same claim of all but the row that it names.
+  claim every pub method except [waive, decline] { @waives_only(old self, none) }
   claim every pub method except [record_occupancy, end_occupancy, remove_occupancy, accept] {
     @spares_occupancies(old self, none)
   }
@@ -79,7 +81,8 @@ pub fn Book.remove_occupancy(edit self, id: Str) {
 }
 
 pub fn Book.record_right(edit self, id: Str, take right: Right) {
-  require not @rights.has(id)
+  require not @rights.has(id), right.standing is :held
+  claim identical(@rights.get(id), right)
 
   @rights[id] = right
   @settle()
@@ -87,6 +90,8 @@ pub fn Book.record_right(edit self, id: Str, take right: Right) {
 
 // Gives up a right for good.
 pub fn Book.waive(edit self, id: Str) {
+  claim @waives_only(old self, id)
+
   edit right = @rights.get(id) else fail Refusal.not_found
   if right.standing is :noticed { fail Refusal.notice_pending }
   if not right.is_live(@today) { fail Refusal.option_ended }
@@ -132,10 +137,15 @@ pub fn Book.narrow(edit self, id: Str, take space: Space) {
 // A right of first offer is waived for this reservation alone. A renewal or an expansion is for all
 // of its space or none, so giving up part of it waives it for good.
 pub fn Book.decline(edit self, id: Str, right_id: Str) {
+  claim succeeds == ((old @reservations).get(id)?.offer?.right == right_id)
+  spec is_first_offer = (old @rights).get(right_id)?.kind is some(:first_offer(_))
+  claim @waives_only(old self, if is_first_offer { none } else { right_id })
+
   edit reservation = @reservations.get(id) else fail Refusal.no_offer
   if reservation.offer?.right != right_id { fail Refusal.no_offer }
   reservation.close_offer(:declined, @today)
   edit right = @rights.get(right_id) else panic("a right is never removed")
+  if right.standing is not :held { panic("an offer closes when its right is used or waived") }
   if right.kind is not :first_offer(_) { right.standing = :waived }
   @settle()
 }

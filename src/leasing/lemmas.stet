@@ -14,7 +14,11 @@ spec fn Book.moves_only(self, before: Book, id: Text) -> Bool {
     })
     and (every key, _ in before.rights { @rights.has(key) })
     and (every key, right in @rights {
-      before.rights.get(key) is some(earlier) and right_eases(earlier, right)
+      before.rights.get(key) is some(earlier)
+        and right_eases(earlier, right)
+        and (right.standing == earlier.standing
+          or right.standing is :held
+          or (now.exercises == key and was.status is :pending and now.status is :firm))
     })
     and every key: Text {
       if key == id and was.status is :pending and now.status is :firm {
@@ -62,10 +66,8 @@ spec fn Book.only_eases(self, before: Book) -> Bool {
 }
 
 spec fn right_eases(was: Right, now: Right) -> Bool {
-  identical(now.space, was.space)
-    and now.granted_on == was.granted_on
-    and now.notice_until == was.notice_until
-    and (was.standing is :held | :noticed or now.standing == was.standing)
+  has_same_terms(was, now)
+    and (now.standing == was.standing or (was.standing is :noticed and now.standing is not :waived))
 }
 
 spec fn reservation_eases(was: Reservation, now: Reservation) -> Bool {
@@ -181,6 +183,11 @@ proof fn step_spares_occupancies(first: Book, second: Book, third: Book, id: Tex
   claim third.spares_occupancies(first, none)
 }
 
+proof fn step_uses_rights_by_notice(first: Book, second: Book, third: Book, id: Text) {
+  require second.uses_rights_by_notice(first), second.only_eases(first), third.is_step(second, id)
+  claim third.uses_rights_by_notice(first)
+}
+
 // All that `settle` has to keep true, from how the Book was at `first`.
 spec fn Book.is_settling(self, first: Book) -> Bool {
   opaque
@@ -193,6 +200,7 @@ spec fn Book.is_settling(self, first: Book) -> Bool {
     and (not first.offers_what_is_shared() or @offers_what_is_shared())
     and @houses_the_firm(first)
     and @spares_occupancies(first, none)
+    and @uses_rights_by_notice(first)
 }
 
 proof fn stays_eased(first: Book, second: Book, third: Book) {
@@ -212,4 +220,5 @@ proof fn keeps_settling(first: Book, second: Book, third: Book, id: Text) {
   stays_clear(first, second, third)
   stays_most_senior(first, second, third)
   step_spares_occupancies(first, second, third, id)
+  step_uses_rights_by_notice(first, second, third, id)
 }

@@ -187,6 +187,35 @@ spec fn Book.can_accept(self, right_id: Text, id: Text) -> Bool {
     and @is_vacant(if right.kind is :first_offer(_) { offer.space } else { right.space })
 }
 
+// Every right that was in `before` still has the same terms, and none has come back once it ended.
+spec fn Book.keeps_terms(self, before: Book) -> Bool {
+  every id, was in before.rights { @rights.get(id) is some(now) and has_same_terms(was, now) }
+}
+
+spec fn has_same_terms(was: Right, now: Right) -> Bool {
+  identical(now, Right { ..was, standing: now.standing })
+    and (was.standing is :held | :noticed or now.standing == was.standing)
+}
+
+// No right has been waived since `before`, apart from the one that's `named`.
+spec fn Book.waives_only(self, before: Book, named: Text?) -> Bool {
+  every id, right in @rights {
+    if right.standing is :waived {
+      named == id or before.rights.get(id)?.standing is some(:waived)
+    }
+  }
+}
+
+// A right is used up only when its own notice becomes firm.
+spec fn Book.uses_rights_by_notice(self, before: Book) -> Bool {
+  every right_id, right in @rights {
+    if right.standing is :exercised
+        and before.rights.get(right_id)?.standing is not some(:exercised) {
+      any id, notice in @reservations { notice.exercises == right_id and @became_firm(before, id) }
+    }
+  }
+}
+
 spec fn Book.keeps_ranks(self, before: Book) -> Bool {
   every id, was in before.reservations { @reservations.get(id)?.rank == was.rank }
 }

@@ -6,7 +6,7 @@ type Step = expire | lose | wait | offer(Text) | confirm
 
 // A reservation waits only for those that rank before it, so one pass in that order is enough.
 pub fn Book.settle(edit self) {
-  claim @keeps_ranks(old self)
+  claim @keeps_ranks(old self) and @only_eases(old self)
 
   line = @reservations.map((id, reservation) => (reservation.rank, id)).sorted()
   prove every key, _ in @reservations {
