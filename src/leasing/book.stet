@@ -30,7 +30,9 @@ pub type Book {
   }
   claim every pub method { @houses_the_firm(old self) }
   claim every pub method { @keeps_terms(old self) and @uses_rights_by_notice(old self) }
+  claim every pub method { @gives_full_time(old self) }
   // Each method that's left out below makes the same claim of all but the row that it names.
+  claim every pub method except [decline] { @passes_fairly(old self, none) }
   claim every pub method except [waive, decline] { @waives_only(old self, none) }
   claim every pub method except [record_occupancy, end_occupancy, remove_occupancy, accept] {
     @spares_occupancies(old self, none)
@@ -138,6 +140,7 @@ pub fn Book.narrow(edit self, id: Str, take space: Space) {
 // of its space or none, so giving up part of it waives it for good.
 pub fn Book.decline(edit self, id: Str, right_id: Str) {
   claim succeeds == ((old @reservations).get(id)?.offer?.right == right_id)
+  claim @passes_fairly(old self, (id, right_id))
   spec is_first_offer = (old @rights).get(right_id)?.kind is some(:first_offer(_))
   claim @waives_only(old self, if is_first_offer { none } else { right_id })
 

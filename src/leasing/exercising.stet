@@ -72,6 +72,9 @@ fn close_accepted(edit reservations: Map<Text, Reservation>, right_id: Str, toda
     (old reservations).get(id) is some(was)
       and now.status == was.status
       and now.rank == was.rank
+      and (every other: Text {
+        if has_passed(other, now) { now.closed_offers.get(other) == was.closed_offers.get(other) }
+      })
       and identical(now.space, was.space)
       and (now.offer is none or identical(now.offer, was.offer))
   }

@@ -9,6 +9,7 @@ spec fn Book.moves_only(self, before: Book, id: Text) -> Bool {
     and before.reservations.get(id) is some(was)
     and @reservations.get(id) is some(now)
     and reservation_eases(was, now)
+    and (every right_id: Text { is_fair_pass(right_id, was, now, @today) })
     and (every other: Text {
       other == id or identical(@reservations.get(other), before.reservations.get(other))
     })
@@ -42,7 +43,8 @@ spec fn Book.allows(self, was: Reservation, now: Reservation) -> Bool {
   offer = now.offer else return true
   now.status is :pending
     and @is_in_turn(now)
-    and (identical(now.offer, was.offer) or @is_of_shared_space(offer, now))
+    and (identical(now.offer, was.offer)
+      or (@is_of_shared_space(offer, now) and @opens_today(offer)))
 }
 
 spec fn Book.is_step(self, before: Book, id: Text) -> Bool {
@@ -188,6 +190,18 @@ proof fn step_uses_rights_by_notice(first: Book, second: Book, third: Book, id: 
   claim third.uses_rights_by_notice(first)
 }
 
+proof fn step_gives_full_time(first: Book, second: Book, third: Book, id: Text) {
+  require second.gives_full_time(first), third.is_step(second, id)
+  claim third.gives_full_time(first)
+}
+
+// An offer that settling has just opened can't lapse in the same change, since it has time left.
+proof fn step_passes_fairly(first: Book, second: Book, third: Book, id: Text) {
+  require second.passes_fairly(first, none), second.gives_full_time(first)
+  require third.moves_only(second, id)
+  claim third.passes_fairly(first, none)
+}
+
 // All that `settle` has to keep true, from how the Book was at `first`.
 spec fn Book.is_settling(self, first: Book) -> Bool {
   opaque
@@ -201,6 +215,8 @@ spec fn Book.is_settling(self, first: Book) -> Bool {
     and @houses_the_firm(first)
     and @spares_occupancies(first, none)
     and @uses_rights_by_notice(first)
+    and @gives_full_time(first)
+    and @passes_fairly(first, none)
 }
 
 proof fn stays_eased(first: Book, second: Book, third: Book) {
@@ -221,4 +237,6 @@ proof fn keeps_settling(first: Book, second: Book, third: Book, id: Text) {
   stays_most_senior(first, second, third)
   step_spares_occupancies(first, second, third, id)
   step_uses_rights_by_notice(first, second, third, id)
+  step_gives_full_time(first, second, third, id)
+  step_passes_fairly(first, second, third, id)
 }

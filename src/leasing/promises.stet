@@ -216,6 +216,47 @@ spec fn Book.uses_rights_by_notice(self, before: Book) -> Bool {
   }
 }
 
+// Since `before`, no offer has been declined apart from the one that's `named`, by its reservation
+// and its right. One has lapsed only if it was open then, and its deadline has passed.
+spec fn Book.passes_fairly(self, before: Book, named: (Text, Text)?) -> Bool {
+  every id, now in @reservations {
+    every right_id: Text {
+      named == (id, right_id) or is_fair_pass(right_id, before.reservations.get(id), now, @today)
+    }
+  }
+}
+
+spec fn is_fair_pass(right_id: Text, earlier: Reservation?, now: Reservation, today: Date) -> Bool {
+  if not has_passed(right_id, now) { return true }
+  was = earlier else return false
+  outcome = now.closed_offers.get(right_id)?.outcome
+  was.closed_offers.get(right_id)?.outcome == outcome
+    or (outcome is some(:lapsed)
+      and was.offer is some(open)
+      and open.right == right_id
+      and open.deadline < today)
+}
+
+// Each open offer is just as it was in `before`, or opens today with all of its tenant's time.
+spec fn Book.gives_full_time(self, before: Book) -> Bool {
+  every id, reservation in @reservations {
+    if reservation.offer is some(offer) {
+      identical(before.reservations.get(id)?.offer, offer) or @opens_today(offer)
+    }
+  }
+}
+
+spec fn Book.opens_today(self, offer: Offer) -> Bool {
+  right = @rights.get(offer.right) else return false
+  last_day = right.notice_until.day_number()
+  due = match right.kind {
+    :first_offer(days) => min(max(@today, right.notice_from).day_number() + days, last_day)
+    :renewal | :expansion => last_day
+  }
+
+  offer.opened_on == @today and @today <= offer.deadline and offer.deadline.day_number() == due
+}
+
 spec fn Book.keeps_ranks(self, before: Book) -> Bool {
   every id, was in before.reservations { @reservations.get(id)?.rank == was.rank }
 }

@@ -45,12 +45,32 @@ fn Book.take_step(edit self, id: Str, step: Step) {
     :expire => @finish(id, :expired)
     :lose => @finish(id, :lost)
     :wait => @reservations[id].close_offer(:withdrawn, @today)
-    :offer(right_id) => @reservations[id].offer_to(right_id, @rights[right_id], @today)
+    :offer(right_id) => @make_offer(id, right_id)
     :confirm => @finish(id, :firm)
   }
 
   prove @moves_only(old self, id)
   proof eased_has_no_more_in_way(old self, (old @reservations)[id], @reservations[id])
+}
+
+fn Book.make_offer(edit self, id: Str, right_id: Str) {
+  proved require @reservations.get(id) is some(it)
+    and it.status is :pending
+    and @is_due(:offer(right_id), it)
+
+  claim @is_step(old self, id)
+
+  spec was = @reservations[id]
+  @reservations[id].offer_to(right_id, @rights[right_id], @today)
+  spec now = @reservations[id]
+  prove now.offer is some(offer) and offer.right == right_id
+  prove if now.offer is some(offer) and not identical(now.offer, was.offer) {
+    (old self).is_of_shared_space(offer, now) and (old self).opens_today(offer)
+  }
+
+  prove reservation_eases(was, now)
+  proof eased_has_no_more_in_way(old self, was, now)
+  prove (old self).allows(was, now)
 }
 
 fn Book.finish(edit self, id: Str, status: Status) {
