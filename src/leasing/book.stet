@@ -32,6 +32,7 @@ pub type Book {
   claim every pub method { @keeps_terms(old self) and @uses_rights_by_notice(old self) }
   claim every pub method { @gives_full_time(old self) }
   // Each method that's left out below makes the same claim of all but the row that it names.
+  claim every pub method except [narrow, withdraw] { @spares_reservations(old self, none) }
   claim every pub method except [decline] { @passes_fairly(old self, none) }
   claim every pub method except [waive, decline] { @waives_only(old self, none) }
   claim every pub method except [record_occupancy, end_occupancy, remove_occupancy, accept] {
@@ -104,7 +105,14 @@ pub fn Book.waive(edit self, id: Str) {
 // Puts an agent's request at the back of the line.
 pub fn Book.request(edit self, id: Str, tenant: Str, take space: Space, agent: Str) {
   require not @reservations.has(id)
-  claim if succeeds { @reservations.get(id)?.rank == Rank.of_request(id) }
+  claim succeeds == (@today <= space.first_day and (old self).is_vacant(space))
+  claim if succeeds {
+    @reservations.get(id) is some(made)
+      and made.rank == Rank.of_request(id)
+      and made.requested_by == agent
+      and made.exercises is none
+      and identical(made.space, space)
+  }
 
   if space.first_day < @today { fail Refusal.in_the_past }
   if @is_occupied(space) { fail Refusal.occupied }
@@ -113,6 +121,8 @@ pub fn Book.request(edit self, id: Str, tenant: Str, take space: Space, agent: S
 }
 
 pub fn Book.withdraw(edit self, id: Str) {
+  claim @spares_reservations(old self, id)
+
   if @reservations.get(id)?.status is not some(:pending) { fail Refusal.not_pending }
   @finish(id, :withdrawn)
   @settle()
@@ -120,6 +130,8 @@ pub fn Book.withdraw(edit self, id: Str) {
 
 // Lets an agent settle for part of their request. It keeps its rank, and the waivers that it has.
 pub fn Book.narrow(edit self, id: Str, take space: Space) {
+  claim @spares_reservations(old self, id)
+
   reservation = @reservations.get(id) else fail Refusal.not_pending
   if reservation.status is not :pending { fail Refusal.not_pending }
   if reservation.exercises is not none { fail Refusal.all_or_none }

@@ -12,9 +12,7 @@ pub fn Book.exercise(edit self, new_id: Str, right_id: Str, manager: Str) {
       and held.kind is not :first_offer(_)
       and (old self).is_vacant(held.space))
 
-  claim if succeeds {
-    @reservations.get(new_id)?.rank == (old @rights).get(right_id)?.rank(right_id)
-  }
+  claim if succeeds { @has_notice(new_id, right_id) }
 
   right = @rights.get(right_id) else fail Refusal.not_found
   if right.kind is :first_offer(_) { fail Refusal.needs_offer }
@@ -31,6 +29,12 @@ pub fn Book.exercise(edit self, new_id: Str, right_id: Str, manager: Str) {
   }
 
   @rights[right_id].standing = :noticed
+  prove every id: Text {
+    id == new_id or @reservations.get(id)?.status == (old @reservations).get(id)?.status
+  }
+
+  prove if (old self).offers_what_is_shared() { @offers_what_is_shared() }
+
   @settle()
 }
 
@@ -49,9 +53,7 @@ pub fn Book.accept(edit self, new_id: Str, id: Str, right_id: Str, manager: Str)
     @occupancies.get(new_id) is some(taken) and was.may_take(right_id, id, taken)
   }
 
-  claim if succeeds and not is_first_offer {
-    @reservations.get(new_id)?.rank == was.rights.get(right_id)?.rank(right_id)
-  }
+  claim if succeeds and not is_first_offer { @has_notice(new_id, right_id) }
 
   var reservation = copy (@reservations.get(id) else fail Refusal.no_offer)
   offer = reservation.offer else fail Refusal.no_offer
@@ -68,10 +70,11 @@ pub fn Book.accept(edit self, new_id: Str, id: Str, right_id: Str, manager: Str)
 
 // One notice answers every offer that's open to its right.
 fn close_accepted(edit reservations: Map<Text, Reservation>, right_id: Str, today: Date) {
+  claim every id, _ in old reservations { reservations.has(id) }
   claim every id, now in reservations {
     (old reservations).get(id) is some(was)
       and now.status == was.status
-      and now.rank == was.rank
+      and is_same_request(was, now)
       and (every other: Text {
         if has_passed(other, now) { now.closed_offers.get(other) == was.closed_offers.get(other) }
       })

@@ -40,9 +40,9 @@ spec fn Book.allows(self, was: Reservation, now: Reservation) -> Bool {
     return now.offer is none and @is_vacant(now.space) and @is_clear(now) and @is_first_in_line(now)
   }
 
+  if now.status is not :pending { return now.offer is none and @has_cause_to_end(now) }
   offer = now.offer else return true
-  now.status is :pending
-    and @is_in_turn(now)
+  @is_in_turn(now)
     and (identical(now.offer, was.offer)
       or (@is_of_shared_space(offer, now) and @opens_today(offer)))
 }
@@ -74,7 +74,7 @@ spec fn right_eases(was: Right, now: Right) -> Bool {
 
 spec fn reservation_eases(was: Reservation, now: Reservation) -> Bool {
   identical(now.space, was.space)
-    and now.rank == was.rank
+    and is_same_request(was, now)
     and (now.status is not :pending or was.status is :pending)
     and every right_id: Text {
       if has_passed(right_id, was) { has_passed(right_id, now) }
@@ -100,14 +100,14 @@ proof fn lapse_then_step(first: Book, second: Book, third: Book, id: Text) {
 
   now = third.reservations[id]
   prove third.moves_only(first, id)
-  prove if second.is_vacant(now.space) { first.is_vacant(now.space) }
+  prove second.is_vacant(now.space) == first.is_vacant(now.space)
   prove if second.is_first_in_line(now) { first.is_first_in_line(now) }
   prove first.allows(first.reservations[id], now)
 }
 
 proof fn step_eases(before: Book, after: Book, id: Text) {
   require after.moves_only(before, id)
-  claim after.only_eases(before) and after.keeps_ranks(before)
+  claim after.only_eases(before)
 }
 
 proof fn step_keeps_single_occupants(before: Book, after: Book, id: Text) {
@@ -185,6 +185,11 @@ proof fn step_spares_occupancies(first: Book, second: Book, third: Book, id: Tex
   claim third.spares_occupancies(first, none)
 }
 
+proof fn step_spares_reservations(first: Book, second: Book, third: Book, id: Text) {
+  require second.spares_reservations(first, none), third.is_step(second, id)
+  claim third.spares_reservations(first, none)
+}
+
 proof fn step_uses_rights_by_notice(first: Book, second: Book, third: Book, id: Text) {
   require second.uses_rights_by_notice(first), second.only_eases(first), third.is_step(second, id)
   claim third.uses_rights_by_notice(first)
@@ -206,8 +211,8 @@ proof fn step_passes_fairly(first: Book, second: Book, third: Book, id: Text) {
 spec fn Book.is_settling(self, first: Book) -> Bool {
   opaque
 
-  @keeps_ranks(first)
-    and @only_eases(first)
+  @only_eases(first)
+    and @spares_reservations(first, none)
     and (not first.has_single_occupants() or @has_single_occupants())
     and @confirmed_only_when_clear(first)
     and @offered_seniors_first(first)
@@ -236,6 +241,7 @@ proof fn keeps_settling(first: Book, second: Book, third: Book, id: Text) {
   stays_clear(first, second, third)
   stays_most_senior(first, second, third)
   step_spares_occupancies(first, second, third, id)
+  step_spares_reservations(first, second, third, id)
   step_uses_rights_by_notice(first, second, third, id)
   step_gives_full_time(first, second, third, id)
   step_passes_fairly(first, second, third, id)

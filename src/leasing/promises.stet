@@ -257,6 +257,40 @@ spec fn Book.opens_today(self, offer: Offer) -> Bool {
   offer.opened_on == @today and @today <= offer.deadline and offer.deadline.day_number() == due
 }
 
-spec fn Book.keeps_ranks(self, before: Book) -> Bool {
-  every id, was in before.reservations { @reservations.get(id)?.rank == was.rank }
+// Every reservation that was in `before` is still the same person's, in the same place in line.
+// Apart from the one that's `named`, each has the same space, and hasn't ended without a cause.
+spec fn Book.spares_reservations(self, before: Book, named: Text?) -> Bool {
+  every id, was in before.reservations {
+    @reservations.get(id) is some(now)
+      and is_same_request(was, now)
+      and (named == id
+        or (identical(now.space, was.space)
+          and (now.status == was.status or (was.status is :pending and @has_cause_to_end(now)))))
+  }
+}
+
+spec fn is_same_request(was: Reservation, now: Reservation) -> Bool {
+  now.tenant == was.tenant
+    and now.requested_by == was.requested_by
+    and now.exercises == was.exercises
+    and now.rank == was.rank
+}
+
+spec fn Book.has_cause_to_end(self, reservation: Reservation) -> Bool {
+  match reservation.status {
+    :firm => true  // `confirmed_only_when_clear` covers this.
+    :lost => not @is_vacant(reservation.space)
+    :expired => reservation.space.last_day < @today
+    :pending | :withdrawn => false
+  }
+}
+
+// Reservation `id` is a notice on that right, with its tenant, its rank and all of its space.
+spec fn Book.has_notice(self, id: Text, right_id: Text) -> Bool {
+  @reservations.get(id) is some(notice)
+    and @rights.get(right_id) is some(right)
+    and notice.exercises == right_id
+    and notice.tenant == right.tenant
+    and notice.rank == right.rank(right_id)
+    and identical(notice.space, right.space)
 }

@@ -6,7 +6,7 @@ type Step = expire | lose | wait | offer(Text) | confirm
 
 // A reservation waits only for those that rank before it, so one pass in that order is enough.
 pub fn Book.settle(edit self) {
-  claim @keeps_ranks(old self) and @only_eases(old self)
+  claim @only_eases(old self)
 
   line = @reservations.map((id, reservation) => (reservation.rank, id)).sorted()
   prove every key, _ in @reservations {
@@ -101,7 +101,9 @@ spec fn Book.is_due(self, step: Step, reservation: Reservation) -> Bool {
       and is_in_way(right_id, right, reservation, @today)
       and @is_most_senior(right_id, reservation)
       and @is_first_in_line(reservation)
-    :expire | :lose | :wait => true
+    :expire => reservation.space.last_day < @today
+    :lose => not @is_vacant(reservation.space)
+    :wait => true
   }
 }
 
