@@ -1,0 +1,161 @@
+// The proofs are about a Book, and the server loads one and saves it again for each change. This
+// plays random histories on both the server and a Book that stays in memory, and compares them.
+import json
+import random { Rng }
+import server/scenarios { Reply, kill, start, wait }
+import ./clients { Office, lease, open_office }
+import ./leasing/book { Book, Occupancy }
+import ./leasing/refusal { Refusal }
+import ./leasing/report
+import ./leasing/right as rights { Kind }
+import ./leasing/samples { day, right, space }
+import ./main
+import ./reservations
+
+type Twins { office: Office, book: Book, rng: Rng, today: Int = 1 }
+
+fn Twins.pick(edit self, ids: [Text]) -> Text { copy (@rng.choice(ids) else "none") }
+
+fn Twins.post(self, route: Str, body: Str = "") -> Reply {
+  @office.manager.post("{@office.path}/{route}", body)
+}
+
+fn Twins.list(self, collection: Str) -> List<json.Tree> {
+  page = json.parse(@office.manager.get("{@office.path}/{collection}?limit=200").body)
+  page.at("items").decode<List<json.Tree>>()
+}
+
+// Makes the change that the server was just asked for, and expects the same outcome. `change` is
+// given the server's latest id, since a reply doesn't always have the one that it made.
+fn Twins.mirror(edit self, reply: Reply, change: fn(edit Book, Str) fails Refusal) {
+  rows = @list("occupancies") + @list("options") + @list("reservations")
+  latest = rows.map(row => copy row.at("id").text()).max() else ""
+  change(edit @book, if reply.status() < 300 { latest } else { "unused" }) catch refusal {
+    expect reply.text_at("error") == refusal.name
+    return
+  }
+
+  expect reply.status() < 300
+}
+
+fn Twins.step(edit self, choice: Int) {
+  (suites, first) = (@pick(["A", "B", "C", "AB", "BC"]), 8 + @rng.below(8))
+  last = first + @rng.below(8)
+  (area, terms) = (space(suites, first, last), lease("holder", suites, first, last))
+  some_right = @pick(@book.rights.keys())
+  occupancy = @pick(@book.occupancies.keys())
+  id = @pick(@book.reservations.filter_map((key, it) => if it.status is :pending {
+    key
+  } else {
+    none
+  }))
+
+  offered = copy (@book.reservations.get(id)?.offer?.right else "none")
+  author = copy @office.manager_id
+  if 9 <= choice <= 12 and id == "none" { return }
+  match choice {
+    0 => {
+      (granted, until) = (-@rng.below(3), 1 + @rng.below(last))
+      dated = terms
+        .put("granted_on", day(granted))
+        .put("notice_from", day(1))
+        .put("notice_until", day(until))
+      (kind, body): (Kind, Text) = if @rng.below(2) == 0 {
+        (:expansion, dated.put("kind", "expansion").finish())
+      } else {
+        (:first_offer(2), dated.put("kind", "first_offer").put("response_days", 2).finish())
+      }
+
+      @mirror(@post("options", body), (book, new_id) => {
+        book.record_right(new_id, right(kind, area, (1, until), granted))
+      })
+    }
+    1 => @mirror(@post("occupancies", terms.finish()), (book, new_id) => {
+      book.record_occupancy(new_id, Occupancy { tenant: "holder", space: area })
+    })
+    2 => {
+      ending = json.object().put("last_day", area.first_day).finish()
+      reply = @post("occupancies/{occupancy}/end", ending)
+      @mirror(reply, (book, _) => book.end_occupancy(occupancy, area.first_day))
+    }
+    3 => {
+      reply = @office.manager.delete("{@office.path}/occupancies/{occupancy}")
+      @mirror(reply, (book, _) => book.remove_occupancy(occupancy))
+    }
+    4 => @mirror(@post("options/{some_right}/waive"), (book, _) => book.waive(some_right))
+    5 => @mirror(@post("options/{some_right}/exercise"), (book, new_id) => {
+      book.exercise(new_id, some_right, author)
+    })
+    6..=8 => @mirror(@post("reservations", terms.finish()), (book, new_id) => {
+      book.request(new_id, "holder", area, author)
+    })
+    9 => @mirror(@post("reservations/{id}/withdraw"), (book, _) => book.withdraw(id))
+    10 => {
+      smaller = @book.reservations[id].space.shared_with(area) else area
+      reply = @post("reservations/{id}/narrow", json.encode(smaller))
+      @mirror(reply, (book, _) => book.narrow(id, smaller))
+    }
+    11 => @mirror(@post("reservations/{id}/offers/{offered}/accept"), (book, new_id) => {
+      book.accept(new_id, id, offered, author)
+    })
+    12 => @mirror(@post("reservations/{id}/offers/{offered}/decline"), (book, _) => {
+      book.decline(id, offered)
+    })
+    13 => {
+      kill()
+      start([])
+    }
+    else => {
+      wait(24h)
+      @today += 1
+    }
+  }
+
+  // A firm reservation is withdrawn if its occupancy is removed.
+  var kept = copy @book.reservations
+  for key, edit it in kept {
+    if it.status is :firm and not @book.occupancies.has(key) { it.status = :withdrawn }
+  }
+
+  @book = Book(day(@today), @book.occupancies, @book.rights, kept)
+  @book.settle()
+
+  // The server lists occupancies in the order of their ids.
+  in_order = Map.of(@book.occupancies.keys().sorted(), key => (key, @book.occupancies[key]))
+  @book = Book(@book.today, in_order, @book.rights, @book.reservations)
+}
+
+fn Twins.compare(self) {
+  Office { path, manager, agent, .. } = @office
+  for id, reservation in @book.reservations {
+    expect manager.get("{path}/reservations/{id}").body
+      == json.encode(reservations.view(id, reservation, @book))
+  }
+
+  expect @list("reservations").size == @book.reservations.size
+  expect @list("occupancies").map(row => (copy row.at("id").text(), copy row.at("tenant").text()))
+    == @book.occupancies.map((id, it) => (id, it.tenant))
+
+  for row in @list("options") {
+    status = row.at("status").text()
+    standing = @book.rights[row.at("id").text()].standing
+    expect standing.name == if status is "live" | "expired" { "held" } else { status }
+  }
+
+  query = "suite=A&suite=B&suite=C&first_day={day(@today)}&last_day={day(99)}"
+  expect agent.get("{path}/availability?{query}").body
+    == json.encode(report.on_inquiry(@book, space("ABC", @today, 99)))
+}
+
+test "the server agrees with a Book that's never saved" (seed: u64) with scenarios {
+  set_time_limit(5m)
+  scenarios.run(main.main, () => {
+    office = open_office(time_zone: "Asia/Tokyo")
+    var twins = Twins { office, book: Book(day(1)), rng: random.new(seed) }
+    for step in 0..40 {
+      choice = if step < 5 { 0 } else { twins.rng.below(19) }
+      twins.step(choice)
+      twins.compare()
+    }
+  })
+}
