@@ -24,6 +24,7 @@ pub fn gaps(term: Days, taken: [Days]) -> List<Days> {
     invariant term.first_day <= next
     invariant every i in 0..done { in_order[i].last_day < next }
 
+    // A gap ends before the run that closes it, and the later runs begin later still.
     invariant every free in found {
       every other in in_order { are_apart(free, other) }
     }

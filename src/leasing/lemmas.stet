@@ -142,7 +142,6 @@ proof fn step_keeps_turns(before: Book, after: Book, id: Text) {
     if key == id or before.has_turn(key) { after.has_turn(key) }
   }
 
-  step_eases(before, after, id)
   step_is_fair(before, after, id)
   prove every _, reservation in before.reservations {
     if before.is_in_turn(reservation) { after.is_in_turn(reservation) }
@@ -233,6 +232,7 @@ proof fn keeps_settling(first: Book, second: Book, third: Book, id: Text) {
   require second.is_settling(first), third.is_step(second, id)
   claim third.is_settling(first)
 
+  // The `stays` lemmas below rest on this.
   step_eases(second, third, id)
   step_keeps_single_occupants(second, third, id)
   step_is_fair(second, third, id)

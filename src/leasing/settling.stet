@@ -50,7 +50,6 @@ fn Book.take_step(edit self, id: Str, step: Step) {
   }
 
   prove @moves_only(old self, id)
-  proof eased_has_no_more_in_way(old self, (old @reservations)[id], @reservations[id])
 }
 
 fn Book.make_offer(edit self, id: Str, right_id: Str) {
