@@ -8,3 +8,5 @@ limits src/main.stet
   may edit ($DATA or data) including $MORE_DATA
   // README.md says that some of the rules in State.rules are proved for every route.
   nobody may use saved_state.Tx.skip_proof
+  // A Book that a route made for itself would escape the claims on how a Book changes.
+  only src/records may use src/leasing/book.Book.new
