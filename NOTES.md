@@ -21,6 +21,7 @@
 4. A tenant gets all of their time to answer, and can't claim space outside their dates.
 5. Space that's reported as promisable has no occupant, right or earlier reservation in its way.
 6. Only a property's own people can see it, and only its managers can record or give up a right.
+7. An agent reads and changes only their own requests, and is never sent another tenant's name.
 
 ## Other rules
 **Options**
@@ -53,8 +54,10 @@
   An option that was exercised stays used.
 
 **People and limits**
-- Anyone may sign up. Agents see their own reservations alone, and no other tenant's name.
+- Anyone may sign up. A report shows an agent the id and the space of whatever is in the way, even
+  if that's another agent's request.
 - A tenant's notice is for managers alone. A manager who is made an agent loses those they recorded.
+- Once someone's role is set or they're removed, repeats of their old writes get 409 `already_done`.
 - Someone who is removed leaves their reservations in place, for a manager to handle.
 - Suite names are compared exactly. Suites, options and properties are never deleted.
 - Past a quota in src/quotas.stet, a write gets 409 `over_quota`. A space has at most 100 suites.
