@@ -28,6 +28,21 @@ test "a reservation is firm once the right in its way is waived" with scenarios 
   })
 }
 
+test "a firm reservation ends when its occupancy does" with scenarios {
+  scenarios.run(main.main, () => {
+    office = open_office()
+    path = office.reserve("A")
+    occupancy = path.replace("reservations", "occupancies")
+    ending = json.object().put("last_day", day(150)).finish()
+    expect office.manager.post("{occupancy}/end", ending).status() == 200
+
+    later = office.agent.post("{office.path}/reservations", lease("bolt", "A", 151, 200).finish())
+    expect later.text_at("status") == "firm"
+    shortened = office.agent.get(path)
+    expect shortened.text_at("status") == "firm" and shortened.text_at("last_day") == "{day(150)}"
+  })
+}
+
 test "an agent can't see, narrow or withdraw another's reservation" with scenarios {
   scenarios.run(main.main, () => {
     office = open_office()
