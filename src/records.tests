@@ -46,6 +46,8 @@ fn Records.force_firm(edit self) {
     reservation.offer = none
     reservation.status = :firm
   })
+
+  @occupancies.put(("tower", "1"), Occupancy { tenant: "newco", space: space("A", 100, 200) })
 }
 
 test "the store refuses a firm reservation until the right is waived" {
@@ -55,6 +57,26 @@ test "the store refuses a firm reservation until the right is waived" {
     _ = after.rights.update(("tower", "senior"), senior => { senior.standing = :waived })
     after.force_firm()
   })
+}
+
+test "the store refuses a firm reservation that differs from its occupancy" {
+  var before = with_open_offer().0
+  before.force_firm()
+  key = ("tower", "1")
+  shorter = space("A", 100, 150)
+  (ends_occupancy, ends_reservation) = (each(false, true), each(false, true))
+  is_saved = is_allowed(before, after => {
+    if ends_occupancy {
+      _ = after.occupancies.update(key, it => { it.space = shorter })
+    }
+
+    if ends_reservation {
+      _ = after.reservations.update(key, it => { it.space = shorter })
+    }
+  })
+
+  expect is_saved == (ends_occupancy == ends_reservation)
+  expect not is_allowed(before, after => after.occupancies.remove(key))
 }
 
 test "the store refuses an offer that skips a senior right" {

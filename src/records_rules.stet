@@ -13,6 +13,11 @@ pub fn Records.check_rules(self, before: Records, edit tx: Tx, today_at: fn(Str)
 
   tx.guard_rule("no suite has two occupants on any day", single_occupants)
 
+  firm_are_housed = @occupancies.all_changes(before.occupancies, (key, _, _) => @is_housed(key))
+    and @reservations.all_changes(before.reservations, (key, _, _) => @is_housed(key))
+
+  tx.guard_rule("a firm reservation has just its occupancy's space", firm_are_housed)
+
   firm_when_clear = @reservations.all_changes(before.reservations, ((property, _), was, row) => {
     reservation = row else return true
     if reservation.status is not :firm or was?.status is some(:firm) { return true }
@@ -57,6 +62,12 @@ pub fn Records.check_author(self, before: Records, edit tx: Tx, manages: fn(Str)
   })
 
   tx.guard_rule("only its agent or a manager narrows or withdraws a reservation", reservations)
+}
+
+// Whether the reservation with this key, if it's firm, has the space that its tenant occupies.
+fn Records.is_housed(self, key: Key) -> Bool {
+  reservation = @reservations.get(key) else return true
+  reservation.status is not :firm or @occupancies.get(key)?.space == reservation.space
 }
 
 // This doesn't call `must_clear`, so that a slip there isn't repeated here.

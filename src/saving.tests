@@ -111,10 +111,15 @@ fn Twins.step(edit self, choice: Int) {
     }
   }
 
-  // A firm reservation is withdrawn if its occupancy is removed.
+  // A firm reservation follows its occupancy, and is withdrawn if that's removed.
   var kept = copy @book.reservations
   for key, edit it in kept {
-    if it.status is :firm and not @book.occupancies.has(key) { it.status = :withdrawn }
+    if it.status is not :firm { continue }
+    if @book.occupancies.get(key) is some(home) {
+      it.space = home.space
+    } else {
+      it.status = :withdrawn
+    }
   }
 
   @book = Book(day(@today), @book.occupancies, @book.rights, kept)
