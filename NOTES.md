@@ -50,8 +50,8 @@
   recorded, or if the offered space shrinks. If it's made again, it has a fresh deadline.
 - A deadline ends at midnight at the property. After an outage, the next offer counts from the day
   that it really opens.
-- A firm reservation makes an occupancy with the same id. Removing that withdraws the reservation.
-  An option that was exercised stays used.
+- A firm reservation makes an occupancy with the same id. Ending that early shortens the reservation,
+  and removing it withdraws the reservation. An option that was exercised stays used.
 
 **People and limits**
 - Anyone may sign up. A report shows an agent the id and the space of whatever is in the way, even

@@ -164,16 +164,18 @@ fn by_id<T: Owned>(take rows: List<(Key, T)>) -> Map<Text, T> {
 }
 
 fn Records.save(edit self, property: Str, now: Now, before: Book, after: Book) {
+  // If an old occupancy came from a reservation, that's firm and isn't in the Book, so it follows
+  // the occupancy here.
   for id, _ in before.occupancies {
     if after.occupancies.has(id) { continue }
     @occupancies.remove((property, id))
-
-    // If it came from a reservation, that's firm, and so isn't in the Book.
     _ = @reservations.update((property, id), reservation => { reservation.status = :withdrawn })
   }
 
   for id, row in after.occupancies {
-    if before.occupancies.get(id) != row { @occupancies.put((property, id), row) }
+    if before.occupancies.get(id) == row { continue }
+    @occupancies.put((property, id), row)
+    _ = @reservations.update((property, id), reservation => { reservation.space = row.space })
   }
 
   for id, row in after.rights {
