@@ -124,3 +124,16 @@ test "a manager who is made an agent keeps their requests, but not the notices t
     expect manager.post("{notice}/withdraw", "").text_at("status") == "withdrawn"
   })
 }
+
+// Whoever has an account's id can add it to a property, and so make its retries fail.
+test "an agent is shown the property's people, and no account's id but their own" with scenarios {
+  with_server(() => {
+    office = open_office()
+    (_, rival_id) = office.hire("rival", "agent")
+    people = office.agent.get("{office.path}/people")
+    expect people.int_at("items.size") == 3 and people.text_at("items.2.name") == "rival"
+    expect people.contains(office.agent_id)
+    expect not people.contains(rival_id) and not people.contains(office.manager_id)
+    expect office.manager.get("{office.path}/people").text_at("items.2.id") == rival_id
+  })
+}
