@@ -3,7 +3,7 @@
 import json
 import server/scenarios { Reply, TestClient }
 import server/two_worlds
-import ./clients { Office, lease, open_office, option, person }
+import ./clients { Office, lease, open_office, option, person, sign_up }
 import ./leasing/samples { day, space }
 import ./main
 
@@ -136,4 +136,26 @@ test "an agent is shown the property's people, and no account's id but their own
     expect not people.contains(rival_id) and not people.contains(office.manager_id)
     expect office.manager.get("{office.path}/people").text_at("items.2.id") == rival_id
   })
+}
+
+// The rival has the same name in both worlds, and a different id. A cursor could give that away
+// too.
+test "nothing that an agent is sent depends on a colleague's account id" with scenarios {
+  set_time_limit(5m)
+  two_worlds.run(with_server, worlds => {
+    office = open_office()
+    people = "{office.path}/people"
+    _ = worlds.secretly_either(
+      owner: office.manager,
+      outsiders: [office.agent],
+      () => office.manager.post(people, person(sign_up("rival").1, "agent")),
+      () => {
+        _ = sign_up("stranger")
+        office.manager.post(people, person(sign_up("rival").1, "agent"))
+      },
+    )
+
+    _ = office.hire("last", "agent")
+    worlds.also_get(["{people}?limit=1", "{people}?limit=2", "{people}?limit=3"])
+  }, except: answers)
 }
