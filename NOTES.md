@@ -21,7 +21,8 @@
 4. A tenant gets all of their time to answer, and can't claim space outside their dates.
 5. Space that's reported as promisable has no occupant, right or earlier reservation in its way.
 6. Only a property's own people can see it, and only its managers can record or give up a right.
-7. An agent reads and changes only their own requests, and is never sent another tenant's name.
+7. An agent reads and changes only their own requests, and is never sent another tenant's name, or
+   anyone else's account id.
 
 ## Other rules
 **Options**

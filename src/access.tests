@@ -1,7 +1,7 @@
 // What one of a property's people can learn of the others, or do to them. main.tests keeps whole
 // properties apart.
 import json
-import server/scenarios { Reply, TestClient }
+import server/scenarios { Reply, TestClient, anonymous, as_user }
 import server/two_worlds
 import ./clients { Office, lease, open_office, option, person, sign_up }
 import ./leasing/samples { day, space }
@@ -138,8 +138,7 @@ test "an agent is shown the property's people, and no account's id but their own
   })
 }
 
-// The rival has the same name in both worlds, and a different id. A cursor could give that away
-// too.
+// The rival has the same name in both worlds, but not the same id. A cursor could give that away.
 test "nothing that an agent is sent depends on a colleague's account id" with scenarios {
   set_time_limit(5m)
   two_worlds.run(with_server, worlds => {
@@ -155,7 +154,14 @@ test "nothing that an agent is sent depends on a colleague's account id" with sc
       },
     )
 
+    // The agent's request waits behind the rival's.
+    _ = office.add("options", option("acme", "renewal", "A"))
+    login = anonymous().post("/login", "name=rival&password=rival+password", :form)
+    _ = Office { ..office, agent: as_user("rival").with_login(login) }.reserve("A")
+    narrow = "{office.reserve("AB")}/narrow"
+    expect office.agent.post(narrow, json.encode(space("A", 100, 150))).status() == 200
+
     _ = office.hire("last", "agent")
-    worlds.also_get(["{people}?limit=1", "{people}?limit=2", "{people}?limit=3"])
-  }, except: answers)
+    worlds.also_get([1, 2, 3].map(limit => "{people}?limit={limit}"))
+  }, except: answers + ["POST /login"])  // It would log in with the rival's password.
 }

@@ -2,8 +2,9 @@
 import error
 import json { Json }
 import server/http { Request, Response, SignedIn }
+import server/members { Members }
 import server/verbs { Verbs }
-import ./access
+import ./access { Viewer }
 import ./paging { Page, Wanted }
 import ./quotas
 import ./state { database, Role }
@@ -15,9 +16,10 @@ pub fn add_routes(edit router: http.Router<Text>) {
 }
 
 // Anyone can sign up under any name, so a person is added by their account's id. That can't be
-// guessed or mistyped, and giving it to a manager is how they agree to be added.
+// guessed or mistyped, and giving it to a manager is how they agree to be added. So an agent isn't
+// shown anyone else's.
 data Appointment is Json { account: Text, role: Role }
-data PersonView is Json { id: Text, name: Text, role: Role }
+data PersonView is Json { id: Text?, name: Text, role: Role }
 
 fn list(
   caller: SignedIn<Text>,
@@ -29,10 +31,23 @@ fn list(
   database.read(request, state => {
     viewer = access.colleague(state, caller.id, property)
     people = state.people.all().under(viewer.property)
-    Page(people.page(wanted.from, wanted.limit, ((_, id), role) => {
-      PersonView { id, name: (try accounts.get(id)).name, role }
-    }))
+    if viewer.role is :manager {
+      return Page(
+        people.page(wanted.from, wanted.limit, ((_, id), role) => view(viewer, accounts, id, role))
+      )
+    }
+
+    // A cursor holds an id, so an agent gets everyone in one page.
+    items = people.to_list().filter_map((((_, id), role)) => view(viewer, accounts, id, role))
+    Page { items, next: none }
   })
+}
+
+// Returns none for someone who has signed up since `accounts` was read.
+fn view(viewer: Viewer, accounts: Members, id: Str, role: Role) -> PersonView? {
+  account = try accounts.get(id)
+  is_shown = viewer.role is :manager or viewer.member == id
+  PersonView { id: if is_shown { id } else { none }, name: account.name, role }
 }
 
 // Adds someone to the property, or changes their role.
