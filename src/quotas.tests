@@ -1,0 +1,23 @@
+import ./leasing/right as rights { Right }
+import ./leasing/samples { day, right, space }
+import ./leasing/space as spaces { Space }
+
+// As many suites as a space may have.
+fn floor(first: Int, last: Int) -> Space {
+  names = Set.of(List.filled_by(suites_per_space, n => "{n}"))
+  Space { suites: names, first_day: day(first), last_day: day(last) }
+}
+
+// Enough of these rows to use up the mentions of suites.
+const floors = suite_mentions / suites_per_space
+
+fn copies(count: Int, option: Right) -> Map<Text, Right> {
+  Map.of_pairs(List.filled_by(count, n => ("{n}", option)))
+}
+
+test "a property whose options have all been waived can take a request" {
+  waived = Right { ..right(:expansion, floor(100, 200)), standing: :waived }
+  var book = Book(day(1), rights: copies(floors, waived))
+  book.request("new", "newco", space("A", 100, 200), "agent")
+  check_new_request(book)
+}
