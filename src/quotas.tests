@@ -1,4 +1,4 @@
-import ./leasing/right as rights { Right }
+import ./leasing/right as rights { Right, Standing }
 import ./leasing/samples { day, right, space }
 import ./leasing/space as spaces { Space }
 
@@ -20,4 +20,25 @@ test "a property whose options have all been waived can take a request" {
   var book = Book(day(1), rights: copies(floors, waived))
   book.request("new", "newco", space("A", 100, 200), "agent")
   check_new_request(book)
+}
+
+test "an option takes up room just while its tenant can still use it" {
+  (standing, notice_until) = (each(Standing.all), each(9, 10, 11))
+  option = Right { ..right(:expansion, floor(100, 200), (1, notice_until)), standing }
+  book = Book(day(10), rights: copies(floors + 1, option))
+  can_be_used = standing is :held | :noticed and notice_until >= 10
+  addition = each("option", "occupancy", "request")
+  has_room = {
+    match addition {
+      "option" => check_new_option(book)
+      "occupancy" => check_new_occupancy(book)
+      else => check_new_request(book)
+    }
+
+    true
+  } catch _ {
+    false
+  }
+
+  expect has_room == not can_be_used
 }
