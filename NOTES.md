@@ -62,3 +62,4 @@
 - Someone who is removed leaves their reservations in place, for a manager to handle.
 - Suite names are compared exactly. Suites, options and properties are never deleted.
 - Past a quota in src/quotas.stet, a write gets 409 `over_quota`. A space has at most 100 suites.
+- An option that has ended no longer counts toward the mentions of suites.

@@ -15,7 +15,7 @@ const occupancies = 5_000
 const pending_requests = 100
 const pending_notices = 100
 
-// A suite counts once for each occupancy, option and pending reservation that names it.
+// A suite counts once for each occupancy, live option and pending reservation that names it.
 const suite_mentions = 30_000
 
 // Fails unless `total`, which includes what's being added, is within `quota`.
@@ -51,7 +51,10 @@ pub fn check_new_notice(book: Book) {
 fn check_mentions(book: Book) {
   var mentions = 0
   for _, it in book.occupancies { mentions += it.space.suites.size }
-  for _, it in book.rights { mentions += it.space.suites.size }
+  for _, it in book.rights {
+    if it.is_live(book.today) { mentions += it.space.suites.size }
+  }
+
   for _, it in book.reservations {
     if it.status is :pending { mentions += it.space.suites.size }
   }
