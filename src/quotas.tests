@@ -42,3 +42,14 @@ test "an option takes up room just while its tenant can still use it" {
 
   expect has_room == not can_be_used
 }
+
+test "an agent who has used up the property's room doesn't keep a tenant's option out" {
+  var book = Book(day(1))
+  for n in 0..floors {
+    book.request(n.zero_pad(3), "newco", floor(1000 + n, 1000 + n), "agent")
+    check_new_request(book)
+  }
+
+  book.record_right("renewal", right(:renewal, space("A", 100, 200)))
+  check_new_option(book)
+}
