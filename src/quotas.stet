@@ -1,7 +1,9 @@
 // How much may be stored. The quotas keep one customer from filling the server, and since a change
 // settles its property's whole Book, they also bound how long other writers wait for it.
 import error
+import time { Date }
 import ./leasing/book { Book }
+import ./leasing/right { Right }
 
 pub const properties_per_creator = 100
 pub const suites_per_space = 100
@@ -18,6 +20,9 @@ const pending_notices = 100
 // A suite counts once for each occupancy, live option and pending reservation that names it.
 const suite_mentions = 30_000
 
+// Options may have this many even if that's used up, so that agents can't crowd out a tenant.
+const mentions_kept_for_options = 10_000
+
 // Fails unless `total`, which includes what's being added, is within `quota`.
 pub fn enforce(total: Int, quota: Int, what: Literal) {
   if total > quota {
@@ -27,6 +32,12 @@ pub fn enforce(total: Int, quota: Int, what: Literal) {
 
 // Each of these is given the Book as it is after the addition.
 pub fn check_new_option(book: Book) {
+  // No occupancy or reservation can keep an option out of the room that's kept for options.
+  claim if book.rights.size <= options
+      and option_mentions(book.rights, book.today) <= mentions_kept_for_options {
+    succeeds
+  }
+
   enforce(book.rights.size, options, "options for each property")
   check_mentions(book)
 }
@@ -49,15 +60,15 @@ pub fn check_new_notice(book: Book) {
 }
 
 fn check_mentions(book: Book) {
-  var mentions = 0
+  var mentions = option_mentions(book.rights, book.today)
   for _, it in book.occupancies { mentions += it.space.suites.size }
-  for _, it in book.rights {
-    if it.is_live(book.today) { mentions += it.space.suites.size }
-  }
-
   for _, it in book.reservations {
     if it.status is :pending { mentions += it.space.suites.size }
   }
 
   enforce(mentions, suite_mentions, "mentions of suites for each property")
+}
+
+fn option_mentions(rights: Map<Text, Right>, today: Date) -> Int {
+  rights.map((_, it) => if it.is_live(today) { it.space.suites.size } else { 0 }).sum()
 }
