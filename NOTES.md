@@ -62,4 +62,5 @@
 - Someone who is removed leaves their reservations in place, for a manager to handle.
 - Suite names are compared exactly. Suites, options and properties are never deleted.
 - Past a quota in src/quotas.stet, a write gets 409 `over_quota`. A space has at most 100 suites.
-- An option that has ended no longer counts toward the mentions of suites.
+- An option that has ended no longer counts toward the mentions of suites. Live options can always
+  have 10,000 of those, whatever else the property holds.

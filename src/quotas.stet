@@ -39,7 +39,7 @@ pub fn check_new_option(book: Book) {
   }
 
   enforce(book.rights.size, options, "options for each property")
-  check_mentions(book)
+  if option_mentions(book.rights, book.today) > mentions_kept_for_options { check_mentions(book) }
 }
 
 pub fn check_new_occupancy(book: Book) {

@@ -15,11 +15,25 @@ fn copies(count: Int, option: Right) -> Map<Text, Right> {
   Map.of_pairs(List.filled_by(count, n => ("{n}", option)))
 }
 
+fn has_room(book: Book, addition: Str) -> Bool {
+  {
+    match addition {
+      "option" => check_new_option(book)
+      "occupancy" => check_new_occupancy(book)
+      else => check_new_request(book)
+    }
+  } catch _ {
+    return false
+  }
+
+  true
+}
+
 test "a property whose options have all been waived can take a request" {
   waived = Right { ..right(:expansion, floor(100, 200)), standing: :waived }
   var book = Book(day(1), rights: copies(floors, waived))
   book.request("new", "newco", space("A", 100, 200), "agent")
-  check_new_request(book)
+  expect has_room(book, "request")
 }
 
 test "an option takes up room just while its tenant can still use it" {
@@ -27,29 +41,16 @@ test "an option takes up room just while its tenant can still use it" {
   option = Right { ..right(:expansion, floor(100, 200), (1, notice_until)), standing }
   book = Book(day(10), rights: copies(floors + 1, option))
   can_be_used = standing is :held | :noticed and notice_until >= 10
-  addition = each("option", "occupancy", "request")
-  has_room = {
-    match addition {
-      "option" => check_new_option(book)
-      "occupancy" => check_new_occupancy(book)
-      else => check_new_request(book)
-    }
-
-    true
-  } catch _ {
-    false
-  }
-
-  expect has_room == not can_be_used
+  expect has_room(book, each("option", "occupancy", "request")) == not can_be_used
 }
 
 test "an agent who has used up the property's room doesn't keep a tenant's option out" {
   var book = Book(day(1))
   for n in 0..floors {
     book.request(n.zero_pad(3), "newco", floor(1000 + n, 1000 + n), "agent")
-    check_new_request(book)
+    expect has_room(book, "request")
   }
 
   book.record_right("renewal", right(:renewal, space("A", 100, 200)))
-  check_new_option(book)
+  expect has_room(book, "option") and not has_room(book, "request")
 }
