@@ -7,7 +7,7 @@ pub fn Records.check_rules(self, before: Records, edit tx: Tx, today_at: fn(Str)
   single_occupants = @occupancies.all_changes(before.occupancies, (key, _, row) => {
     added = row else return true
     @occupancies.all().under(key.0).all(other => {
-      other.key() == key or not other.value().space.overlaps(added.space)
+      other.key() == key or not other.read(it => it.space.overlaps(added.space))
     })
   })
 
@@ -70,23 +70,29 @@ fn Records.is_housed(self, key: Key) -> Bool {
   reservation.status is not :firm or @occupancies.get(key)?.space == reservation.space
 }
 
-// This doesn't call `must_clear`, so that a slip there isn't repeated here.
 fn Records.rights_in_way(self, property: Str, reservation: Reservation, today: Date) -> List<Rank> {
   var found = List<Rank>()
   for row in @rights.all().under(property) {
-    (id, right) = (row.key().1, row.value())
-    if right.standing is :waived | :exercised or right.notice_until < today { continue }
-    if right.rank(id) >= reservation.rank or not right.space.overlaps(reservation.space) {
-      continue
+    id = row.key().1
+    if row.read(right => rank_in_way(id, right, reservation, today)) is some(rank) {
+      found.push(rank)
     }
-
-    if reservation.closed_offers.get(id) is some(closed) {
-      if closed.outcome is :declined { continue }
-      if closed.outcome is :lapsed and closed.deadline < closed.closed_on { continue }
-    }
-
-    found.push(right.rank(id))
   }
 
   found
+}
+
+// This doesn't call `must_clear`, so that a slip there isn't repeated here.
+fn rank_in_way(id: Str, right: Right, reservation: Reservation, today: Date) -> Rank? {
+  if right.standing is :waived | :exercised or right.notice_until < today { return none }
+  if right.rank(id) >= reservation.rank or not right.space.overlaps(reservation.space) {
+    return none
+  }
+
+  if reservation.closed_offers.get(id) is some(closed) {
+    if closed.outcome is :declined { return none }
+    if closed.outcome is :lapsed and closed.deadline < closed.closed_on { return none }
+  }
+
+  right.rank(id)
 }

@@ -114,11 +114,30 @@ def large_rows():
     return reservation
 
 
+def ended_rows():
+    """100 requests all become firm at once, on a full property that has many expired options."""
+    path = new_property()
+    blocker = call("POST", f"{path}/options", option(names(0, 1), 0, 999))["id"]
+    expired = {**option(names(100, 100), 0, 999), "notice_until": day(-1500)}
+    for _ in range(1900):
+        call("POST", f"{path}/options", expired)
+    for n in range(199):
+        call("POST", f"{path}/occupancies", lease(names(200, 100), n, n))
+    for n in range(100):
+        last = call("POST", f"{path}/reservations", lease(names(0, 100), n, n))
+    over_quota(f"{path}/occupancies", lease(names(200, 100), 500, 500))
+    for _ in range(99):
+        call("POST", f"{path}/options", option(names(100, 100), 0, 999))
+    call("POST", f"{path}/options/{blocker}/waive")
+    return f"{path}/reservations/{last['id']}"
+
+
+shapes = {"large_rows": large_rows, "many_rows": many_rows, "ended_rows": ended_rows}
 with open("server.log", "w") as log:
     server = start()
     try:
         token = call("POST", "/join", {"name": "ann", "password": "a long password"})["token"]
-        reservation = many_rows() if sys.argv[1:] == ["many_rows"] else large_rows()
+        reservation = shapes[sys.argv[1] if sys.argv[1:] else "large_rows"]()
         server.kill()
         server.wait()
         server = start()
