@@ -85,3 +85,18 @@ test "a report that's read before the late job has run counts the next offer fro
   late = Book(day(20), book.occupancies, book.rights, book.reservations)
   expect on_pending(late, late.reservations["1"]).clear_on == day(23)
 }
+
+test "a notice that's going to be lost isn't given a date for any of its suites" {
+  var book = Book(day(1))
+  book.record_right("senior", right(:renewal, space("A", 100, 200), notice: (1, 10), granted: -4))
+  book.record_right("middle", right(:expansion, space("A", 100, 200), granted: -3))
+  book.record_right("other", right(:expansion, space("B", 100, 100), notice: (1, 20), granted: -2))
+  book.record_right("junior", right(:expansion, space("AB", 100, 200), notice: (1, 5), granted: -1))
+  book.exercise("1", "middle", "ann")
+  book.exercise("2", "junior", "ann")
+
+  // On day 11 the middle tenant gets A, so the junior loses all, and this request gets most of B.
+  book.request("3", "newco", space("B", 101, 200), "agent")
+  suite = on_pending(book, book.reservations["2"]).suites[1]
+  expect suite.clear_on is none and suite.clear_alone_on is none
+}
