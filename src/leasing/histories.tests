@@ -37,6 +37,16 @@ fn History.any_space(edit self) -> Space {
   space(@pick(["A", "B", "C", "AB", "BC", "ABC"]), first, first + @rng.below(8))
 }
 
+fn History.pass_day(edit self) {
+  for key, reservation in @book.reservations {
+    if reservation.offer is some(offer) and offer.deadline == @book.today {
+      @passes.add((key, offer.right))
+    }
+  }
+
+  @book = next_day(@book)
+}
+
 // Returns false if the step was a manager's new record, which may take space that was promisable.
 fn History.step(edit self) -> Bool {
   @steps += 1
@@ -72,15 +82,7 @@ fn History.step(edit self) -> Bool {
         @passes.add((pending, offered))
       }
       13..=16 => @book.request(id, "newco", area, "agent")
-      else => {
-        for key, reservation in @book.reservations {
-          if reservation.offer is some(offer) and offer.deadline == @book.today {
-            @passes.add((key, offer.right))
-          }
-        }
-
-        @book = next_day(@book)
-      }
+      else => @pass_day()
     }
   } catch _ {}  // A refused step has to keep the rules too.
 
@@ -199,7 +201,6 @@ fn check_forecasts(book: Book, id: Str, reservation: Reservation) {
     expect obstacle.clear_on == if clears { ended.today } else { none }
   }
 
-  if reservation.exercises is not none { return }
   for suite in told.suites {
     var narrowed = copy book
     narrowed.narrow(id, Space { ..reservation.space, suites: Set.of([suite.suite]) }) catch _ {
@@ -208,6 +209,45 @@ fn check_forecasts(book: Book, id: Str, reservation: Reservation) {
     }
 
     expect suite.clear_alone_on == firm_on(narrowed, id)
+  }
+}
+
+// Waits out the reservation's term, and notes the first day on which each of its suites is clear,
+// and each option is out of its way.
+fn check_each_clear_on(take history: History, id: Str) {
+  wanted = copy history.book.reservations[id]
+  told = report.on_pending(history.book, wanted)
+  var cleared = Map<Text, Date>()
+  while history.book.today <= wanted.space.last_day {
+    in_way = history.rights_in_way(id)
+    var held = history.taken_from(id)
+    for key in in_way { held.add_all(cells(history.book.rights[key].space)) }
+    held = held.intersection(cells(wanted.space))
+    is_firm = history.book.reservations[id].status is :firm
+    for suite in wanted.space.suites {
+      if is_firm or not held.any(cell => cell.0 == suite) {
+        _ = cleared.get_or_insert(suite, history.book.today)
+      }
+    }
+
+    for key, _ in history.book.rights {
+      if not in_way.has(key) { _ = cleared.get_or_insert(key, history.book.today) }
+    }
+
+    history.pass_day()
+  }
+
+  // A notice gets all of its space or none.
+  gets_none = wanted.exercises is not none and history.book.reservations[id].status is not :firm
+  for suite in told.suites {
+    expect suite.clear_on == if gets_none { none } else { cleared.get(suite.suite) }
+  }
+
+  // An option that's exercised doesn't clear. Its notice is listed too, and says so.
+  for obstacle in told.obstacles {
+    if obstacle.kind is :option and history.book.rights[obstacle.id].standing is not :exercised {
+      expect obstacle.clear_on == cleared.get(obstacle.id)
+    }
   }
 }
 
@@ -232,7 +272,9 @@ test "every history keeps the rules, and its reports come true" (seed: u64) {
     area = history.any_space()
     check_inquiry(history.book, area)
     for id, reservation in history.book.reservations {
-      if reservation.status is :pending { check_forecasts(history.book, id, reservation) }
+      if reservation.status is not :pending { continue }
+      check_each_clear_on(history, id)
+      check_forecasts(history.book, id, reservation)
     }
   }
 }
