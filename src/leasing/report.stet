@@ -63,6 +63,11 @@ pub fn on_pending(book: Book, wanted: Reservation) -> Report {
 
   queue = rights_to_clear(book, wanted)
   obstacles = find_obstacles(book, wanted, queue)
+  clear_on = latest(book.today, obstacles.map(found => found.clear_on))
+
+  // A notice gets all of its space or none.
+  is_notice = wanted.exercises is not none
+  gets_none = is_notice and clear_on is none
   suites = wanted.space.suites.keys().sorted().map(suite => {
     in_way = obstacles.filter_map(found => {
       if found.space.value.suites.has(suite) { (found.kind, found.clear_on) } else { none }
@@ -72,12 +77,16 @@ pub fn on_pending(book: Book, wanted: Reservation) -> Report {
     SuiteReport {
       suite,
       promisable: promisable(obstacles, suite, wanted.space.days()),
-      clear_on: latest(book.today, in_way.map(((_, day)) => day)),
-      clear_alone_on: clear_alone_on(book.today, wanted, ahead, queue, suite),
+      clear_on: if gets_none { none } else { latest(book.today, in_way.map(((_, day)) => day)) },
+      clear_alone_on: if is_notice {
+        none
+      } else {
+        clear_alone_on(book.today, wanted, ahead, queue, suite)
+      },
     }
   })
 
-  Report { clear_on: latest(book.today, obstacles.map(found => found.clear_on)), suites, obstacles }
+  Report { clear_on, suites, obstacles }
 }
 
 fn promisable(obstacles: [Obstacle], suite: Str, term: Days) -> List<Days> {
