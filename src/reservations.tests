@@ -1,6 +1,6 @@
 import tasks
 import server/scenarios { kill, start }
-import ./clients { lease, open_office, option }
+import ./clients { Office, lease, open_office, option }
 import ./leasing/samples { day, space }
 import ./main
 
@@ -103,5 +103,32 @@ test "an inquiry, a refusal and a reservation each say what can be promised" wit
     expect office.agent.get(path).text_at("report.clear_on") == "{day(7)}"
     narrowed = office.agent.post("{path}/narrow", json.encode(space("C", 100, 200)))
     expect narrowed.text_at("status") == "firm" and narrowed.json_at("report") == "null"
+  })
+}
+
+// A report lists all that's in the way, so a reply can be far larger than its request.
+test "a reply is kept for its repeat only if it's no larger than a request may be" with scenarios {
+  scenarios.run(main.main, () => {
+    Office { path, manager, agent, .. } = open_office()
+    names = List.filled_by(100, n => n.zero_pad(40))
+    expect manager.post("{path}/suites", json.object().put("suites", names).finish()).status()
+      == 204
+    all_suites = json.encode(names)
+    terms = option("acme", "renewal", "").finish().replace("[]", all_suites)
+    (options, is_kept) = each((5, true), (20, false))
+    for _ in 0..options { expect manager.post("{path}/options", terms).status() == 201 }
+
+    keyed = agent.with_header("idempotency-key", "key-1")
+    wanted = lease("newco", "", 100, 200).finish().replace("[]", all_suites)
+    first = keyed.post("{path}/reservations", wanted)
+    expect first.status() == 201 and (first.body.size <= 65_536) == is_kept
+    repeat = keyed.post("{path}/reservations", wanted)
+    if is_kept {
+      expect repeat.body == first.body
+    } else {
+      expect repeat.status() == 409 and repeat.text_at("error") == "already_done"
+    }
+
+    expect agent.get("{path}/reservations").int_at("items.size") == 1
   })
 }
