@@ -64,7 +64,12 @@ fn main() {
   host = settings.host("HOST") else "127.0.0.1"
   port = settings.port("PORT") else 8080
 
-  http_config = http.Config { max_body: 65_536, logged_params: ["property", "id"] }
+  // A report can be far larger than its request, and a reply that's kept takes memory for a day.
+  http_config = http.Config {
+    max_body: 65_536,
+    max_kept_response: 65_536,
+    logged_params: ["property", "id"],
+  }
 
   // Check the settings first, since opening the data may upgrade it, and that can't be undone.
   http_config.validate(host)
