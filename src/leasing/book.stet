@@ -7,7 +7,7 @@ import ./days { Days }
 import ./refusal { Refusal }
 import ./reservation { Offer, Reservation, Status }
 import ./right { Rank, Right }
-import ./space { collide, is_shared_part, Space }
+import ./space { collide, is_shared_part, is_within, Space }
 
 pub data Occupancy { tenant: Text, space: Space }
 
@@ -66,6 +66,15 @@ pub fn Book.record_occupancy(edit self, id: Str, take occupancy: Occupancy) {
 // Moves an occupancy's last day earlier.
 pub fn Book.end_occupancy(edit self, id: Str, last_day: Date) {
   claim @spares_occupancies(old self, id)
+  claim if succeeds {
+    (old @occupancies).get(id) is some(was)
+      and @occupancies.get(id) is some(now)
+      and now.tenant == was.tenant
+      and now.space.last_day == last_day
+      and now.space.first_day == was.space.first_day
+      and identical(now.space.suites, was.space.suites)
+      and last_day <= was.space.last_day
+  }
 
   edit occupancy = @occupancies.get(id) else fail Refusal.not_found
   if not occupancy.space.first_day <= last_day <= occupancy.space.last_day {
@@ -131,6 +140,14 @@ pub fn Book.withdraw(edit self, id: Str) {
 // Lets an agent settle for part of their request. It keeps its rank, and the waivers that it has.
 pub fn Book.narrow(edit self, id: Str, take space: Space) {
   claim @spares_reservations(old self, id)
+
+  // Its waivers and its place in line never reach space that they weren't given for.
+  claim if succeeds {
+    (old @reservations).get(id) is some(was)
+      and is_within(space, was.space)
+      and @reservations.get(id) is some(now)
+      and identical(now.space, space)
+  }
 
   reservation = @reservations.get(id) else fail Refusal.not_pending
   if reservation.status is not :pending { fail Refusal.not_pending }

@@ -56,6 +56,8 @@ pub fn Reservation.close_offer(edit self, outcome: Outcome, today: Date) {
 
 // Makes sure that the open offer is to this right. One that's open already keeps its deadline.
 pub fn Reservation.offer_to(edit self, right_id: Str, right: Right, today: Date) {
+  claim if (old @offer)?.right == right_id { identical(self, old self) }
+
   if @offer is some(open) and open.right == right_id { return }
   @close_offer(:withdrawn, today)
   space = @space.shared_with(right.space) else panic("only a conflicting right gets an offer")

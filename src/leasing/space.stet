@@ -34,6 +34,13 @@ pub spec fn is_shared_part(part: Space, a: Space, b: Space) -> Bool {
     }
 }
 
+// `whole` has every suite and every day that `part` has.
+pub spec fn is_within(part: Space, whole: Space) -> Bool {
+  whole.first_day <= part.first_day
+    and part.last_day <= whole.last_day
+    and every suite in part.suites { whole.suites.has(suite) }
+}
+
 // `collide` misses no suite and no day.
 pub proof fn sharing_a_day_collides(a: Space, b: Space, suite: Text, day: Date) {
   claim if a.includes(suite, day) and b.includes(suite, day) { collide(a, b) }
@@ -46,6 +53,8 @@ pub fn Space.overlaps(self, other: Space) -> Bool {
 }
 
 pub fn Space.contains(self, other: Space) -> Bool {
+  claim result == is_within(other, self)
+
   @first_day <= other.first_day and other.last_day <= @last_day and @suites.has_all(other.suites)
 }
 
