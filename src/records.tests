@@ -1,5 +1,6 @@
 // These tests break each stored rule on purpose. The routes never do, so nothing else would notice
 // if a rule were weakened.
+import ./leasing/reservation { Outcome }
 import ./leasing/samples { day, right, space }
 import ./access
 import ./state { State }
@@ -114,6 +115,19 @@ test "the store lets only a manager change a right or an occupancy" {
   expect who_may(before, after => after.rights.put(key, waived)) == ["cy"]
   expect who_may(before, after => after.rights.put(("tower", "new"), senior)) == ["cy"]
   expect who_may(before, after => after.occupancies.remove(key)) == ["cy"]
+  newcomer = Occupancy { tenant: "bolt", space: space("C", 1, 10) }
+  expect who_may(before, after => after.occupancies.put(("tower", "new"), newcomer)) == ["cy"]
+  expect who_may(before, after => after.force_firm()) == ["ann", "bo", "cy"]
+}
+
+test "the store lets only a manager answer an offer, though any change may close one" {
+  (before, _) = with_open_offer()
+  outcome = each(Outcome.all)
+  allowed = who_may(before, after => {
+    _ = after.reservations.update(("tower", "1"), it => it.close_offer(outcome, day(7)))
+  })
+
+  expect allowed == if outcome is :accepted | :declined { ["cy"] } else { ["ann", "bo", "cy"] }
 }
 
 test "the store lets an agent narrow or withdraw only their own request, and no notice" {

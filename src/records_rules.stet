@@ -49,11 +49,21 @@ pub fn Records.check_author(self, before: Records, edit tx: Tx, manages: fn(Str)
 
   tx.guard_rule("only a manager records, uses or waives a right", rights)
 
-  occupancies = @occupancies.all_changes(before.occupancies, ((property, _), was, _) => {
-    was is none or manages(property)
+  // Any change, or the job, may make a reservation firm.
+  occupancies = @occupancies.all_changes(before.occupancies, (key, was, _) => {
+    manages(key.0) or (was is none and @reservations.get(key)?.status is some(:firm))
   })
 
-  tx.guard_rule("only a manager ends or removes an occupancy", occupancies)
+  tx.guard_rule("only a manager records, ends or removes an occupancy", occupancies)
+
+  answers = @reservations.all_changes(before.reservations, ((property, _), was, row) => {
+    now = row else return true
+    manages(property) or now.closed_offers.all((right_id, closed) => {
+      closed.outcome is :lapsed | :withdrawn or was?.closed_offers.get(right_id) == closed
+    })
+  })
+
+  tx.guard_rule("only a manager answers an offer", answers)
 
   reservations = @reservations.all_changes(before.reservations, ((property, _), earlier, row) => {
     was = earlier else return true
