@@ -12,6 +12,15 @@
   promised early. Some leases would call the smaller space a new deal, which has to be offered again.
 - **May a manager record an occupancy on space that an option covers, or the reverse?** We say yes,
   since they record facts. It opens no offers, and the option can't take space that's occupied.
+- **Is the machine's clock trusted?** We say yes. If it's set back past midnight, an option that had
+  expired can be used again, on space that isn't yet firm. If it's set forward, offers lapse for
+  good. Storing each property's latest day would stop the first, but make the second last longer.
+- **Are 2,000 options enough for a property's whole life?** We say yes. Those that have ended still
+  count, and past that no option can be recorded. The alternative is to delete or archive them.
+- **Are strangers trusted with the server's memory?** We say yes. The quotas let one account store
+  several GB, and anyone may sign up. A public server would need invitations, or a lower quota.
+- **Do a property's agents share its quotas?** We say yes. One agent can take all 100 pending
+  requests, or fill the occupancies, until a manager undoes that. The alternative is a share for each.
 
 ## Rules that must always hold
 1. No suite has two occupants on any day, whoever exercises an option.

@@ -1,5 +1,5 @@
 import tasks
-import server/scenarios { kill, start, wait }
+import server/scenarios { kill, move_clock, start, wait }
 import ./clients { open_office, option }
 import ./main
 
@@ -47,6 +47,26 @@ test "time that the server spends down isn't taken from the next tenant" with sc
     reservation = office.agent.get(path)
     expect reservation.text_at("closed_offers.0.outcome") == "lapsed"
     expect reservation.text_at("open_offer.deadline") == "2027-03-13"
+  })
+}
+
+test "a clock that's set back revives an expired option, but takes nothing that's firm"
+    with scenarios {
+  scenarios.run(main.main, () => {
+    office = open_office()
+    (manager, options) = (office.manager, "{office.path}/options")
+    on_firm = office.add("options", option("acme", "renewal", "A", notice_until: 1))
+    on_pending = office.add("options", option("bolt", "renewal", "B", notice_until: 1))
+    _ = office.add("options", option("junior", "first_offer", "B").put("response_days", 5))
+    (firm, pending) = (office.reserve("A"), office.reserve("B"))
+    wait(16h)  // It's 01:00 on day 2.
+    expect office.agent.get(firm).text_at("status") == "firm"
+
+    move_clock(-2h)
+    expect manager.post("{options}/{on_firm}/exercise", "").text_at("error") == "occupied"
+    expect manager.post("{options}/{on_pending}/exercise", "").text_at("status") == "firm"
+    expect office.agent.get(firm).text_at("status") == "firm"
+    expect office.agent.get(pending).text_at("status") == "lost"
   })
 }
 

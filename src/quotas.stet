@@ -1,5 +1,5 @@
-// How much may be stored. The quotas keep one customer from filling the server, and since a change
-// settles its property's whole Book, they also bound how long other writers wait for it.
+// How much may be stored. Since a change settles its property's whole Book, the quotas also bound
+// how long other writers wait for it.
 import error
 import time { Date }
 import ./leasing/book { Book }
