@@ -1,6 +1,6 @@
 // Helpers for the tests that call the server.
 import json
-import server/scenarios { TestClient, anonymous, as_user }
+import server/scenarios { Reply, TestClient, anonymous, as_user }
 import ./leasing/samples { day }
 
 // Returns the new account's client and id.
@@ -72,4 +72,32 @@ pub fn Office.add(self, collection: Str, take body: json.Writer) -> Text {
 pub fn Office.reserve(self, suites: Str) -> Text {
   created = @agent.post("{@path}/reservations", lease("newco", suites, 100, 200).finish())
   "{@path}/reservations/{created.text_at("id")}"
+}
+
+// An office that also has the suites 400 and 410, for the options in contracts.tests.
+pub fn open_tower() -> Office {
+  office = open_office()
+  expect office.manager.post("{office.path}/suites", `{"suites":["400","410"]}`).status() == 204
+  office
+}
+
+pub fn Office.record(self, body: Str) -> Reply { @manager.post("{@path}/options", body) }
+
+// Records that many copies of an option, and returns their ids.
+pub fn Office.record_many(self, count: Size, body: Str) -> List<Text> {
+  List.filled_by(count, _ => @record(body).text_at("id"))
+}
+
+// `action` is "waive" or "exercise".
+pub fn Office.use_option(self, id: Str, action: Str) -> Reply {
+  @manager.post("{@path}/options/{id}/{action}", "")
+}
+
+pub fn Office.request_2035(self, suite: Str) -> Reply {
+  body = json.object()
+    .put("tenant", "Newco")
+    .put("suites", [suite])
+    .put("first_day", "2035-01-01")
+    .put("last_day", "2035-12-31")
+  @agent.post("{@path}/reservations", body.finish())
 }

@@ -1,5 +1,7 @@
-import server/scenarios { wait }
-import ./clients { open_office, option }
+import json
+import server/scenarios { kill, start, wait }
+import ./clients { open_office, open_tower, option }
+import ./contracts { expansion, old_option }
 import ./main
 
 test "an option is live until it's waived, or its last day ends at the property" with scenarios {
@@ -34,6 +36,38 @@ test "an option's terms have to make sense" with scenarios {
 
     for terms in bad_terms {
       expect office.manager.post("{office.path}/options", terms.finish()).status() == 400
+    }
+  })
+}
+
+test "2,000 old options are kept, and leave room for one that's honored" with scenarios {
+  set_time_limit(5m)
+  scenarios.run(main.main, () => {
+    office = open_tower()
+    old_ids = office.record_many(2_000, old_option(["410"]))
+    recorded = office.record(expansion(["400"]))
+    expect recorded.status() == 201 and recorded.text_at("status") == "live"
+    request = office.request_2035("400")
+    expect request.text_at("status") == "pending"
+    expect request.text_at("open_offer.option") == recorded.text_at("id")
+    expect request.text_at("open_offer.deadline") == "2034-06-30"
+    expect request.text_at("report.clear_on") == "2034-07-01"
+
+    kill()
+    start([])
+    var statuses = List<Text>(), from = ""
+    loop {
+      page = json.parse(office.manager.get("{office.path}/options?limit=200&from={from}").body)
+      for item in page.at("items").items() { statuses.push(item.at("status").text()) }
+      from = page.at("next").opt_text() else break
+    }
+
+    expect statuses.size == 2_001 and statuses.count(status => status == "expired") == 2_000
+    for action in ["waive", "exercise"] {
+      refused = office.use_option(old_ids[0], action)
+      expect refused.status() == 409 and refused.text_at("error") == "option_ended"
+      unknown = office.use_option("none", action)
+      expect unknown.status() == 404 and unknown.text_at("error") == "not_found"
     }
   })
 }
