@@ -32,11 +32,16 @@ pub fn enforce(total: Int, quota: Int, what: Literal) {
 
 // Each of these is given the Book as it is after the addition.
 pub fn check_new_option(book: Book) {
-  // No occupancy or reservation can keep an option out of the room that's kept for options.
-  claim if book.rights.size <= options
+  spec in_use = book.rights.count((_, it) => not it.has_ended(book.today))
+
+  // No occupancy, reservation or ended option can keep an option out of the room that's kept for
+  // options.
+  claim if in_use <= options
       and option_mentions(book.rights, book.today) <= mentions_kept_for_options {
     succeeds
   }
+
+  claim if in_use > options { fails }
 
   enforce(book.rights.size, options, "options for each property")
   if option_mentions(book.rights, book.today) > mentions_kept_for_options { check_mentions(book) }

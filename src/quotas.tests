@@ -44,6 +44,16 @@ test "an option takes up room just while its tenant can still use it" {
   expect has_room(book, each("option", "occupancy", "request")) == not can_be_used
 }
 
+test "an option counts toward the 2,000 just while it's live or noticed" {
+  (standing, notice_until) = (each(Standing.all), each(9, 10, 11))
+  option = Right { ..right(:expansion, space("A", 100, 200), (1, notice_until)), standing }
+  others = each(1_999, 2_000)
+  var book = Book(day(10), rights: copies(others, option))
+  book.record_right("new", right(:renewal, space("B", 100, 200)))
+  counts = standing is :noticed or (standing is :held and notice_until >= 10)
+  expect has_room(book, "option") == (others < 2_000 or not counts)
+}
+
 test "an agent who has used up the property's room doesn't keep a tenant's option out" {
   var book = Book(day(1))
   for n in 0..floors {

@@ -40,6 +40,11 @@ pub fn Right.is_live(self, today: Date) -> Bool {
   @standing is :held | :noticed and today <= @notice_until
 }
 
+// A notice keeps its right from ending, even after the last day for notice.
+pub fn Right.has_ended(self, today: Date) -> Bool {
+  @standing is not :noticed and not @is_live(today)
+}
+
 // Why the tenant can't claim the space today, or none if they can.
 pub fn Right.notice_refusal(self, today: Date) -> Refusal? {
   claim (result is none) == (@standing is :held and @notice_from <= today <= @notice_until)
