@@ -15,8 +15,6 @@
 - **Is the machine's clock trusted?** We say yes. If it's set back past midnight, an option that had
   expired can be used again, on space that isn't yet firm. If it's set forward, offers lapse for
   good. Storing each property's latest day would stop the first, but make the second last longer.
-- **Are 2,000 options enough for a property's whole life?** We say yes. Those that have ended still
-  count, and past that no option can be recorded. The alternative is to delete or archive them.
 - **Are strangers trusted with the server's memory?** We say yes. The quotas let one account store
   several GB, and anyone may sign up. A public server would need invitations, or a lower quota.
 - **Do a property's agents share its quotas?** We say yes. One agent can take all 100 pending
@@ -32,6 +30,8 @@
 6. Only a property's own people can see it, and only its managers can record or give up a right.
 7. An agent reads and changes only their own requests, and is never sent another tenant's name, or
    anyone else's account id.
+8. Options that have ended never keep a manager from recording another.
+9. An option that's `live` or `noticed` is honored, however many have ended.
 
 ## Other rules
 **Options**
@@ -71,5 +71,7 @@
 - Someone who is removed leaves their reservations in place, for a manager to handle.
 - Suite names are compared exactly. Suites, options and properties are never deleted.
 - Past a quota in src/quotas.stet, a write gets 409 `over_quota`. A space has at most 100 suites.
-- An option that has ended no longer counts toward the mentions of suites. Live options can always
-  have 10,000 of those, whatever else the property holds.
+- A property may have 2,000 options that are `live` or `noticed`. One that has been waived or
+  exercised, or has expired, counts toward no quota, and any number of those are kept and listed. So
+  one that has already expired can always be recorded.
+- Live options can always have 10,000 mentions of suites, whatever else the property holds.

@@ -110,7 +110,9 @@ fn record(caller: SignedIn<Text>, request: Request, property: Str, terms: Terms)
     suites.check_listed(state, viewer, right.space)
     id = tx.new_id()
     after = state.change_book(viewer, tx, book => book.record_right(id, right))
-    quotas.check_new_option(after)
+
+    // One that has already expired takes up no room, so it's taken however full the property is.
+    if not right.has_ended(after.today) { quotas.check_new_option(after) }
     Created(view(id, right, after.today)).respond()
   })
 }

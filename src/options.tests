@@ -1,5 +1,5 @@
 import json
-import server/scenarios { kill, start, wait }
+import server/scenarios { kill, move_clock, start, wait }
 import ./clients { open_office, open_tower, option }
 import ./contracts { expansion, old_option }
 import ./main
@@ -69,5 +69,47 @@ test "2,000 old options are kept, and leave room for one that's honored" with sc
       unknown = office.use_option("none", action)
       expect unknown.status() == 404 and unknown.text_at("error") == "not_found"
     }
+  })
+}
+
+test "a waived option makes room at once, and one that's noticed doesn't" with scenarios {
+  set_time_limit(5m)
+  scenarios.run(main.main, () => {
+    office = open_tower()
+    ids = office.record_many(2_000, expansion(["410"]))
+    another = expansion(["400"])
+    refused = office.record(another)
+    expect refused.status() == 409 and refused.text_at("error") == "over_quota"
+    expect office.record(old_option(["400"])).status() == 201
+
+    expect office.use_option(ids[9], "exercise").text_at("status") == "pending"
+    expect office.manager.get("{office.path}/options").text_at("items.9.status") == "noticed"
+    expect office.record(another).text_at("error") == "over_quota"
+
+    expect office.use_option(ids[19], "waive").status() == 200
+    expect office.record(another).status() == 201
+    expect office.record(another).text_at("error") == "over_quota"
+  })
+}
+
+test "an option makes room on the day that it expires" with scenarios {
+  set_time_limit(5m)
+  scenarios.run(main.main, () => {
+    office = open_tower()
+    another = expansion(["410"])
+    _ = office.record_many(1_999, another)
+    expiring = office.record(expansion(["400"], notice_until: "2027-03-01")).text_at("id")
+    request = office.request_2035("400")
+    expect request.text_at("open_offer.option") == expiring
+    expect office.record(another).text_at("error") == "over_quota"
+
+    wait(16h)  // It's 01:00 on 2027-03-02.
+    expect office.record(another).status() == 201
+    firm = office.agent.get("{office.path}/reservations/{request.text_at("id")}")
+    expect firm.text_at("status") == "firm" and firm.text_at("closed_offers.0.outcome") == "lapsed"
+
+    // A clock that's set back makes 2,001 live, and an old option is still taken.
+    move_clock(-2h)
+    expect office.record(old_option(["410"])).status() == 201
   })
 }

@@ -12,7 +12,7 @@ pub const suites_per_space = 100
 pub const people = 1_000
 pub const suites = 5_000
 pub const reservations_per_person = 10_000
-const options = 2_000
+const options = 2_000  // Those that have ended don't count.
 const occupancies = 5_000
 const pending_requests = 100
 const pending_notices = 100
@@ -43,7 +43,8 @@ pub fn check_new_option(book: Book) {
 
   claim if in_use > options { fails }
 
-  enforce(book.rights.size, options, "options for each property")
+  counted = book.rights.count((_, it) => it.is_live(book.today) or it.standing is :noticed)
+  enforce(counted, options, "options for each property")
   if option_mentions(book.rights, book.today) > mentions_kept_for_options { check_mentions(book) }
 }
 
