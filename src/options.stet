@@ -120,6 +120,7 @@ fn record(caller: SignedIn<Text>, request: Request, property: Str, terms: Terms)
 fn waive(caller: SignedIn<Text>, request: Request, property: Str, id: Str) -> Response {
   database.write(request, caller, (state, tx) => {
     viewer = access.manager(state, tx.user_id, property)
+    state.records.check_right_exists(viewer, id)
     after = state.change_book(viewer, tx, book => book.waive(id))
     http.json_of(200, view(id, after.rights[id], after.today))
   })
@@ -128,6 +129,7 @@ fn waive(caller: SignedIn<Text>, request: Request, property: Str, id: Str) -> Re
 fn exercise(caller: SignedIn<Text>, request: Request, property: Str, id: Str) -> Response {
   database.write(request, caller, (state, tx) => {
     viewer = access.manager(state, tx.user_id, property)
+    state.records.check_right_exists(viewer, id)
     new_id = tx.new_id()
     after = state.change_book(viewer, tx, book => book.exercise(new_id, id, viewer.member))
     quotas.check_new_notice(after)

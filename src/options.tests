@@ -22,6 +22,29 @@ test "an option is live until it's waived, or its last day ends at the property"
   })
 }
 
+test "an option of any kind can't be waived or exercised once it has ended" with scenarios {
+  scenarios.run(main.main, () => {
+    office = open_office()
+    (kind, ending) = each(
+      ("renewal", "waive"),
+      ("renewal", "exercise"),
+      ("renewal", "expire"),
+      ("first_offer", "waive"),
+      ("first_offer", "expire"),
+    )
+    terms = option("acme", kind, "A", notice_until: 1)
+    id = office.add(
+      "options",
+      if kind == "renewal" { terms } else { terms.put("response_days", 2) },
+    )
+    if ending == "expire" { wait(24h) } else { expect office.use_option(id, ending).status() < 300 }
+    for action in ["waive", "exercise"] {
+      refused = office.use_option(id, action)
+      expect refused.status() == 409 and refused.text_at("error") == "option_ended"
+    }
+  })
+}
+
 test "an option's terms have to make sense" with scenarios {
   scenarios.run(main.main, () => {
     office = open_office()

@@ -18,6 +18,15 @@ import ./quotas
 // The property's id, and the row's.
 type Key = (Text, Text)
 
+// Options that have ended pile up without limit, so only their list may walk the whole table.
+data RightIndexes { live_until: store.Index<(Text, Date)> }
+
+RightIndexes is store.Indexes<Key, Right> {
+  fn add_keys(edit self, key: Key, right: Right) {
+    if right.standing is :held | :noticed { @live_until.add((key.0, right.notice_until)) }
+  }
+}
+
 data ReservationIndexes { pending: store.Index<Text>, requester: store.Index<(Text, Text)> }
 
 ReservationIndexes is store.Indexes<Key, Reservation> {
@@ -38,7 +47,7 @@ AlarmIndexes is store.Indexes<Text, Alarm> {
 // A firm reservation's occupancy has the same key as the reservation.
 pub type Records {
   occupancies: store.Table<Key, Occupancy> = store.Table(),
-  rights: store.Table<Key, Right> = store.Table(),
+  rights: store.Table<Key, Right, store.InMemory, RightIndexes> = store.Table(),
   reservations: store.Table<Key, Reservation, store.InMemory, ReservationIndexes> = store.Table(),
   alarms: store.Table<Text, Alarm, store.InMemory, AlarmIndexes> = store.Table(),
 }
@@ -108,6 +117,11 @@ pub fn Records.reservation(self, viewer: Viewer, id: Str) -> Reservation {
   found
 }
 
+// Gives 404 unless the property has this right. One that has ended may not be in its Book.
+pub fn Records.check_right_exists(self, viewer: Viewer, id: Str) {
+  if not @rights.has(viewer.key(id)) { fail error.not_found() }
+}
+
 pub fn Records.book(self, viewer: Viewer, now: Now) -> Book { @load(viewer.property, now) }
 
 // Runs `action` on the property's Book, saves the rows that it changed, and returns the new Book.
@@ -149,12 +163,23 @@ pub fn Records.catch_up(edit self, property: Str, now: Now) {
 }
 
 fn Records.load(self, property: Str, now: Now) -> Book {
-  Book(
-    now.today,
-    by_id(@occupancies.all().under(property).to_list()),
-    by_id(@rights.all().under(property).to_list()),
-    by_id(@reservations.all_with_key(it => it.pending, property).to_list()),
-  )
+  pending = by_id(@reservations.all_with_key(it => it.pending, property).to_list())
+  var rights = @live_rights(property, now.today)
+
+  // A notice may outlast its right's last day, and so may an offer that's about to lapse.
+  for _, reservation in pending {
+    for named in [reservation.exercises, reservation.offer?.right] {
+      id = named else continue
+      if rights.has(id) { continue }
+      rights[id] = @rights.get((property, id)) else panic("a right is never removed")
+    }
+  }
+
+  Book(now.today, by_id(@occupancies.all().under(property).to_list()), rights, pending)
+}
+
+fn Records.live_rights(self, property: Str, today: Date) -> Map<Text, Right> {
+  by_id(@rights.all_by(it => it.live_until).under(property).from((property, today)).to_list())
 }
 
 fn by_id<T: Owned>(take rows: List<(Key, T)>) -> Map<Text, T> {

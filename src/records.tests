@@ -1,6 +1,7 @@
 // These tests break each stored rule on purpose. The routes never do, so nothing else would notice
 // if a rule were weakened.
 import ./leasing/reservation { Outcome }
+import ./leasing/right as rights { Standing }
 import ./leasing/samples { day, right, space }
 import ./access
 import ./state { State }
@@ -40,6 +41,32 @@ test "a change that comes before the job sees that a deadline has passed" {
   var records = copy pending
   _ = records.change(viewer, at(7), book => book.remove_occupancy("1"))
   expect records.reservation(viewer, "1").status is :withdrawn
+}
+
+test "a Book is loaded with just its property's rights that haven't ended" {
+  (standing, notice_until) = (each(Standing.all), each(9, 10, 11))
+  option = Right { ..right(:expansion, space("A", 100, 200), (1, notice_until)), standing }
+  var records = Records {}
+  for property in ["towe", "tower", "tower2"] { records.rights.put((property, property), option) }
+  if standing is :noticed {
+    records.reservations.put(("tower", "notice"), Reservation {
+      tenant: "holder",
+      space: option.space,
+      rank: option.rank("tower"),
+      requested_by: "ann",
+      exercises: "tower",
+    })
+  }
+
+  is_needed = standing is :noticed or (standing is :held and notice_until >= 10)
+  expect records.load("tower", at(10)).rights.keys() == if is_needed { ["tower"] } else { [] }
+}
+
+test "a right that has expired is loaded until its offer has lapsed" {
+  var records = with_open_offer().0
+  expect records.load("tower", at(91)).rights.has("senior")
+  records.catch_up("tower", at(91))
+  expect records.load("tower", at(91)).rights.is_empty()
 }
 
 fn Records.force_firm(edit self) {

@@ -18,12 +18,19 @@ pub fn Records.check_rules(self, before: Records, edit tx: Tx, today_at: fn(Str)
 
   tx.guard_rule("a firm reservation has just its occupancy's space", firm_are_housed)
 
+  // One change may move every pending reservation on, so a property's rights are read just once.
+  var live = Map<Text, Map<Text, Right>>()
+  _ = @reservations.all_changes(before.reservations, ((property, _), _, _) => {
+    if not live.has(property) { live[property] = @live_rights(property, today_at(property)) }
+    true
+  })
+
   firm_when_clear = @reservations.all_changes(before.reservations, ((property, _), was, row) => {
     reservation = row else return true
     if reservation.status is not :firm or was?.status is some(:firm) { return true }
 
     // A change that's late may make a reservation firm, and only then record a new right.
-    in_way = @rights_in_way(property, reservation, today_at(property))
+    in_way = rights_in_way(live[property], reservation, today_at(property))
     not in_way.any(rank => before.rights.has((property, rank.id)))
   })
 
@@ -32,7 +39,7 @@ pub fn Records.check_rules(self, before: Records, edit tx: Tx, today_at: fn(Str)
   senior_first = @reservations.all_changes(before.reservations, ((property, _), _, row) => {
     reservation = row else return true
     offer = reservation.offer else return true
-    @rights_in_way(property, reservation, today_at(property)).min()?.id == offer.right
+    rights_in_way(live[property], reservation, today_at(property)).min()?.id == offer.right
   })
 
   tx.guard_rule("an open offer is to the most senior right in the way", senior_first)
@@ -80,16 +87,8 @@ fn Records.is_housed(self, key: Key) -> Bool {
   reservation.status is not :firm or @occupancies.get(key)?.space == reservation.space
 }
 
-fn Records.rights_in_way(self, property: Str, reservation: Reservation, today: Date) -> List<Rank> {
-  var found = List<Rank>()
-  for row in @rights.all().under(property) {
-    id = row.key().1
-    if row.read(right => rank_in_way(id, right, reservation, today)) is some(rank) {
-      found.push(rank)
-    }
-  }
-
-  found
+fn rights_in_way(rights: Map<Text, Right>, reservation: Reservation, today: Date) -> List<Rank> {
+  rights.filter_map((id, right) => rank_in_way(id, right, reservation, today))
 }
 
 // This doesn't call `must_clear`, so that a slip there isn't repeated here.

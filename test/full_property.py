@@ -56,17 +56,23 @@ def option(suites, first, last):
     return {**lease(suites, first, last), **dates, "kind": "expansion"}
 
 
-def new_property():
+def old_option(suites):
+    return {**option(suites, 0, 999), "notice_until": day(-1500)}
+
+
+def new_property(old_options=0):
     path = "/properties/" + call("POST", "/properties", {"name": "T", "time_zone": "UTC"})["id"]
     for first in range(0, 5000, 1000):
         call("POST", f"{path}/suites", {"suites": names(first, 1000)})
     over_quota(f"{path}/suites", {"suites": ["one more"]})
+    for _ in range(old_options):
+        call("POST", f"{path}/options", old_option(names(0, 100)))
     return path
 
 
 def many_rows():
     """100 requests all become firm at once, and each is compared with every other row."""
-    path = new_property()
+    path = new_property(old_options=10_000)
     blocker = call("POST", f"{path}/options", option(names(0, 1), 0, 999))["id"]
     for n in range(1999):
         call("POST", f"{path}/options", option(names(100 + n, 4), 0, 999))
@@ -116,11 +122,8 @@ def large_rows():
 
 def ended_rows():
     """100 requests all become firm at once, on a full property that has many expired options."""
-    path = new_property()
+    path = new_property(old_options=10_000)
     blocker = call("POST", f"{path}/options", option(names(0, 1), 0, 999))["id"]
-    expired = {**option(names(100, 100), 0, 999), "notice_until": day(-1500)}
-    for _ in range(1900):
-        call("POST", f"{path}/options", expired)
     for n in range(199):
         call("POST", f"{path}/occupancies", lease(names(200, 100), n, n))
     for n in range(100):

@@ -14,7 +14,7 @@ pub data Occupancy { tenant: Text, space: Space }
 pub type Book {
   pub readonly today: Date,
   pub readonly occupancies: Map<Text, Occupancy>,
-  pub readonly rights: Map<Text, Right>,
+  pub readonly rights: Map<Text, Right>,  // An ended one may be left out, unless it has an offer.
   pub readonly reservations: Map<Text, Reservation>,  // Those that have finished may be left out.
 }
   claim every pub method {
@@ -104,7 +104,7 @@ pub fn Book.record_right(edit self, id: Str, take right: Right) {
 pub fn Book.waive(edit self, id: Str) {
   claim @waives_only(old self, id)
 
-  edit right = @rights.get(id) else fail Refusal.not_found
+  edit right = @rights.get(id) else fail Refusal.option_ended
   if right.standing is :noticed { fail Refusal.notice_pending }
   if not right.is_live(@today) { fail Refusal.option_ended }
   right.standing = :waived

@@ -14,7 +14,8 @@ pub fn Book.exercise(edit self, new_id: Str, right_id: Str, manager: Str) {
 
   claim if succeeds { @has_notice(new_id, right_id) }
 
-  right = @rights.get(right_id) else fail Refusal.not_found
+  right = @rights.get(right_id) else fail Refusal.option_ended
+  if right.has_ended(@today) { fail Refusal.option_ended }
   if right.kind is :first_offer(_) { fail Refusal.needs_offer }
   if right.notice_refusal(@today) is some(refusal) { fail refusal }
   if @is_occupied(right.space) { fail Refusal.occupied }
