@@ -66,7 +66,7 @@ def new_property(old_options=0):
         call("POST", f"{path}/suites", {"suites": names(first, 1000)})
     over_quota(f"{path}/suites", {"suites": ["one more"]})
     for _ in range(old_options):
-        call("POST", f"{path}/options", old_option(names(0, 100)))
+        call("POST", f"{path}/options", old_option(names(0, 100)), status=(201,))
     return path
 
 
@@ -120,9 +120,26 @@ def large_rows():
     return reservation
 
 
+def check_live_among_ended(path):
+    """One live option is all that's in a request's way, and the ended ones cost no time. This
+    judges the best of five tries, so that a busy machine doesn't fail it."""
+    times = []
+    for _ in range(5):
+        began = time.monotonic()
+        live = call("POST", f"{path}/options", option(names(10, 1), 0, 999), status=(201,))
+        request = call("POST", f"{path}/reservations", lease(names(0, 100), 0, 364))
+        times.append(time.monotonic() - began)
+        assert request["status"] == "pending"
+        assert [it["id"] for it in request["report"]["obstacles"]] == [live["id"]]
+        call("POST", f"{path}/reservations/{request['id']}/withdraw")
+        call("POST", f"{path}/options/{live['id']}/waive")
+    assert min(times) < 0.2, times
+
+
 def ended_rows():
     """100 requests all become firm at once, on a full property that has many expired options."""
     path = new_property(old_options=10_000)
+    check_live_among_ended(path)
     blocker = call("POST", f"{path}/options", option(names(0, 1), 0, 999))["id"]
     for n in range(199):
         call("POST", f"{path}/occupancies", lease(names(200, 100), n, n))
