@@ -28,3 +28,10 @@ pub fn old_option(suites: [Str]) -> Text {
     .put("granted_on", "2015-01-01")
     .finish()
 }
+
+pub fn first_offer(suites: [Str]) -> Text {
+  terms("first_offer", suites, ("2026-01-01", "2040-12-31"), ("2026-01-01", "2039-12-31"))
+    .put("granted_on", "2023-01-01")
+    .put("response_days", 10)
+    .finish()
+}

@@ -1,6 +1,7 @@
 import tasks
 import server/scenarios { kill, start }
-import ./clients { Office, lease, open_office, option }
+import ./clients { Office, lease, open_office, open_tower, option }
+import ./contracts { expansion, first_offer }
 import ./leasing/samples { day, space }
 import ./main
 
@@ -103,6 +104,43 @@ test "an inquiry, a refusal and a reservation each say what can be promised" wit
     expect office.agent.get(path).text_at("report.clear_on") == "{day(7)}"
     narrowed = office.agent.post("{path}/narrow", json.encode(space("C", 100, 200)))
     expect narrowed.text_at("status") == "firm" and narrowed.json_at("report") == "null"
+  })
+}
+
+// Returns the date of an inquiry for 410 in 2035, and each obstacle's id and date.
+fn dates_for_410(office: Office) -> (Text?, List<(Text, Text?)>) {
+  query = "suite=410&first_day=2035-01-01&last_day=2035-12-31"
+  told = json.parse(office.agent.get("{office.path}/availability?{query}").body)
+  var obstacles = List<(Text, Text?)>()
+  for found in told.at("obstacles").items() {
+    obstacles.push((found.at("id").text(), found.at("clear_on").decode<Text?>()))
+  }
+
+  (told.at("clear_on").decode<Text?>(), obstacles)
+}
+
+test "an option has no date while its notice is going to be firm" with scenarios {
+  scenarios.run(main.main, () => {
+    office = open_tower()
+    senior = office.record(first_offer(["410"])).text_at("id")
+    junior = office.record(expansion(["410"])).text_at("id")
+    notice = office.use_option(junior, "exercise").text_at("id")
+    expect dates_for_410(office) == (none, [(notice, none), (senior, none), (junior, none)])
+
+    expect office.manager.post("{office.path}/reservations/{notice}/withdraw", "").status() == 200
+    expect dates_for_410(office) == ("2034-07-01", [(senior, "2027-03-12"), (junior, "2034-07-01")])
+  })
+}
+
+test "an option keeps its date while its notice is going to be lost" with scenarios {
+  scenarios.run(main.main, () => {
+    office = open_tower()
+    expect office.record(first_offer(["400"])).status() == 201
+    senior = office.record(expansion(["400"], granted_on: "2024-01-01")).text_at("id")
+    junior = office.record(expansion(["400", "410"])).text_at("id")
+    expect office.use_option(senior, "exercise").status() == 201
+    notice = office.use_option(junior, "exercise").text_at("id")
+    expect dates_for_410(office) == ("2034-07-01", [(notice, "2027-03-12"), (junior, "2034-07-01")])
   })
 }
 
