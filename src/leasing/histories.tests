@@ -243,11 +243,12 @@ fn check_each_clear_on(take history: History, id: Str) {
     expect suite.clear_on == if gets_none { none } else { cleared.get(suite.suite) }
   }
 
-  // An option that's exercised doesn't clear. Its notice is listed too, and says so.
+  // An option never clears if its tenant gets the space, even after this reservation's term.
+  while history.book.rights.any((_, it) => it.standing is :noticed) { history.pass_day() }
   for obstacle in told.obstacles {
-    if obstacle.kind is :option and history.book.rights[obstacle.id].standing is not :exercised {
-      expect obstacle.clear_on == cleared.get(obstacle.id)
-    }
+    if obstacle.kind is not :option { continue }
+    is_taken = history.book.rights[obstacle.id].standing is :exercised
+    expect obstacle.clear_on == if is_taken { none } else { cleared.get(obstacle.id) }
   }
 }
 
