@@ -32,6 +32,7 @@
    anyone else's account id.
 8. Options that have ended never keep a manager from recording another.
 9. An option that's `live` or `noticed` is honored, however many have ended.
+10. A report never gives a date for an option whose tenant is going to occupy its space.
 
 ## Other rules
 **Options**

@@ -141,10 +141,12 @@ fn find_obstacles(book: Book, wanted: Reservation, queue: [(Text, Right)]) -> Li
     }
   }
 
-  var forecast = Forecast(book)
+  // An option's notice has its rank and its space, so it's ahead whenever the option is in the way.
+  var forecast = Forecast(book), being_exercised = Set<Text>()
   for id, other in book.reservations {
     if not wanted.is_behind(other) { continue }
     fate = forecast.fate(id)
+    if fate.is_firm and other.exercises is some(right_id) { being_exercised.add(right_id) }
     clear_on = if fate.is_firm { none } else { day_after(fate.last_day, book.today, wanted.space) }
     found.push(obstacle(:reservation, id, other.space, wanted.space, clear_on))
   }
@@ -153,7 +155,8 @@ fn find_obstacles(book: Book, wanted: Reservation, queue: [(Text, Right)]) -> Li
   for (id, right) in queue {
     // A request that will always be waiting opens no offers, so a right can only expire.
     held_until = if edit turns is some(it) { it.take_turn(id, right) } else { right.notice_until }
-    clear_on = day_after(held_until, book.today, wanted.space)
+    is_taken = being_exercised.has(id)
+    clear_on = if is_taken { none } else { day_after(held_until, book.today, wanted.space) }
     found.push(obstacle(:option, id, right.space, wanted.space, clear_on))
   }
 

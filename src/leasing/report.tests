@@ -100,3 +100,16 @@ test "a notice that's going to be lost isn't given a date for any of its suites"
   suite = on_pending(book, book.reservations["2"]).suites[1]
   expect suite.clear_on is none and suite.clear_alone_on is none
 }
+
+test "an option's date depends on its notice's fate, even if that comes after the term" {
+  (notice_ends, expected): (Int, Date?) = each((51, none), (50, some(day(11))))
+  var book = Book(day(1))
+  book.record_right("senior", right(:renewal, space("B", 20, 200), notice: (1, 50), granted: -2))
+  junior = right(:expansion, space("AB", 20, notice_ends), notice: (1, 10), granted: -1)
+  book.record_right("junior", junior)
+  book.exercise("1", "junior", "ann")
+
+  // The notice is firm on day 51, unless it has expired by then.
+  expect on_inquiry(book, space("A", 20, 30)).obstacles.map(found => (found.id, found.clear_on))
+    == [("1", none), ("junior", expected)]
+}
