@@ -1,25 +1,5 @@
 # Notes
 
-## Open questions about the spec
-- **Can an offer hurry a tenant who may renew or expand?** We say no. They are asked in their turn
-  and may waive early, but their deadline stays the last day for notice in their contract.
-- **Do rights on different suites of one request wait for each other?** We say yes. A reservation
-  has one open offer at a time, strictly by seniority. To clear suites apart, request them apart.
-- **What makes a right senior?** The earlier `granted_on` date, and on a tie, being recorded first.
-- **May notice be backdated?** We say no. It counts on the day that a manager records it, because
-  the space may have been promised to somebody else since.
-- **Does a waiver survive when the agent narrows the request?** We say yes, or nothing could be
-  promised early. Some leases would call the smaller space a new deal, which has to be offered again.
-- **May a manager record an occupancy on space that an option covers, or the reverse?** We say yes,
-  since they record facts. It opens no offers, and the option can't take space that's occupied.
-- **Is the machine's clock trusted?** We say yes. If it's set back past midnight, an option that had
-  expired can be used again, on space that isn't yet firm. If it's set forward, offers lapse for
-  good. Storing each property's latest day would stop the first, but make the second last longer.
-- **Are strangers trusted with the server's memory?** We say yes. The quotas let one account store
-  several GB, and anyone may sign up. A public server would need invitations, or a lower quota.
-- **Do a property's agents share its quotas?** We say yes. One agent can take all 100 pending
-  requests, or fill the occupancies, until a manager undoes that. The alternative is a share for each.
-
 ## Rules that must always hold
 1. No suite has two occupants on any day, whoever exercises an option.
 2. A reservation becomes firm only after every conflicting right has expired or been waived.
@@ -38,10 +18,17 @@
 **Options**
 - The service contacts no tenant. Managers deliver the open offers and record the answers.
 - A tenant is only a name, so an option also stands in the way of its own tenant's request.
+- The earlier `granted_on` date is senior, and on a tie, the option that was recorded first.
+- A manager may record an occupancy on space that an option covers, or the reverse, since they
+  record facts. It opens no offers, and the option can't take space that's occupied.
 - An option ties up its space from when it's recorded until `notice_until`, even before
   `notice_from`. `notice_until` can't be after its `last_day`.
 - A renewal or an expansion is for all of its space or none. It's refused if any of that is occupied,
   and declining its offer waives it for good.
+- An offer can't hurry a tenant who may renew or expand. They are asked in their turn and may waive
+  early, but their deadline stays the last day for notice in their contract.
+- Notice can't be backdated. It counts on the day that a manager records it, because the space may
+  have been promised to somebody else since.
 - Notice that's given in time keeps its place after `notice_until`, while it waits for senior options.
   If it's lost or withdrawn, the option isn't used up. It has to be withdrawn before a waiver.
 - A first offer's deadline is `response_days` after it opens, or after `notice_from` if that's later,
@@ -54,6 +41,9 @@
 - A request can't begin before today. One for occupied space gets 409 `occupied`, with a report.
 - Requests are served in the order that they came, after tenants' notices. One that's behind an
   overlapping reservation opens no offers.
+- A reservation has one open offer at a time, strictly by seniority, so rights on different suites
+  wait for each other. To clear suites apart, request them apart.
+- A request that's narrowed keeps its waivers, or nothing could be promised early.
 - If part of a request's space is taken, it opens no offers but keeps its place, until it's narrowed
   or withdrawn or the space is freed. It's `lost` once all of it is taken, and a notice once any is.
 - A pending reservation can still become firm after its first day. It's `expired` after its last.
@@ -61,17 +51,21 @@
   recorded, or if the offered space shrinks. If it's made again, it has a fresh deadline.
 - A deadline ends at midnight at the property. After an outage, the next offer counts from the day
   that it really opens.
+- The machine's clock is trusted. README.md says what a wrong one does.
 - A firm reservation makes an occupancy with the same id. Ending that early shortens the reservation,
   and removing it withdraws the reservation. An option that was exercised stays used.
 
 **People and limits**
-- Anyone may sign up. A report shows an agent the id and the space of whatever is in the way, even
-  if that's another agent's request.
+- Anyone may sign up, and is trusted with the server's memory and disk.
+- A report shows an agent the id and the space of whatever is in the way, even if that's another
+  agent's request.
 - A tenant's notice is for managers alone. A manager who is made an agent loses those they recorded.
 - Once someone's role is set or they're removed, repeats of their old writes get 409 `already_done`.
 - Someone who is removed leaves their reservations in place, for a manager to handle.
 - Suite names are compared exactly. Suites, options and properties are never deleted.
 - Past a quota in src/quotas.stet, a write gets 409 `over_quota`. A space has at most 100 suites.
+- A property's agents share its quotas, since a manager chose them and can undo what they do. One
+  agent can take all 100 pending requests, or fill the occupancies.
 - A property may have 2,000 options that are `live` or `noticed`. One that has been waived or
   exercised, or has expired, counts toward no quota, and any number of those are kept and listed. So
   one that has already expired can always be recorded.

@@ -70,6 +70,27 @@ test "a clock that's set back revives an expired option, but takes nothing that'
   })
 }
 
+test "putting right a clock that was set forward revives an option, but not its offer"
+    with scenarios {
+  scenarios.run(main.main, () => {
+    office = open_office()
+    renewal = office.add("options", option("acme", "renewal", "A", notice_until: 1))
+    _ = office.add("options", option("bolt", "renewal", "B", notice_until: 1))
+    _ = office.add("options", option("junior", "first_offer", "B").put("response_days", 5))
+    (firm, pending) = (office.reserve("A"), office.reserve("B"))
+    move_clock(24h)
+    wait(1h)
+    move_clock(-24h)
+
+    expect office.manager.get("{office.path}/options").text_at("items.0.status") == "live"
+    expect office.use_option(renewal, "exercise").text_at("error") == "occupied"
+    expect office.agent.get(firm).text_at("status") == "firm"
+    passed = office.agent.get(pending)
+    expect passed.text_at("closed_offers.0.outcome") == "lapsed"
+    expect passed.int_at("report.obstacles.size") == 1
+  })
+}
+
 test "a deadline may be the calendar's last day" with scenarios {
   scenarios.run(main.main, () => {
     office = open_office(time_zone: each("Pacific/Kiritimati", "Pacific/Pago_Pago"))
