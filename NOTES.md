@@ -1,8 +1,14 @@
 # Notes
 
+## Open questions
+- Should `has_options` also list another lease's options? Voiding one lease's can let a notice become
+  firm, so that another tenant's is lost and their later terms are void too. For now it lists just
+  the options of the occupancy's own lease.
+
 ## Rules that must always hold
 1. No suite has two occupants on any day, whoever exercises an option.
-2. A reservation becomes firm only after every conflicting right has expired or been waived.
+2. A reservation becomes firm only after every conflicting right has expired, been waived or become
+   void.
 3. A senior right is offered before a junior one, and a junior can't take its space by giving notice
    first.
 4. A tenant gets all of their time to answer, and can't claim space outside their dates.
@@ -13,6 +19,10 @@
 8. Options that have ended never keep a manager from recording another.
 9. An option that's `live` or `noticed` is honored, however many have ended.
 10. A report never gives a date for an option whose tenant is going to occupy its space.
+11. No option outlasts its lease or the loss of the term before it, except while a notice given in
+    time is pending.
+12. An option becomes void only in the three ways below, and never if it has no lease.
+13. A report's dates are what really happens if nobody acts.
 
 ## Other rules
 **Options**
@@ -36,6 +46,28 @@
 - Declining a first offer, or letting it lapse, waives the option for that reservation alone.
   Accepting takes the suites and days that the option and the reservation share, and keeps the option.
 - An option can expire while it waits for its turn, and then gets no offer.
+
+**Leases**
+- A lease is an occupancy, plus each one made by exercising one of that lease's renewals. What an
+  expansion or a first offer takes isn't part of it. It goes by its first occupancy's id, even once
+  that's removed.
+- A lease has run out once the last days of all its occupancies have passed, unless a notice to renew
+  it is pending.
+- A renewal follows on if it begins the day after the last day of one of its lease's occupancies, or
+  of one of that lease's renewals that's `live` or `noticed`. Suites needn't match.
+- An option that names a lease is refused with `unknown_lease`, `wrong_tenant`, `lease_ended` or
+  `gap`, in that order, after the checks on its fields. That goes for one that has expired too.
+- An option becomes `void`, for good, and then counts as ended:
+  1. if it's `live` and its lease has run out,
+  2. if it's a `live` renewal that no longer follows on, or
+  3. if it's `live` or `noticed`, and one of its lease's occupancies is removed or has its last day
+     moved earlier. Its pending notice is withdrawn. This needs `?void_options=true`.
+- One that expires at the moment when it would become void is `expired`. Its open offers are
+  withdrawn when it becomes void, unless they lapse at that moment.
+- An outage doesn't change which of those came first, except that a notice is pending until the
+  service is back.
+- A renewal that follows on only from another renewal can be waived or declined, but using it gets
+  `needs_earlier_term`. That comes after the checks on its status and dates, and before `occupied`.
 
 **Reservations**
 - A request can't begin before today. One for occupied space gets 409 `occupied`, with a report.
@@ -67,6 +99,6 @@
 - A property's agents share its quotas, since a manager chose them and can undo what they do. One
   agent can take all 100 pending requests, or fill the occupancies.
 - A property may have 2,000 options that are `live` or `noticed`. One that has been waived or
-  exercised, or has expired, counts toward no quota, and any number of those are kept and listed. So
-  one that has already expired can always be recorded.
+  exercised, has expired or is void counts toward no quota, and any number of those are kept and
+  listed. So no quota refuses one that has already expired.
 - Live options can always have 10,000 mentions of suites, whatever else the property holds.
