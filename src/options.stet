@@ -31,6 +31,7 @@ data Terms is Json {
   notice_from: Date,
   notice_until: Date,
   response_days: ResponseDays? = none,
+  lease: Text? = none,
 }
 
 fn Terms.to_right(self) -> Right {
@@ -41,10 +42,10 @@ fn Terms.to_right(self) -> Right {
     else => fail error.bad_request("a first_offer needs response_days, and no other kind has it")
   }
 
-  Terms { tenant, granted_on, notice_from, notice_until, .. } = self
+  Terms { tenant, granted_on, notice_from, notice_until, lease, .. } = self
   error.check(notice_from <= notice_until, "notice_until can't be before notice_from")
   error.check(notice_until <= @space.value.last_day, "notice_until can't be after last_day")
-  Right { tenant, kind, space: @space.value, granted_on, notice_from, notice_until }
+  Right { tenant, kind, space: @space.value, granted_on, notice_from, notice_until, lease }
 }
 
 type Status = live | expired | noticed | exercised | waived
@@ -59,6 +60,7 @@ data OptionView is Json {
   notice_from: Date,
   notice_until: Date,
   response_days: Int?,
+  lease: Text??,  // This is null for an option with no lease, and is never left out.
 }
 
 fn view(id: Str, right: Right, today: Date) -> OptionView {
@@ -86,6 +88,7 @@ fn view(id: Str, right: Right, today: Date) -> OptionView {
     notice_from,
     notice_until,
     response_days,
+    lease: some(right.lease),
   }
 }
 
@@ -113,7 +116,7 @@ fn record(caller: SignedIn<Text>, request: Request, property: Str, terms: Terms)
 
     // One that has already expired takes up no room, so it's taken however full the property is.
     if not right.has_ended(after.today) { quotas.check_new_option(after) }
-    Created(view(id, right, after.today)).respond()
+    Created(view(id, after.rights[id], after.today)).respond()
   })
 }
 

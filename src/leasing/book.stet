@@ -1,6 +1,6 @@
 // A Book is what's been promised in one property. It's a plain value that uses no clock or disk,
 // and its methods are the only way to change it.
-part exercising, lemmas, promises, settling
+part exercising, lemmas, promises, settling, voiding
 
 import time { Date }
 import ./days { Days }
@@ -9,7 +9,11 @@ import ./reservation { Offer, Reservation, Status }
 import ./right { Rank, Right }
 import ./space { collide, is_shared_part, is_within, Space }
 
-pub data Occupancy { tenant: Text, space: Space }
+pub data Occupancy {
+  tenant: Text,
+  space: Space,
+  renews: Text? = none,  // The id of the lease, if one of its renewals made this.
+}
 
 pub type Book {
   pub readonly today: Date,
@@ -92,11 +96,13 @@ pub fn Book.remove_occupancy(edit self, id: Str) {
   @settle()
 }
 
+// The right's `lease` may name any of that lease's occupancies.
 pub fn Book.record_right(edit self, id: Str, take right: Right) {
   require not @rights.has(id), right.standing is :held
-  claim identical(@rights.get(id), right)
+  claim if right.lease is none { succeeds and identical(@rights.get(id), right) }
 
-  @rights[id] = right
+  lease = if right.lease is some(named) { some(@lease_for(right, named)) } else { none }
+  @rights[id] = Right { ..right, lease }
   @settle()
 }
 

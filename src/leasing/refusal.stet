@@ -12,4 +12,8 @@ pub table Refusal | status: u16 | reason: Literal {
   notice_pending  | 409         | "notice has been given, and its reservation is pending"
   all_or_none     | 409         | "a tenant's notice is for all of the option's space"
   not_narrower    | 409         | "the new space has to be within the old one"
+  unknown_lease   | 400         | "this property has no such occupancy"
+  wrong_tenant    | 409         | "that lease is another tenant's"
+  lease_ended     | 409         | "that lease has run out"
+  gap             | 409         | "a renewal has to begin the day after one of its lease's terms ends"
 }

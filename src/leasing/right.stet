@@ -20,6 +20,7 @@ pub data Right {
   notice_from: Date,
   notice_until: Date,
   standing: Standing = :held,
+  lease: Text? = none,  // The id of the lease that granted it, if it ends with that lease.
 } where notice_from <= notice_until
 
 // A place in the line for a space, where the lower rank goes first. Rights go by the day that they
@@ -34,6 +35,11 @@ pub fn Rank.of_request(id: Str) -> Rank { Rank { day: Int.max_value(), id } }
 pub fn Rank.last() -> Rank { Rank.of_request("~") }
 
 pub fn Right.rank(self, id: Str) -> Rank { Rank { day: @granted_on.day_number(), id } }
+
+// The id of the lease that it would renew, if any.
+pub fn Right.renews(self) -> Str? {
+  if @kind is :renewal and @lease is some(lease) { lease } else { none }
+}
 
 // A live right ties up its space, even before its dates for notice have begun.
 pub fn Right.is_live(self, today: Date) -> Bool {

@@ -83,7 +83,8 @@ fn Book.finish(edit self, id: Str, status: Status) {
   reservation.status = status
   if status is :firm {
     if @occupancies.has(id) { panic("an id is never used twice") }
-    @occupancies[id] = Occupancy { tenant: reservation.tenant, space: reservation.space }
+    renews = if reservation.exercises is some(right_id) { @rights[right_id].renews() } else { none }
+    @occupancies[id] = Occupancy { tenant: reservation.tenant, space: reservation.space, renews }
   }
 
   // A notice that comes to nothing doesn't use up its right.

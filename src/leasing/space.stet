@@ -58,6 +58,11 @@ pub fn Space.contains(self, other: Space) -> Bool {
   @first_day <= other.first_day and other.last_day <= @last_day and @suites.has_all(other.suites)
 }
 
+// Whether it begins on the day after `earlier` ends, whatever their suites.
+pub fn Space.follows(self, earlier: Space) -> Bool {
+  @first_day.day_number() == earlier.last_day.day_number() + 1
+}
+
 // Returns the part that's in both spaces, or none if they don't overlap.
 pub fn Space.shared_with(self, other: Space) -> Space? {
   claim (result is not none) == collide(self, other)

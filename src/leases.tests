@@ -1,0 +1,98 @@
+// Options that belong to a lease, on the real server. Each test begins on 2027-03-01.
+import json
+import server/scenarios { Reply }
+import ./clients { Office, open_office }
+import ./main
+
+fn dated(tenant: Str, suite: Str, first_day: Str, last_day: Str) -> json.Writer {
+  json.object()
+    .put("tenant", tenant)
+    .put("suites", [suite])
+    .put("first_day", first_day)
+    .put("last_day", last_day)
+}
+
+// The start of the body of an option that was granted with Acme's lease.
+fn granted(kind: Str, take term: json.Writer, notice_until: Str) -> json.Writer {
+  term
+    .put("kind", kind)
+    .put("granted_on", "2022-10-01")
+    .put("notice_from", "2027-01-01")
+    .put("notice_until", notice_until)
+}
+
+fn renewal(first_day: Str, last_day: Str, notice_until: Str, tenant: Str = "Acme") -> json.Writer {
+  granted("renewal", dated(tenant, "400", first_day, last_day), notice_until)
+}
+
+fn expansion_into(suite: Str) -> json.Writer {
+  granted("expansion", dated("Acme", suite, "2030-01-01", "2037-12-31"), "2029-06-30")
+}
+
+fn term_3(tenant: Str = "Acme", first_day: Str = "2038-01-01") -> json.Writer {
+  renewal(first_day, "2042-12-31", "2037-06-30", tenant)
+}
+
+// A property where Acme occupies suite 400 until the end of 2027, with three options.
+data Tower { office: Office, lease: Text, term_1: Text, term_2: Text, expansion: Text }
+
+fn Tower.new(name: Str = "ann") -> Tower {
+  office = open_office(name)
+  expect office.manager.post("{office.path}/suites", `{"suites":["400","410","420"]}`).status()
+    == 204
+  lease = office.add("occupancies", dated("Acme", "400", "2023-01-01", "2027-12-31"))
+  first = renewal("2028-01-01", "2032-12-31", "2027-06-30")
+  second = renewal("2033-01-01", "2037-12-31", "2032-06-30")
+  term_1 = office.add("options", first.put("lease", lease))
+  term_2 = office.add("options", second.put("lease", lease))
+  expansion = office.add("options", expansion_into("410").put("lease", lease))
+  Tower { office, lease, term_1, term_2, expansion }
+}
+
+fn Tower.get(self, route: Str) -> Reply { @office.manager.get("{@office.path}/{route}") }
+
+fn Tower.record(self, take body: json.Writer, lease: Str) -> Reply {
+  @office.record(body.put("lease", lease).finish())
+}
+
+fn refusal(reply: Reply) -> (Int, Text) { (reply.status(), reply.text_at("error")) }
+
+test "an option shows its lease, or null" with scenarios {
+  scenarios.run(main.main, () => {
+    tower = Tower()
+    recorded = tower.office.record(expansion_into("420").finish())
+    expect recorded.json_at("lease") == "null" and not recorded.contains("response_days")
+    listed = tower.get("options")
+    expect listed.text_at("items.0.lease") == tower.lease
+      and listed.json_at("items.3.lease") == "null"
+  })
+}
+
+test "an option has to fit the lease that it names" with scenarios {
+  scenarios.run(main.main, () => {
+    tower = Tower()
+    (elsewhere, late) = (Tower("bo").lease, "2038-01-02")
+    past = tower.office.add("occupancies", dated("Acme", "420", "2020-01-01", "2026-12-31"))
+    expect refusal(tower.record(term_3(), elsewhere)) == (400, "unknown_lease")
+    expect refusal(tower.record(term_3("Bolt"), tower.lease)) == (409, "wrong_tenant")
+    expect refusal(tower.record(term_3(), past)) == (409, "lease_ended")
+    expect refusal(tower.record(term_3(first_day: late), tower.lease)) == (409, "gap")
+
+    // With several faults, it's refused for the first.
+    expect refusal(tower.record(expansion_into("999"), elsewhere)) == (400, "unknown_suite")
+    expect refusal(tower.record(term_3("Bolt", late), past)) == (409, "wrong_tenant")
+    expect tower.get("options").int_at("items.size") == 3
+  })
+}
+
+test "a renewal's occupancy is part of its lease, and an expansion's isn't" with scenarios {
+  scenarios.run(main.main, () => {
+    tower = Tower()
+    renewed = tower.office.use_option(tower.term_1, "exercise").text_at("id")
+    recorded = tower.record(term_3(), renewed)
+    expect recorded.status() == 201 and recorded.text_at("lease") == tower.lease
+
+    expanded = tower.office.use_option(tower.expansion, "exercise").text_at("id")
+    expect tower.record(expansion_into("420"), expanded).text_at("lease") == expanded
+  })
+}
