@@ -51,8 +51,31 @@ fn Tower.new(name: Str = "ann") -> Tower {
 
 fn Tower.get(self, route: Str) -> Reply { @office.manager.get("{@office.path}/{route}") }
 
+fn Tower.post(self, route: Str, body: Str = "") -> Reply {
+  @office.manager.post("{@office.path}/{route}", body)
+}
+
 fn Tower.record(self, take body: json.Writer, lease: Str) -> Reply {
   @office.record(body.put("lease", lease).finish())
+}
+
+// Returns the route of the new reservation.
+fn Tower.request(self, suite: Str, first_day: Str, last_day: Str) -> Text {
+  body = dated("Newco", suite, first_day, last_day).finish()
+  "reservations/{@office.agent.post("{@office.path}/reservations", body).text_at("id")}"
+}
+
+// Request A meets term 2, and request B meets the expansion.
+fn Tower.request_a_and_b(self) -> (Text, Text) {
+  (@request("400", "2034-01-01", "2034-12-31"), @request("410", "2030-01-01", "2030-12-31"))
+}
+
+fn Tower.status(self, request: Str) -> Text { @get(request).text_at("status") }
+
+// The statuses of the options, in the order that they were recorded.
+fn Tower.statuses(self) -> Text {
+  page = json.parse(@get("options").body)
+  page.at("items").items().map(item => copy item.at("status").text()).join(" ")
 }
 
 fn refusal(reply: Reply) -> (Int, Text) { (reply.status(), reply.text_at("error")) }
@@ -94,5 +117,18 @@ test "a renewal's occupancy is part of its lease, and an expansion's isn't" with
 
     expanded = tower.office.use_option(tower.expansion, "exercise").text_at("id")
     expect tower.record(expansion_into("420"), expanded).text_at("lease") == expanded
+  })
+}
+
+test "a later term can't be used before the one that it follows" with scenarios {
+  scenarios.run(main.main, () => {
+    tower = Tower()
+    (a, _) = tower.request_a_and_b()
+    accept = "{a}/offers/{tower.term_2}/accept"
+    expect refusal(tower.office.use_option(tower.term_2, "exercise")) == (409, "needs_earlier_term")
+    expect refusal(tower.post(accept)) == (409, "needs_earlier_term")
+    expect tower.office.use_option(tower.term_1, "exercise").text_at("status") == "firm"
+    expect tower.post(accept).text_at("status") == "lost"
+    expect tower.statuses() == "exercised exercised live"
   })
 }

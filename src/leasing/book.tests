@@ -193,3 +193,26 @@ test "a tenant's notice can't be narrowed" {
   var book = book_with_junior_notice()
   expect book.narrow("2", space("B", 100, 200)) fails :all_or_none
 }
+
+// Acme's lease is of suite A until day 99, and has two renewal terms.
+fn book_with_lease() -> Book {
+  var book = Book(day(1))
+  book.record_occupancy("lease", Occupancy { tenant: "holder", space: space("A", 1, 99) })
+  book.grant("term 1", right(:renewal, space("A", 100, 199), notice: (1, 50)))
+  book.grant("term 2", right(:renewal, space("A", 200, 299), notice: (10, 150)))
+  book
+}
+
+fn Book.grant(edit self, id: Str, take option: Right) {
+  @record_right(id, Right { ..option, lease: "lease" })
+}
+
+test "a later term's dates are checked first, and whether its space is free last" {
+  var book = book_with_lease()
+  book.move_in("bolt", space("A", 250, 250))
+  expect book.exercise("1", "term 2", "ann") fails :too_early
+  book.go_to(10)
+  expect book.exercise("1", "term 2", "ann") fails :needs_earlier_term
+  book.exercise("1", "term 1", "ann")
+  expect book.exercise("2", "term 2", "ann") fails :occupied
+}

@@ -10,6 +10,7 @@ pub fn Book.exercise(edit self, new_id: Str, right_id: Str, manager: Str) {
     == ((old self).is_in_time(right_id)
       and (old @rights).get(right_id) is some(held)
       and held.kind is not :first_offer(_)
+      and (old self).is_next_term(held)
       and (old self).is_vacant(held.space))
 
   claim if succeeds { @has_notice(new_id, right_id) }
@@ -18,6 +19,10 @@ pub fn Book.exercise(edit self, new_id: Str, right_id: Str, manager: Str) {
   if right.has_ended(@today) { fail Refusal.option_ended }
   if right.kind is :first_offer(_) { fail Refusal.needs_offer }
   if right.notice_refusal(@today) is some(refusal) { fail refusal }
+  if right.renews() is some(lease) and not @follows_occupancy(lease, right.space) {
+    fail Refusal.needs_earlier_term
+  }
+
   if @is_occupied(right.space) { fail Refusal.occupied }
   close_accepted(edit @reservations, right_id, @today)
 

@@ -127,6 +127,22 @@ spec fn Book.is_in_time(self, right_id: Text) -> Bool {
     and right.notice_from <= @today <= right.notice_until
 }
 
+// If the right renews a lease, it begins on the day after one of that lease's occupancies ends.
+spec fn Book.is_next_term(self, right: Right) -> Bool {
+  lease = right.lease else return true
+  right.kind is not :renewal or any id, occupancy in @occupancies {
+    is_part_of(lease, id, occupancy) and comes_next(occupancy.space, right.space)
+  }
+}
+
+spec fn is_part_of(lease: Text, id: Text, occupancy: Occupancy) -> Bool {
+  occupancy.renews == lease or (occupancy.renews is none and id == lease)
+}
+
+spec fn comes_next(earlier: Space, later: Space) -> Bool {
+  later.first_day.day_number() - earlier.last_day.day_number() == 1
+}
+
 // Each reservation that has become firm since `before` occupies its space, for its tenant.
 spec fn Book.houses_the_firm(self, before: Book) -> Bool {
   every id, reservation in @reservations {
@@ -184,6 +200,7 @@ spec fn Book.can_accept(self, right_id: Text, id: Text) -> Bool {
   offer.right == right_id
     and @today <= offer.deadline
     and @is_in_time(right_id)
+    and @is_next_term(right)
     and @is_vacant(if right.kind is :first_offer(_) { offer.space } else { right.space })
 }
 

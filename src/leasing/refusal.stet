@@ -1,19 +1,20 @@
 // Why a change to a Book can be refused. A case's name is the error's code in the API.
-pub table Refusal | status: u16 | reason: Literal {
-  not_found       | 404         | "it wasn't found"
-  occupied        | 409         | "some of that space is occupied"
-  not_in_term     | 409         | "that day isn't in the term"
-  option_ended    | 409         | "the option has expired, or been waived or exercised"
-  in_the_past     | 409         | "that term is in the past, or has begun"
-  not_pending     | 409         | "the reservation is no longer pending"
-  no_offer        | 409         | "that option has no open offer for this reservation"
-  needs_offer     | 409         | "a right of first offer is used by accepting an offer"
-  too_early       | 409         | "the option's dates for notice haven't begun"
-  notice_pending  | 409         | "notice has been given, and its reservation is pending"
-  all_or_none     | 409         | "a tenant's notice is for all of the option's space"
-  not_narrower    | 409         | "the new space has to be within the old one"
-  unknown_lease   | 400         | "this property has no such occupancy"
-  wrong_tenant    | 409         | "that lease is another tenant's"
-  lease_ended     | 409         | "that lease has run out"
-  gap             | 409         | "a renewal has to begin the day after one of its lease's terms ends"
+pub table Refusal    | status: u16 | reason: Literal {
+  not_found          | 404         | "it wasn't found"
+  occupied           | 409         | "some of that space is occupied"
+  not_in_term        | 409         | "that day isn't in the term"
+  option_ended       | 409         | "the option has expired, or been waived or exercised"
+  in_the_past        | 409         | "that term is in the past, or has begun"
+  not_pending        | 409         | "the reservation is no longer pending"
+  no_offer           | 409         | "that option has no open offer for this reservation"
+  needs_offer        | 409         | "a right of first offer is used by accepting an offer"
+  too_early          | 409         | "the option's dates for notice haven't begun"
+  notice_pending     | 409         | "notice has been given, and its reservation is pending"
+  all_or_none        | 409         | "a tenant's notice is for all of the option's space"
+  not_narrower       | 409         | "the new space has to be within the old one"
+  unknown_lease      | 400         | "this property has no such occupancy"
+  wrong_tenant       | 409         | "that lease is another tenant's"
+  lease_ended        | 409         | "that lease has run out"
+  gap                | 409         | "a renewal has to begin the day after one of its lease's terms ends"
+  needs_earlier_term | 409         | "the term before this one has to be renewed first"
 }
