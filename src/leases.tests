@@ -78,6 +78,20 @@ fn Tower.statuses(self) -> Text {
   page.at("items").items().map(item => copy item.at("status").text()).join(" ")
 }
 
+// Bolt has an older option on suite 400 for 2028, with no lease.
+fn Tower.record_bolts_option(self) -> Text {
+  body = dated("Bolt", "400", "2028-01-01", "2028-12-31")
+    .put("kind", "expansion")
+    .put("granted_on", "2020-01-01")
+    .put("notice_from", "2027-01-01")
+    .put("notice_until", "2028-01-15")
+  @office.add("options", body)
+}
+
+fn Tower.remove(self, occupancy: Str, query: Str = "") -> Reply {
+  @office.manager.delete("{@office.path}/occupancies/{occupancy}{query}")
+}
+
 fn refusal(reply: Reply) -> (Int, Text) { (reply.status(), reply.text_at("error")) }
 
 test "an option shows its lease, or null" with scenarios {
@@ -114,6 +128,10 @@ test "a renewal's occupancy is part of its lease, and an expansion's isn't" with
     renewed = tower.office.use_option(tower.term_1, "exercise").text_at("id")
     recorded = tower.record(term_3(), renewed)
     expect recorded.status() == 201 and recorded.text_at("lease") == tower.lease
+    refused = tower.remove(renewed)
+    expect refusal(refused) == (409, "has_options")
+    expect refused.json_at("options")
+      == json.encode([tower.term_2, tower.expansion, recorded.text_at("id")])
 
     expanded = tower.office.use_option(tower.expansion, "exercise").text_at("id")
     expect tower.record(expansion_into("420"), expanded).text_at("lease") == expanded
@@ -130,5 +148,49 @@ test "a later term can't be used before the one that it follows" with scenarios 
     expect tower.office.use_option(tower.term_1, "exercise").text_at("status") == "firm"
     expect tower.post(accept).text_at("status") == "lost"
     expect tower.statuses() == "exercised exercised live"
+  })
+}
+
+test "cutting a lease short voids its options, but not by accident" with scenarios {
+  scenarios.run(main.main, () => {
+    tower = Tower()
+    _ = tower.office.add("options", expansion_into("420"))
+    (a, b) = tower.request_a_and_b()
+    routes: List<Text> = ["occupancies", "options", a, b]
+    before = routes.map(route => tower.get(route).body)
+    (end, early) = ("occupancies/{tower.lease}/end", `{"last_day":"2027-05-31"}`)
+    refusals = [
+      tower.post(end, early),
+      tower.post("{end}?void_options=false", early),
+      tower.remove(tower.lease),
+    ]
+
+    for refused in refusals {
+      expect refusal(refused) == (409, "has_options")
+      expect refused.json_at("options")
+        == json.encode([tower.term_1, tower.term_2, tower.expansion])
+    }
+
+    query = each("", "?void_options=true")
+    expect tower.post("{end}{query}", `{"last_day":"2027-12-31"}`).status() == 200
+    expect refusal(tower.post("{end}{query}", `{"last_day":"2022-12-31"}`)) == (409, "not_in_term")
+    expect routes.map(route => tower.get(route).body) == before
+
+    expect tower.post("{end}?void_options=true", early).status() == 200
+    expect tower.statuses() == "void void void live"
+    expect tower.status(a) == "firm" and tower.status(b) == "firm"
+    expect tower.get("options").json_at("items.3.lease") == "null"
+    expect tower.remove(tower.lease).status() == 204
+  })
+}
+
+test "removing a lease's occupancy withdraws its pending notice" with scenarios {
+  scenarios.run(main.main, () => {
+    tower = Tower()
+    _ = tower.record_bolts_option()
+    notice = "reservations/{tower.office.use_option(tower.term_1, "exercise").text_at("id")}"
+    expect tower.remove(tower.lease, "?void_options=true").status() == 204
+    expect tower.status(notice) == "withdrawn" and tower.statuses() == "void void void live"
+    expect tower.get(notice).text_at("closed_offers.0.outcome") == "withdrawn"
   })
 }

@@ -1,11 +1,13 @@
 // The routes by which managers record who is in which suites.
+import error
 import format { Flat }
 import json { Json }
 import time { Date }
 import server/http { Created, Reply, Request, Response, SignedIn }
 import server/verbs { Verbs }
 import ./access
-import ./leasing/book { Occupancy }
+import ./leasing/book { Book, Occupancy }
+import ./leasing/refusal { Refusal }
 import ./leasing/space { Space }
 import ./paging { Page, Wanted }
 import ./quotas
@@ -22,6 +24,10 @@ pub fn add_routes(edit router: http.Router<Text>) {
 data NewOccupancy is Json { tenant: Name, space: Flat<Space> }
 data Ending is Json { last_day: Date }
 data OccupancyView is Json { id: Text, tenant: Text, space: Flat<Space> }
+
+// Without this, an end or a removal that would void options is refused, and told which they are.
+data Consent is http.Query { void_options: Bool = false }
+data HasOptionsView is Json { error: Text, message: Text, options: List<Text> }
 
 fn view(id: Str, occupancy: Occupancy) -> OccupancyView {
   OccupancyView { id, tenant: occupancy.tenant, space: Flat(occupancy.space) }
@@ -56,18 +62,49 @@ fn end(
   property: Str,
   id: Str,
   ending: Ending,
+  consent: Consent,
 ) -> Response {
   database.write(request, caller, (state, tx) => {
     viewer = access.manager(state, tx.user_id, property)
-    after = state.change_book(viewer, tx, book => book.end_occupancy(id, ending.last_day))
+    after = state.change_book(viewer, tx, book => {
+      book.end_occupancy(id, ending.last_day, consent.void_options)
+    }) catch e {
+      if e.client_code() != Refusal.has_options.name { fail e }
+      return has_options(e, state.book(viewer, tx.now), id)
+    }
+
     http.json_of(200, view(id, after.occupancies[id]))
   })
 }
 
-fn remove(caller: SignedIn<Text>, request: Request, property: Str, id: Str) -> Response {
+fn remove(
+  caller: SignedIn<Text>,
+  request: Request,
+  property: Str,
+  id: Str,
+  consent: Consent,
+) -> Response {
   database.write(request, caller, (state, tx) => {
     viewer = access.manager(state, tx.user_id, property)
-    _ = state.change_book(viewer, tx, book => book.remove_occupancy(id))
+    _ = state.change_book(
+      viewer,
+      tx,
+      book => book.remove_occupancy(id, consent.void_options),
+    ) catch e {
+      if e.client_code() != Refusal.has_options.name { fail e }
+      return has_options(e, state.book(viewer, tx.now), id)
+    }
+
     http.empty(204)
   })
+}
+
+fn has_options(refusal: error.Error, book: Book, id: Str) -> Response {
+  refused = HasOptionsView {
+    error: refusal.client_code(),
+    message: refusal.public_message(),
+    options: book.options_of(id),
+  }
+
+  http.json(409, json.encode(refused))
 }

@@ -48,7 +48,7 @@ fn Terms.to_right(self) -> Right {
   Right { tenant, kind, space: @space.value, granted_on, notice_from, notice_until, lease }
 }
 
-type Status = live | expired | noticed | exercised | waived
+type Status = live | expired | noticed | exercised | waived | void
 
 data OptionView is Json {
   id: Text,
@@ -69,6 +69,7 @@ fn view(id: Str, right: Right, today: Date) -> OptionView {
     :noticed => :noticed
     :exercised => :exercised
     :waived => :waived
+    :void => :void
   }
 
   (kind, response_days): (KindName, Int?) = match right.kind {

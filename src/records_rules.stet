@@ -93,7 +93,7 @@ fn rights_in_way(rights: Map<Text, Right>, reservation: Reservation, today: Date
 
 // This doesn't call `must_clear`, so that a slip there isn't repeated here.
 fn rank_in_way(id: Str, right: Right, reservation: Reservation, today: Date) -> Rank? {
-  if right.standing is :waived | :exercised or right.notice_until < today { return none }
+  if right.standing is :waived | :exercised | :void or right.notice_until < today { return none }
   if right.rank(id) >= reservation.rank or not right.space.overlaps(reservation.space) {
     return none
   }

@@ -67,8 +67,8 @@ pub fn Book.record_occupancy(edit self, id: Str, take occupancy: Occupancy) {
   @settle()
 }
 
-// Moves an occupancy's last day earlier.
-pub fn Book.end_occupancy(edit self, id: Str, last_day: Date) {
+// Moves an occupancy's last day earlier. That voids its lease's options, if `may_void` allows it.
+pub fn Book.end_occupancy(edit self, id: Str, last_day: Date, may_void: Bool = false) {
   claim @spares_occupancies(old self, id)
   claim if succeeds {
     (old @occupancies).get(id) is some(was)
@@ -80,19 +80,22 @@ pub fn Book.end_occupancy(edit self, id: Str, last_day: Date) {
       and last_day <= was.space.last_day
   }
 
-  edit occupancy = @occupancies.get(id) else fail Refusal.not_found
+  occupancy = @occupancies.get(id) else fail Refusal.not_found
   if not occupancy.space.first_day <= last_day <= occupancy.space.last_day {
     fail Refusal.not_in_term
   }
 
-  occupancy.space.last_day = last_day
+  if last_day < occupancy.space.last_day { @void_options_of(id, may_void) }
+  @occupancies[id].space.last_day = last_day
   @settle()
 }
 
-pub fn Book.remove_occupancy(edit self, id: Str) {
+pub fn Book.remove_occupancy(edit self, id: Str, may_void: Bool = false) {
   claim @spares_occupancies(old self, id)
 
-  _ = @occupancies.swap_remove(id) else fail Refusal.not_found
+  if not @occupancies.has(id) { fail Refusal.not_found }
+  @void_options_of(id, may_void)
+  _ = @occupancies.swap_remove(id)
   @settle()
 }
 

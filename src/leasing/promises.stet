@@ -16,7 +16,7 @@ spec fn Book.is_vacant(self, space: Space) -> Bool {
 pub spec fn is_in_way(right_id: Text, right: Right, reservation: Reservation, today: Date) -> Bool {
   collide(right.space, reservation.space)
     and right.rank(right_id) < reservation.rank
-    and right.standing is not :waived | :exercised
+    and right.standing is not :waived | :exercised | :void
     and today <= right.notice_until
     and not has_passed(right_id, reservation)
 }
@@ -180,7 +180,7 @@ spec fn Book.may_take(self, right_id: Text, id: Text, taken: Occupancy) -> Bool 
     and right.rank(right_id) < reservation.rank
     and (every senior_id, senior in @rights {
       if senior.rank(senior_id) < right.rank(right_id) and collide(senior.space, taken.space) {
-        senior.standing is :waived | :exercised
+        senior.standing is :waived | :exercised | :void
           or senior.notice_until < @today
           or has_passed(senior_id, reservation)
       }

@@ -3,7 +3,7 @@ pub table Refusal    | status: u16 | reason: Literal {
   not_found          | 404         | "it wasn't found"
   occupied           | 409         | "some of that space is occupied"
   not_in_term        | 409         | "that day isn't in the term"
-  option_ended       | 409         | "the option has expired, or been waived or exercised"
+  option_ended       | 409         | "the option has expired, is void, or has been waived or exercised"
   in_the_past        | 409         | "that term is in the past, or has begun"
   not_pending        | 409         | "the reservation is no longer pending"
   no_offer           | 409         | "that option has no open offer for this reservation"
@@ -17,4 +17,5 @@ pub table Refusal    | status: u16 | reason: Literal {
   lease_ended        | 409         | "that lease has run out"
   gap                | 409         | "a renewal has to begin the day after one of its lease's terms ends"
   needs_earlier_term | 409         | "the term before this one has to be renewed first"
+  has_options        | 409         | "that would void the lease's options, so it needs ?void_options=true"
 }

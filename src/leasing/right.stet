@@ -9,8 +9,9 @@ pub type ResponseDays = Int where it >= 1
 // accepting an offer, and holds the number of days that the tenant has to answer one.
 pub type Kind = renewal | expansion | first_offer(ResponseDays)
 
-// A right is `noticed` while its tenant's notice waits for senior rights.
-pub type Standing = held | noticed | exercised | waived
+// A right is `noticed` while its tenant's notice waits for senior rights. It's `void` once it
+// has lost its lease, or the term that it follows.
+pub type Standing = held | noticed | exercised | waived | void
 
 pub data Right {
   tenant: Text,

@@ -30,3 +30,28 @@ fn Book.follows_on(self, lease: Str, term: Space) -> Bool {
 fn Book.follows_occupancy(self, lease: Str, term: Space) -> Bool {
   @occupancies.any((id, it) => term.follows(it.space) and it.lease(id) == lease)
 }
+
+// The ids of the live and noticed rights of an occupancy's lease, in the order that they were
+// recorded.
+pub fn Book.options_of(self, occupancy_id: Str) -> List<Text> {
+  lease = @occupancies[occupancy_id].lease(occupancy_id)
+  @rights.filter_map<Text>((id, it) => {
+    if it.lease == lease and not it.has_ended(@today) { id } else { none }
+  }).sorted()
+}
+
+// Voids the rights of a lease that's being cut short, and withdraws their notices.
+fn Book.void_options_of(edit self, occupancy_id: Str, may_void: Bool) {
+  ids = Set.of(@options_of(occupancy_id))
+  if not ids.is_empty() and not may_void { fail Refusal.has_options }
+  for id, edit right in @rights {
+    if ids.has(id) { right.standing = :void }
+  }
+
+  for _, edit notice in @reservations {
+    if notice.status is :pending and notice.exercises is some(right_id) and ids.has(right_id) {
+      notice.close_offer(:withdrawn, @today)
+      notice.status = :withdrawn
+    }
+  }
+}
