@@ -1,7 +1,9 @@
 // Options that belong to a lease, on the real server. Each test begins on 2027-03-01.
 import json
-import server/scenarios { Reply }
+import time { Date }
+import server/scenarios { Reply, anonymous, kill, move_clock, start, wait }
 import ./clients { Office, open_office }
+import ./leasing/samples { day }
 import ./main
 
 fn dated(tenant: Str, suite: Str, first_day: Str, last_day: Str) -> json.Writer {
@@ -34,7 +36,14 @@ fn term_3(tenant: Str = "Acme", first_day: Str = "2038-01-01") -> json.Writer {
 }
 
 // A property where Acme occupies suite 400 until the end of 2027, with three options.
-data Tower { office: Office, lease: Text, term_1: Text, term_2: Text, expansion: Text }
+data Tower {
+  office: Office,
+  lease: Text,
+  term_1: Text,
+  term_2: Text,
+  expansion: Text,
+  today: Date = day(1),
+}
 
 fn Tower.new(name: Str = "ann") -> Tower {
   office = open_office(name)
@@ -92,6 +101,16 @@ fn Tower.remove(self, occupancy: Str, query: Str = "") -> Reply {
   @office.manager.delete("{@office.path}/occupancies/{occupancy}{query}")
 }
 
+// Moves the clock to that day, and gives the job time to notice. Ann's session may have ended.
+fn Tower.go_to(edit self, date: Str) {
+  then = Date.parse(date) else panic("it's a date")
+  move_clock(24h * time.days_between(@today, then))
+  @today = then
+  wait(5s)
+  login = anonymous().post("/login", "name=ann&password=ann+password", :form)
+  @office.manager = @office.manager.with_login(login)
+}
+
 fn refusal(reply: Reply) -> (Int, Text) { (reply.status(), reply.text_at("error")) }
 
 test "an option shows its lease, or null" with scenarios {
@@ -132,6 +151,8 @@ test "a renewal's occupancy is part of its lease, and an expansion's isn't" with
     expect refusal(refused) == (409, "has_options")
     expect refused.json_at("options")
       == json.encode([tower.term_2, tower.expansion, recorded.text_at("id")])
+    expect tower.office.use_option(tower.term_2, "waive").status() == 200
+    expect tower.statuses() == "exercised waived live void"
 
     expanded = tower.office.use_option(tower.expansion, "exercise").text_at("id")
     expect tower.record(expansion_into("420"), expanded).text_at("lease") == expanded
@@ -192,5 +213,71 @@ test "removing a lease's occupancy withdraws its pending notice" with scenarios 
     expect tower.remove(tower.lease, "?void_options=true").status() == 204
     expect tower.status(notice) == "withdrawn" and tower.statuses() == "void void void live"
     expect tower.get(notice).text_at("closed_offers.0.outcome") == "withdrawn"
+  })
+}
+
+test "losing one term voids those after it" with scenarios {
+  scenarios.run(main.main, () => {
+    tower = Tower()
+    request = tower.request("400", "2028-02-01", "2035-01-31")
+    pending = tower.get(request)
+    expect pending.text_at("status") == "pending"
+    expect pending.text_at("open_offer.option") == tower.term_1
+    expect tower.post("{request}/offers/{tower.term_1}/decline").text_at("status") == "firm"
+    expect tower.statuses() == "waived void live"
+    for action in ["waive", "exercise"] {
+      expect refusal(tower.office.use_option(tower.term_2, action)) == (409, "option_ended")
+    }
+  })
+}
+
+test "options become void at midnight, and requests move on without anyone calling" with scenarios {
+  scenarios.run(main.main, () => {
+    var tower = Tower()
+    (a, b) = tower.request_a_and_b()
+    expect tower.get(a).text_at("open_offer.deadline") == "2032-06-30"
+    expect tower.get(b).text_at("open_offer.deadline") == "2029-06-30"
+    kill()
+    start([])
+
+    tower.go_to("2027-06-30")
+    expect tower.statuses() == "live live live" and tower.status(a) == "pending"
+    tower.go_to("2027-07-01")
+    expect tower.statuses() == "expired void live" and tower.status(a) == "firm"
+    expect tower.get(a).text_at("closed_offers.0.outcome") == "withdrawn"
+    tower.go_to("2027-12-31")
+    expect tower.status(b) == "pending"
+    tower.go_to("2028-01-01")
+    expect tower.statuses() == "expired void void" and tower.status(b) == "firm"
+
+    // They stay void if the clock is set back, though term 1 is live again.
+    tower.go_to("2027-06-30")
+    expect tower.statuses() == "live void void"
+  })
+}
+
+test "renewing keeps a lease's other options alive" with scenarios {
+  scenarios.run(main.main, () => {
+    var tower = Tower()
+    (a, _) = tower.request_a_and_b()
+    expect tower.office.use_option(tower.term_1, "exercise").text_at("status") == "firm"
+    tower.go_to("2028-01-01")
+    expect tower.post("{a}/offers/{tower.term_2}/accept").text_at("status") == "lost"
+    expect tower.statuses() == "exercised exercised live"
+  })
+}
+
+test "a notice to renew keeps a lease's options alive while it's pending" with scenarios {
+  scenarios.run(main.main, () => {
+    var tower = Tower()
+    _ = tower.record_bolts_option()
+    notice = "reservations/{tower.office.use_option(tower.term_1, "exercise").text_at("id")}"
+    expect tower.get(notice).text_at("report.clear_on") == "2028-01-16"
+    (a, b) = tower.request_a_and_b()
+    tower.go_to("2028-01-05")
+    expect tower.statuses() == "noticed live live live"
+    expect tower.post("{notice}/withdraw").status() == 200
+    expect tower.statuses() == "expired void void live"
+    expect tower.status(a) == "firm" and tower.status(b) == "firm"
   })
 }

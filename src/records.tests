@@ -174,3 +174,16 @@ test "the store lets an agent narrow or withdraw only their own request, and no 
 
   expect allowed == if is_notice { ["cy"] } else { ["ann", "cy"] }
 }
+
+test "the store lets any change void a lease's right, but none void another or bring one back" {
+  lease: Text? = each(none, some("lease"))
+  held = Right { ..right(:expansion, space("A", 100, 200)), lease }
+  voided = Right { ..held, standing: :void }
+  key = ("tower", "option")
+  var before = Records {}
+  before.rights.put(key, held)
+  expect is_allowed(before, after => after.rights.put(key, voided)) == (lease is not none)
+  expect who_may(before, after => after.rights.put(key, voided)) == ["ann", "bo", "cy"]
+  before.rights.put(key, voided)
+  expect not is_allowed(before, after => after.rights.put(key, held))
+}

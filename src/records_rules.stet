@@ -18,6 +18,16 @@ pub fn Records.check_rules(self, before: Records, edit tx: Tx, today_at: fn(Str)
 
   tx.guard_rule("a firm reservation has just its occupancy's space", firm_are_housed)
 
+  void_by_lease = @rights.all_changes(before.rights, (_, was, row) => {
+    if row?.standing is some(:void) {
+      was?.lease is not none
+    } else {
+      was?.standing is not some(:void)
+    }
+  })
+
+  tx.guard_rule("only a lease's right becomes void, and that's for good", void_by_lease)
+
   // One change may move every pending reservation on, so a property's rights are read just once.
   var live = Map<Text, Map<Text, Right>>()
   _ = @reservations.all_changes(before.reservations, ((property, _), _, _) => {
@@ -48,10 +58,11 @@ pub fn Records.check_rules(self, before: Records, edit tx: Tx, today_at: fn(Str)
 // The claims in main.stet trust each route to name its real caller, and these rules don't.
 // `manages` says whether the caller is a manager of a property.
 pub fn Records.check_author(self, before: Records, edit tx: Tx, manages: fn(Str) -> Bool) {
-  // Any change, or the job, may settle a notice that was waiting.
+  // Any change, or the job, may settle a notice that was waiting, or void a lease's right.
   rights = @rights.all_changes(before.rights, ((property, _), was, row) => {
     settles_notice = was?.standing is some(:noticed) and row?.standing is some(:held | :exercised)
-    settles_notice or manages(property)
+    voids = was?.standing is some(:held | :noticed) and row?.standing is some(:void)
+    settles_notice or voids or manages(property)
   })
 
   tx.guard_rule("only a manager records, uses or waives a right", rights)

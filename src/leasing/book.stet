@@ -3,7 +3,8 @@
 part exercising, lemmas, promises, settling, voiding
 
 import time { Date }
-import ./days { Days }
+import ./backing { backed_until }
+import ./days { Days, day_before }
 import ./refusal { Refusal }
 import ./reservation { Offer, Reservation, Status }
 import ./right { Rank, Right }

@@ -216,3 +216,46 @@ test "a later term's dates are checked first, and whether its space is free last
   book.exercise("1", "term 1", "ann")
   expect book.exercise("2", "term 2", "ann") fails :occupied
 }
+
+test "an option that expires as its lease runs out isn't void, and its offer lapses" {
+  (notice_until, standing, outcome) = each((99, "held", "lapsed"), (100, "void", "withdrawn"))
+  var book = book_with_lease()
+  book.grant("expansion", right(:expansion, space("B", 100, 200), notice: (1, notice_until)))
+  book.ask("1", space("B", 100, 200))
+  for number in [51, 99, 100] { book.go_to(number) }
+  expect book.rights["expansion"].standing.name == standing and book.status("1") == "firm"
+  expect book.reservations["1"].closed_offers["expansion"].outcome.name == outcome
+}
+
+test "a term follows on while any renewal that ends the day before is left" {
+  var book = book_with_lease()
+  book.grant("other suite", right(:renewal, space("B", 100, 199), notice: (1, 60)))
+  book.waive("term 1")
+  expect book.rights["term 2"].standing is :held and book.next_deadline() == day(60)
+  book.go_to(61)
+  expect book.rights["term 2"].standing is :void and book.next_deadline() is none
+}
+
+test "a notice to expand outlasts its lease, but its option doesn't once that's withdrawn" {
+  var book = book_with_lease()
+  book.record_right("senior", right(:expansion, space("B", 200, 300), (1, 150), granted: -200))
+  book.grant("expansion", right(:expansion, space("B", 200, 300), notice: (1, 160)))
+  book.exercise("1", "expansion", "ann")
+  for number in [51, 100] { book.go_to(number) }
+  expect book.rights["expansion"].standing is :noticed
+  book.withdraw("1")
+  expect book.rights["expansion"].standing is :void
+}
+
+test "a notice that's lost frees a senior one that was waiting for its lease's next term" {
+  var book = book_with_lease()
+  book.record_right("senior", right(:expansion, space("A", 150, 150), (1, 140), granted: -200))
+  book.exercise("1", "term 1", "ann")
+  book.record_right("middle", right(:expansion, space("B", 200, 200), granted: -150))
+  book.grant("term 2 of B", right(:renewal, space("B", 200, 299), (1, 150), granted: -160))
+  book.exercise("2", "middle", "ann")
+  book.ask("3", space("A", 200, 299))
+  book.go_to(60)
+  book.exercise("4", "senior", "ann")
+  expect ["1", "2", "3", "4"].map(id => book.status(id)) == ["lost", "firm", "firm", "firm"]
+}

@@ -6,6 +6,10 @@ import time { Date }
 pub data Days { first_day: Date, last_day: Date }
 pub Days is Json
 
+pub fn day_before(day: Date) -> Date {
+  day.plus_days(-1) else panic("it isn't the calendar's first day")
+}
+
 spec fn are_apart(a: Days, b: Days) -> Bool { a.last_day < b.first_day or b.last_day < a.first_day }
 
 // Returns the runs of days in `term` that aren't in any of `taken`, in order.
@@ -31,8 +35,7 @@ pub fn gaps(term: Days, taken: [Days]) -> List<Days> {
 
     if busy.first_day > term.last_day { break }
     if busy.first_day > next {
-      day_before = busy.first_day.plus_days(-1) else panic("`next` is earlier")
-      found.push(Days { first_day: next, last_day: day_before })
+      found.push(Days { first_day: next, last_day: day_before(busy.first_day) })
     }
 
     if busy.last_day >= term.last_day { return found }

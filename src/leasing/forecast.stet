@@ -2,16 +2,14 @@
 // the Book on each day to come would take too long, so this looks at each reservation just once.
 import time { Date }
 import ./book { Book }
+import ./days { day_before }
 import ./reservation { Offer, Reservation }
-import ./right { Right }
+import ./right { Holder, Right }
 import ./space { Space }
 
 // A reservation is pending through `last_day`, which may be yesterday. Then it becomes firm, or
 // else it expires or is lost.
 pub data Fate { last_day: Date, is_firm: Bool }
-
-// A right and its id.
-data Holder { id: Str, right: read Right }
 
 // `seniority` has the live rights, and the most senior is first.
 pub type Forecast {
@@ -28,8 +26,7 @@ pub fn Forecast.new(book: Book) -> Forecast {
   }
 
   seniority.sort_by(holder => holder.right.rank(holder.id))
-  yesterday = book.today.plus_days(-1) else panic("today isn't the calendar's first day")
-  Forecast { book, yesterday, seniority }
+  Forecast { book, yesterday: day_before(book.today), seniority }
 }
 
 // `id` is a pending reservation's.

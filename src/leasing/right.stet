@@ -24,6 +24,9 @@ pub data Right {
   lease: Text? = none,  // The id of the lease that granted it, if it ends with that lease.
 } where notice_from <= notice_until
 
+// A right and its id.
+pub data Holder { id: Str, right: read Right }
+
 // A place in the line for a space, where the lower rank goes first. Rights go by the day that they
 // were granted, and agents' requests come after all of them. Later ids sort after earlier ones, so
 // a tie goes to whichever was recorded first.

@@ -4,24 +4,47 @@ part of book
 
 type Step = expire | lose | wait | offer(Text) | confirm
 
-// A reservation waits only for those that rank before it, so one pass in that order is enough.
+// A reservation waits only for those that rank before it, so they move on in that order. But a
+// notice that comes to nothing may void its lease's rights, and then those that it frees go again.
 pub fn Book.settle(edit self) {
   claim @only_eases(old self)
 
+  @void_unbacked(@leases())
   line = @reservations.map((id, reservation) => (reservation.rank, id)).sorted()
   prove every key, _ in @reservations {
     any i in 0..line.size { line[i].1 == key }
   }
 
-  for done, (_, id) in line {
+  var is_due = List.filled(line.size, true)
+  while is_due.find(true) is some(at) {
     invariant @is_settling(old self)
-    invariant every i in 0..done { @has_turn(line[i].1) }
+    invariant every i in 0..line.size { is_due[i] or @has_turn(line[i].1) }
 
+    is_due[at] = false
+    id = line[at].1
+    if @reservations[id].status is not :pending { continue }
     spec earlier = self
     @advance(id)
     proof keeps_settling(old self, earlier, self, id)
     proof step_keeps_turns(earlier, self, id)
+
+    // Requests come after every notice, so those behind one that ends are all still due.
+    notice = @reservations[id]
+    right_id = notice.exercises else continue
+    if notice.status is :pending { continue }
+    if @rights[right_id].lease is some(lease) { @void_unbacked(Set.of([lease])) }
+    for i, (_, other_id) in line {
+      if not is_due[i] {
+        is_due[i] = @is_freed(@reservations[other_id], @reservations[id])
+      }
+    }
   }
+}
+
+// Whether `waiting` was behind a notice that has just ended, or has an offer to a void right.
+fn Book.is_freed(self, waiting: Reservation, ended: Reservation) -> Bool {
+  if waiting.offer is some(offer) { return @rights[offer.right].standing is :void }
+  waiting.status is :pending and ended.rank < waiting.rank and ended.space.overlaps(waiting.space)
 }
 
 fn Book.advance(edit self, id: Str) {
@@ -164,7 +187,7 @@ fn Book.most_senior_to_clear(self, reservation: Reservation) -> Text? {
   senior?.id
 }
 
-// The last day before `settle` has more to do, or none if nothing is pending.
+// The last day before `settle` has more to do, or none if it never will.
 pub fn Book.next_deadline(self) -> Date? {
   deadlines = @reservations.filter_map((_, reservation) => {
     if reservation.status is not :pending { return none }
@@ -172,5 +195,5 @@ pub fn Book.next_deadline(self) -> Date? {
     if reservation.offer is some(offer) { min(offer.deadline, last_day) } else { last_day }
   })
 
-  deadlines.min()
+  (deadlines + @days_before_void()).min()
 }

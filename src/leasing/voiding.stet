@@ -31,6 +31,31 @@ fn Book.follows_occupancy(self, lease: Str, term: Space) -> Bool {
   @occupancies.any((id, it) => term.follows(it.space) and it.lease(id) == lease)
 }
 
+// The ids of the leases that have a right which is held or noticed.
+pub fn Book.leases(self) -> Set<Text> {
+  Set.of(@rights.filter_map((_, it) => if it.standing is :held | :noticed {
+    it.lease
+  } else {
+    none
+  }))
+}
+
+// Voids each live right of these leases whose lease has run out, or that no longer follows on.
+fn Book.void_unbacked(edit self, leases: Set<Text>) {
+  last_days = backed_until(self, leases, day_before(@today))
+  for id, last_day in last_days {
+    if last_day < @today and @rights[id].is_live(@today) { @rights[id].standing = :void }
+  }
+}
+
+// The last day of each live right that's going to become void before it expires.
+fn Book.days_before_void(self) -> List<Date> {
+  backed_until(self, @leases(), day_before(@today)).filter_map((id, last_day) => {
+    right = @rights[id]
+    if right.is_live(@today) and last_day < right.notice_until { last_day } else { none }
+  })
+}
+
 // The ids of the live and noticed rights of an occupancy's lease, in the order that they were
 // recorded.
 pub fn Book.options_of(self, occupancy_id: Str) -> List<Text> {

@@ -1,0 +1,70 @@
+// A right that belongs to a lease is backed while that lease hasn't run out and, if it's a renewal,
+// while it follows on. A live right becomes void once it isn't.
+import time { Date }
+import ./book { Book }
+import ./right { Holder, Right }
+import ./space { Space }
+
+const forever = Date { year: 9999, month: 12, day: 31 }
+
+// For each held or noticed right of these leases, the last day on which it's backed if nobody acts.
+// A notice is taken to stay pending. Nothing is said to have ended before the day `floor`.
+pub fn backed_until(book: Book, leases: Set<Text>, floor: Date) -> Map<Text, Date> {
+  var found = Map<Text, Date>(), backing = Backing { floor }
+  if leases.is_empty() { return found }
+  for id, occupancy in book.occupancies {
+    lease = occupancy.lease(id)
+    if not leases.has(lease) { continue }
+    backing.extend_lease(lease, occupancy.space.last_day)
+    backing.extend_term(lease, occupancy.space, forever)
+  }
+
+  var holders = List<Holder>()
+  for id, right in book.rights {
+    lease = right.lease else continue
+    if right.standing is not :held | :noticed or not leases.has(lease) { continue }
+    holders.push(Holder { id, right })
+    if right.standing is :noticed and right.kind is :renewal {
+      backing.extend_lease(lease, forever)
+      backing.extend_term(lease, right.space, forever)
+    }
+  }
+
+  // In this order, a term comes after every one that it could follow.
+  holders.sort_by_int(holder => holder.right.space.first_day.day_number())
+  for Holder { id, right } in holders {
+    lease = right.lease else panic("only a lease's rights were kept")
+    last_day = if right.standing is :noticed { forever } else { backing.last_day(lease, right) }
+    found[id] = last_day
+    if right.kind is :renewal {
+      backing.extend_term(lease, right.space, min(last_day, right.notice_until))
+    }
+  }
+
+  found
+}
+
+type Backing {
+  floor: Date,
+  // The last day before each lease has run out.
+  leases: Map<Text, Date> = Map(),
+  // By a lease and the number of a term's first day, the last day on which that term follows on.
+  next_terms: Map<(Text, Int), Date> = Map(),
+}
+
+fn Backing.extend_lease(edit self, lease: Str, until: Date) {
+  edit known = @leases.get_or_insert(lease, @floor)
+  known = max(known, until)
+}
+
+// Lets the term after `term` follow on, at least through the day `until`.
+fn Backing.extend_term(edit self, lease: Str, term: Space, until: Date) {
+  edit known = @next_terms.get_or_insert((lease, term.last_day.day_number() + 1), @floor)
+  known = max(known, until)
+}
+
+fn Backing.last_day(self, lease: Str, right: Right) -> Date {
+  runs_until = @leases.get(lease) else @floor
+  if right.kind is not :renewal { return runs_until }
+  min(runs_until, @next_terms.get((lease, right.space.first_day.day_number())) else @floor)
+}
