@@ -13,5 +13,7 @@ pub fn Now.new(moment: Moment, time_zone: TimeZone) -> Now {
   Now { moment, today: local.to_local(moment).date, local }
 }
 
+pub fn Now.day_of(self, moment: Moment) -> Date { @local.to_local(moment).date }
+
 // The moment at which `day` is over at the property, or none for the calendar's last day.
 pub fn Now.end_of(self, day: Date) -> Moment? { @local.start_of_day(try day.plus_days(1)) }

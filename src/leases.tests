@@ -281,3 +281,35 @@ test "a notice to renew keeps a lease's options alive while it's pending" with s
     expect tower.status(a) == "firm" and tower.status(b) == "firm"
   })
 }
+
+test "an outage doesn't change whether an option expired or became void first" with scenarios {
+  scenarios.run(main.main, () => {
+    var tower = Tower()
+    (a, b) = tower.request_a_and_b()
+    for notice_until in ["2027-12-31", "2028-01-01"] {
+      option = granted("expansion", dated("Acme", "420", "2030-01-01", "2030-12-31"), notice_until)
+      expect tower.record(option, tower.lease).status() == 201
+    }
+
+    c = tower.request("420", "2030-01-01", "2030-12-31")
+    tower.go_to("2030-06-01")  // The job sees none of the days between.
+    expect tower.statuses() == "expired void void expired void"
+    closed = [a, b, c].map(request => tower.get(request).text_at("closed_offers.0.outcome"))
+    expect closed == ["withdrawn", "withdrawn", "lapsed"]
+    expect [a, b, c].all(request => tower.status(request) == "firm")
+  })
+}
+
+test "an option that expired while a notice kept its lease going stays expired" with scenarios {
+  scenarios.run(main.main, () => {
+    var tower = Tower()
+    _ = tower.record_bolts_option()
+    option = granted("expansion", dated("Acme", "420", "2030-01-01", "2030-12-31"), "2028-01-03")
+    expect tower.record(option, tower.lease).status() == 201
+    notice = "reservations/{tower.office.use_option(tower.term_1, "exercise").text_at("id")}"
+    tower.go_to("2028-01-05")
+    expect tower.post("{notice}/withdraw").status() == 200
+    tower.go_to("2028-02-01")
+    expect tower.statuses() == "expired void void expired expired"
+  })
+}

@@ -102,8 +102,8 @@ fn list(
   moment = Clock.now()
   database.read(request, state => {
     viewer = access.manager(state, caller.id, property)
-    today = state.time_at(property, moment).today
-    state.records.list_rights(viewer, wanted, (id, right) => view(id, right, today))
+    now = state.time_at(property, moment)
+    state.records.list_rights(viewer, now, wanted, (id, right) => view(id, right, now.today))
   })
 }
 

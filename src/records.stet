@@ -71,13 +71,25 @@ pub fn Records.list_occupancies<T: Owned>(
 pub fn Records.list_rights<T: Owned>(
   self,
   viewer: Viewer,
+  now: Now,
   wanted: Wanted,
   view: fn(Str, Right) -> T,
 ) -> Page<T> {
   proved require viewer.role is :manager
 
+  voided = @void_but_unsaved(viewer.property, now)
   rows = @rights.all().under(viewer.property)
-  Page(rows.page<T>(wanted.from, wanted.limit, ((_, id), row) => view(id, row)))
+  Page(rows.page<T>(wanted.from, wanted.limit, ((_, id), row) => {
+    if voided.has(id) { view(id, Right { ..row, standing: :void }) } else { view(id, row) }
+  }))
+}
+
+// Like an expiry, becoming void shows at once, even if the job that saves it is late.
+fn Records.void_but_unsaved(self, property: Str, now: Now) -> Set<Text> {
+  since = @due_since(property, now) else return Set()
+  var book = @load(property, now, since)
+  book.catch_up(since)
+  Set.of(book.rights.filter_map<Text>((id, it) => if it.standing is :void { id } else { none }))
 }
 
 pub fn Records.list_reservations<T: Owned>(
@@ -122,7 +134,9 @@ pub fn Records.check_right_exists(self, viewer: Viewer, id: Str) {
   if not @rights.has(viewer.key(id)) { fail error.not_found() }
 }
 
-pub fn Records.book(self, viewer: Viewer, now: Now) -> Book { @load(viewer.property, now) }
+pub fn Records.book(self, viewer: Viewer, now: Now) -> Book {
+  @load(viewer.property, now, now.today)
+}
 
 // Runs `action` on the property's Book, saves the rows that it changed, and returns the new Book.
 pub fn Records.change(
@@ -132,11 +146,8 @@ pub fn Records.change(
   action: fn(edit Book) fails Refusal,
 ) -> Book {
   // The job that acts on a deadline may be late.
-  if @alarms.get(viewer.property) is some(alarm) and alarm.at <= now.moment {
-    @catch_up(viewer.property, now)
-  }
-
-  before = @load(viewer.property, now)
+  if @due_since(viewer.property, now) is not none { @catch_up(viewer.property, now) }
+  before = @book(viewer, now)
   var after = copy before
   action(edit after) catch refusal {
     fail error.new(refusal.status, "{refusal.reason}", code: "{refusal}")
@@ -156,15 +167,23 @@ pub fn Records.alarm_times(self) -> store.Times<Text> { @alarms.times(it => it.d
 
 // Acts on the deadlines that have passed.
 pub fn Records.catch_up(edit self, property: Str, now: Now) {
-  before = @load(property, now)
+  since = @due_since(property, now) else now.today
+  before = @load(property, now, since)
   var after = copy before
-  after.settle()
+  after.catch_up(since)
   @save(property, now, before, after)
 }
 
-fn Records.load(self, property: Str, now: Now) -> Book {
+// The day after the first deadline that has passed and not been acted on, if there is one.
+fn Records.due_since(self, property: Str, now: Now) -> Date? {
+  alarm = try @alarms.get(property)
+  if alarm.at <= now.moment { now.day_of(alarm.at) } else { none }
+}
+
+// The Book has the rights that hadn't ended by the day `since`.
+fn Records.load(self, property: Str, now: Now, since: Date) -> Book {
   pending = by_id(@reservations.all_with_key(it => it.pending, property).to_list())
-  var rights = @live_rights(property, now.today)
+  var rights = @live_rights(property, since)
 
   // A notice may outlast its right's last day, and so may an offer that's about to lapse.
   for _, reservation in pending {

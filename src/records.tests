@@ -59,14 +59,28 @@ test "a Book is loaded with just its property's rights that haven't ended" {
   }
 
   is_needed = standing is :noticed or (standing is :held and notice_until >= 10)
-  expect records.load("tower", at(10)).rights.keys() == if is_needed { ["tower"] } else { [] }
+  expect records.load("tower", at(10), day(10)).rights.keys()
+    == if is_needed { ["tower"] } else { [] }
 }
 
 test "a right that has expired is loaded until its offer has lapsed" {
   var records = with_open_offer().0
-  expect records.load("tower", at(91)).rights.has("senior")
+  expect records.load("tower", at(91), day(91)).rights.has("senior")
   records.catch_up("tower", at(91))
-  expect records.load("tower", at(91)).rights.is_empty()
+  expect records.load("tower", at(91), day(91)).rights.is_empty()
+}
+
+test "an option is listed as void before the late job has saved that" {
+  (saved, viewer) = with_open_offer()
+  var records = copy saved
+  _ = records.change(viewer, at(1), book => {
+    book.record_occupancy("lease", Occupancy { tenant: "holder", space: space("B", 1, 3) })
+    book.record_right("tied", Right { ..right(:expansion, space("C", 100, 200)), lease: "lease" })
+  })
+
+  today = each(3, 4, 99)
+  listed = records.list_rights(viewer, at(today), Wanted {}, (_, it) => it.standing)
+  expect listed.items == [:held, if today == 3 { :held } else { :void }]
 }
 
 fn Records.force_firm(edit self) {

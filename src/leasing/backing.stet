@@ -2,15 +2,17 @@
 // while it follows on. A live right becomes void once it isn't.
 import time { Date }
 import ./book { Book }
+import ./days { day_before }
 import ./right { Holder, Right }
 import ./space { Space }
 
 const forever = Date { year: 9999, month: 12, day: 31 }
 
-// For each held or noticed right of these leases, the last day on which it's backed if nobody acts.
-// A notice is taken to stay pending. Nothing is said to have ended before the day `floor`.
-pub fn backed_until(book: Book, leases: Set<Text>, floor: Date) -> Map<Text, Date> {
-  var found = Map<Text, Date>(), backing = Backing { floor }
+// Finds the rights of these leases that become void before they expire, if nobody acts, and gives
+// the last day on which each is live. A notice is taken to stay pending. `since` is the first day
+// on which any could be void, so a right that had expired by then stays expired.
+pub fn last_days(book: Book, leases: Set<Text>, since: Date) -> Map<Text, Date> {
+  var found = Map<Text, Date>(), backing = Backing { floor: day_before(since) }
   if leases.is_empty() { return found }
   for id, occupancy in book.occupancies {
     lease = occupancy.lease(id)
@@ -35,7 +37,7 @@ pub fn backed_until(book: Book, leases: Set<Text>, floor: Date) -> Map<Text, Dat
   for Holder { id, right } in holders {
     lease = right.lease else panic("only a lease's rights were kept")
     last_day = if right.standing is :noticed { forever } else { backing.last_day(lease, right) }
-    found[id] = last_day
+    if last_day < right.notice_until { found[id] = last_day }
     if right.kind is :renewal {
       backing.extend_term(lease, right.space, min(last_day, right.notice_until))
     }
@@ -45,7 +47,7 @@ pub fn backed_until(book: Book, leases: Set<Text>, floor: Date) -> Map<Text, Dat
 }
 
 type Backing {
-  floor: Date,
+  floor: Date,  // No answer is earlier than this.
   // The last day before each lease has run out.
   leases: Map<Text, Date> = Map(),
   // By a lease and the number of a term's first day, the last day on which that term follows on.

@@ -3,8 +3,8 @@
 part exercising, lemmas, promises, settling, voiding
 
 import time { Date }
-import ./backing { backed_until }
-import ./days { Days, day_before }
+import ./backing
+import ./days { Days }
 import ./refusal { Refusal }
 import ./reservation { Offer, Reservation, Status }
 import ./right { Rank, Right }

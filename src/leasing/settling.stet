@@ -9,7 +9,7 @@ type Step = expire | lose | wait | offer(Text) | confirm
 pub fn Book.settle(edit self) {
   claim @only_eases(old self)
 
-  @void_unbacked(@leases())
+  @void_unbacked(@leases(), @today)
   line = @reservations.map((id, reservation) => (reservation.rank, id)).sorted()
   prove every key, _ in @reservations {
     any i in 0..line.size { line[i].1 == key }
@@ -32,7 +32,7 @@ pub fn Book.settle(edit self) {
     notice = @reservations[id]
     right_id = notice.exercises else continue
     if notice.status is :pending { continue }
-    if @rights[right_id].lease is some(lease) { @void_unbacked(Set.of([lease])) }
+    if @rights[right_id].lease is some(lease) { @void_unbacked(Set.of([lease]), @today) }
     for i, (_, other_id) in line {
       if not is_due[i] {
         is_due[i] = @is_freed(@reservations[other_id], @reservations[id])
@@ -195,5 +195,5 @@ pub fn Book.next_deadline(self) -> Date? {
     if reservation.offer is some(offer) { min(offer.deadline, last_day) } else { last_day }
   })
 
-  (deadlines + @days_before_void()).min()
+  (deadlines + backing.last_days(self, @leases(), @today).values()).min()
 }

@@ -40,20 +40,28 @@ pub fn Book.leases(self) -> Set<Text> {
   }))
 }
 
-// Voids each live right of these leases whose lease has run out, or that no longer follows on.
-fn Book.void_unbacked(edit self, leases: Set<Text>) {
-  last_days = backed_until(self, leases, day_before(@today))
+// Voids each right of these leases that was live when its lease ran out, or when it stopped
+// following on. That was on the day `since` at the earliest.
+fn Book.void_unbacked(edit self, leases: Set<Text>, since: Date) {
+  last_days = backing.last_days(self, leases, since)
   for id, last_day in last_days {
-    if last_day < @today and @rights[id].is_live(@today) { @rights[id].standing = :void }
+    if last_day < @today { @rights[id].standing = :void }
   }
 }
 
-// The last day of each live right that's going to become void before it expires.
-fn Book.days_before_void(self) -> List<Date> {
-  backed_until(self, @leases(), day_before(@today)).filter_map((id, last_day) => {
-    right = @rights[id]
-    if right.is_live(@today) and last_day < right.notice_until { last_day } else { none }
-  })
+// Settles a Book that has been due since that day. After an outage, a right that became void before
+// it would have expired is still void, and its offers were withdrawn before they could lapse.
+pub fn Book.catch_up(edit self, since: Date) {
+  last_days = backing.last_days(self, @leases(), since)
+  @void_unbacked(@leases(), since)
+  for _, edit reservation in @reservations {
+    offer = reservation.offer else continue
+    if last_days.get(offer.right) is some(last_day) and last_day < min(offer.deadline, @today) {
+      reservation.close_offer(:withdrawn, @today)
+    }
+  }
+
+  @settle()
 }
 
 // The ids of the live and noticed rights of an occupancy's lease, in the order that they were
