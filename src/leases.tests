@@ -81,6 +81,8 @@ fn Tower.request_a_and_b(self) -> (Text, Text) {
 
 fn Tower.status(self, request: Str) -> Text { @get(request).text_at("status") }
 
+fn Tower.clear_on(self, request: Str) -> Text { @get(request).text_at("report.clear_on") }
+
 // The statuses of the options, in the order that they were recorded.
 fn Tower.statuses(self) -> Text {
   page = json.parse(@get("options").body)
@@ -223,6 +225,11 @@ test "losing one term voids those after it" with scenarios {
     pending = tower.get(request)
     expect pending.text_at("status") == "pending"
     expect pending.text_at("open_offer.option") == tower.term_1
+    expect pending.int_at("report.obstacles.size") == 2
+    for part in ["report", "report.obstacles.0", "report.obstacles.1"] {
+      expect pending.text_at("{part}.clear_on") == "2027-07-01"
+    }
+
     expect tower.post("{request}/offers/{tower.term_1}/decline").text_at("status") == "firm"
     expect tower.statuses() == "waived void live"
     for action in ["waive", "exercise"] {
@@ -237,6 +244,7 @@ test "options become void at midnight, and requests move on without anyone calli
     (a, b) = tower.request_a_and_b()
     expect tower.get(a).text_at("open_offer.deadline") == "2032-06-30"
     expect tower.get(b).text_at("open_offer.deadline") == "2029-06-30"
+    expect tower.clear_on(a) == "2027-07-01" and tower.clear_on(b) == "2028-01-01"
     kill()
     start([])
 
@@ -259,8 +267,9 @@ test "options become void at midnight, and requests move on without anyone calli
 test "renewing keeps a lease's other options alive" with scenarios {
   scenarios.run(main.main, () => {
     var tower = Tower()
-    (a, _) = tower.request_a_and_b()
+    (a, b) = tower.request_a_and_b()
     expect tower.office.use_option(tower.term_1, "exercise").text_at("status") == "firm"
+    expect tower.clear_on(a) == "2032-07-01" and tower.clear_on(b) == "2029-07-01"
     tower.go_to("2028-01-01")
     expect tower.post("{a}/offers/{tower.term_2}/accept").text_at("status") == "lost"
     expect tower.statuses() == "exercised exercised live"
@@ -272,8 +281,9 @@ test "a notice to renew keeps a lease's options alive while it's pending" with s
     var tower = Tower()
     _ = tower.record_bolts_option()
     notice = "reservations/{tower.office.use_option(tower.term_1, "exercise").text_at("id")}"
-    expect tower.get(notice).text_at("report.clear_on") == "2028-01-16"
+    expect tower.clear_on(notice) == "2028-01-16"
     (a, b) = tower.request_a_and_b()
+    expect tower.clear_on(a) == "2032-07-01" and tower.clear_on(b) == "2029-07-01"
     tower.go_to("2028-01-05")
     expect tower.statuses() == "noticed live live live"
     expect tower.post("{notice}/withdraw").status() == 200

@@ -3,15 +3,22 @@
 import time { Date }
 import ./book { Book }
 import ./days { day_before }
+import ./forecast { Fate }
 import ./right { Holder, Right }
 import ./space { Space }
 
 const forever = Date { year: 9999, month: 12, day: 31 }
 
 // Finds the rights of these leases that become void before they expire, if nobody acts, and gives
-// the last day on which each is live. A notice is taken to stay pending. `since` is the first day
-// on which any could be void, so a right that had expired by then stays expired.
-pub fn last_days(book: Book, leases: Set<Text>, since: Date) -> Map<Text, Date> {
+// the last day on which each is live. `since` is the first day on which any could be void, so a
+// right that had expired by then stays expired. A notice is taken to stay pending, unless `fates`
+// has its right's id.
+pub fn last_days(
+  book: Book,
+  leases: Set<Text>,
+  since: Date,
+  fates: Map<Text, Fate> = Map(),
+) -> Map<Text, Date> {
   var found = Map<Text, Date>(), backing = Backing { floor: day_before(since) }
   if leases.is_empty() { return found }
   for id, occupancy in book.occupancies {
@@ -27,8 +34,12 @@ pub fn last_days(book: Book, leases: Set<Text>, since: Date) -> Map<Text, Date> 
     if right.standing is not :held | :noticed or not leases.has(lease) { continue }
     holders.push(Holder { id, right })
     if right.standing is :noticed and right.kind is :renewal {
-      backing.extend_lease(lease, forever)
-      backing.extend_term(lease, right.space, forever)
+      fate = fates.get(id)
+      backing.extend_lease(
+        lease,
+        if fate?.is_firm is some(true) { right.space.last_day } else { noticed_until(fate) },
+      )
+      backing.extend_term(lease, right.space, noticed_until(fate))
     }
   }
 
@@ -36,7 +47,8 @@ pub fn last_days(book: Book, leases: Set<Text>, since: Date) -> Map<Text, Date> 
   holders.sort_by_int(holder => holder.right.space.first_day.day_number())
   for Holder { id, right } in holders {
     lease = right.lease else panic("only a lease's rights were kept")
-    last_day = if right.standing is :noticed { forever } else { backing.last_day(lease, right) }
+    var last_day = backing.last_day(lease, right)
+    if right.standing is :noticed { last_day = max(last_day, noticed_until(fates.get(id))) }
     if last_day < right.notice_until { found[id] = last_day }
     if right.kind is :renewal {
       backing.extend_term(lease, right.space, min(last_day, right.notice_until))
@@ -44,6 +56,11 @@ pub fn last_days(book: Book, leases: Set<Text>, since: Date) -> Map<Text, Date> 
   }
 
   found
+}
+
+// The last day on which a notice is pending or firm.
+fn noticed_until(fate: Fate?) -> Date {
+  if fate is some(known) and not known.is_firm { known.last_day } else { forever }
 }
 
 type Backing {

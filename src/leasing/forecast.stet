@@ -1,6 +1,7 @@
 // What will become of pending reservations if no tenant answers, and nothing else changes. Settling
-// the Book on each day to come would take too long, so this looks at each reservation just once.
+// the Book on each day to come would take too long, so this works from when each right ends.
 import time { Date }
+import ./backing
 import ./book { Book }
 import ./days { day_before }
 import ./reservation { Offer, Reservation }
@@ -11,22 +12,72 @@ import ./space { Space }
 // else it expires or is lost.
 pub data Fate { last_day: Date, is_firm: Bool }
 
-// `seniority` has the live rights, and the most senior is first.
+// What's in a reservation's way. A share is the part of its space that another has, in suite-days.
+data Hurdles {
+  occupied: List<Int>,       // The share of each occupancy.
+  ahead: List<(Text, Int)>,  // The id and the share of each reservation that it's behind.
+  rights: List<Int>,         // Positions in `seniority`.
+}
+
+// `seniority` has the live rights, each with the last day on which it's live. The most senior is
+// first.
 pub type Forecast {
   book: read Book,
   yesterday: Date,
-  seniority: List<Holder>,
+  seniority: List<(Holder, Date)>,
+  void_after: Map<Text, Date> = Map(),
+  hurdles: Map<Text, Hurdles> = Map(),
   fates: Map<Text, Fate> = Map(),
 }
 
 pub fn Forecast.new(book: Book) -> Forecast {
-  var seniority = List<Holder>()
+  var seniority = List<(Holder, Date)>()
   for id, right in book.rights {
-    if right.is_live(book.today) { seniority.push(Holder { id, right }) }
+    if right.is_live(book.today) { seniority.push((Holder { id, right }, right.notice_until)) }
   }
 
-  seniority.sort_by(holder => holder.right.rank(holder.id))
-  Forecast { book, yesterday: day_before(book.today), seniority }
+  seniority.sort_by(((holder, _)) => holder.right.rank(holder.id))
+  var forecast = Forecast { book, yesterday: day_before(book.today), seniority }
+  forecast.play_out_leases()
+  forecast
+}
+
+// The last day before a live right expires or becomes void.
+pub fn Forecast.last_day_of(self, id: Str, right: Right) -> Date {
+  @void_after.get(id) else right.notice_until
+}
+
+// When a lease's rights end depends on its notices, whose fates depend on when other rights end. So
+// this supposes that the notices stay pending, which is true until the first of them ends. That
+// one's fate is then certain, and the later ones are worked out again.
+fn Forecast.play_out_leases(edit self) {
+  book = @book
+  var certain = Map<Text, Fate>(), changed = book.leases()
+  while not changed.is_empty() {
+    for id, last_day in backing.last_days(book, changed, book.today, certain) {
+      @void_after[id] = last_day
+    }
+
+    for edit entry in @seniority {
+      if @void_after.get(entry.0.id) is some(last_day) { entry.1 = last_day }
+    }
+
+    var open = List<(Str, Str, Fate)>()
+    for id, notice in book.reservations {
+      right_id = notice.exercises else continue
+      if notice.status is not :pending or certain.has(right_id) { continue }
+      if book.rights[right_id].lease is some(lease) { open.push((right_id, lease, @fate(id))) }
+    }
+
+    first = open.map(((_, _, fate)) => fate.last_day).min() else return
+    @fates.retain((_, fate) => fate.last_day <= first)
+    changed = Set()
+    for (right_id, lease, fate) in open {
+      if fate.last_day > first { continue }
+      certain[right_id] = fate
+      changed.add(lease)
+    }
+  }
 }
 
 // `id` is a pending reservation's.
@@ -34,26 +85,21 @@ pub fn Forecast.fate(edit self, id: Str) -> Fate {
   if @fates.get(id) is some(known) { return known }
   book = @book
   reservation = book.reservations[id]
+  if not @hurdles.has(id) { @hurdles[id] = @find_hurdles(reservation) }
+  hurdles = copy @hurdles[id]
 
   // Each share of its space that others will occupy, with the last day before they do.
-  var taken = book.occupancies.filter_map((_, occupancy) => {
-    (try occupancy.space.shared_with(reservation.space), @yesterday)
-  })
-
+  var taken = hurdles.occupied.map(share => (share, @yesterday))
   var waits_until = @yesterday
-  for other_id, other in book.reservations {
-    if not reservation.is_behind(other) { continue }
-
-    // allow(may-not-terminate): `other` ranks earlier, and the quotas limit how many are pending.
+  for (other_id, share) in hurdles.ahead {
+    // allow(may-not-terminate): the other ranks earlier, and the quotas limit how many are pending.
     ahead = @fate(other_id)
     waits_until = max(waits_until, ahead.last_day)
-    if ahead.is_firm and other.space.shared_with(reservation.space) is some(share) {
-      taken.push((share, ahead.last_day))
-    }
+    if ahead.is_firm { taken.push((share, ahead.last_day)) }
   }
 
   ends_after = if taken.is_empty() {
-    @offers_end(reservation, waits_until)
+    @offers_end(hurdles.rights, Turns { busy_until: waits_until, offer: reservation.offer })
   } else {
     lost_after(reservation, taken) else reservation.space.last_day
   }
@@ -67,36 +113,56 @@ pub fn Forecast.fate(edit self, id: Str) -> Fate {
   fate
 }
 
-// The last day on which a right is in the reservation's way.
-fn Forecast.offers_end(self, reservation: Reservation, waits_until: Date) -> Date {
-  var turns = Turns { busy_until: waits_until, offer: reservation.offer }
-  for Holder { id, right } in @seniority {
-    if reservation.must_clear(id, right, @book.today) { _ = turns.take_turn(id, right) }
+fn Forecast.find_hurdles(self, reservation: Reservation) -> Hurdles {
+  var rights = List<Int>()
+  for at, (Holder { id, right }, _) in @seniority {
+    if reservation.must_clear(id, right, @book.today) { rights.push(at) }
+  }
+
+  Hurdles {
+    occupied: @book.occupancies.filter_map((_, it) => share_of(reservation, it.space)),
+    ahead: @book.reservations.filter_map<(Text, Int)>((id, other) => {
+      if reservation.is_behind(other) { (id, try share_of(reservation, other.space)) } else { none }
+    }),
+    rights,
+  }
+}
+
+fn share_of(reservation: Reservation, other: Space) -> Int? {
+  other.shared_with(reservation.space).map(share => share.suite_days())
+}
+
+// The last day on which one of these rights is in the way.
+fn Forecast.offers_end(self, rights: [Int], take turns: Turns) -> Date {
+  for at in rights {
+    (Holder { id, right }, last_day) = @seniority[at]
+    _ = turns.take_turn(id, right, last_day)
   }
 
   turns.busy_until
 }
 
 // A notice is lost once any of its space is taken, and a request once all of it is.
-fn lost_after(reservation: Reservation, taken: [(Space, Date)]) -> Date? {
+fn lost_after(reservation: Reservation, taken: [(Int, Date)]) -> Date? {
   days = taken.map(((_, day)) => day)
   if reservation.exercises is not none { return days.min() }
-  is_all = taken.sum(((share, _)) => share.suite_days()) == reservation.space.suite_days()
+  is_all = taken.sum(((share, _)) => share) == reservation.space.suite_days()
   if is_all { days.max() } else { none }
 }
 
 // Plays out a queue of offers that nobody answers. The next one opens after `busy_until`.
 pub data Turns { busy_until: Date, offer: Offer? }
 
-// Returns the last day on which this right is in the way.
-pub fn Turns.take_turn(edit self, id: Str, right: Right) -> Date {
-  if @busy_until >= right.notice_until { return right.notice_until }
+// Returns the last day on which this right is in the way. It's live through `last_day`.
+pub fn Turns.take_turn(edit self, id: Str, right: Right, last_day: Date) -> Date {
+  if @busy_until >= last_day { return last_day }
   deadline = if @offer is some(open) and open.right == id {
     open.deadline
   } else {
-    right.deadline(@busy_until.plus_days(1) else panic("it's before notice_until"))
+    right.deadline(@busy_until.plus_days(1) else panic("it's before last_day"))
   }
 
-  @busy_until = max(@busy_until, deadline)
-  deadline
+  held_until = min(deadline, last_day)
+  @busy_until = max(@busy_until, held_until)
+  held_until
 }

@@ -62,7 +62,8 @@ pub fn on_pending(book: Book, wanted: Reservation) -> Report {
   claim result.promises_safely(book, wanted)
 
   queue = rights_to_clear(book, wanted)
-  obstacles = find_obstacles(book, wanted, queue)
+  var forecast = Forecast(book)
+  obstacles = find_obstacles(book, wanted, queue, edit forecast)
   clear_on = latest(book.today, obstacles.map(found => found.clear_on))
 
   // A notice gets all of its space or none.
@@ -81,7 +82,7 @@ pub fn on_pending(book: Book, wanted: Reservation) -> Report {
       clear_alone_on: if is_notice {
         none
       } else {
-        clear_alone_on(book.today, wanted, ahead, queue, suite)
+        clear_alone_on(book.today, wanted, ahead, queue, suite, forecast)
       },
     }
   })
@@ -123,7 +124,12 @@ fn obstacle(kind: ObstacleKind, id: Str, space: Space, wanted: Space, clear_on: 
   Obstacle { kind, id, space: Flat(Space { ..space, suites }), clear_on }
 }
 
-fn find_obstacles(book: Book, wanted: Reservation, queue: [(Text, Right)]) -> List<Obstacle> {
+fn find_obstacles(
+  book: Book,
+  wanted: Reservation,
+  queue: [(Text, Right)],
+  edit forecast: Forecast,
+) -> List<Obstacle> {
   claim every _, occupancy in book.occupancies {
     if collide(occupancy.space, wanted.space) { lists(result, occupancy.space, wanted.space) }
   }
@@ -142,7 +148,7 @@ fn find_obstacles(book: Book, wanted: Reservation, queue: [(Text, Right)]) -> Li
   }
 
   // An option's notice has its rank and its space, so it's ahead whenever the option is in the way.
-  var forecast = Forecast(book), being_exercised = Set<Text>()
+  var being_exercised = Set<Text>()
   for id, other in book.reservations {
     if not wanted.is_behind(other) { continue }
     fate = forecast.fate(id)
@@ -153,8 +159,9 @@ fn find_obstacles(book: Book, wanted: Reservation, queue: [(Text, Right)]) -> Li
 
   var turns = first_turns(book.today, found.map(ahead => ahead.clear_on), wanted.offer)
   for (id, right) in queue {
-    // A request that will always be waiting opens no offers, so a right can only expire.
-    held_until = if edit turns is some(it) { it.take_turn(id, right) } else { right.notice_until }
+    // A request that will always be waiting opens no offers, so a right holds until it ends.
+    last_day = forecast.last_day_of(id, right)
+    held_until = if edit turns is some(it) { it.take_turn(id, right, last_day) } else { last_day }
     is_taken = being_exercised.has(id)
     clear_on = if is_taken { none } else { day_after(held_until, book.today, wanted.space) }
     found.push(obstacle(:option, id, right.space, wanted.space, clear_on))
@@ -193,12 +200,15 @@ fn clear_alone_on(
   ahead: [Date?],
   queue: [(Text, Right)],
   suite: Str,
+  forecast: Forecast,
 ) -> Date? {
   // Narrowing restarts an offer that's about other suites too.
   keeps_offer = wanted.offer is some(open) and open.space.suites.all(name => name == suite)
   var turns = try first_turns(today, ahead, if keeps_offer { wanted.offer } else { none })
   for (id, right) in queue {
-    if right.space.suites.has(suite) { _ = turns.take_turn(id, right) }
+    if right.space.suites.has(suite) {
+      _ = turns.take_turn(id, right, forecast.last_day_of(id, right))
+    }
   }
 
   day_after(turns.busy_until, today, wanted.space)
