@@ -2,12 +2,13 @@
 // plays random histories on both the server and a Book that stays in memory, and compares them.
 import json
 import random { Rng }
+import time
 import server/scenarios { Reply, kill, start, wait }
 import ./clients { Office, lease, open_office }
 import ./leasing/book { Book, Occupancy }
 import ./leasing/refusal { Refusal }
 import ./leasing/report
-import ./leasing/right as rights { Kind }
+import ./leasing/right as rights { Kind, Right }
 import ./leasing/samples { day, right, space }
 import ./main
 import ./reservations
@@ -38,6 +39,40 @@ fn Twins.mirror(edit self, reply: Reply, change: fn(edit Book, Str) fails Refusa
   expect reply.status() < 300
 }
 
+fn Twins.move_in(edit self, suites: Str, last: Int) {
+  @mirror(@post("occupancies", lease("holder", suites, 1, last).finish()), (book, new_id) => {
+    book.record_occupancy(new_id, Occupancy { tenant: "holder", space: space(suites, 1, last) })
+  })
+}
+
+// Records an option on a lease, for the days after that occupancy or one of its options.
+fn Twins.grant(edit self, occupancy: Str, suites: Str) {
+  home = @book.occupancies.get(occupancy) else return
+  options = @book.rights.values().filter(it => it.lease == occupancy)
+  earlier = @rng.choice(options.map(it => it.space) + [home.space]) else panic("it has the home")
+  first = time.days_between(day(0), earlier.last_day) + 1
+  (last, granted) = (first + @rng.below(6), -@rng.below(3))
+  until = 1 + @rng.below(last)
+  (kind, name): (Kind, Str) = if @rng.below(3) == 0 {
+    (:expansion, "expansion")
+  } else {
+    (:renewal, "renewal")
+  }
+
+  body = lease("holder", suites, first, last)
+    .put("kind", name)
+    .put("granted_on", day(granted))
+    .put("notice_from", day(1))
+    .put("notice_until", day(until))
+    .put("lease", occupancy)
+  option = Right {
+    ..right(kind, space(suites, first, last), (1, until), granted),
+    lease: occupancy,
+  }
+
+  @mirror(@post("options", body.finish()), (book, new_id) => book.record_right(new_id, option))
+}
+
 fn Twins.step(edit self, choice: Int) {
   (suites, first) = (@pick(["A", "B", "C", "AB", "BC"]), 8 + @rng.below(8))
   last = first + @rng.below(8)
@@ -52,6 +87,7 @@ fn Twins.step(edit self, choice: Int) {
 
   offered = copy (@book.reservations.get(id)?.offer?.right else "none")
   author = copy @office.manager_id
+  may_void = @rng.below(2) == 0
   if 9 <= choice <= 12 and id == "none" { return }
   match choice {
     0 => {
@@ -75,12 +111,13 @@ fn Twins.step(edit self, choice: Int) {
     })
     2 => {
       ending = json.object().put("last_day", area.first_day).finish()
-      reply = @post("occupancies/{occupancy}/end", ending)
-      @mirror(reply, (book, _) => book.end_occupancy(occupancy, area.first_day))
+      reply = @post("occupancies/{occupancy}/end?void_options={may_void}", ending)
+      @mirror(reply, (book, _) => book.end_occupancy(occupancy, area.first_day, may_void))
     }
     3 => {
-      reply = @office.manager.delete("{@office.path}/occupancies/{occupancy}")
-      @mirror(reply, (book, _) => book.remove_occupancy(occupancy))
+      reply =
+        @office.manager.delete("{@office.path}/occupancies/{occupancy}?void_options={may_void}")
+      @mirror(reply, (book, _) => book.remove_occupancy(occupancy, may_void))
     }
     4 => @mirror(@post("options/{some_right}/waive"), (book, _) => book.waive(some_right))
     5 => @mirror(@post("options/{some_right}/exercise"), (book, new_id) => {
@@ -105,6 +142,8 @@ fn Twins.step(edit self, choice: Int) {
       kill()
       start([])
     }
+    19 => @move_in(suites, 2 + @rng.below(4))
+    20..=22 => @grant(occupancy, suites)
     else => {
       wait(24h)
       @today += 1
@@ -159,6 +198,19 @@ test "the server agrees with a Book that's never saved" (seed: u64) with scenari
     var twins = Twins { office, book: Book(day(1)), rng: random.new(seed) }
     for step in 0..40 {
       choice = if step < 5 { 0 } else { twins.rng.below(19) }
+      twins.step(choice)
+      twins.compare()
+    }
+  })
+}
+
+test "so it does when options belong to leases" (seed: u64) with scenarios {
+  set_time_limit(5m)
+  scenarios.run(main.main, () => {
+    office = open_office(time_zone: "Asia/Tokyo")
+    var twins = Twins { office, book: Book(day(1)), rng: random.new(seed) }
+    for step in 0..40 {
+      choice = if step < 2 { 19 } else if step < 8 { 20 } else { twins.rng.below(28) }
       twins.step(choice)
       twins.compare()
     }

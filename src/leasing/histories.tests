@@ -4,9 +4,10 @@ import random { Rng }
 import time { Date }
 import ./book { Book, Occupancy }
 import ./forecast as forecasts { Forecast }
+import ./refusal as refusals { Refusal }
 import ./report
 import ./reservation { Reservation }
-import ./right as rights { Kind }
+import ./right as rights { Kind, Right }
 import ./samples { day, right, space }
 import ./space as spaces { Space }
 
@@ -28,7 +29,14 @@ fn next_day(book: Book) -> Book {
 }
 
 // `passes` has a reservation's id and a right's, for each offer that was declined or ran out.
-type History { book: Book, rng: Rng, passes: Set<(Text, Text)> = Set(), steps: Int = 0 }
+// `cut_short` is the lease that the latest step removed or shortened an occupancy of.
+type History {
+  book: Book,
+  rng: Rng,
+  passes: Set<(Text, Text)> = Set(),
+  steps: Int = 0,
+  cut_short: Text? = none,
+}
 
 fn History.pick(edit self, ids: [Text]) -> Text { copy (@rng.choice(ids) else "none") }
 
@@ -50,6 +58,7 @@ fn History.pass_day(edit self) {
 // Returns false if the step was a manager's new record, which may take space that was promisable.
 fn History.step(edit self) -> Bool {
   @steps += 1
+  @cut_short = none
   id = @steps.zero_pad(3)  // Later ids sort later, as the server's do.
   pending = @pick(@book.reservations.filter_map((key, it) => if it.status is :pending {
     key
@@ -70,8 +79,8 @@ fn History.step(edit self) -> Bool {
         @book.record_right(id, right(kinds[@rng.below(4)], area, notice, granted: -@rng.below(3)))
       }
       2 => @book.record_occupancy(id, Occupancy { tenant: "acme", space: area })
-      3 => @book.remove_occupancy(@pick(@book.occupancies.keys()))
-      4 => @book.end_occupancy(@pick(@book.occupancies.keys()), area.first_day)
+      3 => @cut(@pick(@book.occupancies.keys()), none)
+      4 => @cut(@pick(@book.occupancies.keys()), area.first_day)
       5 => @book.waive(some_right)
       6 => @book.withdraw(pending)
       7 => @book.narrow(pending, @book.reservations.get(pending)?.space.shared_with(area) else area)
@@ -89,6 +98,136 @@ fn History.step(edit self) -> Bool {
   choice > 2
 }
 
+// Ends an occupancy on `last_day`, or removes it if that's none.
+fn History.cut(edit self, id: Str, last_day: Date?) {
+  is_shorter = last_day != @book.occupancies.get(id)?.space.last_day
+  (lease, may_void) = (@lease_of(id), @rng.below(2) == 0)
+  if last_day is some(date) {
+    @book.end_occupancy(id, date, may_void)
+  } else {
+    @book.remove_occupancy(id, may_void)
+  }
+
+  if is_shorter and may_void { @cut_short = lease }
+}
+
+// Tenants who hold suites A, B and C for the first few days get options that end with their leases.
+// Returns the same as `step`.
+fn History.lease_step(edit self) -> Bool {
+  choice = if @steps < 3 { 0 } else if @steps < 14 { 1 } else { @rng.below(10) }
+  if choice > 4 { return @step() }
+  @steps += 1
+  @cut_short = none
+  id = @steps.zero_pad(3)
+  match choice {
+    0 if @steps <= 3 => {
+      home = space(["A", "B", "C"][@steps - 1], 1, 3 + @rng.below(6))
+      @book.record_occupancy(id, Occupancy { tenant: "holder", space: home })
+    }
+    0 => @pass_day()
+    1 => @grant(id)
+    else => @book.exercise(id, @pick(@book.rights.keys()), "ann") catch _ {}
+  }
+
+  choice > 1
+}
+
+// Most renewals begin on the day after one of the lease's occupancies or options ends.
+fn History.grant(edit self, id: Str) {
+  named = @pick(@book.occupancies.keys())
+  lease = @lease_of(named)
+  kinds: List<Kind> = [:renewal, :renewal, :renewal, :expansion, :expansion, :first_offer(2)]
+  kind = kinds[@rng.below(6)]
+  var area = @any_space()
+  ends = @occupied_until(lease) + @renewals(lease).map(it => it.space.last_day)
+  if kind is :renewal and @rng.below(8) > 0 and @rng.choice(ends) is some(last_day) {
+    first = time.days_between(day(0), last_day) + 1
+    area = space(@pick(["A", "B", "C", "AB"]), first, first + @rng.below(6))
+  }
+
+  option = right(kind, area, (1, 1 + @rng.below(24)), granted: -@rng.below(3))
+  expected: Refusal? = if not @book.occupancies.has(named) {
+    :unknown_lease
+  } else if @book.occupancies[named].tenant != option.tenant {
+    :wrong_tenant
+  } else if @has_run_out(lease) {
+    :lease_ended
+  } else if kind is :renewal and not @follows_on(lease, area) {
+    :gap
+  } else {
+    none
+  }
+
+  @book.record_right(id, Right { ..option, lease: named }) catch refusal {
+    expect refusal == expected
+    return
+  }
+
+  expect expected is none and @book.rights[id].lease == lease
+}
+
+// An occupancy has the id of the notice that made it, if one did.
+fn History.lease_of(self, id: Str) -> Text {
+  option = @book.rights.get(@book.reservations.get(id)?.exercises else "none") else return id
+  if option.kind is :renewal and option.lease is some(lease) { lease } else { id }
+}
+
+fn History.occupied_until(self, lease: Str) -> List<Date> {
+  @book.occupancies.filter_map((id, it) => if @lease_of(id) == lease {
+    it.space.last_day
+  } else {
+    none
+  })
+}
+
+fn History.renewals(self, lease: Str) -> List<Right> {
+  @book.rights.values().filter(it => it.kind is :renewal and it.lease == lease)
+}
+
+fn History.has_run_out(self, lease: Str) -> Bool {
+  is_being_renewed = @book.reservations.any(
+    (id, it) => it.status is :pending and it.exercises is not none and @lease_of(id) == lease
+  )
+  not is_being_renewed and @occupied_until(lease).all(last_day => last_day < @book.today)
+}
+
+fn History.follows_on(self, lease: Str, term: Space) -> Bool {
+  in_force = @renewals(lease).filter(it => it.standing is :noticed or @is_live(it))
+  ends = @occupied_until(lease) + in_force.map(it => it.space.last_day)
+  ends.any(last_day => last_day.plus_days(1) == term.first_day)
+}
+
+fn History.is_live(self, option: Right) -> Bool {
+  option.standing is :held and @book.today <= option.notice_until
+}
+
+// An option is void just when one of the three ways has made it so.
+fn History.check_voids(self, before: Book) {
+  for id, option in @book.rights {
+    was = before.rights.get(id) else option
+    lease = option.lease else {
+      expect option.standing is not :void
+      continue
+    }
+
+    is_unbacked =
+      @has_run_out(lease) or (option.kind is :renewal and not @follows_on(lease, option.space))
+    if was.standing is :void {
+      expect option.standing is :void
+    } else if @cut_short == lease {
+      expect option.standing
+        == if was.standing is :noticed or @is_live(was) { :void } else { was.standing }
+    } else if option.standing is :void {
+      expect is_unbacked and @book.today <= option.notice_until and before.rights.has(id)
+    } else if @is_live(option) {
+      expect not is_unbacked
+    }
+
+    has_notice = @book.reservations.any((_, it) => it.status is :pending and it.exercises == id)
+    expect has_notice == (option.standing is :noticed)
+  }
+}
+
 // Rights go by the day of their grant and then their id, and agents' requests follow by id.
 fn History.place_of(self, id: Str) -> (Date, Text) {
   holder = @book.reservations.get(id)?.exercises else id
@@ -98,7 +237,7 @@ fn History.place_of(self, id: Str) -> (Date, Text) {
 // The ids of the rights that the reservation still has to clear, most senior first.
 fn History.rights_in_way(self, id: Str) -> List<Text> {
   found = @book.rights.filter_map<Text>((key, it) => {
-    if it.standing is :waived | :exercised or it.notice_until < @book.today { return none }
+    if it.standing is :waived | :exercised | :void or it.notice_until < @book.today { return none }
     if @passes.has((id, key)) or @place_of(key) >= @place_of(id) { return none }
     if meet(it.space, @book.reservations[id].space) { key } else { none }
   })
@@ -262,13 +401,13 @@ fn check_inquiry(take book: Book, area: Space) {
   }
 }
 
-test "every history keeps the rules, and its reports come true" (seed: u64) {
-  set_time_limit(5m)
+fn play(seed: u64, step: fn(edit History) -> Bool) {
   var history = History { book: Book(day(1)), rng: random.new(seed) }
   for _ in 0..50 {
     before = copy history.book
-    keeps_promises = history.step()
+    keeps_promises = step(edit history)
     history.check_rules(before)
+    history.check_voids(before)
     history.check_promises(before, keeps_promises)
     area = history.any_space()
     check_inquiry(history.book, area)
@@ -278,4 +417,64 @@ test "every history keeps the rules, and its reports come true" (seed: u64) {
       check_forecasts(history.book, id, reservation)
     }
   }
+
+  check_waiting(history)
+}
+
+// Nobody acts until every option has ended. The rules hold each day, nothing changes but after the
+// day that `next_deadline` gives, and an outage then would void the same options.
+fn check_waiting(take history: History) {
+  history.cut_short = none
+  while history.book.today < day(30) {
+    before = copy history.book
+    history.pass_day()
+    history.check_rules(before)
+    history.check_voids(before)
+    if history.book.rights == before.rights { continue }
+    expect before.next_deadline() == before.today
+    if before.rights.any((_, it) => it.standing is :noticed) { continue }
+    var late = Book(day(40), before.occupancies, before.rights, before.reservations)
+    late.catch_up(history.book.today)
+    var on_time = copy history.book
+    while on_time.today < day(40) { on_time = next_day(on_time) }
+    expect late.rights == on_time.rights
+  }
+}
+
+test "every history keeps the rules, and its reports come true" (seed: u64) {
+  set_time_limit(5m)
+  play(seed, history => history.step())
+}
+
+test "so does every history whose options belong to leases" (seed: u64) {
+  set_time_limit(5m)
+  play(seed, history => history.lease_step())
+}
+
+// Histories seldom have several leases whose notices decide each other's fates.
+test "among many notices, each option ends on the day that was forecast" (seed: u64) {
+  set_time_limit(5m)
+  var history = History { book: Book(day(1)), rng: random.new(seed) }
+  for _ in 0..3 { _ = history.lease_step() }
+  for n in 0..30 { history.grant("option {n}") }
+  for id in history.book.rights.keys() {
+    if history.rng.below(3) > 0 {
+      history.book.exercise("notice on {id}", id, "ann") catch _ {}
+    }
+  }
+
+  book = copy history.book
+  forecast = Forecast(book)
+  for id, option in book.rights {
+    var later = copy book
+    while later.rights[id].is_live(later.today) { later = next_day(later) }
+    if later.rights[id].standing is :exercised or not option.is_live(book.today) { continue }
+    expect forecast.last_day_of(id, option).plus_days(1) == later.today
+  }
+
+  for id, notice in book.reservations {
+    if notice.status is :pending { check_forecasts(book, id, notice) }
+  }
+
+  check_waiting(history)
 }
