@@ -1,6 +1,6 @@
 // What will become of pending reservations if no tenant answers, and nothing else changes. Settling
 // the Book on each day to come would take too long, so this works from when each right ends.
-import time { Date }
+import time { Date, DayNumber }
 import ./backing
 import ./book { Book }
 import ./days { day_before }
@@ -19,25 +19,26 @@ data Hurdles {
   rights: List<Int>,         // Positions in `seniority`.
 }
 
-// `seniority` has the live rights, each with the last day on which it's live. The most senior is
-// first.
+// `seniority` has the live rights, and the most senior is first. `turns` is in the same order.
 pub type Forecast {
   book: read Book,
   yesterday: Date,
-  seniority: List<(Holder, Date)>,
+  seniority: List<Holder>,
+  turns: List<Turn>,
   void_after: Map<Text, Date> = Map(),
   hurdles: Map<Text, Hurdles> = Map(),
   fates: Map<Text, Fate> = Map(),
 }
 
 pub fn Forecast.new(book: Book) -> Forecast {
-  var seniority = List<(Holder, Date)>()
+  var seniority = List<Holder>()
   for id, right in book.rights {
-    if right.is_live(book.today) { seniority.push((Holder { id, right }, right.notice_until)) }
+    if right.is_live(book.today) { seniority.push(Holder { id, right }) }
   }
 
-  seniority.sort_by(((holder, _)) => holder.right.rank(holder.id))
-  var forecast = Forecast { book, yesterday: day_before(book.today), seniority }
+  seniority.sort_by(holder => holder.right.rank(holder.id))
+  turns = seniority.map(holder => Turn(holder.id, holder.right, holder.right.notice_until))
+  var forecast = Forecast { book, yesterday: day_before(book.today), seniority, turns }
   forecast.play_out_leases()
   forecast
 }
@@ -58,8 +59,8 @@ fn Forecast.play_out_leases(edit self) {
       @void_after[id] = last_day
     }
 
-    for edit entry in @seniority {
-      if @void_after.get(entry.0.id) is some(last_day) { entry.1 = last_day }
+    for edit turn in @turns {
+      if @void_after.get(turn.id) is some(last_day) { turn.last_day = last_day.day_number() }
     }
 
     var open = List<(Str, Str, Fate)>()
@@ -99,7 +100,10 @@ pub fn Forecast.fate(edit self, id: Str) -> Fate {
   }
 
   ends_after = if taken.is_empty() {
-    @offers_end(hurdles.rights, Turns { busy_until: waits_until, offer: reservation.offer })
+    @offers_end(hurdles.rights, Turns {
+      busy_until: waits_until.day_number(),
+      offer: reservation.offer,
+    })
   } else {
     lost_after(reservation, taken) else reservation.space.last_day
   }
@@ -115,7 +119,7 @@ pub fn Forecast.fate(edit self, id: Str) -> Fate {
 
 fn Forecast.find_hurdles(self, reservation: Reservation) -> Hurdles {
   var rights = List<Int>()
-  for at, (Holder { id, right }, _) in @seniority {
+  for at, Holder { id, right } in @seniority {
     if reservation.must_clear(id, right, @book.today) { rights.push(at) }
   }
 
@@ -134,12 +138,8 @@ fn share_of(reservation: Reservation, other: Space) -> Int? {
 
 // The last day on which one of these rights is in the way.
 fn Forecast.offers_end(self, rights: [Int], take turns: Turns) -> Date {
-  for at in rights {
-    (Holder { id, right }, last_day) = @seniority[at]
-    _ = turns.take_turn(id, right, last_day)
-  }
-
-  turns.busy_until
+  for at in rights { _ = turns.take_turn(@turns[at]) }
+  Date.from_day_number(turns.busy_until)
 }
 
 // A notice is lost once any of its space is taken, and a request once all of it is.
@@ -150,19 +150,35 @@ fn lost_after(reservation: Reservation, taken: [(Int, Date)]) -> Date? {
   if is_all { days.max() } else { none }
 }
 
-// Plays out a queue of offers that nobody answers. The next one opens after `busy_until`.
-pub data Turns { busy_until: Date, offer: Offer? }
+// All that a live right's turn depends on. `last_day` is the last before it expires or is void. A
+// forecast may take millions of turns, so their days are numbers, which are faster than Dates.
+pub data Turn { id: Str, notice_from: DayNumber, response_days: Int?, last_day: DayNumber }
 
-// Returns the last day on which this right is in the way. It's live through `last_day`.
-pub fn Turns.take_turn(edit self, id: Str, right: Right, last_day: Date) -> Date {
-  if @busy_until >= last_day { return last_day }
-  deadline = if @offer is some(open) and open.right == id {
-    open.deadline
+pub fn Turn.new(id: Str, right: Right, last_day: Date) -> Turn {
+  response_days: Int? = if right.kind is :first_offer(days) { days } else { none }
+  Turn {
+    id,
+    notice_from: right.notice_from.day_number(),
+    response_days,
+    last_day: last_day.day_number(),
+  }
+}
+
+// Plays out a queue of offers that nobody answers. The next one opens after `busy_until`.
+pub data Turns { busy_until: DayNumber, offer: Offer? }
+
+// Returns the last day on which this right is in the way.
+pub fn Turns.take_turn(edit self, turn: Turn) -> DayNumber {
+  if @busy_until >= turn.last_day { return turn.last_day }
+  start = max(@busy_until + 1, turn.notice_from)
+  held_until: DayNumber = if @offer is some(open) and open.right == turn.id {
+    min(open.deadline.day_number(), turn.last_day)
+  } else if turn.response_days is some(days) and days < turn.last_day - start {
+    start + days
   } else {
-    right.deadline(@busy_until.plus_days(1) else panic("it's before last_day"))
+    turn.last_day
   }
 
-  held_until = min(deadline, last_day)
   @busy_until = max(@busy_until, held_until)
   held_until
 }

@@ -4,8 +4,8 @@ import format { Flat }
 import json { Json }
 import time { Date }
 import ./book { Book, is_in_way }
-import ./days { Days, gaps }
-import ./forecast { Forecast, Turns }
+import ./days { Days, day_before, gaps }
+import ./forecast { Forecast, Turn, Turns }
 import ./reservation { Offer, Reservation }
 import ./right { Rank, Right }
 import ./space { collide, Space }
@@ -161,7 +161,12 @@ fn find_obstacles(
   for (id, right) in queue {
     // A request that will always be waiting opens no offers, so a right holds until it ends.
     last_day = forecast.last_day_of(id, right)
-    held_until = if edit turns is some(it) { it.take_turn(id, right, last_day) } else { last_day }
+    held_until = if edit turns is some(it) {
+      Date.from_day_number(it.take_turn(Turn(id, right, last_day)))
+    } else {
+      last_day
+    }
+
     is_taken = being_exercised.has(id)
     clear_on = if is_taken { none } else { day_after(held_until, book.today, wanted.space) }
     found.push(obstacle(:option, id, right.space, wanted.space, clear_on))
@@ -190,7 +195,7 @@ fn rights_to_clear(book: Book, wanted: Reservation) -> List<(Text, Right)> {
 // Offers begin once all that's ahead has cleared. Returns none if it never will.
 fn first_turns(today: Date, ahead: [Date?], take offer: Offer?) -> Turns? {
   begins = try latest(today, ahead)
-  Turns { busy_until: begins.plus_days(-1) else panic("the calendar began before today"), offer }
+  Turns { busy_until: day_before(begins).day_number(), offer }
 }
 
 // `ahead` says when each occupancy and earlier reservation of the suite will clear.
@@ -207,11 +212,11 @@ fn clear_alone_on(
   var turns = try first_turns(today, ahead, if keeps_offer { wanted.offer } else { none })
   for (id, right) in queue {
     if right.space.suites.has(suite) {
-      _ = turns.take_turn(id, right, forecast.last_day_of(id, right))
+      _ = turns.take_turn(Turn(id, right, forecast.last_day_of(id, right)))
     }
   }
 
-  day_after(turns.busy_until, today, wanted.space)
+  day_after(Date.from_day_number(turns.busy_until), today, wanted.space)
 }
 
 // The day on which something that's held until `held_until` is clear, if that's in time.
