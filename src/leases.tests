@@ -85,8 +85,12 @@ fn Tower.clear_on(self, request: Str) -> Text { @get(request).text_at("report.cl
 
 // The statuses of the options, in the order that they were recorded.
 fn Tower.statuses(self) -> Text {
-  page = json.parse(@get("options").body)
-  page.at("items").items().map(item => copy item.at("status").text()).join(" ")
+  var found = List<Text>(), from = ""
+  loop {
+    page = json.parse(@get("options?limit=200&from={from}").body)
+    for item in page.at("items").items() { found.push(item.at("status").text()) }
+    from = page.at("next").opt_text() else return found.join(" ")
+  }
 }
 
 // Bolt has an older option on suite 400 for 2028, with no lease.
@@ -321,5 +325,25 @@ test "an option that expired while a notice kept its lease going stays expired" 
     expect tower.post("{notice}/withdraw").status() == 200
     tower.go_to("2028-02-01")
     expect tower.statuses() == "expired void void expired expired"
+  })
+}
+
+test "waiving the first of 1,999 terms voids the rest, and makes room" with scenarios {
+  set_time_limit(5m)
+  scenarios.run(main.main, () => {
+    tower = Tower()
+    week = Date { year: 2038, month: 1, day: 1 }.day_number()
+    for n in 0..1_997 {
+      (first, last) = (Date.from_day_number(week + 7 * n), Date.from_day_number(week + 7 * n + 6))
+      expect tower.record(renewal("{first}", "{last}", "2032-06-30"), tower.lease).status() == 201
+    }
+
+    another = expansion_into("420").finish()
+    expect refusal(tower.office.record(another)) == (409, "over_quota")
+    inquiry = tower.get("availability?suite=400&first_day=2070-01-01&last_day=2070-12-31")
+    expect inquiry.text_at("clear_on") == "2027-07-01"
+    expect tower.office.use_option(tower.term_1, "waive").status() == 200
+    expect tower.statuses() == "waived void live" + " void".repeat(1_997)
+    expect tower.office.record(another).status() == 201
   })
 }

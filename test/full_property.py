@@ -152,7 +152,89 @@ def ended_rows():
     return f"{path}/reservations/{last['id']}"
 
 
-shapes = {"large_rows": large_rows, "many_rows": many_rows, "ended_rows": ended_rows}
+def grant(path, lease_id, suites, first, last, granted=-2000, **terms):
+    body = {**option(suites, first, last), "granted_on": day(granted), "lease": lease_id, **terms}
+    return call("POST", f"{path}/options", body, status=(201,))["id"]
+
+
+def fill_occupancies(path, count):
+    for n in range(count):
+        call("POST", f"{path}/occupancies", lease(names(3000 + n % 400 * 4, 4), n // 400, n // 400))
+
+
+def long_lease():
+    """A lease has 2,000 terms, and waiving the first voids the rest. This judges the best of three
+    tries, so that a busy machine doesn't fail it."""
+    path = new_property()
+    inquiries, waivers = [], []
+    for suite in [names(n, 1) for n in range(3)]:
+        lease_id = call("POST", f"{path}/occupancies", lease(suite, -2000, -1))["id"]
+        first = grant(path, lease_id, suite, 0, 6, kind="renewal", notice_until=day(-500))
+        for n in range(1, 2000):
+            grant(path, lease_id, suite, 7 * n, 7 * n + 6, kind="renewal")
+        over_quota(f"{path}/options", option(suite, 0, 999))
+        request = call("POST", f"{path}/reservations", lease(suite, 13_000, 13_999))
+        query = f"suite={suite[0]}&first_day={day(12_000)}&last_day={day(12_364)}"
+        began = time.monotonic()
+        assert call("GET", f"{path}/availability?{query}")["clear_on"] == day(-499)
+        asked = time.monotonic()
+        call("POST", f"{path}/options/{first}/waive")
+        inquiries.append(asked - began)
+        waivers.append(time.monotonic() - asked)
+    assert min(inquiries) < 0.2 and min(waivers) < 0.2, (inquiries, waivers)
+    return f"{path}/reservations/{request['id']}"
+
+
+def many_notices():
+    """100 leases' notices each wait for 1,700 first offers, and become firm on different days. Each
+    of those days changes when another option ends, so a report has to look at the rest again."""
+    path = new_property()
+    fill_occupancies(path, 4700)
+    renewals = []
+    for n in range(100):
+        suite, term = names(1 + n, 1), 10_000 + n
+        lease_id = call("POST", f"{path}/occupancies", lease(suite, 0, term - 1))["id"]
+        renewals.append(grant(path, lease_id, names(0, 1), term, term, kind="renewal"))
+        grant(path, lease_id, names(0, 1), 0, 20_000, granted=-3000, notice_until=day(20_000),
+              kind="first_offer", response_days=1)
+        grant(path, None, names(0, 1), term, term, granted=-2500, notice_until=day(5000 + n))
+    for n in range(1700):
+        grant(path, None, names(0, 1), 0, 20_000, granted=-3000, notice_until=day(20_000),
+              kind="first_offer", response_days=1)
+    for n, renewal in enumerate(renewals):
+        notice = call("POST", f"{path}/options/{renewal}/exercise")
+        assert notice["report"]["clear_on"] == day(5001 + n)
+    for n in range(10):
+        call("POST", f"{path}/reservations", lease(names(0, 1), 15_000 + n, 15_000 + n))
+    firm = call("POST", f"{path}/reservations", lease(names(500, 1), 0, 0))
+    return f"{path}/reservations/{firm['id']}"
+
+
+def one_leases_notices():
+    """100 notices of one lease become firm at once, and so do 100 requests. The lease's other 1,899
+    options are looked at again after each notice."""
+    path = new_property()
+    fill_occupancies(path, 4700)
+    lease_id = call("POST", f"{path}/occupancies", lease(names(0, 1), -2000, -1))["id"]
+    blocker = grant(path, None, names(0, 100), 0, 999, granted=-3000)
+    renewals = [grant(path, lease_id, names(n, 1), 0, 6, kind="renewal") for n in range(100)]
+    for n in range(1, 1900):
+        grant(path, lease_id, names(100, 4), 7 * n, 7 * n + 6, kind="renewal")
+    for n in range(100):
+        last = call("POST", f"{path}/reservations", lease(names(0, 24), 10 + n, 10 + n))
+    for renewal in renewals:
+        assert call("POST", f"{path}/options/{renewal}/exercise")["status"] == "pending"
+    call("POST", f"{path}/options/{blocker}/waive")
+    refused = call("DELETE", f"{path}/occupancies/{lease_id}", status=(409,))
+    assert len(refused["options"]) == 1899
+    call("DELETE", f"{path}/occupancies/{lease_id}?void_options=true")
+    return f"{path}/reservations/{last['id']}"
+
+
+shapes = {
+    shape.__name__: shape
+    for shape in [large_rows, many_rows, ended_rows, long_lease, many_notices, one_leases_notices]
+}
 with open("server.log", "w") as log:
     server = start()
     try:
