@@ -259,3 +259,17 @@ test "a notice that's lost frees a senior one that was waiting for its lease's n
   book.exercise("4", "senior", "ann")
   expect ["1", "2", "3", "4"].map(id => book.status(id)) == ["lost", "firm", "firm", "firm"]
 }
+
+test "a senior notice whose offer is withdrawn by a lost notice moves on to its next offer" {
+  var book = book_with_lease()
+  book.record_right("senior", right(:expansion, space("A", 150, 150), (1, 140), granted: -200))
+  book.exercise("1", "term 1", "ann")
+  book.grant("term 2 of B", right(:renewal, space("B", 200, 299), (1, 150), granted: -160))
+  book.record_right("next", right(:first_offer(3), space("B", 200, 299), granted: -155))
+  book.record_right("middle", right(:expansion, space("B", 200, 200), granted: -150))
+  book.exercise("2", "middle", "ann")
+  book.go_to(60)
+  expect book.offered("2") == ("term 2 of B", day(150))
+  book.exercise("3", "senior", "ann")
+  expect book.status("1") == "lost" and book.offered("2") == ("next", day(63))
+}

@@ -4,6 +4,9 @@ part of book
 
 type Step = expire | lose | wait | offer(Text) | confirm
 
+// One that only needs its next offer holds nobody up, so it goes last, when no more can be voided.
+type Due = now | last | done
+
 // A reservation waits only for those that rank before it, so they move on in that order. But a
 // notice that comes to nothing may void its lease's rights, and then those that it frees go again.
 pub fn Book.settle(edit self) {
@@ -15,12 +18,12 @@ pub fn Book.settle(edit self) {
     any i in 0..line.size { line[i].1 == key }
   }
 
-  var is_due = List.filled(line.size, true)
-  while is_due.find(true) is some(at) {
+  var due = List.filled(line.size, Due.now), to_clear = Map<Text, List<Text>>()
+  while (due.find(:now) else due.find(:last)) is some(at) {
     invariant @is_settling(old self)
-    invariant every i in 0..line.size { is_due[i] or @has_turn(line[i].1) }
+    invariant every i in 0..line.size { due[i] is not :done or @has_turn(line[i].1) }
 
-    is_due[at] = false
+    due[at] = :done
     id = line[at].1
     if @reservations[id].status is not :pending { continue }
     spec earlier = self
@@ -34,17 +37,31 @@ pub fn Book.settle(edit self) {
     if notice.status is :pending { continue }
     if @rights[right_id].lease is some(lease) { @void_unbacked(Set.of([lease]), @today) }
     for i, (_, other_id) in line {
-      if not is_due[i] {
-        is_due[i] = @is_freed(@reservations[other_id], @reservations[id])
-      }
+      if due[i] is :now { continue }
+      if @due_again(other_id, @reservations[id], edit to_clear) is some(when) { due[i] = when }
     }
   }
 }
 
-// Whether `waiting` was behind a notice that has just ended, or has an offer to a void right.
-fn Book.is_freed(self, waiting: Reservation, ended: Reservation) -> Bool {
-  if waiting.offer is some(offer) { return @rights[offer.right].standing is :void }
-  waiting.status is :pending and ended.rank < waiting.rank and ended.space.overlaps(waiting.space)
+// When reservation `id` has to go again, now that a notice has ended. `to_clear` remembers the
+// rights in its way, so that a long chain of lost notices doesn't have to search for them each
+// time.
+fn Book.due_again(self, id: Str, ended: Reservation, edit to_clear: Map<Text, List<Text>>) -> Due? {
+  claim result is not some(:done)
+
+  waiting = @reservations[id]
+  offer = waiting.offer else {
+    was_behind = ended.rank < waiting.rank and ended.space.overlaps(waiting.space)
+    return if was_behind and waiting.status is :pending { :now } else { none }
+  }
+
+  if @rights[offer.right].standing is not :void { return none }
+  edit left = to_clear.get_or_insert_by(id, () => @rights.filter_map<Text>((right_id, right) => {
+    if waiting.must_clear(right_id, right, @today) { right_id } else { none }
+  }))
+
+  while left.last() is some(right_id) and not @rights[right_id].is_live(@today) { _ = left.pop() }
+  if left.is_empty() { :now } else { :last }
 }
 
 fn Book.advance(edit self, id: Str) {
