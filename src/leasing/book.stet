@@ -2,8 +2,8 @@
 // and its methods are the only way to change it.
 part exercising, lemmas, promises, settling, voiding
 
-import time { Date }
-import ./backing
+import time { Date, DayNumber }
+import ./backing { is_gone }
 import ./days { Days }
 import ./refusal { Refusal }
 import ./reservation { Offer, Reservation, Status }
@@ -36,12 +36,26 @@ pub type Book {
   claim every pub method { @houses_the_firm(old self) }
   claim every pub method { @keeps_terms(old self) and @uses_rights_by_notice(old self) }
   claim every pub method { @gives_full_time(old self) }
+  claim every pub method {
+    if succeeds { @backs_live_rights() }
+  }
+  claim every pub method {
+    if (old self).has_whole_notices() { @has_whole_notices() }
+  }
   // Each method that's left out below makes the same claim of all but the row that it names.
-  claim every pub method except [narrow, withdraw] { @spares_reservations(old self, none) }
+  claim every pub method except [narrow, withdraw, end_occupancy, remove_occupancy] {
+    @spares_reservations(old self, none)
+  }
   claim every pub method except [decline] { @passes_fairly(old self, none) }
   claim every pub method except [waive, decline] { @waives_only(old self, none) }
   claim every pub method except [record_occupancy, end_occupancy, remove_occupancy, accept] {
     @spares_occupancies(old self, none)
+  }
+  claim every pub method except [end_occupancy, remove_occupancy, catch_up] {
+    @voids_only_leased(old self, @today, none)
+  }
+  claim every pub method except [end_occupancy, remove_occupancy] {
+    if (old self).has_whole_notices() { @voids_with_cause(old self, none) }
   }
 
 pub fn Book.new(
@@ -70,6 +84,20 @@ pub fn Book.record_occupancy(edit self, id: Str, take occupancy: Occupancy) {
 
 // Moves an occupancy's last day earlier. That voids its lease's options, if `may_void` allows it.
 pub fn Book.end_occupancy(edit self, id: Str, last_day: Date, may_void: Bool = false) {
+  spec term = (old @occupancies).get(id)?.space
+  spec cut = if term is some(it) and last_day < it.last_day {
+    (old self).lease_of(id)
+  } else {
+    none
+  }
+
+  claim succeeds
+    == (term is some(it)
+      and it.first_day <= last_day <= it.last_day
+      and (old self).may_cut(cut, may_void))
+  claim if succeeds { @has_cut_short(old self, cut) }
+  claim @voids_only_leased(old self, @today, cut)
+  claim if (old self).has_whole_notices() { @voids_with_cause(old self, cut) }
   claim @spares_occupancies(old self, id)
   claim if succeeds {
     (old @occupancies).get(id) is some(was)
@@ -88,22 +116,49 @@ pub fn Book.end_occupancy(edit self, id: Str, last_day: Date, may_void: Bool = f
 
   if last_day < occupancy.space.last_day { @void_options_of(id, may_void) }
   @occupancies[id].space.last_day = last_day
+  prove @is_cutting(old self, cut)
+  prove if (old self).has_single_occupants() { @has_single_occupants() }
+  prove if (old self).offers_what_is_shared() { @offers_what_is_shared() }
+  spec cutting = self
   @settle()
+  proof cutting_then_settling(old self, cutting, self, cut)
 }
 
 pub fn Book.remove_occupancy(edit self, id: Str, may_void: Bool = false) {
+  spec cut = (old self).lease_of(id)
+  claim succeeds == (cut is not none and (old self).may_cut(cut, may_void))
+  claim if succeeds { @has_cut_short(old self, cut) }
+  claim @voids_only_leased(old self, @today, cut)
+  claim if (old self).has_whole_notices() { @voids_with_cause(old self, cut) }
   claim @spares_occupancies(old self, id)
 
   if not @occupancies.has(id) { fail Refusal.not_found }
   @void_options_of(id, may_void)
   _ = @occupancies.swap_remove(id)
+  prove @is_cutting(old self, cut)
+  prove if (old self).has_single_occupants() { @has_single_occupants() }
+  prove if (old self).offers_what_is_shared() { @offers_what_is_shared() }
+  spec cutting = self
   @settle()
+  proof cutting_then_settling(old self, cutting, self, cut)
 }
 
 // The right's `lease` may name any of that lease's occupancies.
 pub fn Book.record_right(edit self, id: Str, take right: Right) {
   require not @rights.has(id), right.standing is :held
   claim if right.lease is none { succeeds and identical(@rights.get(id), right) }
+  claim if right.lease is some(named) {
+    succeeds
+      == ((old @occupancies).get(named)?.tenant == right.tenant
+        and (old self).lease_of(named) is some(its)
+        and (old self).is_backed(its, right))
+  }
+
+  claim if succeeds and right.lease is some(named) {
+    @rights.get(id) is some(now)
+      and now.standing is :held | :void
+      and has_same_terms(Right { ..right, lease: (old self).lease_of(named) }, now)
+  }
 
   lease = if right.lease is some(named) { some(@lease_for(right, named)) } else { none }
   @rights[id] = Right { ..right, lease }

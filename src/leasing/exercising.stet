@@ -40,6 +40,11 @@ pub fn Book.exercise(edit self, new_id: Str, right_id: Str, manager: Str) {
   }
 
   prove if (old self).offers_what_is_shared() { @offers_what_is_shared() }
+  prove every id: Text {
+    id == right_id or identical(@rights.get(id), (old @rights).get(id))
+  }
+
+  prove if (old self).has_whole_notices() { @has_whole_notices() }
 
   @settle()
 }
@@ -69,9 +74,17 @@ pub fn Book.accept(edit self, new_id: Str, id: Str, right_id: Str, manager: Str)
   if right.notice_refusal(@today) is some(refusal) { fail refusal }
   if @is_occupied(offer.space) { fail Refusal.occupied }
   @occupancies[new_id] = Occupancy { tenant: right.tenant, space: offer.space }
+  prove if was.offers_in_turn() and was.offers_what_is_shared() {
+    was.may_take(right_id, id, @occupancies[new_id])
+  }
+
   reservation.close_offer(:accepted, @today)
   @reservations[id] = reservation
+  prove if was.has_whole_notices() { @has_whole_notices() }
+  spec moved_in = self
   @settle()
+  prove @offered_seniors_first(was)
+  proof cause_survives_moving_in(was, moved_in, self)
 }
 
 // One notice answers every offer that's open to its right.

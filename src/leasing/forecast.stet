@@ -25,7 +25,7 @@ pub type Forecast {
   yesterday: Date,
   seniority: List<Holder>,
   turns: List<Turn>,
-  void_after: Map<Text, Date> = Map(),
+  void_after: Map<Text, DayNumber> = Map(),
   hurdles: Map<Text, Hurdles> = Map(),
   fates: Map<Text, Fate> = Map(),
 }
@@ -45,7 +45,7 @@ pub fn Forecast.new(book: Book) -> Forecast {
 
 // The last day before a live right expires or becomes void.
 pub fn Forecast.last_day_of(self, id: Str, right: Right) -> Date {
-  @void_after.get(id) else right.notice_until
+  Date.from_day_number(@void_after.get(id) else return right.notice_until)
 }
 
 // When a lease's rights end depends on its notices, whose fates depend on when other rights end. So
@@ -60,7 +60,7 @@ fn Forecast.play_out_leases(edit self) {
     }
 
     for edit turn in @turns {
-      if @void_after.get(turn.id) is some(last_day) { turn.last_day = last_day.day_number() }
+      if @void_after.get(turn.id) is some(last_day) { turn.last_day = last_day }
     }
 
     var open = List<(Str, Str, Fate)>()

@@ -135,8 +135,18 @@ spec fn Book.is_next_term(self, right: Right) -> Bool {
   }
 }
 
-spec fn is_part_of(lease: Text, id: Text, occupancy: Occupancy) -> Bool {
+pub spec fn is_part_of(lease: Text, id: Text, occupancy: Occupancy) -> Bool {
   occupancy.renews == lease or (occupancy.renews is none and id == lease)
+}
+
+pub spec fn is_renewal_of(lease: Text, right: Right) -> Bool {
+  right.kind is :renewal and right.lease == lease
+}
+
+// The lease hasn't run out.
+pub spec fn Book.is_running(self, lease: Text) -> Bool {
+  (any id, it in @occupancies { is_part_of(lease, id, it) and @today <= it.space.last_day })
+    or any _, it in @rights { it.standing is :noticed and is_renewal_of(lease, it) }
 }
 
 spec fn comes_next(earlier: Space, later: Space) -> Bool {
@@ -310,4 +320,129 @@ spec fn Book.has_notice(self, id: Text, right_id: Text) -> Bool {
     and notice.tenant == right.tenant
     and notice.rank == right.rank(right_id)
     and identical(notice.space, right.space)
+}
+
+// The right's lease hasn't run out, and if it's a renewal, it follows on.
+spec fn Book.is_backed(self, lease: Text, right: Right) -> Bool {
+  @is_running(lease) and (right.kind is not :renewal or @is_followed_on(lease, right.space))
+}
+
+spec fn Book.is_followed_on(self, lease: Text, term: Space) -> Bool {
+  (any id, it in @occupancies { is_part_of(lease, id, it) and comes_next(it.space, term) })
+    or any _, it in @rights {
+      is_renewal_of(lease, it) and comes_next(it.space, term) and is_in_force(it, @today)
+    }
+}
+
+// It's live or noticed.
+spec fn is_in_force(right: Right, today: Date) -> Bool {
+  right.standing is :noticed or (right.standing is :held and today <= right.notice_until)
+}
+
+// No right that's still live has outlasted its lease, or the term before it.
+spec fn Book.backs_live_rights(self) -> Bool {
+  every _, right in @rights {
+    if right.standing is :held and @today <= right.notice_until and right.lease is some(lease) {
+      @is_backed(lease, right)
+    }
+  }
+}
+
+// Each right that has become void since `before` has a lease. Unless that's the one that was `cut`
+// short, the right hadn't expired by the day `since`.
+spec fn Book.voids_only_leased(self, before: Book, since: Date, cut: Text?) -> Bool {
+  every id, right in @rights {
+    if right.standing is :void and before.rights.get(id)?.standing is not some(:void) {
+      right.lease is not none
+        and (since <= right.notice_until
+          or (right.lease == cut and before.rights.get(id)?.standing is some(:noticed)))
+    }
+  }
+}
+
+// Each right that has become void since `before` belongs to the lease that was `cut` short, or its
+// lease has run out, or it's a renewal that no longer follows on.
+spec fn Book.voids_with_cause(self, before: Book, cut: Text?) -> Bool {
+  every id, right in @rights {
+    if right.standing is :void
+        and before.rights.get(id)?.standing is not some(:void)
+        and right.lease is some(lease) {
+      cut == lease or not @is_kept(before, lease, right)
+    }
+  }
+}
+
+// Like `is_backed`, but a lease's occupancies are those that it had `before`, and the terms that
+// have been renewed since.
+spec fn Book.is_kept(self, before: Book, lease: Text, right: Right) -> Bool {
+  is_running = (any id, it in before.occupancies {
+    is_part_of(lease, id, it) and @today <= it.space.last_day
+  })
+    or any id, it in @rights {
+      is_renewal_of(lease, it) and (it.standing is :noticed or @became_exercised(before, id))
+    }
+
+  follows_on = (any id, it in before.occupancies {
+    is_part_of(lease, id, it) and comes_next(it.space, right.space)
+  })
+    or any id, it in @rights {
+      is_renewal_of(lease, it)
+        and comes_next(it.space, right.space)
+        and (is_in_force(it, @today) or @became_exercised(before, id))
+    }
+
+  is_running and (right.kind is not :renewal or follows_on)
+}
+
+spec fn Book.became_exercised(self, before: Book, id: Text) -> Bool {
+  @rights.get(id)?.standing is some(:exercised)
+    and before.rights.get(id)?.standing is not some(:exercised)
+}
+
+// Each pending notice is for just its right's space.
+spec fn Book.has_whole_notices(self) -> Bool {
+  every _, notice in @reservations {
+    if notice.status is :pending and notice.exercises is some(right_id) {
+      @rights.get(right_id) is some(right) and identical(notice.space, right.space)
+    }
+  }
+}
+
+// The id of the lease that this occupancy is part of.
+spec fn Book.lease_of(self, id: Text) -> Text? { (try @occupancies.get(id)).renews else id }
+
+// This right is live or noticed, and belongs to the lease that's being `cut` short.
+spec fn Book.is_at_stake(self, right_id: Text, cut: Text?) -> Bool {
+  @rights.get(right_id) is some(right)
+    and cut is not none
+    and right.lease == cut
+    and is_in_force(right, @today)
+}
+
+spec fn Book.may_cut(self, cut: Text?, may_void: Bool) -> Bool {
+  may_void or every id, _ in @rights { not @is_at_stake(id, cut) }
+}
+
+// Each right that was at stake is void, and its pending notice is withdrawn. Every other
+// reservation is spared, as in `spares_reservations`.
+spec fn Book.has_cut_short(self, before: Book, cut: Text?) -> Bool {
+  (every id: Text {
+    if before.is_at_stake(id, cut) { @rights.get(id)?.standing is some(:void) }
+  })
+    and every id, was in before.reservations {
+      @reservations.get(id) is some(now)
+        and is_same_request(was, now)
+        and identical(now.space, was.space)
+        and if before.is_notice_at_stake(was, cut) {
+          now.status is :withdrawn
+        } else {
+          now.status == was.status or (was.status is :pending and @has_cause_to_end(now))
+        }
+    }
+}
+
+spec fn Book.is_notice_at_stake(self, reservation: Reservation, cut: Text?) -> Bool {
+  reservation.status is :pending
+    and reservation.exercises is some(right_id)
+    and @is_at_stake(right_id, cut)
 }

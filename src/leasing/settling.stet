@@ -12,7 +12,9 @@ type Due = now | last | done
 pub fn Book.settle(edit self) {
   claim @only_eases(old self)
 
-  @void_unbacked(@leases(), @today)
+  leases = @leases()
+  @void_unbacked(leases, @today)
+  proof voiding_keeps_settling(old self, old self, self, leases)
   line = @reservations.map((id, reservation) => (reservation.rank, id)).sorted()
   prove every key, _ in @reservations {
     any i in 0..line.size { line[i].1 == key }
@@ -21,6 +23,12 @@ pub fn Book.settle(edit self) {
   var due = List.filled(line.size, Due.now), to_clear = Map<Text, List<Text>>()
   while (due.find(:now) else due.find(:last)) is some(at) {
     invariant @is_settling(old self)
+    invariant @backs_live_rights()
+    invariant due.size == line.size
+    invariant every key, _ in @reservations {
+      any i in 0..line.size { line[i].1 == key }
+    }
+
     invariant every i in 0..line.size { due[i] is not :done or @has_turn(line[i].1) }
 
     due[at] = :done
@@ -30,13 +38,25 @@ pub fn Book.settle(edit self) {
     @advance(id)
     proof keeps_settling(old self, earlier, self, id)
     proof step_keeps_turns(earlier, self, id)
+    proof step_keeps_backing(earlier, self, id)
 
-    // Requests come after every notice, so those behind one that ends are all still due.
+    // Only a notice's end can make another go again, since requests rank after every notice.
     notice = @reservations[id]
     right_id = notice.exercises else continue
     if notice.status is :pending { continue }
-    if @rights[right_id].lease is some(lease) { @void_unbacked(Set.of([lease]), @today) }
+    if @rights[right_id].lease is some(lease) {
+      spec ended = self
+      its_lease = Set.of([lease])
+      @void_unbacked(its_lease, @today)
+      proof voiding_keeps_settling(old self, ended, self, its_lease)
+      proof voiding_eases(ended, self, its_lease, @today)
+      proof voiding_restores_backing(earlier, ended, self, id, its_lease)
+    }
+
     for i, (_, other_id) in line {
+      invariant due.size == line.size
+      invariant every j in 0..line.size { due[j] is not :done or @has_turn(line[j].1) }
+
       if due[i] is :now { continue }
       if @due_again(other_id, @reservations[id], edit to_clear) is some(when) { due[i] = when }
     }
@@ -135,8 +155,10 @@ fn Book.finish(edit self, id: Str, status: Status) {
 
 spec fn Book.is_due(self, step: Step, reservation: Reservation) -> Bool {
   match step {
-    :confirm =>
-      @is_vacant(reservation.space) and @is_clear(reservation) and @is_first_in_line(reservation)
+    :confirm => @today <= reservation.space.last_day
+      and @is_vacant(reservation.space)
+      and @is_clear(reservation)
+      and @is_first_in_line(reservation)
     :offer(right_id) => @rights.get(right_id) is some(right)
       and is_in_way(right_id, right, reservation, @today)
       and @is_most_senior(right_id, reservation)
@@ -212,5 +234,7 @@ pub fn Book.next_deadline(self) -> Date? {
     if reservation.offer is some(offer) { min(offer.deadline, last_day) } else { last_day }
   })
 
-  (deadlines + backing.last_days(self, @leases(), @today).values()).min()
+  before_void =
+    backing.last_days(self, @leases(), @today).map((_, day) => Date.from_day_number(day))
+  (deadlines + before_void).min()
 }

@@ -17,11 +17,15 @@ fn Book.lease_for(self, right: Right, named: Str) -> Text {
 }
 
 fn Book.has_run_out(self, lease: Str) -> Bool {
+  claim result == not @is_running(lease)
+
   not @occupancies.any((id, it) => @today <= it.space.last_day and it.lease(id) == lease)
     and not @rights.any((_, it) => it.standing is :noticed and it.renews() == lease)
 }
 
 fn Book.follows_on(self, lease: Str, term: Space) -> Bool {
+  claim result == @is_followed_on(lease, term)
+
   @follows_occupancy(lease, term) or @rights.any((_, it) => {
     term.follows(it.space) and it.renews() == lease and not it.has_ended(@today)
   })
@@ -33,40 +37,74 @@ fn Book.follows_occupancy(self, lease: Str, term: Space) -> Bool {
 
 // The ids of the leases that have a right which is held or noticed.
 pub fn Book.leases(self) -> Set<Text> {
-  Set.of(@rights.filter_map((_, it) => if it.standing is :held | :noticed {
-    it.lease
-  } else {
-    none
+  claim every _, right in @rights {
+    if right.standing is :held and right.lease is some(lease) { result.has(lease) }
+  }
+
+  Set.of(@rights.filter_map((_, it) => {
+    if it.standing is :held | :noticed { it.lease } else { none }
   }))
 }
 
 // Voids each right of these leases that was live when its lease ran out, or when it stopped
 // following on. That was on the day `since` at the earliest.
 fn Book.void_unbacked(edit self, leases: Set<Text>, since: Date) {
+  claim @is_voiding(old self, leases, since)
+  claim if since <= @today { @backs(leases) }
+
   last_days = backing.last_days(self, leases, since)
-  for id, last_day in last_days {
-    if last_day < @today { @rights[id].standing = :void }
+  gone = last_days.filter((_, last_day) => last_day < @today.day_number())
+  ids = Set.of(gone.keys())
+  prove every id: Text { ids.has(id) == is_gone(last_days, id, @today) }
+  make_void(edit @rights, ids)
+  prove @has_voided(old self, last_days)
+  prove every lease: Text { @is_running(lease) == (old self).is_running(lease) }
+  prove every _, right in old @rights {
+    if right.lease is some(lease) {
+      @is_backed(lease, right) == backing.is_backed_without(last_days, old self, lease, right)
+    }
+  } by {
+    if right.lease is some(lease) { backed_once_voided(old self, self, last_days, lease, right) }
   }
 }
 
 // Settles a Book that has been due since that day. After an outage, a right that became void before
 // it would have expired is still void, and its offers were withdrawn before they could lapse.
 pub fn Book.catch_up(edit self, since: Date) {
-  last_days = backing.last_days(self, @leases(), since)
-  @void_unbacked(@leases(), since)
-  for _, edit reservation in @reservations {
+  claim @voids_only_leased(old self, min(since, @today), none)
+
+  leases = @leases()
+  last_days = backing.last_days(self, leases, since)
+  @void_unbacked(leases, since)
+  spec voided = self
+  withdraw_offers(edit @reservations, last_days, @today)
+  spec withdrawn = self
+  @settle()
+  proof catching_up_has_cause(old self, voided, withdrawn, self, leases, since)
+}
+
+// Withdraws each offer whose right became void before its deadline had passed.
+fn withdraw_offers(
+  edit reservations: Map<Text, Reservation>,
+  last_days: Map<Text, DayNumber>,
+  today: Date,
+) {
+  claim only_withdraws_offers(old reservations, reservations)
+
+  for _, edit reservation in reservations {
     offer = reservation.offer else continue
-    if last_days.get(offer.right) is some(last_day) and last_day < min(offer.deadline, @today) {
-      reservation.close_offer(:withdrawn, @today)
+    last_day = last_days.get(offer.right) else continue
+    if last_day < min(offer.deadline, today).day_number() {
+      reservation.close_offer(:withdrawn, today)
     }
   }
-
-  @settle()
 }
 
 // The ids of the live and noticed rights of an occupancy's lease, in the order that they were
 // recorded.
 pub fn Book.options_of(self, occupancy_id: Str) -> List<Text> {
+  claim every id: Text { result.has(id) == @is_at_stake(id, @lease_of(occupancy_id)) }
+
   lease = @occupancies[occupancy_id].lease(occupancy_id)
   @rights.filter_map<Text>((id, it) => {
     if it.lease == lease and not it.has_ended(@today) { id } else { none }
@@ -75,15 +113,64 @@ pub fn Book.options_of(self, occupancy_id: Str) -> List<Text> {
 
 // Voids the rights of a lease that's being cut short, and withdraws their notices.
 fn Book.void_options_of(edit self, occupancy_id: Str, may_void: Bool) {
+  spec cut = (old self).lease_of(occupancy_id)
+  claim succeeds == (old self).may_cut(cut, may_void)
+  claim identical(@occupancies, old @occupancies)
+  claim if succeeds { @is_cutting(old self, cut) } else { identical(self, old self) }
+
   ids = Set.of(@options_of(occupancy_id))
   if not ids.is_empty() and not may_void { fail Refusal.has_options }
-  for id, edit right in @rights {
-    if ids.has(id) { right.standing = :void }
+  make_void(edit @rights, ids)
+  withdraw_notices(edit @reservations, ids, @today)
+}
+
+fn make_void(edit rights: Map<Text, Right>, ids: Set<Text>) {
+  claim every id, _ in rights { (old rights).has(id) }
+  claim every id, was in old rights {
+    identical(rights.get(id), if ids.has(id) { Right { ..was, standing: :void } } else { was })
   }
 
-  for _, edit notice in @reservations {
-    if notice.status is :pending and notice.exercises is some(right_id) and ids.has(right_id) {
-      notice.close_offer(:withdrawn, @today)
+  for id in ids {
+    invariant every key, _ in rights { (old rights).has(key) }
+    invariant every key, was in old rights {
+      identical(
+        rights.get(key),
+        if ids.has(key) and not _rest.has(key) { Right { ..was, standing: :void } } else { was },
+      )
+    }
+
+    rights[id].standing = :void
+  }
+}
+
+fn withdraw_notices(edit reservations: Map<Text, Reservation>, right_ids: Set<Text>, today: Date) {
+  claim every id, _ in old reservations { reservations.has(id) }
+  claim every id, now in reservations {
+    (old reservations).get(id) is some(was)
+      and if was.status is :pending
+          and was.exercises is some(right_id)
+          and right_ids.has(right_id) {
+            now.status is :withdrawn and now.offer is none and passes_the_same(was, now)
+          } else {
+            identical(now, was)
+          }
+  }
+
+  for _, edit notice in reservations {
+    invariant every key, now in reservations {
+      (old reservations).get(key) is some(was)
+        and if not _rest.has(key)
+            and was.status is :pending
+            and was.exercises is some(right_id)
+            and right_ids.has(right_id) {
+              now.status is :withdrawn and now.offer is none and passes_the_same(was, now)
+            } else {
+              identical(now, was)
+            }
+    }
+
+    if notice.status is :pending and notice.exercises is some(id) and right_ids.has(id) {
+      notice.close_offer(:withdrawn, today)
       notice.status = :withdrawn
     }
   }
