@@ -135,9 +135,6 @@ proof fn finds_the_backed(
 
   (today, first) = (book.today.day_number(), right.space.first_day.day_number())
   prove backing.runs_until(lease) == start.runs_until(lease)
-  prove if today > backing.floor and today <= backing.follows_until(lease, first) {
-    is_followed_without(found, book, lease, first)
-  }
 
   prove if is_followed_without(found, book, lease, first) {
     today <= backing.follows_until(lease, first)

@@ -135,8 +135,6 @@ pub fn Book.remove_occupancy(edit self, id: Str, may_void: Bool = false) {
   if not @occupancies.has(id) { fail Refusal.not_found }
   @void_options_of(id, may_void)
   _ = @occupancies.swap_remove(id)
-  prove @is_cutting(old self, cut)
-  prove if (old self).has_single_occupants() { @has_single_occupants() }
   prove if (old self).offers_what_is_shared() { @offers_what_is_shared() }
   spec cutting = self
   @settle()

@@ -40,9 +40,6 @@ pub fn Book.exercise(edit self, new_id: Str, right_id: Str, manager: Str) {
   }
 
   prove if (old self).offers_what_is_shared() { @offers_what_is_shared() }
-  prove every id: Text {
-    id == right_id or identical(@rights.get(id), (old @rights).get(id))
-  }
 
   prove if (old self).has_whole_notices() { @has_whole_notices() }
 

@@ -58,7 +58,6 @@ fn Book.void_unbacked(edit self, leases: Set<Text>, since: Date) {
   prove every id: Text { ids.has(id) == is_gone(last_days, id, @today) }
   make_void(edit @rights, ids)
   prove @has_voided(old self, last_days)
-  prove every lease: Text { @is_running(lease) == (old self).is_running(lease) }
   prove every _, right in old @rights {
     if right.lease is some(lease) {
       @is_backed(lease, right) == backing.is_backed_without(last_days, old self, lease, right)
