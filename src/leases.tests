@@ -1,5 +1,6 @@
 // Options that belong to a lease, on the real server. Each test begins on 2027-03-01.
 import json
+import tasks
 import time { Date }
 import server/scenarios { Reply, anonymous, kill, move_clock, start, wait }
 import ./clients { Office, open_office }
@@ -345,5 +346,21 @@ test "waiving the first of 1,999 terms voids the rest, and makes room" with scen
     expect tower.office.use_option(tower.term_1, "waive").status() == 200
     expect tower.statuses() == "waived void live" + " void".repeat(1_997)
     expect tower.office.record(another).status() == 201
+  })
+}
+
+test "an option that races its lease's removal is refused, or else stops the removal"
+    with scenarios {
+  set_time_limit(5m)
+  scenarios.run(main.main, () => {
+    tower = Tower()
+    other = tower.office.add("occupancies", dated("Acme", "420", "2023-01-01", "2027-12-31"))
+    _ = simulate(() => tasks.map_index(2, i => {
+      if i == 0 { tower.record(expansion_into("420"), other) } else { tower.remove(other) }
+    }))
+
+    if tower.statuses() != "live live live" {
+      expect tower.statuses() == "live live live live" and tower.get("occupancies").contains(other)
+    }
   })
 }

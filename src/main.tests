@@ -56,8 +56,9 @@ fn set_up_customer(name: Str) -> Customer {
   Office { path, manager, agent, .. } = office
   (spare, spare_id) = sign_up("{name}-spare")
   expect manager.post("{path}/people", person(spare_id, "manager")).status() == 200
-  _ = office.add("occupancies", lease("{name} co", "A", 1, 99))
+  home = office.add("occupancies", lease("{name} co", "A", 1, 99))
   _ = office.add("options", option("{name} co", "renewal", "A"))
+  _ = office.add("options", option("{name} co", "renewal", "A").put("lease", home))
   _ = office.add("options", option("{name} co", "first_offer", "BC").put("response_days", 2))
   narrower = json.encode(space("AB", 100, 150))
   expect agent.post("{office.reserve("AB")}/narrow", narrower).status() == 200
