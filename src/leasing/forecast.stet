@@ -12,12 +12,12 @@ import ./space { Space }
 // else it expires or is lost.
 pub data Fate { last_day: Date, is_firm: Bool }
 
-// What's in a reservation's way. A share is the part of its space that another has, in suite-days.
-data Hurdles {
-  occupied: List<Int>,       // The share of each occupancy.
-  ahead: List<(Text, Int)>,  // The id and the share of each reservation that it's behind.
-  rights: List<Int>,         // Positions in `seniority`.
-}
+// What's in a reservation's way: the ids of occupancies and of the reservations that it's behind,
+// and the positions of rights in `seniority`.
+data Hurdles { occupants: List<Text>, ahead: List<Text>, rights: List<Int> }
+
+// A space that another tenant will occupy, and the last day before that's settled.
+data Taken { space: read Space, after: Date }
 
 // `seniority` has the live rights, and the most senior is first. `turns` is in the same order.
 pub type Forecast {
@@ -89,14 +89,19 @@ pub fn Forecast.fate(edit self, id: Str) -> Fate {
   if not @hurdles.has(id) { @hurdles[id] = @find_hurdles(reservation) }
   hurdles = copy @hurdles[id]
 
-  // Each share of its space that others will occupy, with the last day before they do.
-  var taken = hurdles.occupied.map(share => (share, @yesterday))
+  var taken = List<Taken>()
+  for occupant in hurdles.occupants {
+    taken.push(Taken { space: book.occupancies[occupant].space, after: @yesterday })
+  }
+
   var waits_until = @yesterday
-  for (other_id, share) in hurdles.ahead {
+  for other_id in hurdles.ahead {
     // allow(may-not-terminate): the other ranks earlier, and the quotas limit how many are pending.
     ahead = @fate(other_id)
     waits_until = max(waits_until, ahead.last_day)
-    if ahead.is_firm { taken.push((share, ahead.last_day)) }
+    if ahead.is_firm {
+      taken.push(Taken { space: book.reservations[other_id].space, after: ahead.last_day })
+    }
   }
 
   ends_after = if taken.is_empty() {
@@ -123,17 +128,15 @@ fn Forecast.find_hurdles(self, reservation: Reservation) -> Hurdles {
     if reservation.must_clear(id, right, @book.today) { rights.push(at) }
   }
 
-  Hurdles {
-    occupied: @book.occupancies.filter_map((_, it) => share_of(reservation, it.space)),
-    ahead: @book.reservations.filter_map<(Text, Int)>((id, other) => {
-      if reservation.is_behind(other) { (id, try share_of(reservation, other.space)) } else { none }
-    }),
-    rights,
-  }
-}
+  occupants = @book.occupancies.filter_map<Text>((id, it) => {
+    if it.space.overlaps(reservation.space) { id } else { none }
+  })
 
-fn share_of(reservation: Reservation, other: Space) -> Int? {
-  other.shared_with(reservation.space).map(share => share.suite_days())
+  ahead = @book.reservations.filter_map<Text>((id, other) => {
+    if reservation.is_behind(other) { id } else { none }
+  })
+
+  Hurdles { occupants, ahead, rights }
 }
 
 // The last day on which one of these rights is in the way.
@@ -143,10 +146,11 @@ fn Forecast.offers_end(self, rights: [Int], take turns: Turns) -> Date {
 }
 
 // A notice is lost once any of its space is taken, and a request once all of it is.
-fn lost_after(reservation: Reservation, taken: [(Int, Date)]) -> Date? {
-  days = taken.map(((_, day)) => day)
+fn lost_after(reservation: Reservation, taken: [Taken]) -> Date? {
+  days = taken.map(it => it.after)
   if reservation.exercises is not none { return days.min() }
-  is_all = taken.sum(((share, _)) => share) == reservation.space.suite_days()
+  shares = taken.filter_map(it => it.space.shared_with(reservation.space))
+  is_all = shares.sum(share => share.suite_days()) == reservation.space.suite_days()
   if is_all { days.max() } else { none }
 }
 
