@@ -32,7 +32,7 @@
 - A manager may record an occupancy on space that an option covers, or the reverse, since they
   record facts. It opens no offers, and the option can't take space that's occupied.
 - An option ties up its space from when it's recorded until `notice_until`, even before
-  `notice_from`. `notice_until` can't be after its `last_day`.
+  `notice_from`, unless it ends sooner. `notice_until` can't be after its `last_day`.
 - A renewal or an expansion is for all of its space or none. It's refused if any of that is occupied,
   and declining its offer waives it for good.
 - An offer can't hurry a tenant who may renew or expand. They are asked in their turn and may waive
@@ -80,7 +80,8 @@
   or withdrawn or the space is freed. It's `lost` once all of it is taken, and a notice once any is.
 - A pending reservation can still become firm after its first day. It's `expired` after its last.
 - An open offer is withdrawn if its reservation ends or has to wait, if a more senior option is
-  recorded, or if the offered space shrinks. If it's made again, it has a fresh deadline.
+  recorded, if its option becomes void, or if the offered space shrinks. If it's made again, it has
+  a fresh deadline.
 - A deadline ends at midnight at the property. After an outage, the next offer counts from the day
   that it really opens.
 - The machine's clock is trusted. README.md says what a wrong one does.
