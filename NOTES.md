@@ -1,9 +1,12 @@
 # Notes
 
 ## Open questions
-- Should `has_options` also list another lease's options? Voiding one lease's can let a notice become
-  firm, so that another tenant's is lost and their later terms are void too. For now it lists just
-  the options of the occupancy's own lease.
+- Should extending an occupancy move or void the renewal that comes next? It would no longer follow
+  on, and void is for good. For now the extension gets `has_renewal`. The manager can waive the
+  renewal, extend, and record it and its later terms again with their new dates.
+- Should a firm reservation be extended over an option, or that option be offered the added days?
+  For now rule 2 wins, and the extension gets `option_in_way`, even for a first offer that was
+  declined for the old days. An occupancy that no reservation made isn't held back like that.
 
 ## Rules that must always hold
 1. No suite has two occupants on any day, whoever exercises an option.
@@ -23,6 +26,8 @@
     time is pending.
 12. An option becomes void only in the three ways below, and never if it has no lease.
 13. A report's dates are what really happens if nobody acts.
+14. Extending changes nothing of an occupancy but its last day, and never makes that earlier.
+15. An extension that's refused changes nothing.
 
 ## Other rules
 **Options**
@@ -62,12 +67,27 @@
   2. if it's a `live` renewal that no longer follows on, or
   3. if it's `live` or `noticed`, and one of its lease's occupancies is removed or has its last day
      moved earlier. Its pending notice is withdrawn. This needs `?void_options=true`.
+- `has_options` lists only the options of the occupancy's own lease, even if voiding those would go
+  on to cost another lease its options.
 - One that expires at the moment when it would become void is `expired`. Its open offers are
   withdrawn when it becomes void, unless they lapse at that moment.
 - An outage doesn't change which of those came first, except that a notice is pending until the
   service is back.
 - A renewal that follows on only from another renewal can be waived or declined, but using it gets
   `needs_earlier_term`. That comes after the checks on its status and dates, and before `occupied`.
+
+**Extensions**
+- An extended occupancy stays in its lease, which then runs out by the new date. That holds even if
+  the old last day has passed, but options that are already void stay so.
+- Giving the last day that it already has changes nothing, and an earlier one gets `not_later`. A
+  later one is refused for the first of these that applies:
+  1. `occupied`, if any of the added days is, even by the same tenant.
+  2. `has_renewal`, if a `live` or `noticed` renewal of its lease begins the day after its old last
+     day, unless another of that lease's occupancies ends on that day too.
+  3. `option_in_way`, if a reservation made it, and a `live` or `noticed` option covers any of the
+     added days in one of its suites. That includes a notice's occupancy, and an option of any rank.
+- Otherwise it takes the added days as recording an occupancy would. It opens no offers, and a
+  pending reservation that wanted them waits or is lost. No quota refuses it.
 
 **Reservations**
 - A request can't begin before today. One for occupied space gets 409 `occupied`, with a report.
@@ -85,8 +105,9 @@
 - A deadline ends at midnight at the property. After an outage, the next offer counts from the day
   that it really opens.
 - The machine's clock is trusted. README.md says what a wrong one does.
-- A firm reservation makes an occupancy with the same id. Ending that early shortens the reservation,
-  and removing it withdraws the reservation. An option that was exercised stays used.
+- A firm reservation makes an occupancy with the same id. Ending that early or extending it moves
+  the reservation's last day too, and removing it withdraws the reservation. An option that was
+  exercised stays used.
 
 **People and limits**
 - Anyone may sign up, and is trusted with the server's memory and disk.
