@@ -1,6 +1,6 @@
 // A Book is what's been promised in one property. It's a plain value that uses no clock or disk,
 // and its methods are the only way to change it.
-part exercising, lemmas, promises, settling, voiding
+part exercising, extending, lemmas, promises, settling, voiding
 
 import time { Date, DayNumber }
 import ./backing { is_gone }
@@ -48,9 +48,13 @@ pub type Book {
   }
   claim every pub method except [decline] { @passes_fairly(old self, none) }
   claim every pub method except [waive, decline] { @waives_only(old self, none) }
-  claim every pub method except [record_occupancy, end_occupancy, remove_occupancy, accept] {
-    @spares_occupancies(old self, none)
-  }
+  claim every pub method except [
+    record_occupancy,
+    end_occupancy,
+    extend_occupancy,
+    remove_occupancy,
+    accept,
+  ] { @spares_occupancies(old self, none) }
   claim every pub method except [end_occupancy, remove_occupancy, catch_up] {
     @voids_only_leased(old self, @today, none)
   }

@@ -273,3 +273,45 @@ test "a senior notice whose offer is withdrawn by a lost notice moves on to its 
   book.exercise("3", "senior", "ann")
   expect book.status("1") == "lost" and book.offered("2") == ("next", day(63))
 }
+
+test "an occupancy can be extended until the day before its next occupant" {
+  var book = Book(day(1))
+  book.move_in("acme", space("AB", 2, 10))
+  book.move_in("bolt", space("BC", 20, 30))
+  before = copy book
+  expect book.extend_occupancy("cove", day(19)) fails :not_found
+  for last in [1, 9] {
+    expect book.extend_occupancy("acme", day(last)) fails :not_later
+  }
+
+  for last in [20, 31] {
+    expect book.extend_occupancy("acme", day(last)) fails :occupied
+  }
+
+  book.extend_occupancy("acme", day(10))
+  expect book == before
+
+  book.extend_occupancy("acme", day(19))
+  expect book.occupancies["acme"] == Occupancy { tenant: "acme", space: space("AB", 2, 19) }
+}
+
+test "a request for days that an extension takes waits, or is lost" {
+  var book = Book(day(1))
+  book.move_in("acme", space("A", 1, 99))
+  book.record_right("first", right(:first_offer(5), space("A", 100, 200)))
+  book.ask("1", space("A", 100, 200))
+  book.extend_occupancy("acme", day(199))
+  expect book.status("1") == "pending" and book.offered("1") is none
+  book.extend_occupancy("acme", day(200))
+  expect book.status("1") == "lost"
+}
+
+test "an extended renewal stays in its lease, which runs out later" {
+  var book = book_with_lease()
+  book.grant("expansion", right(:expansion, space("B", 400, 500), notice: (1, 400)))
+  book.exercise("1", "term 1", "ann")
+  book.waive("term 2")
+  expect book.next_deadline() == day(199)
+  book.extend_occupancy("1", day(250))
+  expect book.occupancies["1"].renews == "lease" and book.next_deadline() == day(250)
+}
