@@ -315,3 +315,44 @@ test "an extended renewal stays in its lease, which runs out later" {
   book.extend_occupancy("1", day(250))
   expect book.occupancies["1"].renews == "lease" and book.next_deadline() == day(250)
 }
+
+test "an occupancy isn't extended while a renewal follows on from it, whatever its suites" {
+  var book = Book(day(1))
+  book.record_occupancy("lease", Occupancy { tenant: "holder", space: space("A", 1, 99) })
+  book.grant("renewal", right(:renewal, space(each("A", "B"), 100, 199), notice: (1, 50)))
+  book.record_right("senior", right(:expansion, space("AB", 199, 199), granted: -200))
+  is_noticed = each(false, true)
+  if is_noticed {
+    book.exercise("1", "renewal", "ann")
+    book.go_to(60)
+  }
+
+  before = copy book
+  expect book.extend_occupancy("lease", day(100)) fails :has_renewal
+  book.extend_occupancy("lease", day(99))
+  expect book == before
+
+  // It can be once the renewal has ended.
+  if is_noticed { book.withdraw("1") } else { book.waive("renewal") }
+  book.extend_occupancy("lease", day(100))
+}
+
+test "a renewal has to follow on from another occupancy, and not just from another renewal" {
+  var book = book_with_lease()
+  book.grant("other suite", right(:renewal, space("B", 100, 199)))
+  book.exercise("1", "other suite", "ann")
+  expect book.extend_occupancy("1", day(210)) fails :has_renewal
+  book.exercise("2", "term 1", "ann")
+  book.extend_occupancy("1", day(210))
+  expect book.rights["term 2"].standing is :held
+  expect book.extend_occupancy("2", day(210)) fails :has_renewal
+}
+
+test "a renewal of another lease, or of none, doesn't stop an extension" {
+  var book = book_with_lease()
+  book.record_occupancy("other", Occupancy { tenant: "holder", space: space("B", 1, 99) })
+  book.record_right("no lease", right(:renewal, space("B", 100, 199)))
+  expect book.extend_occupancy("lease", day(110)) fails :has_renewal
+  book.extend_occupancy("other", day(110))
+  expect book.rights.all((_, it) => it.standing is :held)
+}

@@ -12,8 +12,21 @@ pub fn Book.extend_occupancy(edit self, id: Str, last_day: Date) {
     first_day = term.last_day.plus_days(1) else panic("last_day is later")
     added = Space { suites: term.suites, first_day, last_day }
     if @is_occupied(added) { fail Refusal.occupied }
+    if @is_relied_on(id) { fail Refusal.has_renewal }
   }
 
   @occupancies[id].space.last_day = last_day
   @settle()
+}
+
+// Whether a live or noticed renewal begins the day after this occupancy ends, and after no other
+// occupancy of its lease. Moving that day would cost the tenant their renewal.
+fn Book.is_relied_on(self, id: Str) -> Bool {
+  (term, lease) = (@occupancies[id].space, @occupancies[id].lease(id))
+  @rights.any(
+    (_, it) => it.space.follows(term) and it.renews() == lease and not it.has_ended(@today)
+  )
+    and not @occupancies.any((key, it) => {
+      key != id and it.space.last_day == term.last_day and it.lease(key) == lease
+    })
 }

@@ -18,5 +18,6 @@ pub table Refusal    | status: u16 | reason: Literal {
   gap                | 409         | "a renewal has to begin the day after one of its lease's terms ends"
   needs_earlier_term | 409         | "the term before this one has to be renewed first"
   has_options        | 409         | "that would void the lease's options, so it needs ?void_options=true"
-  not_later | 409 | "that day is before the occupancy's last day"
+  not_later          | 409         | "that day is before the occupancy's last day"
+  has_renewal        | 409         | "the renewal that comes next would be void, so waive it first"
 }
