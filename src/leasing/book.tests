@@ -274,24 +274,24 @@ test "a senior notice whose offer is withdrawn by a lost notice moves on to its 
   expect book.status("1") == "lost" and book.offered("2") == ("next", day(63))
 }
 
+fn Book.extend(edit self, id: Str, last: Int) {
+  @extend_occupancy(id, day(last), is_reserved: @reservations.has(id))
+}
+
 test "an occupancy can be extended until the day before its next occupant" {
   var book = Book(day(1))
   book.move_in("acme", space("AB", 2, 10))
   book.move_in("bolt", space("BC", 20, 30))
   before = copy book
-  expect book.extend_occupancy("cove", day(19)) fails :not_found
-  for last in [1, 9] {
-    expect book.extend_occupancy("acme", day(last)) fails :not_later
-  }
+  expect book.extend("cove", 19) fails :not_found
+  for last in [1, 9] { expect book.extend("acme", last) fails :not_later }
 
-  for last in [20, 31] {
-    expect book.extend_occupancy("acme", day(last)) fails :occupied
-  }
+  for last in [20, 31] { expect book.extend("acme", last) fails :occupied }
 
-  book.extend_occupancy("acme", day(10))
+  book.extend("acme", 10)
   expect book == before
 
-  book.extend_occupancy("acme", day(19))
+  book.extend("acme", 19)
   expect book.occupancies["acme"] == Occupancy { tenant: "acme", space: space("AB", 2, 19) }
 }
 
@@ -300,9 +300,9 @@ test "a request for days that an extension takes waits, or is lost" {
   book.move_in("acme", space("A", 1, 99))
   book.record_right("first", right(:first_offer(5), space("A", 100, 200)))
   book.ask("1", space("A", 100, 200))
-  book.extend_occupancy("acme", day(199))
+  book.extend("acme", 199)
   expect book.status("1") == "pending" and book.offered("1") is none
-  book.extend_occupancy("acme", day(200))
+  book.extend("acme", 200)
   expect book.status("1") == "lost"
 }
 
@@ -312,7 +312,7 @@ test "an extended renewal stays in its lease, which runs out later" {
   book.exercise("1", "term 1", "ann")
   book.waive("term 2")
   expect book.next_deadline() == day(199)
-  book.extend_occupancy("1", day(250))
+  book.extend("1", 250)
   expect book.occupancies["1"].renews == "lease" and book.next_deadline() == day(250)
 }
 
@@ -328,31 +328,60 @@ test "an occupancy isn't extended while a renewal follows on from it, whatever i
   }
 
   before = copy book
-  expect book.extend_occupancy("lease", day(100)) fails :has_renewal
-  book.extend_occupancy("lease", day(99))
+  expect book.extend("lease", 100) fails :has_renewal
+  book.extend("lease", 99)
   expect book == before
 
   // It can be once the renewal has ended.
   if is_noticed { book.withdraw("1") } else { book.waive("renewal") }
-  book.extend_occupancy("lease", day(100))
+  book.extend("lease", 100)
 }
 
 test "a renewal has to follow on from another occupancy, and not just from another renewal" {
   var book = book_with_lease()
   book.grant("other suite", right(:renewal, space("B", 100, 199)))
   book.exercise("1", "other suite", "ann")
-  expect book.extend_occupancy("1", day(210)) fails :has_renewal
+  expect book.extend("1", 210) fails :has_renewal
   book.exercise("2", "term 1", "ann")
-  book.extend_occupancy("1", day(210))
+  book.extend("1", 210)
   expect book.rights["term 2"].standing is :held
-  expect book.extend_occupancy("2", day(210)) fails :has_renewal
+  expect book.extend("2", 210) fails :has_renewal
 }
 
 test "a renewal of another lease, or of none, doesn't stop an extension" {
   var book = book_with_lease()
   book.record_occupancy("other", Occupancy { tenant: "holder", space: space("B", 1, 99) })
   book.record_right("no lease", right(:renewal, space("B", 100, 199)))
-  expect book.extend_occupancy("lease", day(110)) fails :has_renewal
-  book.extend_occupancy("other", day(110))
+  expect book.extend("lease", 110) fails :has_renewal
+  book.extend("other", 110)
   expect book.rights.all((_, it) => it.standing is :held)
+}
+
+test "a firm reservation isn't extended over an option, even one that declined its old days" {
+  var book = Book(day(1))
+  book.record_right("first", right(:first_offer(5), space("AB", 100, 200)))
+  book.ask("1", space("A", 100, 150))
+  book.decline("1", "first")
+  before = copy book
+  expect book.extend("1", 151) fails :option_in_way
+  book.extend("1", 150)
+  expect book == before
+
+  // A manager's own record of an occupancy may cover an option.
+  book.move_in("acme", space("B", 100, 150))
+  book.extend("acme", 151)
+
+  book.go_to(90)
+  expect book.extend("1", 151) fails :option_in_way
+  book.go_to(91)
+  book.extend("1", 151)
+}
+
+test "a notice's occupancy isn't extended over a junior's pending notice, however old" {
+  var book = book_with_junior_notice()
+  book.record_right("eldest", right(:expansion, space("B", 50, 89), granted: -3))
+  book.exercise("3", "eldest", "ann")
+  book.go_to(20)
+  book.extend("3", 99)
+  expect book.extend("3", 100) fails :option_in_way
 }

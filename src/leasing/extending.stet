@@ -1,8 +1,9 @@
 // How a tenant stays longer, in the same occupancy and so in the same lease.
 part of book
 
-// Moves an occupancy's last day later.
-pub fn Book.extend_occupancy(edit self, id: Str, last_day: Date) {
+// Moves an occupancy's last day later. `is_reserved` says whether a reservation made it, since a
+// firm one may have been left out of the Book.
+pub fn Book.extend_occupancy(edit self, id: Str, last_day: Date, is_reserved: Bool) {
   claim @spares_occupancies(old self, id)
 
   occupancy = @occupancies.get(id) else fail Refusal.not_found
@@ -13,6 +14,12 @@ pub fn Book.extend_occupancy(edit self, id: Str, last_day: Date) {
     added = Space { suites: term.suites, first_day, last_day }
     if @is_occupied(added) { fail Refusal.occupied }
     if @is_relied_on(id) { fail Refusal.has_renewal }
+
+    // Its reservation would be firm for days that no right was offered, and that no waiver covers.
+    if is_reserved
+        and @rights.any((_, it) => it.space.overlaps(added) and not it.has_ended(@today)) {
+      fail Refusal.option_in_way
+    }
   }
 
   @occupancies[id].space.last_day = last_day
