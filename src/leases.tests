@@ -36,21 +36,26 @@ fn term_3(tenant: Str = "Acme", first_day: Str = "2038-01-01") -> json.Writer {
   renewal(first_day, "2042-12-31", "2037-06-30", tenant)
 }
 
-// A property where Acme occupies suite 400 until the end of 2027, with three options.
+// A property where Acme occupies suite 400 until the end of 2027. `new` gives it three options.
 data Tower {
   office: Office,
   lease: Text,
-  term_1: Text,
-  term_2: Text,
-  expansion: Text,
+  term_1: Text = "",
+  term_2: Text = "",
+  expansion: Text = "",
   today: Date = day(1),
 }
 
-fn Tower.new(name: Str = "ann") -> Tower {
+fn Tower.without_options(name: Str = "ann") -> Tower {
   office = open_office(name)
   expect office.manager.post("{office.path}/suites", `{"suites":["400","410","420"]}`).status()
     == 204
   lease = office.add("occupancies", dated("Acme", "400", "2023-01-01", "2027-12-31"))
+  Tower { office, lease }
+}
+
+fn Tower.new(name: Str = "ann") -> Tower {
+  Tower { office, lease, .. } = Tower.without_options(name)
   first = renewal("2028-01-01", "2032-12-31", "2027-06-30")
   second = renewal("2033-01-01", "2037-12-31", "2032-06-30")
   term_1 = office.add("options", first.put("lease", lease))
@@ -362,5 +367,149 @@ test "an option that races its lease's removal is refused, or else stops the rem
     if tower.statuses() != "live live live" {
       expect tower.statuses() == "live live live live" and tower.get("occupancies").contains(other)
     }
+  })
+}
+
+fn until(last_day: Str) -> Text { json.object().put("last_day", last_day).finish() }
+
+fn Tower.extend(self, occupancy: Str, last_day: Str) -> Reply {
+  @post("occupancies/{occupancy}/extend", until(last_day))
+}
+
+fn Tower.record_expansion(self) -> Reply {
+  term = dated("Acme", "410", "2030-01-01", "2034-12-31")
+  @record(granted("expansion", term, "2029-06-30"), @lease)
+}
+
+test "an extension moves just the last day, outlasts a crash, and takes the added days"
+    with scenarios {
+  scenarios.run(main.main, () => {
+    tower = Tower.without_options()
+    before = tower.get("occupancies").json_at("items.0")
+    extended = tower.extend(tower.lease, "2028-03-31")
+    expect extended.status() == 200 and extended.body == before.replace("2027-12-31", "2028-03-31")
+    kill()
+    start([])
+    expect tower.get("occupancies").json_at("items") == "[{extended.body}]"
+
+    inquiry = tower.get("availability?suite=400&first_day=2028-01-01&last_day=2028-12-31")
+    expect inquiry.json_at("suites.0.promisable")
+      == `[{"first_day":"2028-04-01","last_day":"2028-12-31"}]`
+    year = dated("Newco", "400", "2028-01-01", "2028-12-31").finish()
+    expect refusal(tower.post("reservations", year)) == (409, "occupied")
+  })
+}
+
+test "an extended lease keeps its options until the new date" with scenarios {
+  scenarios.run(main.main, () => {
+    var tower = Tower.without_options()
+    expect tower.record_expansion().status() == 201
+    request = tower.request("410", "2030-01-01", "2030-12-31")
+    expect tower.clear_on(request) == "2028-01-01"
+    expect tower.extend(tower.lease, "2028-03-31").status() == 200
+    expect tower.clear_on(request) == "2028-04-01"
+    expect tower.get(request).text_at("open_offer.deadline") == "2029-06-30"
+    tower.go_to("2028-03-31")
+    expect tower.statuses() == "live" and tower.status(request) == "pending"
+    tower.go_to("2028-04-01")
+    expect tower.statuses() == "void" and tower.status(request) == "firm"
+  })
+}
+
+test "a firm reservation follows its occupancy when that's extended" with scenarios {
+  scenarios.run(main.main, () => {
+    tower = Tower.without_options()
+    request = tower.request("410", "2028-01-01", "2028-12-31")
+    id = tower.get(request).text_at("id")
+    expect tower.status(request) == "firm"
+    expect tower.extend(id, "2029-06-30").status() == 200
+    expect tower.status(request) == "firm"
+    expect tower.get(request).text_at("last_day") == "2029-06-30"
+
+    ended = tower.post("occupancies/{id}/end", until("2028-06-30"))
+    expect ended.text_at("last_day") == "2028-06-30"
+    expect tower.get(request).text_at("last_day") == "2028-06-30"
+  })
+}
+
+test "a lease that has run out can be extended, but its void options stay so" with scenarios {
+  scenarios.run(main.main, () => {
+    var tower = Tower.without_options()
+    expect tower.record_expansion().status() == 201
+    tower.go_to("2028-01-10")
+    expect tower.statuses() == "void"
+    expect refusal(tower.record_expansion()) == (409, "lease_ended")
+    expect tower.extend(tower.lease, "2028-03-31").status() == 200
+    expect tower.statuses() == "void"
+    expect tower.record_expansion().status() == 201 and tower.statuses() == "void live"
+  })
+}
+
+test "an extension needs a manager, one of their occupancies and a day that's no earlier"
+    with scenarios {
+  scenarios.run(main.main, () => {
+    tower = Tower.without_options()
+    before = tower.get("occupancies").body
+    expect tower.extend(tower.lease, "2027-12-31").status() == 200
+    expect refusal(tower.extend(tower.lease, "2027-12-30")) == (409, "not_later")
+    expect tower.extend(tower.lease, "2028-02-30").status() == 400
+    (route, later) = ("occupancies/{tower.lease}", until("2028-03-31"))
+    by_agent = tower.office.agent.post("{tower.office.path}/{route}/extend", later)
+    expect refusal(by_agent) == (403, "managers_only")
+    expect tower.extend(Tower.without_options("bo").lease, "2028-03-31").status() == 404
+    expect refusal(tower.post("{route}/end", later)) == (409, "not_in_term")
+    expect tower.get("occupancies").body == before
+  })
+}
+
+test "an extension that can't be made says why, and changes nothing" with scenarios {
+  scenarios.run(main.main, () => {
+    tower = Tower()
+    (a, b) = tower.request_a_and_b()
+    firm = tower.request("410", "2029-01-01", "2029-12-31")
+    newco = tower.get(firm).text_at("id")
+    bolt = tower.office.add("occupancies", dated("Bolt", "410", "2028-01-01", "2028-12-31"))
+    routes: List<Text> = ["occupancies", "options", "offers", a, b, firm]
+    before = routes.map(route => tower.get(route).body)
+    expect refusal(tower.extend(bolt, "2029-01-01")) == (409, "occupied")
+    expect refusal(tower.extend(tower.lease, "2028-03-31")) == (409, "has_renewal")
+    expect refusal(tower.extend(newco, "2030-01-01")) == (409, "option_in_way")
+    expect routes.map(route => tower.get(route).body) == before
+  })
+}
+
+test "an occupancy can be extended to the calendar's last day" with scenarios {
+  scenarios.run(main.main, () => {
+    tower = Tower.without_options()
+    expect tower.record_expansion().status() == 201
+    request = tower.request("410", "2030-01-01", "2030-12-31")
+    for _ in 0..2 {
+      expect tower.extend(tower.lease, "9999-12-31").status() == 200
+    }
+
+    expect tower.clear_on(request) == "2029-07-01"
+  })
+}
+
+test "of an extension and a request that race for the same days, at most one gets them"
+    with scenarios {
+  set_time_limit(5m)
+  scenarios.run(main.main, () => {
+    tower = Tower.without_options()
+    year = dated("Newco", "400", "2028-01-01", "2028-12-31").finish()
+    replies = simulate(() => tasks.map_index(2, i => {
+      if i == 0 {
+        tower.extend(tower.lease, "2028-03-31")
+      } else {
+        tower.post("reservations", year)
+      }
+    }))
+
+    saved = tower.get("occupancies")
+    is_extended = saved.text_at("items.0.last_day") == "2028-03-31"
+    is_reserved = saved.contains("Newco")
+    expect not (is_extended and is_reserved)
+    if replies[0].end is :status(200) { expect is_extended }
+    if replies[1].end is :status(201) { expect is_reserved }
   })
 }

@@ -18,6 +18,7 @@ pub fn add_routes(edit router: http.Router<Text>) {
   router.read("GET /properties/:property/occupancies", list)
   router.write("POST /properties/:property/occupancies", record)
   router.write("POST /properties/:property/occupancies/:id/end", end)
+  router.write("POST /properties/:property/occupancies/:id/extend", extend)
   router.write("DELETE /properties/:property/occupancies/:id", remove)
 }
 
@@ -72,6 +73,24 @@ fn end(
       if e.client_code() != Refusal.has_options.name { fail e }
       return has_options(e, state.book(viewer, tx.now), id)
     }
+
+    http.json_of(200, view(id, after.occupancies[id]))
+  })
+}
+
+fn extend(
+  caller: SignedIn<Text>,
+  request: Request,
+  property: Str,
+  id: Str,
+  ending: Ending,
+) -> Response {
+  database.write(request, caller, (state, tx) => {
+    viewer = access.manager(state, tx.user_id, property)
+    is_reserved = state.records.has_reservation(viewer, id)
+    after = state.change_book(viewer, tx, book => {
+      book.extend_occupancy(id, ending.last_day, is_reserved)
+    })
 
     http.json_of(200, view(id, after.occupancies[id]))
   })
