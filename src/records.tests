@@ -121,6 +121,34 @@ test "the store refuses a firm reservation that differs from its occupancy" {
   expect not is_allowed(before, after => after.occupancies.remove(key))
 }
 
+test "the store refuses to extend a firm reservation over a live right" {
+  var before = with_open_offer().0
+  before.force_firm()
+  (suite, last) = (each("A", "B"), each(209, 210))
+  before.rights.put(("tower", "later"), right(:expansion, space(suite, 210, 300)))
+  longer = space("A", 100, last)
+  is_saved = is_allowed(before, after => {
+    _ = after.occupancies.update(("tower", "1"), it => { it.space = longer })
+    _ = after.reservations.update(("tower", "1"), it => { it.space = longer })
+  })
+
+  expect is_saved == (suite == "B" or last == 209)
+}
+
+test "an extension that comes before the job doesn't bring back an option that's due to be void" {
+  (saved, viewer) = with_open_offer()
+  var records = copy saved
+  _ = records.change(viewer, at(1), book => {
+    book.record_occupancy("lease", Occupancy { tenant: "holder", space: space("B", 1, 3) })
+    book.record_right("tied", Right { ..right(:expansion, space("C", 100, 200)), lease: "lease" })
+  })
+
+  today = each(3, 4)
+  _ = records.change(viewer, at(today), book => book.extend_occupancy("lease", day(50), false))
+  expect records.rights.get(("tower", "tied"))?.standing
+    == if today == 3 { Standing.held } else { Standing.void }
+}
+
 test "the store refuses an offer that skips a senior right" {
   (before, _) = with_open_offer()
   granted = each(-3, -1)

@@ -46,6 +46,17 @@ pub fn Records.check_rules(self, before: Records, edit tx: Tx, today_at: fn(Str)
 
   tx.guard_rule("a reservation becomes firm only when no right is in its way", firm_when_clear)
 
+  // A Book has to be told that a reservation made an occupancy, and this rule doesn't.
+  grows_clear = @reservations.all_changes(before.reservations, ((property, _), earlier, row) => {
+    was = earlier else return true
+    now = row else return true
+    now.space.last_day <= was.space.last_day or not live[property].any((_, right) => {
+      was.space.last_day < right.space.last_day and right.space.overlaps(now.space)
+    })
+  })
+
+  tx.guard_rule("a reservation is extended over no live right", grows_clear)
+
   senior_first = @reservations.all_changes(before.reservations, ((property, _), _, row) => {
     reservation = row else return true
     offer = reservation.offer else return true
