@@ -142,8 +142,16 @@ fn Twins.step(edit self, choice: Int) {
       kill()
       start([])
     }
-    19 => @move_in(suites, 2 + @rng.below(4))
-    20..=22 => @grant(occupancy, suites)
+    19 | 20 => {
+      home = @book.occupancies.get(occupancy)?.space else area
+      last_day = home.last_day.plus_days(@rng.below(8) - 1) else panic("it's 2027")
+      is_reserved = @book.reservations.has(occupancy)
+      reply =
+        @post("occupancies/{occupancy}/extend", json.object().put("last_day", last_day).finish())
+      @mirror(reply, (book, _) => book.extend_occupancy(occupancy, last_day, is_reserved))
+    }
+    21 => @move_in(suites, 2 + @rng.below(4))
+    22..=24 => @grant(occupancy, suites)
     else => {
       wait(24h)
       @today += 1
@@ -197,7 +205,7 @@ test "the server agrees with a Book that's never saved" (seed: u64) with scenari
     office = open_office(time_zone: "Asia/Tokyo")
     var twins = Twins { office, book: Book(day(1)), rng: random.new(seed) }
     for step in 0..40 {
-      choice = if step < 5 { 0 } else { twins.rng.below(19) }
+      choice = if step < 5 { 0 } else { twins.rng.below(21) }
       twins.step(choice)
       twins.compare()
     }
@@ -210,7 +218,7 @@ test "so it does when options belong to leases" (seed: u64) with scenarios {
     office = open_office(time_zone: "Asia/Tokyo")
     var twins = Twins { office, book: Book(day(1)), rng: random.new(seed) }
     for step in 0..40 {
-      choice = if step < 2 { 19 } else if step < 8 { 20 } else { twins.rng.below(28) }
+      choice = if step < 2 { 21 } else if step < 8 { 22 } else { twins.rng.below(30) }
       twins.step(choice)
       twins.compare()
     }

@@ -55,7 +55,8 @@ fn History.pass_day(edit self) {
   @book = next_day(@book)
 }
 
-// Returns false if the step was a manager's new record, which may take space that was promisable.
+// Returns false if the step was a manager's new record or extension, which may take space that was
+// promisable.
 fn History.step(edit self) -> Bool {
   @steps += 1
   @cut_short = none
@@ -69,7 +70,7 @@ fn History.step(edit self) -> Bool {
   offered = @book.reservations.get(pending)?.offer?.right else "none"
   some_right = @pick(@book.rights.keys())
   area = @any_space()
-  choice = if @steps <= 5 { 0 } else { @rng.below(22) }
+  choice = if @steps <= 5 { 0 } else { @rng.below(24) }
   {
     match choice {
       0 | 1 => {
@@ -91,11 +92,45 @@ fn History.step(edit self) -> Bool {
         @passes.add((pending, offered))
       }
       13..=16 => @book.request(id, "newco", area, "agent")
+      22 | 23 => @extend(@pick(@book.occupancies.keys()))
       else => @pass_day()
     }
   } catch _ {}  // A refused step has to keep the rules too.
 
-  choice > 2
+  2 < choice < 22
+}
+
+// Asks for a last day that's near the occupancy's own, and may be earlier.
+fn History.extend(edit self, id: Str) {
+  before = copy @book
+  was = before.occupancies.get(id) else return
+  last_day = was.space.last_day.plus_days(@rng.below(8) - 1) else panic("it's 2027")
+  expected = @extension_refusal(id, last_day)
+  @book.extend_occupancy(id, last_day, before.reservations.has(id)) catch refusal {
+    expect refusal == expected and @book == before
+    return
+  }
+
+  expect expected is none
+  expect @book.occupancies[id] == Occupancy { ..was, space: Space { ..was.space, last_day } }
+  if last_day == was.space.last_day { expect @book == before }
+}
+
+fn History.extension_refusal(self, id: Str, last_day: Date) -> Refusal? {
+  (term, lease) = (@book.occupancies[id].space, @lease_of(id))
+  if last_day < term.last_day { return :not_later }
+  added = cells(Space { ..term, last_day }).difference(cells(term))
+  if added.is_empty() { return none }
+  if @book.occupancies.any((_, it) => added.has_any(cells(it.space))) { return :occupied }
+  in_force = @book.rights.values().filter(it => it.standing is :noticed or @is_live(it))
+  next_day = term.last_day.plus_days(1)
+  if @renewals(lease).any(it => in_force.has(it) and it.space.first_day == next_day)
+      and @occupied_until(lease).count(end => end == term.last_day) == 1 {
+    return :has_renewal
+  }
+
+  is_covered = in_force.any(it => added.has_any(cells(it.space)))
+  if is_covered and @book.reservations.has(id) { :option_in_way } else { none }
 }
 
 // Ends an occupancy on `last_day`, or removes it if that's none.
