@@ -385,3 +385,22 @@ test "a notice's occupancy isn't extended over a junior's pending notice, howeve
   book.extend("3", 99)
   expect book.extend("3", 100) fails :option_in_way
 }
+
+test "the options at stake are just the lease's own, though another lease may lose one too" {
+  var book = Book(day(1))
+  book.record_occupancy("lease", Occupancy { tenant: "holder", space: space("A", 1, 99) })
+  book.record_occupancy("other", Occupancy { tenant: "holder", space: space("B", 1, 99) })
+  book.grant("senior", right(:expansion, space("B", 100, 199), granted: -300))
+  book.record_right("middle", right(:expansion, space("B", 100, 199), granted: -200))
+  for (id, first, notice_until) in [("term 1", 100, 10), ("term 2", 200, 150)] {
+    term = right(:renewal, space("B", first, first + 99), (1, notice_until))
+    book.record_right(id, Right { ..term, lease: "other" })
+  }
+
+  book.exercise("1", "middle", "ann")
+  book.exercise("2", "term 1", "ann")
+  book.go_to(20)
+  expect book.options_of("lease") == ["senior"]
+  book.remove_occupancy("lease", may_void: true)
+  expect book.status("2") == "lost" and book.rights["term 2"].standing is :void
+}
