@@ -60,6 +60,11 @@ def old_option(suites):
     return {**option(suites, 0, 999), "notice_until": day(-1500)}
 
 
+def extend(path, occupancy_id, last, status=(200,)):
+    body = {"last_day": day(last)}
+    return call("POST", f"{path}/occupancies/{occupancy_id}/extend", body, status)
+
+
 def new_property(old_options=0):
     path = "/properties/" + call("POST", "/properties", {"name": "T", "time_zone": "UTC"})["id"]
     for first in range(0, 5000, 1000):
@@ -91,6 +96,7 @@ def many_rows():
     assert len(report["obstacles"]) == 101
     call("POST", f"{path}/options/{blocker}/waive")
     over_quota(f"{path}/occupancies", lease(names(50, 1), 0, 0))
+    extend(path, last["id"], 999)
     return f"{path}/reservations/{last['id']}"
 
 
@@ -149,6 +155,7 @@ def ended_rows():
     for _ in range(99):
         call("POST", f"{path}/options", option(names(100, 100), 0, 999))
     call("POST", f"{path}/options/{blocker}/waive")
+    extend(path, last["id"], 999)  # No quota refuses this.
     return f"{path}/reservations/{last['id']}"
 
 
@@ -173,6 +180,7 @@ def long_lease():
         for n in range(1, 2000):
             grant(path, lease_id, suite, 7 * n, 7 * n + 6, kind="renewal")
         over_quota(f"{path}/options", option(suite, 0, 999))
+        assert extend(path, lease_id, 0, status=(409,))["error"] == "has_renewal"
         request = call("POST", f"{path}/reservations", lease(suite, 13_000, 13_999))
         query = f"suite={suite[0]}&first_day={day(12_000)}&last_day={day(12_364)}"
         began = time.monotonic()
