@@ -633,3 +633,52 @@ proof fn cause_survives_moving_in(first: Book, moved_in: Book, last: Book) {
   require identical(moved_in.rights, first.rights), moved_in.cuts_only(first, none)
   claim if last.voids_with_cause(moved_in, none) { last.voids_with_cause(first, none) }
 }
+
+// Nothing has changed since `before`, except that this occupancy has been extended.
+spec fn Book.is_extending(self, before: Book, id: Text, last_day: Date) -> Bool {
+  @today == before.today
+    and identical(@rights, before.rights)
+    and identical(@reservations, before.reservations)
+    and @has_extended(before, id, last_day)
+    and every key: Text {
+      key == id or identical(@occupancies.get(key), before.occupancies.get(key))
+    }
+}
+
+proof fn extending_harms_nobody(
+  before: Book,
+  after: Book,
+  id: Text,
+  last_day: Date,
+  is_reserved: Bool,
+) {
+  require before.can_extend(id, last_day, is_reserved), after.is_extending(before, id, last_day)
+  claim if before.has_single_occupants() { after.has_single_occupants() }
+  claim after.keeps_next_terms(before)
+  claim if is_reserved { after.gains_no_claimed_day(before, id) }
+}
+
+proof fn settling_keeps_extension(
+  first: Book,
+  extended: Book,
+  last: Book,
+  id: Text,
+  last_day: Date,
+) {
+  require extended.is_extending(first, id, last_day), last.spares_occupancies(extended, none)
+  claim if extended.keeps_next_terms(first) { last.keeps_next_terms(first) }
+  claim if extended.gains_no_claimed_day(first, id) { last.gains_no_claimed_day(first, id) }
+}
+
+// Whatever settling voids after an extension would have had no backing without it either.
+proof fn cause_survives_extending(
+  first: Book,
+  extended: Book,
+  last: Book,
+  id: Text,
+  last_day: Date,
+) {
+  require extended.is_extending(first, id, last_day), extended.keeps_next_terms(first)
+  require last.only_eases(extended), last.voids_only_leased(extended, last.today, none)
+  claim if last.voids_with_cause(extended, none) { last.voids_with_cause(first, none) }
+}

@@ -446,3 +446,70 @@ spec fn Book.is_notice_at_stake(self, reservation: Reservation, cut: Text?) -> B
     and reservation.exercises is some(right_id)
     and @is_at_stake(right_id, cut)
 }
+
+// The day is no earlier than the occupancy's last. If it's later, the added days are vacant, no
+// renewal needs the old day, and if a reservation made the occupancy, no right covers them.
+spec fn Book.can_extend(self, id: Text, last_day: Date, is_reserved: Bool) -> Bool {
+  term = @occupancies.get(id)?.space else return false
+  if last_day <= term.last_day { return last_day == term.last_day }
+  (every _, other in @occupancies { not meets_added_days(other.space, term, last_day) })
+    and not @is_sole_term_before_renewal(id)
+    and every _, right in @rights {
+      not (is_reserved
+        and is_in_force(right, @today)
+        and meets_added_days(right.space, term, last_day))
+    }
+}
+
+// `other` has one of the term's suites on a day that's after the term, and no later than
+// `last_day`.
+spec fn meets_added_days(other: Space, term: Space, last_day: Date) -> Bool {
+  term.last_day < other.last_day
+    and other.first_day <= last_day
+    and any suite in other.suites { term.suites.has(suite) }
+}
+
+// A live or noticed renewal comes next after this occupancy, and after no other of its lease.
+spec fn Book.is_sole_term_before_renewal(self, id: Text) -> Bool {
+  term = @occupancies.get(id)?.space else return false
+  lease = @lease_of(id) else return false
+  any _, right in @rights {
+    is_renewal_of(lease, right)
+      and is_in_force(right, @today)
+      and comes_next(term, right.space)
+      and every key, other in @occupancies {
+        key == id or not (is_part_of(lease, key, other) and comes_next(other.space, right.space))
+      }
+  }
+}
+
+// The occupancy is just as it was in `before`, except that it ends on this day, which is no
+// earlier.
+spec fn Book.has_extended(self, before: Book, id: Text, last_day: Date) -> Bool {
+  before.occupancies.get(id) is some(was)
+    and @occupancies.get(id) is some(now)
+    and was.space.last_day <= last_day
+    and identical(now, Occupancy { ..was, space: Space { ..was.space, last_day } })
+}
+
+// Each live or noticed renewal that came next after one of its lease's occupancies still does.
+spec fn Book.keeps_next_terms(self, before: Book) -> Bool {
+  every _, right in before.rights {
+    if is_in_force(right, before.today) and before.is_next_term(right) { @is_next_term(right) }
+  }
+}
+
+// If the occupancy has a suite on a day that it didn't `before`, no live or noticed right had that.
+spec fn Book.gains_no_claimed_day(self, before: Book, id: Text) -> Bool {
+  was = before.occupancies.get(id) else return true
+  now = @occupancies.get(id) else return true
+  every _, right in before.rights {
+    every suite: Text, day: Date {
+      if is_in_force(right, before.today)
+          and right.space.includes(suite, day)
+          and now.space.includes(suite, day) {
+        was.space.includes(suite, day)
+      }
+    }
+  }
+}
