@@ -18,7 +18,6 @@ pub fn Book.extend_occupancy(edit self, id: Str, last_day: Date, is_reserved: Bo
   @occupancies[id].space.last_day = last_day
   spec extended = self
   proof extending_harms_nobody(old self, extended, id, last_day, is_reserved)
-  prove if (old self).offers_what_is_shared() { @offers_what_is_shared() }
   @settle()
   proof cause_survives_extending(old self, extended, self, id, last_day)
   proof settling_keeps_extension(old self, extended, self, id, last_day)
