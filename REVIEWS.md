@@ -62,3 +62,53 @@ README.md or NOTES.md allows each of these. Each was tried, and could hurt someo
    request. A later reservation for 2028 was extended through 2029, and took it.
 7. **One agent can take all 100 pending requests,** and then anyone else's that has to wait gets
    `over_quota`.
+
+## 2027-01-09, a second review, at 3855866
+No new bug was found. The code hasn't changed since the review above, so its bug is still open.
+
+### What was tried
+All of it was on the built server, with its clock moved where a case needed that.
+- The rest of a report. In 550 random histories, 4,800 dates matched what then happened with only the
+  midnight job acting: each suite's `clear_on`, `clear_alone_on` after really narrowing, and an
+  inquiry's dates after really requesting. Narrowing to a `promisable` run was firm all 120 times.
+- Upgrades. 300 of those histories began on the releases e663d61 and 53d6b94, and every list was the
+  same afterwards. The older release refuses to start on data that has a lease's option.
+- 14 midnights in 10 time zones, with daylight saving at midnight, and in 2040 and 2100. One was an
+  hour off, in Havana, but only because the program's zone data is newer than what I compared it with.
+- Each data file cut short, changed and removed, a linked folder, a second server on the same data,
+  and a disk that refuses writes. See 6 below.
+- Sign-ups and logins that repeat a key, ended sessions, an agent's pages among 3,000 reservations,
+  odd cursors, spellings of `void_options`, and the largest `response_days`.
+- Size. One lease with 100 notices that clear on different days took 0.11 s to write. So did 10,000
+  occupancies of 100 suites, which exercising options can make in spite of the quotas. The closed
+  offers that the last review left out are in 5 below.
+
+### For the owner to decide
+Nothing in SPEC.md, README.md or NOTES.md rules these out. Each was tried, and could hurt someone.
+Worst first:
+1. **`option_in_way` sends the manager back to the ticket's own problem.** Acme has renewed 400 for
+   2028, its lease has an expansion with notice until 2029-06-30, and Bolt has a first offer on 400.
+   Extending the renewed term through 2029 is refused: the added days "need their own request". That
+   request is `firm` once Bolt declines, but isn't part of the lease. On 2029-01-01 the expansion is
+   `void`, with no warning, though Acme stays all year. So one first offer on a suite keeps any tenant
+   there who has renewed from being extended. This bears on the second open question in NOTES.md.
+2. **An agent can get past a first offer by asking for too much.** Bolt is offered three suites for 30
+   years, all or none, and declines. Another option keeps the request pending. The agent narrows it to
+   one suite for three years, which is `firm` at once, and Bolt was never offered that. Or the agent
+   adds a suite that has a senior expansion, and Bolt's option expires in the queue with no offer.
+3. **An option that can't be used still holds up a timely renewal.** Bolt's senior expansion is for 400
+   and 410, and gets `occupied`, since 410 is let until 2040. Acme's notice to renew 400 from
+   2028-01-01 still waits until 2029-07-01, which is 18 months after its old term ends.
+4. **Past occupancies use up the quota, and clearing them can void options.** With 5,000 that all ended
+   years ago, a request gets `over_quota`. Removing a lease's first term, a year after it ended, needs
+   `?void_options=true` and voids the renewed tenant's next term. Recording that again with the `lease`
+   that it showed gets `unknown_lease`, though the later occupancy's id works.
+5. **Closed offers stop a write at 418,000, and README.md expects near a million.** With 100 requests
+   and 100 notices pending, each offered to 2,090 options in turn, recording a more senior option gets
+   413 `over_memory`. Writes took about 0.2 s until then. Reads, smaller writes, the midnight job and
+   other properties went on working. No real property is likely to get there.
+6. **A journal that's cut short after a kill is taken as it is.** With half of it gone, the server
+   started with 142 of 300 firm reservations, and only its log had a line on it. After a clean stop, the
+   same damage keeps it from starting. That's the store's way. README.md says nothing of backups.
+7. **`granted_on` may be in the future.** An option with 2201 in place of 2021 gets 201 and ranks last,
+   so a junior's notice for its space is `firm` at once.
