@@ -15,11 +15,16 @@ fn dated(tenant: Str, suite: Str, first_day: Str, last_day: Str) -> json.Writer 
     .put("last_day", last_day)
 }
 
-// The start of the body of an option that was granted with Acme's lease.
-fn granted(kind: Str, take term: json.Writer, notice_until: Str) -> json.Writer {
+// The start of the body of an option. By default, it was granted with Acme's lease.
+fn granted(
+  kind: Str,
+  take term: json.Writer,
+  notice_until: Str,
+  on: Str = "2022-10-01",
+) -> json.Writer {
   term
     .put("kind", kind)
-    .put("granted_on", "2022-10-01")
+    .put("granted_on", on)
     .put("notice_from", "2027-01-01")
     .put("notice_until", notice_until)
 }
@@ -511,5 +516,75 @@ test "of an extension and a request that race for the same days, at most one get
     expect not (is_extended and is_reserved)
     if replies[0].end is :status(200) { expect is_extended }
     if replies[1].end is :status(201) { expect is_reserved }
+  })
+}
+
+const senior = "2020-01-01"
+
+// Records Acme's renewal of suite 400 from the start of 2028, and returns its id.
+fn Tower.record_renewal(self, last_day: Str = "2032-12-31") -> Text {
+  @record(renewal("2028-01-01", last_day, "2027-06-30"), @lease).text_at("id")
+}
+
+// Returns the route of the notice.
+fn Tower.exercise(self, option: Str) -> Text {
+  "reservations/{@office.use_option(option, "exercise").text_at("id")}"
+}
+
+test "an extension moves the renewal that comes next, and a request still waits for it"
+    with scenarios {
+  scenarios.run(main.main, () => {
+    tower = Tower.without_options()
+    first = tower.record_renewal()
+    second = renewal("2033-01-01", "2037-12-31", "2032-06-30")
+    expect tower.record(second, tower.lease).status() == 201
+    newco = tower.request("400", "2028-07-01", "2030-12-31")
+    before = tower.get("options").body
+    expect tower.extend(tower.lease, "2028-03-31").status() == 200
+    kill()
+    start([])
+    expect tower.statuses() == "live live"
+    expect tower.get("options").body == before.replace("2028-01-01", "2028-04-01")
+    expect tower.status(newco) == "pending"
+    expect tower.get(newco).text_at("open_offer.deadline") == "2027-06-30"
+
+    notice = tower.exercise(first)
+    expect tower.status(notice) == "firm" and tower.get(notice).text_at("first_day") == "2028-04-01"
+    expect tower.status(newco) == "lost"
+  })
+}
+
+test "an extension has to leave the renewal some days" with scenarios {
+  scenarios.run(main.main, () => {
+    tower = Tower.without_options()
+    option = tower.record_renewal()
+    newco = tower.request("400", "2028-01-01", "2030-12-31")
+    routes: List<Text> = ["occupancies", "options", newco]
+    before = routes.map(route => tower.get(route).body)
+    refused = tower.extend(tower.lease, each("2032-12-31", "9999-12-31"))
+    expect refusal(refused) == (409, "has_renewal") and not refused.contains("waive")
+    expect routes.map(route => tower.get(route).body) == before
+
+    expect tower.extend(tower.lease, "2028-03-31").status() == 200
+    expect tower.status(newco) == "pending" and tower.get(newco).json_at("open_offer") == "null"
+    expect tower.status(tower.exercise(option)) == "firm"
+  })
+}
+
+test "a pending notice moves with its renewal, even after the last day for notice" with scenarios {
+  scenarios.run(main.main, () => {
+    var tower = Tower.without_options()
+    term = dated("Cord", "400", "2030-01-01", "2030-12-31")
+    _ = tower.office.add("options", granted("expansion", term, "2027-09-30", on: senior))
+    notice = tower.exercise(tower.record_renewal())
+    offer = tower.get(notice).json_at("open_offer")
+    tower.go_to("2027-07-15")
+    expect tower.extend(tower.lease, "2028-03-31").status() == 200
+    expect tower.statuses() == "live noticed" and tower.status(notice) == "pending"
+    expect tower.get("options").text_at("items.1.first_day") == "2028-04-01"
+    expect tower.get(notice).text_at("first_day") == "2028-04-01"
+    expect tower.get(notice).json_at("open_offer") == offer and offer.contains("2027-03-01")
+    tower.go_to("2027-10-01")
+    expect tower.status(notice) == "firm"
   })
 }
