@@ -105,7 +105,7 @@ fn History.extend(edit self, id: Str) {
   before = copy @book
   was = before.occupancies.get(id) else return
   last_day = was.space.last_day.plus_days(@rng.below(8) - 1) else panic("it's 2027")
-  expected = @extension_refusal(id, last_day)
+  (expected, moving) = (@extension_refusal(id, last_day), @renewals_resting_on(id))
   @book.extend_occupancy(id, last_day, before.reservations.has(id)) catch refusal {
     expect refusal == expected and @book == before
     return
@@ -114,22 +114,55 @@ fn History.extend(edit self, id: Str) {
   expect expected is none
   expect @book.occupancies[id] == Occupancy { ..was, space: Space { ..was.space, last_day } }
   if last_day == was.space.last_day { expect @book == before }
+  @check_moves(before, moving, last_day.plus_days(1) else panic("it's 2027"))
+}
+
+// The live and noticed renewals that come next after this occupancy, and no other of its lease.
+fn History.renewals_resting_on(self, id: Str) -> List<Text> {
+  (last_day, lease) = (@book.occupancies[id].space.last_day, @lease_of(id))
+  if @occupied_until(lease).count(end => end == last_day) > 1 { return [] }
+  @book.rights.filter_map<Text>((key, it) => {
+    is_next = @renewals(lease).has(it) and it.space.first_day == last_day.plus_days(1)
+    if is_next and (it.standing is :noticed or @is_live(it)) { key } else { none }
+  })
+}
+
+// These renewals and their pending notices now begin on `first_day`, and no other term has changed.
+// Nobody has given anything up, and an offer of the same space has kept its dates.
+fn History.check_moves(self, before: Book, moving: [Text], first_day: Date) {
+  for id, was in before.rights {
+    now = @book.rights[id]
+    term = if moving.has(id) { Space { ..was.space, first_day } } else { was.space }
+    expect now == Right { ..was, space: term, standing: now.standing }
+    expect (now.standing is :waived) == (was.standing is :waived)
+  }
+
+  for id, was in before.reservations {
+    if was.status is not :pending { continue }
+    now = @book.reservations[id]
+    expect now.space == (@book.rights.get(was.exercises else "none")?.space else was.space)
+    expect now.rank == was.rank and now.status is not :withdrawn
+    offer = now.offer else continue
+    expect offer.space == now.space.shared_with(@book.rights[offer.right].space)
+    is_same = was.offer?.right == offer.right and was.offer?.space == offer.space
+    expect if is_same { was.offer == offer } else { offer.opened_on == @book.today }
+  }
 }
 
 fn History.extension_refusal(self, id: Str, last_day: Date) -> Refusal? {
-  (term, lease) = (@book.occupancies[id].space, @lease_of(id))
+  term = @book.occupancies[id].space
   if last_day < term.last_day { return :not_later }
   added = cells(Space { ..term, last_day }).difference(cells(term))
   if added.is_empty() { return none }
   if @book.occupancies.any((_, it) => added.has_any(cells(it.space))) { return :occupied }
-  in_force = @book.rights.values().filter(it => it.standing is :noticed or @is_live(it))
-  next_day = term.last_day.plus_days(1)
-  if @renewals(lease).any(it => in_force.has(it) and it.space.first_day == next_day)
-      and @occupied_until(lease).count(end => end == term.last_day) == 1 {
-    return :has_renewal
-  }
+  moving = @renewals_resting_on(id)
+  if moving.any(key => @book.rights[key].space.last_day <= last_day) { return :has_renewal }
+  is_covered = @book.rights.any((key, it) => {
+    (it.standing is :noticed or @is_live(it))
+      and not moving.has(key)
+      and added.has_any(cells(it.space))
+  })
 
-  is_covered = in_force.any(it => added.has_any(cells(it.space)))
   if is_covered and @book.reservations.has(id) { :option_in_way } else { none }
 }
 
@@ -512,4 +545,29 @@ test "among many notices, each option ends on the day that was forecast" (seed: 
   }
 
   check_waiting(history)
+}
+
+// Histories seldom change a date while its lease has renewals, notices and offers that depend on
+// it.
+test "among many options and offers, every change of date keeps the rules" (seed: u64) {
+  set_time_limit(5m)
+  var start = History { book: Book(day(1)), rng: random.new(seed) }
+  for _ in 0..20 { _ = start.lease_step() }
+  for n in 0..3 {
+    first = 4 + start.rng.below(8)
+    area = space(start.pick(["A", "B", "C"]), first, first + start.rng.below(8))
+    start.book.request("900 {n}", "newco", area, "agent") catch _ {}
+  }
+
+  for id in start.book.occupancies.keys() {
+    for _ in 0..8 {
+      var history = copy start
+      history.cut_short = none
+      history.extend(id)
+      history.check_rules(start.book)
+      history.check_voids(start.book)
+      history.check_promises(start.book, false)
+      start.rng = history.rng
+    }
+  }
 }
