@@ -1,9 +1,6 @@
 # Notes
 
 ## Open questions
-- Should extending an occupancy move or void the renewal that comes next? It would no longer follow
-  on, and void is for good. For now the extension gets `has_renewal`. The manager can waive the
-  renewal, extend, and record it and its later terms again with their new dates.
 - Should a firm reservation be extended over an option, or that option be offered the added days?
   For now rule 2 wins, and the extension gets `option_in_way`, even for a first offer that was
   declined for the old days. An occupancy that no reservation made isn't held back like that.
@@ -28,6 +25,8 @@
 13. A report's dates are what really happens if nobody acts.
 14. Extending changes nothing of an occupancy but its last day, and never makes that earlier.
 15. An extension that's refused changes nothing.
+16. An option's terms never change, except that extending its own lease moves a renewal's first day
+    later.
 
 ## Other rules
 **Options**
@@ -79,13 +78,17 @@
 **Extensions**
 - An extended occupancy stays in its lease, which then runs out by the new date. That holds even if
   the old last day has passed, but options that are already void stay so.
+- A `live` or `noticed` renewal of its lease moves with it, if it began the day after the old last
+  day and no other occupancy of that lease ends on that day too. The renewal and its pending notice
+  then begin the day after the new last day, and keep everything else. An open offer that shrinks
+  because of that is withdrawn, and made again if it's still needed.
 - Giving the last day that it already has changes nothing, and an earlier one gets `not_later`. A
   later one is refused for the first of these that applies:
   1. `occupied`, if any of the added days is, even by the same tenant.
-  2. `has_renewal`, if a `live` or `noticed` renewal of its lease begins the day after its old last
-     day, unless another of that lease's occupancies ends on that day too.
-  3. `option_in_way`, if a reservation made it, and a `live` or `noticed` option covers any of the
-     added days in one of its suites. That includes a notice's occupancy, and an option of any rank.
+  2. `has_renewal`, if a renewal that moves would have no days left.
+  3. `option_in_way`, if a reservation made it, and a `live` or `noticed` option that doesn't move
+     covers any of the added days in one of its suites. That includes a notice's occupancy, and an
+     option of any rank.
 - Otherwise it takes the added days as recording an occupancy would. It opens no offers, and a
   pending reservation that wanted them waits or is lost. No quota refuses it.
 

@@ -477,7 +477,7 @@ test "an extension that can't be made says why, and changes nothing" with scenar
     routes: List<Text> = ["occupancies", "options", "offers", a, b, firm]
     before = routes.map(route => tower.get(route).body)
     expect refusal(tower.extend(bolt, "2029-01-01")) == (409, "occupied")
-    expect refusal(tower.extend(tower.lease, "2028-03-31")) == (409, "has_renewal")
+    expect refusal(tower.extend(tower.lease, "2032-12-31")) == (409, "has_renewal")
     expect refusal(tower.extend(newco, "2030-01-01")) == (409, "option_in_way")
     expect routes.map(route => tower.get(route).body) == before
   })

@@ -180,7 +180,8 @@ def long_lease():
         for n in range(1, 2000):
             grant(path, lease_id, suite, 7 * n, 7 * n + 6, kind="renewal")
         over_quota(f"{path}/options", option(suite, 0, 999))
-        assert extend(path, lease_id, 0, status=(409,))["error"] == "has_renewal"
+        assert extend(path, lease_id, 6, status=(409,))["error"] == "has_renewal"
+        extend(path, lease_id, 5)
         request = call("POST", f"{path}/reservations", lease(suite, 13_000, 13_999))
         query = f"suite={suite[0]}&first_day={day(12_000)}&last_day={day(12_364)}"
         began = time.monotonic()

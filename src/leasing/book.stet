@@ -34,7 +34,7 @@ pub type Book {
     if succeeds { @offers_in_turn() } else { identical(self, old self) }
   }
   claim every pub method { @houses_the_firm(old self) }
-  claim every pub method { @keeps_terms(old self) and @uses_rights_by_notice(old self) }
+  claim every pub method { @uses_rights_by_notice(old self) }
   claim every pub method { @gives_full_time(old self) }
   claim every pub method {
     if succeeds { @backs_live_rights() }
@@ -42,10 +42,15 @@ pub type Book {
   claim every pub method {
     if (old self).has_whole_notices() { @has_whole_notices() }
   }
-  // Each method that's left out below makes the same claim of all but the row that it names.
-  claim every pub method except [narrow, withdraw, end_occupancy, remove_occupancy] {
-    @spares_reservations(old self, none)
-  }
+  // Each method that's left out below makes the same claim of all but the rows that it's about.
+  claim every pub method except [extend_occupancy] { @keeps_terms(old self) }
+  claim every pub method except [
+    narrow,
+    withdraw,
+    end_occupancy,
+    extend_occupancy,
+    remove_occupancy,
+  ] { @spares_reservations(old self, none) }
   claim every pub method except [decline] { @passes_fairly(old self, none) }
   claim every pub method except [waive, decline] { @waives_only(old self, none) }
   claim every pub method except [

@@ -316,10 +316,11 @@ test "an extended renewal stays in its lease, which runs out later" {
   expect book.occupancies["1"].renews == "lease" and book.next_deadline() == day(250)
 }
 
-test "an occupancy isn't extended while a renewal follows on from it, whatever its suites" {
+test "a renewal moves with the occupancy that it follows, whatever its suites, if it keeps a day" {
   var book = Book(day(1))
   book.record_occupancy("lease", Occupancy { tenant: "holder", space: space("A", 1, 99) })
-  book.grant("renewal", right(:renewal, space(each("A", "B"), 100, 199), notice: (1, 50)))
+  suites = each("A", "B")
+  book.grant("renewal", right(:renewal, space(suites, 100, 199), notice: (1, 50)))
   book.record_right("senior", right(:expansion, space("AB", 199, 199), granted: -200))
   is_noticed = each(false, true)
   if is_noticed {
@@ -328,33 +329,77 @@ test "an occupancy isn't extended while a renewal follows on from it, whatever i
   }
 
   before = copy book
-  expect book.extend("lease", 100) fails :has_renewal
+  expect book.extend("lease", 199) fails :has_renewal
   book.extend("lease", 99)
   expect book == before
 
-  // It can be once the renewal has ended.
-  if is_noticed { book.withdraw("1") } else { book.waive("renewal") }
-  book.extend("lease", 100)
+  book.extend("lease", 198)
+  last_day_alone = space(suites, 199, 199)
+  expect book.rights["renewal"] == Right { ..before.rights["renewal"], space: last_day_alone }
+  if is_noticed {
+    expect book.reservations["1"]
+      == Reservation { ..before.reservations["1"], space: last_day_alone }
+  }
 }
 
-test "a renewal has to follow on from another occupancy, and not just from another renewal" {
+test "a renewal that has ended doesn't move, or stop an extension" {
+  var book = book_with_lease()
+  if each(false, true) { book.waive("term 1") } else { book.go_to(51) }
+  book.extend("lease", 250)
+  expect book.rights["term 1"].space == space("A", 100, 199)
+}
+
+test "a renewal stays while it follows another occupancy, and not just another renewal" {
   var book = book_with_lease()
   book.grant("other suite", right(:renewal, space("B", 100, 199)))
   book.exercise("1", "other suite", "ann")
-  expect book.extend("1", 210) fails :has_renewal
-  book.exercise("2", "term 1", "ann")
+  is_renewed = each(false, true)
+  if is_renewed { book.exercise("2", "term 1", "ann") }
   book.extend("1", 210)
+  expect book.rights["term 2"].space == space("A", if is_renewed { 200 } else { 211 }, 299)
+  if is_renewed { book.extend("2", 210) }
   expect book.rights["term 2"].standing is :held
-  expect book.extend("2", 210) fails :has_renewal
+    and book.rights["term 2"].space == space("A", 211, 299)
 }
 
-test "a renewal of another lease, or of none, doesn't stop an extension" {
+test "a renewal of another lease, or of none, doesn't move" {
   var book = book_with_lease()
   book.record_occupancy("other", Occupancy { tenant: "holder", space: space("B", 1, 99) })
-  book.record_right("no lease", right(:renewal, space("B", 100, 199)))
-  expect book.extend("lease", 110) fails :has_renewal
+  book.record_right("no lease", right(:renewal, space("C", 100, 199)))
+  before = copy book
   book.extend("other", 110)
-  expect book.rights.all((_, it) => it.standing is :held)
+  expect book.rights == before.rights
+}
+
+test "an offer to a renewal that moves is made again if it shrinks, and ends if nothing is left" {
+  var book = Book(day(1))
+  book.record_occupancy("lease", Occupancy { tenant: "holder", space: space("A", 1, 99) })
+  book.grant("renewal", right(:renewal, space("B", 100, 199)))
+  for (id, first) in [("1", 100), ("2", 110), ("3", 120)] {
+    book.ask(id, space("B", first, first + 9))
+  }
+
+  book.go_to(5)
+  book.extend("lease", 114)
+  expect book.status("1") == "firm"
+  expect book.reservations["2"].offer
+    == Offer { right: "renewal", space: space("B", 115, 119), opened_on: day(5), deadline: day(90) }
+  expect book.reservations["3"].offer?.opened_on == day(1)
+}
+
+test "a senior who is offered less of a notice that moves gets all of their time again" {
+  var book = Book(day(1))
+  book.record_occupancy("lease", Occupancy { tenant: "holder", space: space("A", 1, 99) })
+  book.grant("renewal", right(:renewal, space("B", 100, 199)))
+  book.record_right("senior", right(:first_offer(5), space("B", 110, 150), granted: -200))
+  book.exercise("1", "renewal", "ann")
+  book.go_to(3)
+  book.extend("lease", 109)
+  expect book.offered("1") == ("senior", day(6))
+  book.extend("lease", 110)
+  expect book.offered("1") == ("senior", day(8))
+  book.extend("lease", 150)
+  expect book.status("1") == "firm" and book.occupancies["1"].space == space("B", 151, 199)
 }
 
 test "a firm reservation isn't extended over an option, even one that declined its old days" {

@@ -1,12 +1,15 @@
 // How a tenant stays longer, in the same occupancy and so in the same lease.
 part of book
 
-// Moves an occupancy's last day later. `is_reserved` says whether a reservation made it, since a
-// firm one may have been left out of the Book.
+// Moves an occupancy's last day later, along with the first day of each renewal that rests on it.
+// `is_reserved` says whether a reservation made it, since a firm one may have been left out of the
+// Book.
 pub fn Book.extend_occupancy(edit self, id: Str, last_day: Date, is_reserved: Bool) {
   claim succeeds == (old self).can_extend(id, last_day, is_reserved)
   claim @spares_occupancies(old self, id)
   claim if succeeds { @has_extended(old self, id, last_day) }
+  claim if succeeds { @has_moved_renewals(old self, id, last_day) }
+  claim if succeeds { @has_moved_notices(old self, id) }
 
   // No tenant's renewal is left without the occupancy that it follows.
   claim @keeps_next_terms(old self)
@@ -15,7 +18,10 @@ pub fn Book.extend_occupancy(edit self, id: Str, last_day: Date, is_reserved: Bo
   claim if is_reserved { @gains_no_claimed_day(old self, id) }
 
   @check_extension(id, last_day, is_reserved)
+  moving = @renewals_resting_on(id)
   @occupancies[id].space.last_day = last_day
+  move_renewals(edit @rights, moving, last_day)
+  follow_renewals(edit @reservations, @rights, moving, @today)
   spec extended = self
   proof extending_harms_nobody(old self, extended, id, last_day, is_reserved)
   @settle()
@@ -36,24 +42,57 @@ fn Book.check_extension(self, id: Str, last_day: Date, is_reserved: Bool) {
   }
 
   if @is_occupied(added) { fail Refusal.occupied }
-  if @is_relied_on(id) { fail Refusal.has_renewal }
+  moving = @renewals_resting_on(id)
+  if moving.any(key => @rights[key].space.last_day <= last_day) { fail Refusal.has_renewal }
 
   // Its reservation would be firm for days that no right was offered, and that no waiver covers.
-  if is_reserved and @rights.any((_, it) => it.space.overlaps(added) and not it.has_ended(@today)) {
+  if is_reserved and @rights.any((key, it) => {
+    it.space.overlaps(added) and not it.has_ended(@today) and not moving.has(key)
+  }) {
     fail Refusal.option_in_way
   }
 }
 
-// Whether a live or noticed renewal begins the day after this occupancy ends, and after no other
-// occupancy of its lease. Moving that day would cost the tenant their renewal.
-fn Book.is_relied_on(self, id: Str) -> Bool {
-  claim result == @is_sole_term_before_renewal(id)
+// The ids of the live and noticed renewals that begin the day after this occupancy ends, and after
+// no other occupancy of its lease. They would no longer follow on if they didn't move with it.
+fn Book.renewals_resting_on(self, id: Str) -> Set<Text> {
+  claim every key: Text { result.has(key) == @rests_on(key, id) }
 
   (term, lease) = (@occupancies[id].space, @occupancies[id].lease(id))
-  @rights.any(
-    (_, it) => it.space.follows(term) and it.renews() == lease and not it.has_ended(@today)
-  )
-    and not @occupancies.any((key, it) => {
-      key != id and it.space.last_day == term.last_day and it.lease(key) == lease
-    })
+  ends_with_another = @occupancies.any((key, it) => {
+    key != id and it.space.last_day == term.last_day and it.lease(key) == lease
+  })
+
+  if ends_with_another { return Set() }
+  Set.of(@rights.filter_map<Text>((key, it) => {
+    is_next = it.space.follows(term) and it.renews() == lease
+    if is_next and not it.has_ended(@today) { key } else { none }
+  }))
+}
+
+// Has each of these renewals begin the day after `last_day`.
+fn move_renewals(edit rights: Map<Text, Right>, ids: Set<Text>, last_day: Date) {
+  for id in ids {
+    rights[id].space.first_day = last_day.plus_days(1) else panic("the renewal ends later")
+  }
+}
+
+// Gives each pending notice on a renewal that has `moved` its new term. A tenant who would now be
+// offered less loses that offer, and settling makes a new one if it's still needed.
+fn follow_renewals(
+  edit reservations: Map<Text, Reservation>,
+  rights: Map<Text, Right>,
+  moved: Set<Text>,
+  today: Date,
+) {
+  for _, edit reservation in reservations {
+    if reservation.status is :pending and reservation.exercises is some(id) and moved.has(id) {
+      reservation.space = rights[id].space
+    }
+
+    offer = reservation.offer else continue
+    if reservation.space.shared_with(rights[offer.right].space) != offer.space {
+      reservation.close_offer(:withdrawn, today)
+    }
+  }
 }

@@ -447,17 +447,21 @@ spec fn Book.is_notice_at_stake(self, reservation: Reservation, cut: Text?) -> B
     and @is_at_stake(right_id, cut)
 }
 
-// The day is no earlier than the occupancy's last. If it's later, the added days are vacant, no
-// renewal needs the old day, and if a reservation made the occupancy, no right covers them.
+// The day is no earlier than the occupancy's last. If it's later, the added days are vacant, each
+// renewal that rests on the occupancy ends later still, and if a reservation made the occupancy, no
+// other right covers those days.
 spec fn Book.can_extend(self, id: Text, last_day: Date, is_reserved: Bool) -> Bool {
   term = @occupancies.get(id)?.space else return false
   if last_day <= term.last_day { return last_day == term.last_day }
   (every _, other in @occupancies { not meets_added_days(other.space, term, last_day) })
-    and not @is_sole_term_before_renewal(id)
-    and every _, right in @rights {
-      not (is_reserved
-        and is_in_force(right, @today)
-        and meets_added_days(right.space, term, last_day))
+    and every right_id, right in @rights {
+      if @rests_on(right_id, id) {
+        last_day < right.space.last_day
+      } else {
+        not (is_reserved
+          and is_in_force(right, @today)
+          and meets_added_days(right.space, term, last_day))
+      }
     }
 }
 
@@ -469,18 +473,18 @@ spec fn meets_added_days(other: Space, term: Space, last_day: Date) -> Bool {
     and any suite in other.suites { term.suites.has(suite) }
 }
 
-// A live or noticed renewal comes next after this occupancy, and after no other of its lease.
-spec fn Book.is_sole_term_before_renewal(self, id: Text) -> Bool {
+// The right is a live or noticed renewal that comes next after this occupancy of its lease, and
+// after no other.
+spec fn Book.rests_on(self, right_id: Text, id: Text) -> Bool {
+  right = @rights.get(right_id) else return false
   term = @occupancies.get(id)?.space else return false
   lease = @lease_of(id) else return false
-  any _, right in @rights {
-    is_renewal_of(lease, right)
-      and is_in_force(right, @today)
-      and comes_next(term, right.space)
-      and every key, other in @occupancies {
-        key == id or not (is_part_of(lease, key, other) and comes_next(other.space, right.space))
-      }
-  }
+  is_renewal_of(lease, right)
+    and is_in_force(right, @today)
+    and comes_next(term, right.space)
+    and every key, other in @occupancies {
+      key == id or not (is_part_of(lease, key, other) and comes_next(other.space, right.space))
+    }
 }
 
 // The occupancy is just as it was in `before`, except that it ends on this day, which is no
@@ -492,21 +496,63 @@ spec fn Book.has_extended(self, before: Book, id: Text, last_day: Date) -> Bool 
     and identical(now, Occupancy { ..was, space: Space { ..was.space, last_day } })
 }
 
-// Each live or noticed renewal that came next after one of its lease's occupancies still does.
-spec fn Book.keeps_next_terms(self, before: Book) -> Bool {
-  every _, right in before.rights {
-    if is_in_force(right, before.today) and before.is_next_term(right) { @is_next_term(right) }
+// Like `keeps_terms`, but each renewal that rested on this occupancy now begins the day after
+// `last_day`.
+spec fn Book.has_moved_renewals(self, before: Book, id: Text, last_day: Date) -> Bool {
+  every right_id, was in before.rights {
+    @rights.get(right_id) is some(now)
+      and has_same_terms(Right { ..was, space: now.space }, now)
+      and if before.rests_on(right_id, id) {
+        begins_after(last_day, was.space, now.space)
+      } else {
+        identical(now.space, was.space)
+      }
   }
 }
 
-// If the occupancy has a suite on a day that it didn't `before`, no live or noticed right had that.
+// `now` has the suites and the last day that `was` has, and begins the day after `day`.
+spec fn begins_after(day: Date, was: Space, now: Space) -> Bool {
+  identical(now.suites, was.suites)
+    and identical(now.last_day, was.last_day)
+    and now.first_day.day_number() == day.day_number() + 1
+}
+
+// Like `spares_reservations`, but a pending notice on a renewal that rested on this occupancy has
+// that renewal's new space.
+spec fn Book.has_moved_notices(self, before: Book, id: Text) -> Bool {
+  every key, was in before.reservations {
+    @reservations.get(key) is some(now)
+      and is_same_request(was, now)
+      and (now.status == was.status or (was.status is :pending and @has_cause_to_end(now)))
+      and if was.status is :pending
+          and was.exercises is some(right_id)
+          and before.rests_on(right_id, id) {
+            identical(@rights.get(right_id)?.space, now.space)
+          } else {
+            identical(now.space, was.space)
+          }
+  }
+}
+
+// Each live or noticed renewal that came next after one of its lease's occupancies still does.
+spec fn Book.keeps_next_terms(self, before: Book) -> Bool {
+  every id, was in before.rights {
+    if is_in_force(was, before.today) and before.is_next_term(was) {
+      @rights.get(id) is some(now) and @is_next_term(now)
+    }
+  }
+}
+
+// If the occupancy has a suite on a day that it didn't `before`, no right that was live or noticed
+// still covers that.
 spec fn Book.gains_no_claimed_day(self, before: Book, id: Text) -> Bool {
   was = before.occupancies.get(id) else return true
   now = @occupancies.get(id) else return true
-  every _, right in before.rights {
+  every right_id, right in before.rights {
     every suite: Text, day: Date {
       if is_in_force(right, before.today)
-          and right.space.includes(suite, day)
+          and @rights.get(right_id)?.space is some(claimed)
+          and claimed.includes(suite, day)
           and now.space.includes(suite, day) {
         was.space.includes(suite, day)
       }

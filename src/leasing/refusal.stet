@@ -19,6 +19,6 @@ pub table Refusal    | status: u16 | reason: Literal {
   needs_earlier_term | 409         | "the term before this one has to be renewed first"
   has_options        | 409         | "that would void the lease's options, so it needs ?void_options=true"
   not_later          | 409         | "that day is before the occupancy's last day"
-  has_renewal        | 409         | "the renewal that comes next would be void, so waive it first"
+  has_renewal        | 409         | "that would leave no days for the renewal that comes next"
   option_in_way      | 409         | "an option covers the added days, so they need their own request"
 }
