@@ -588,3 +588,51 @@ test "a pending notice moves with its renewal, even after the last day for notic
     expect tower.status(notice) == "firm"
   })
 }
+
+// Records a first offer that has 10 days to answer, and returns its id.
+fn Tower.record_first_offer(self, tenant: Str, suite: Str, on: Str = "2022-10-01") -> Text {
+  term = dated(tenant, suite, "2027-01-01", "2040-12-31")
+  @office.add("options", granted("first_offer", term, "2039-12-31", on).put("response_days", 10))
+}
+
+// The ids of the options that an extension was refused for.
+fn in_way(reply: Reply) -> List<Text> {
+  expect refusal(reply) == (409, "option_in_way")
+  json.decode<List<Text>>(reply.json_at("options"))
+}
+
+test "an extension doesn't take the days of another tenant's notice" with scenarios {
+  scenarios.run(main.main, () => {
+    var tower = Tower.without_options()
+    cord = tower.record_first_offer("Cord", "400", on: senior)
+    term = dated("Bolt", "400", "2028-01-01", "2032-12-31")
+    bolt = tower.office.add("options", granted("expansion", term, "2027-03-01"))
+    notice = tower.exercise(bolt)
+    tower.go_to("2027-03-02")
+    expect in_way(tower.extend(tower.lease, "2028-01-01")) == [cord, bolt]
+    tower.go_to("2027-03-12")
+    expect tower.status(notice) == "firm"
+  })
+}
+
+test "an extension doesn't take the days of a renewal that has no lease" with scenarios {
+  scenarios.run(main.main, () => {
+    tower = Tower.without_options()
+    option = tower.office.add("options", renewal("2028-01-01", "2032-12-31", "2027-06-30"))
+    expect in_way(tower.extend(tower.lease, "2028-03-31")) == [option]
+  })
+}
+
+test "extending an accepted first offer doesn't take the days of a senior option" with scenarios {
+  scenarios.run(main.main, () => {
+    tower = Tower.without_options()
+    term = dated("Cord", "410", "2029-01-01", "2033-12-31")
+    cord = tower.office.add("options", granted("expansion", term, "2028-06-30", on: senior))
+    bolt = tower.record_first_offer("Bolt", "410")
+    request = tower.request("410", "2028-01-01", "2028-12-31")
+    expect tower.post("{request}/offers/{bolt}/accept").status() == 200
+    taken = tower.get("occupancies").text_at("items.1.id")
+    expect in_way(tower.extend(taken, "2032-12-31")) == [cord, bolt]
+    expect tower.status(tower.exercise(cord)) == "firm"
+  })
+}
