@@ -12,6 +12,7 @@ import ./leasing/book { Book, Occupancy }
 import ./leasing/refusal { Refusal }
 import ./leasing/reservation { Offer, Reservation }
 import ./leasing/right { Rank, Right }
+import ./leasing/space { Space }
 import ./paging { Page, Wanted }
 import ./quotas
 

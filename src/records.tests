@@ -121,9 +121,10 @@ test "the store refuses a firm reservation that differs from its occupancy" {
   expect not is_allowed(before, after => after.occupancies.remove(key))
 }
 
-test "the store refuses to extend a firm reservation over a live right" {
+test "the store refuses to extend an occupancy over a live right, whoever made it" {
   var before = with_open_offer().0
   before.force_firm()
+  if each(false, true) { before.reservations.remove(("tower", "1")) }
   (suite, last) = (each("A", "B"), each(209, 210))
   before.rights.put(("tower", "later"), right(:expansion, space(suite, 210, 300)))
   longer = space("A", 100, last)

@@ -46,16 +46,15 @@ pub fn Records.check_rules(self, before: Records, edit tx: Tx, today_at: fn(Str)
 
   tx.guard_rule("a reservation becomes firm only when no right is in its way", firm_when_clear)
 
-  // A Book has to be told that a reservation made an occupancy, and this rule doesn't.
-  grows_clear = @reservations.all_changes(before.reservations, ((property, _), earlier, row) => {
-    was = earlier else return true
-    now = row else return true
-    now.space.last_day <= was.space.last_day or not live[property].any((_, right) => {
-      was.space.last_day < right.space.last_day and right.space.overlaps(now.space)
-    })
+  // A change that's late may make a reservation firm, and only then extend its new occupancy.
+  grows_clear = @occupancies.all_changes(before.occupancies, ((property, _), was, row) => {
+    not @gains_claimed_day(property, today_at(property), was?.space, row?.space)
   })
+    and @reservations.all_changes(before.reservations, ((property, _), was, row) => {
+      not @gains_claimed_day(property, today_at(property), was?.space, row?.space)
+    })
 
-  tx.guard_rule("a reservation is extended over no live right", grows_clear)
+  tx.guard_rule("nothing is extended over a live right", grows_clear)
 
   senior_first = @reservations.all_changes(before.reservations, ((property, _), _, row) => {
     reservation = row else return true
@@ -107,6 +106,15 @@ pub fn Records.check_author(self, before: Records, edit tx: Tx, manages: fn(Str)
 fn Records.is_housed(self, key: Key) -> Bool {
   reservation = @reservations.get(key) else return true
   reservation.status is not :firm or @occupancies.get(key)?.space == reservation.space
+}
+
+// Whether a row's space now ends later than it did, on a day that a live right covers.
+fn Records.gains_claimed_day(self, property: Str, today: Date, before: Space?, after: Space?) -> Bool {
+  was = before else return false
+  now = after else return false
+  was.last_day < now.last_day and @live_rights(property, today).any((_, right) => {
+    was.last_day < right.space.last_day and right.space.overlaps(now)
+  })
 }
 
 fn rights_in_way(rights: Map<Text, Right>, reservation: Reservation, today: Date) -> List<Rank> {

@@ -14,8 +14,8 @@ pub fn Book.extend_occupancy(edit self, id: Str, last_day: Date, is_reserved: Bo
   // No tenant's renewal is left without the occupancy that it follows.
   claim @keeps_next_terms(old self)
 
-  // A firm reservation gains no suite on any day that a tenant has a right to.
-  claim if is_reserved { @gains_no_claimed_day(old self, id) }
+  // The occupancy gains no suite on any day that a tenant has a right to.
+  claim @gains_no_claimed_day(old self, id)
 
   @check_extension(id, last_day, is_reserved)
   moving = @renewals_resting_on(id)

@@ -163,7 +163,7 @@ fn History.extension_refusal(self, id: Str, last_day: Date) -> Refusal? {
       and added.has_any(cells(it.space))
   })
 
-  if is_covered and @book.reservations.has(id) { :option_in_way } else { none }
+  if is_covered { :option_in_way } else { none }
 }
 
 // Ends an occupancy on `last_day`, or removes it if that's none.
