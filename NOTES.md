@@ -1,9 +1,8 @@
 # Notes
 
 ## Open questions
-- Should a firm reservation be extended over an option, or that option be offered the added days?
-  For now rule 2 wins, and the extension gets `option_in_way`, even for a first offer that was
-  declined for the old days. An occupancy that no reservation made isn't held back like that.
+- Should a first offer be offered the added days of an extension? For now the extension gets
+  `option_in_way`, even for one that was declined for the old days.
 
 ## Rules that must always hold
 1. No suite has two occupants on any day, whoever exercises an option.
@@ -27,6 +26,8 @@
 15. An extension that's refused changes nothing.
 16. An option's terms never change, except that extending its own lease moves a renewal's first day
     later.
+17. An extension takes no day that a `live` or `noticed` option covers, apart from its own lease's
+    renewals that move.
 
 ## Other rules
 **Options**
@@ -86,11 +87,10 @@
   later one is refused for the first of these that applies:
   1. `occupied`, if any of the added days is, even by the same tenant.
   2. `has_renewal`, if a renewal that moves would have no days left.
-  3. `option_in_way`, if a reservation made it, and a `live` or `noticed` option that doesn't move
-     covers any of the added days in one of its suites. That includes a notice's occupancy, and an
-     option of any rank.
-- Otherwise it takes the added days as recording an occupancy would. It opens no offers, and a
-  pending reservation that wanted them waits or is lost. No quota refuses it.
+  3. `option_in_way`, if a `live` or `noticed` option that doesn't move covers any of the added days
+     in one of its suites. That goes for an option of any rank, and for the tenant's own.
+- Otherwise it takes the added days without offering them to anyone, and a pending request that
+  wanted them waits or is lost. No quota refuses it.
 
 **Reservations**
 - A request can't begin before today. One for occupied space gets 409 `occupied`, with a report.

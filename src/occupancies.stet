@@ -6,7 +6,7 @@ import time { Date }
 import server/http { Created, Reply, Request, Response, SignedIn }
 import server/verbs { Verbs }
 import ./access
-import ./leasing/book { Book, Occupancy }
+import ./leasing/book { Occupancy }
 import ./leasing/refusal { Refusal }
 import ./leasing/space { Space }
 import ./paging { Page, Wanted }
@@ -28,7 +28,7 @@ data OccupancyView is Json { id: Text, tenant: Text, space: Flat<Space> }
 
 // Without this, an end or a removal that would void options is refused, and told which they are.
 data Consent is http.Query { void_options: Bool = false }
-data HasOptionsView is Json { error: Text, message: Text, options: List<Text> }
+data RefusedView is Json { error: Text, message: Text, options: List<Text> }
 
 fn view(id: Str, occupancy: Occupancy) -> OccupancyView {
   OccupancyView { id, tenant: occupancy.tenant, space: Flat(occupancy.space) }
@@ -71,7 +71,7 @@ fn end(
       book.end_occupancy(id, ending.last_day, consent.void_options)
     }) catch e {
       if e.client_code() != Refusal.has_options.name { fail e }
-      return has_options(e, state.book(viewer, tx.now), id)
+      return with_options(e, state.book(viewer, tx.now).options_of(id))
     }
 
     http.json_of(200, view(id, after.occupancies[id]))
@@ -87,10 +87,12 @@ fn extend(
 ) -> Response {
   database.write(request, caller, (state, tx) => {
     viewer = access.manager(state, tx.user_id, property)
-    is_reserved = state.records.has_reservation(viewer, id)
     after = state.change_book(viewer, tx, book => {
-      book.extend_occupancy(id, ending.last_day, is_reserved)
-    })
+      book.extend_occupancy(id, ending.last_day)
+    }) catch e {
+      if e.client_code() != Refusal.option_in_way.name { fail e }
+      return with_options(e, state.book(viewer, tx.now).options_in_way(id, ending.last_day))
+    }
 
     http.json_of(200, view(id, after.occupancies[id]))
   })
@@ -111,19 +113,15 @@ fn remove(
       book => book.remove_occupancy(id, consent.void_options),
     ) catch e {
       if e.client_code() != Refusal.has_options.name { fail e }
-      return has_options(e, state.book(viewer, tx.now), id)
+      return with_options(e, state.book(viewer, tx.now).options_of(id))
     }
 
     http.empty(204)
   })
 }
 
-fn has_options(refusal: error.Error, book: Book, id: Str) -> Response {
-  refused = HasOptionsView {
-    error: refusal.client_code(),
-    message: refusal.public_message(),
-    options: book.options_of(id),
-  }
-
+// A refusal that says which options it's about.
+fn with_options(refusal: error.Error, take options: List<Text>) -> Response {
+  refused = RefusedView { error: refusal.client_code(), message: refusal.public_message(), options }
   http.json(409, json.encode(refused))
 }

@@ -130,13 +130,6 @@ pub fn Records.reservation(self, viewer: Viewer, id: Str) -> Reservation {
   found
 }
 
-// One that has finished isn't in the property's Book.
-pub fn Records.has_reservation(self, viewer: Viewer, id: Str) -> Bool {
-  proved require viewer.role is :manager
-
-  @reservations.has(viewer.key(id))
-}
-
 // Gives 404 unless the property has this right. One that has ended may not be in its Book.
 pub fn Records.check_right_exists(self, viewer: Viewer, id: Str) {
   if not @rights.has(viewer.key(id)) { fail error.not_found() }

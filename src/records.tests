@@ -145,7 +145,7 @@ test "an extension that comes before the job doesn't bring back an option that's
   })
 
   today = each(3, 4)
-  _ = records.change(viewer, at(today), book => book.extend_occupancy("lease", day(50), false))
+  _ = records.change(viewer, at(today), book => book.extend_occupancy("lease", day(50)))
   expect records.rights.get(("tower", "tied"))?.standing
     == if today == 3 { Standing.held } else { Standing.void }
 }

@@ -109,7 +109,13 @@ fn Records.is_housed(self, key: Key) -> Bool {
 }
 
 // Whether a row's space now ends later than it did, on a day that a live right covers.
-fn Records.gains_claimed_day(self, property: Str, today: Date, before: Space?, after: Space?) -> Bool {
+fn Records.gains_claimed_day(
+  self,
+  property: Str,
+  today: Date,
+  before: Space?,
+  after: Space?,
+) -> Bool {
   was = before else return false
   now = after else return false
   was.last_day < now.last_day and @live_rights(property, today).any((_, right) => {

@@ -145,10 +145,9 @@ fn Twins.step(edit self, choice: Int) {
     19 | 20 => {
       home = @book.occupancies.get(occupancy)?.space else area
       last_day = home.last_day.plus_days(@rng.below(8) - 1) else panic("it's 2027")
-      is_reserved = @book.reservations.has(occupancy)
       reply =
         @post("occupancies/{occupancy}/extend", json.object().put("last_day", last_day).finish())
-      @mirror(reply, (book, _) => book.extend_occupancy(occupancy, last_day, is_reserved))
+      @mirror(reply, (book, _) => book.extend_occupancy(occupancy, last_day))
     }
     21 => @move_in(suites, 2 + @rng.below(4))
     22..=24 => @grant(occupancy, suites)

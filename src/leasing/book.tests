@@ -274,9 +274,7 @@ test "a senior notice whose offer is withdrawn by a lost notice moves on to its 
   expect book.status("1") == "lost" and book.offered("2") == ("next", day(63))
 }
 
-fn Book.extend(edit self, id: Str, last: Int) {
-  @extend_occupancy(id, day(last), is_reserved: @reservations.has(id))
-}
+fn Book.extend(edit self, id: Str, last: Int) { @extend_occupancy(id, day(last)) }
 
 test "an occupancy can be extended until the day before its next occupant" {
   var book = Book(day(1))
@@ -298,10 +296,11 @@ test "an occupancy can be extended until the day before its next occupant" {
 test "a request for days that an extension takes waits, or is lost" {
   var book = Book(day(1))
   book.move_in("acme", space("A", 1, 99))
-  book.record_right("first", right(:first_offer(5), space("A", 100, 200)))
+  book.record_right("first", right(:first_offer(5), space("A", 200, 200)))
   book.ask("1", space("A", 100, 200))
   book.extend("acme", 199)
   expect book.status("1") == "pending" and book.offered("1") is none
+  book.waive("first")
   book.extend("acme", 200)
   expect book.status("1") == "lost"
 }
@@ -362,6 +361,15 @@ test "a renewal stays while it follows another occupancy, and not just another r
     and book.rights["term 2"].space == space("A", 211, 299)
 }
 
+test "a renewal that stays is in the way of an extension over its days" {
+  var book = book_with_lease()
+  book.grant("other suite", right(:renewal, space("B", 100, 199)))
+  book.exercise("1", "other suite", "ann")
+  book.exercise("2", "term 1", "ann")
+  expect book.extend("2", 210) fails :option_in_way
+  expect book.options_in_way("2", day(210)) == ["term 2"]
+}
+
 test "a renewal of another lease, or of none, doesn't move" {
   var book = book_with_lease()
   book.record_occupancy("other", Occupancy { tenant: "holder", space: space("B", 1, 99) })
@@ -402,7 +410,7 @@ test "a senior who is offered less of a notice that moves gets all of their time
   expect book.status("1") == "firm" and book.occupancies["1"].space == space("B", 151, 199)
 }
 
-test "a firm reservation isn't extended over an option, even one that declined its old days" {
+test "an occupancy isn't extended over an option, even one that declined its old days" {
   var book = Book(day(1))
   book.record_right("first", right(:first_offer(5), space("AB", 100, 200)))
   book.ask("1", space("A", 100, 150))
@@ -412,9 +420,9 @@ test "a firm reservation isn't extended over an option, even one that declined i
   book.extend("1", 150)
   expect book == before
 
-  // A manager's own record of an occupancy may cover an option.
+  // A manager's own record of an occupancy may cover an option, but can't then take more of it.
   book.move_in("acme", space("B", 100, 150))
-  book.extend("acme", 151)
+  expect book.extend("acme", 151) fails :option_in_way
 
   book.go_to(90)
   expect book.extend("1", 151) fails :option_in_way

@@ -2,10 +2,8 @@
 part of book
 
 // Moves an occupancy's last day later, along with the first day of each renewal that rests on it.
-// `is_reserved` says whether a reservation made it, since a firm one may have been left out of the
-// Book.
-pub fn Book.extend_occupancy(edit self, id: Str, last_day: Date, is_reserved: Bool) {
-  claim succeeds == (old self).can_extend(id, last_day, is_reserved)
+pub fn Book.extend_occupancy(edit self, id: Str, last_day: Date) {
+  claim succeeds == (old self).can_extend(id, last_day)
   claim @spares_occupancies(old self, id)
   claim if succeeds { @has_extended(old self, id, last_day) }
   claim if succeeds { @has_moved_renewals(old self, id, last_day) }
@@ -17,40 +15,52 @@ pub fn Book.extend_occupancy(edit self, id: Str, last_day: Date, is_reserved: Bo
   // The occupancy gains no suite on any day that a tenant has a right to.
   claim @gains_no_claimed_day(old self, id)
 
-  @check_extension(id, last_day, is_reserved)
+  @check_extension(id, last_day)
   moving = @renewals_resting_on(id)
   @occupancies[id].space.last_day = last_day
   move_renewals(edit @rights, moving, last_day)
   follow_renewals(edit @reservations, @rights, moving, @today)
   spec extended = self
-  proof extending_harms_nobody(old self, extended, id, last_day, is_reserved)
+  proof extending_harms_nobody(old self, extended, id, last_day)
   @settle()
   proof cause_survives_extending(old self, extended, self, id, last_day)
   proof settling_keeps_extension(old self, extended, self, id, last_day)
 }
 
-fn Book.check_extension(self, id: Str, last_day: Date, is_reserved: Bool) {
-  claim succeeds == @can_extend(id, last_day, is_reserved)
+fn Book.check_extension(self, id: Str, last_day: Date) {
+  claim succeeds == @can_extend(id, last_day)
 
   term = @occupancies.get(id)?.space else fail Refusal.not_found
   if last_day < term.last_day { fail Refusal.not_later }
   if last_day == term.last_day { return }
+  if @is_occupied(added_days(term, last_day)) { fail Refusal.occupied }
+  if @renewals_resting_on(id).any(key => @rights[key].space.last_day <= last_day) {
+    fail Refusal.has_renewal
+  }
+
+  if not @options_in_way(id, last_day).is_empty() { fail Refusal.option_in_way }
+}
+
+// The ids of the rights that keep an occupancy from being extended to this later day, in the order
+// that they were recorded.
+pub fn Book.options_in_way(self, id: Str, last_day: Date) -> List<Text> {
+  claim every key: Text { result.has(key) == @stops_extension(key, id, last_day) }
+
+  (added, moving) = (added_days(@occupancies[id].space, last_day), @renewals_resting_on(id))
+  @rights.filter_map<Text>((key, it) => {
+    is_covering = it.space.overlaps(added) and not it.has_ended(@today)
+    if is_covering and not moving.has(key) { key } else { none }
+  }).sorted()
+}
+
+fn added_days(term: Space, last_day: Date) -> Space {
+  require term.last_day < last_day
+  claim every other: Space {
+    collide(other, result) == meets_added_days(other, term, last_day)
+  }
+
   first_day = term.last_day.plus_days(1) else panic("last_day is later")
-  added = Space { suites: term.suites, first_day, last_day }
-  prove every other: Space {
-    collide(other, added) == meets_added_days(other, term, last_day)
-  }
-
-  if @is_occupied(added) { fail Refusal.occupied }
-  moving = @renewals_resting_on(id)
-  if moving.any(key => @rights[key].space.last_day <= last_day) { fail Refusal.has_renewal }
-
-  // Its reservation would be firm for days that no right was offered, and that no waiver covers.
-  if is_reserved and @rights.any((key, it) => {
-    it.space.overlaps(added) and not it.has_ended(@today) and not moving.has(key)
-  }) {
-    fail Refusal.option_in_way
-  }
+  Space { suites: term.suites, first_day, last_day }
 }
 
 // The ids of the live and noticed renewals that begin the day after this occupancy ends, and after

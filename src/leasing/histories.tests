@@ -106,8 +106,12 @@ fn History.extend(edit self, id: Str) {
   was = before.occupancies.get(id) else return
   last_day = was.space.last_day.plus_days(@rng.below(8) - 1) else panic("it's 2027")
   (expected, moving) = (@extension_refusal(id, last_day), @renewals_resting_on(id))
-  @book.extend_occupancy(id, last_day, before.reservations.has(id)) catch refusal {
+  @book.extend_occupancy(id, last_day) catch refusal {
     expect refusal == expected and @book == before
+    if refusal is :option_in_way {
+      expect @book.options_in_way(id, last_day) == @covering(id, last_day)
+    }
+
     return
   }
 
@@ -150,20 +154,27 @@ fn History.check_moves(self, before: Book, moving: [Text], first_day: Date) {
 }
 
 fn History.extension_refusal(self, id: Str, last_day: Date) -> Refusal? {
-  term = @book.occupancies[id].space
-  if last_day < term.last_day { return :not_later }
-  added = cells(Space { ..term, last_day }).difference(cells(term))
+  if last_day < @book.occupancies[id].space.last_day { return :not_later }
+  added = @added_cells(id, last_day)
   if added.is_empty() { return none }
   if @book.occupancies.any((_, it) => added.has_any(cells(it.space))) { return :occupied }
   moving = @renewals_resting_on(id)
   if moving.any(key => @book.rights[key].space.last_day <= last_day) { return :has_renewal }
-  is_covered = @book.rights.any((key, it) => {
-    (it.standing is :noticed or @is_live(it))
-      and not moving.has(key)
-      and added.has_any(cells(it.space))
-  })
+  if @covering(id, last_day).is_empty() { none } else { :option_in_way }
+}
 
-  if is_covered { :option_in_way } else { none }
+fn History.added_cells(self, id: Str, last_day: Date) -> Set<Cell> {
+  term = @book.occupancies[id].space
+  cells(Space { ..term, last_day }).difference(cells(term))
+}
+
+// The live and noticed options on the added days that wouldn't move, in the order of their record.
+fn History.covering(self, id: Str, last_day: Date) -> List<Text> {
+  (added, moving) = (@added_cells(id, last_day), @renewals_resting_on(id))
+  @book.rights.filter_map<Text>((key, it) => {
+    is_in_force = it.standing is :noticed or @is_live(it)
+    if is_in_force and not moving.has(key) and added.has_any(cells(it.space)) { key } else { none }
+  })
 }
 
 // Ends an occupancy on `last_day`, or removes it if that's none.

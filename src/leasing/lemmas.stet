@@ -645,17 +645,11 @@ spec fn Book.is_extending(self, before: Book, id: Text, last_day: Date) -> Bool 
     }
 }
 
-proof fn extending_harms_nobody(
-  before: Book,
-  after: Book,
-  id: Text,
-  last_day: Date,
-  is_reserved: Bool,
-) {
-  require before.can_extend(id, last_day, is_reserved), after.is_extending(before, id, last_day)
+proof fn extending_harms_nobody(before: Book, after: Book, id: Text, last_day: Date) {
+  require before.can_extend(id, last_day), after.is_extending(before, id, last_day)
   claim if before.has_single_occupants() { after.has_single_occupants() }
   claim after.keeps_next_terms(before)
-  claim if is_reserved { after.gains_no_claimed_day(before, id) }
+  claim after.gains_no_claimed_day(before, id)
 }
 
 proof fn settling_keeps_extension(

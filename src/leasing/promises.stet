@@ -448,21 +448,24 @@ spec fn Book.is_notice_at_stake(self, reservation: Reservation, cut: Text?) -> B
 }
 
 // The day is no earlier than the occupancy's last. If it's later, the added days are vacant, each
-// renewal that rests on the occupancy ends later still, and if a reservation made the occupancy, no
-// other right covers those days.
-spec fn Book.can_extend(self, id: Text, last_day: Date, is_reserved: Bool) -> Bool {
+// renewal that rests on the occupancy ends later still, and no other right is in the way.
+spec fn Book.can_extend(self, id: Text, last_day: Date) -> Bool {
   term = @occupancies.get(id)?.space else return false
   if last_day <= term.last_day { return last_day == term.last_day }
   (every _, other in @occupancies { not meets_added_days(other.space, term, last_day) })
-    and every right_id, right in @rights {
-      if @rests_on(right_id, id) {
-        last_day < right.space.last_day
-      } else {
-        not (is_reserved
-          and is_in_force(right, @today)
-          and meets_added_days(right.space, term, last_day))
-      }
-    }
+    and (every right_id, right in @rights {
+      if @rests_on(right_id, id) { last_day < right.space.last_day }
+    })
+    and every right_id, _ in @rights { not @stops_extension(right_id, id, last_day) }
+}
+
+// The right is live or noticed, covers one of the added days, and wouldn't move.
+spec fn Book.stops_extension(self, right_id: Text, id: Text, last_day: Date) -> Bool {
+  right = @rights.get(right_id) else return false
+  term = @occupancies.get(id)?.space else return false
+  is_in_force(right, @today)
+    and meets_added_days(right.space, term, last_day)
+    and not @rests_on(right_id, id)
 }
 
 // `other` has one of the term's suites on a day that's after the term, and no later than
