@@ -595,6 +595,11 @@ fn Tower.record_first_offer(self, tenant: Str, suite: Str, on: Str = "2022-10-01
   @office.add("options", granted("first_offer", term, "2039-12-31", on).put("response_days", 10))
 }
 
+fn Tower.extend_declined(self, occupancy: Str, last_day: Str, declined: [Text]) -> Reply {
+  body = json.object().put("last_day", last_day).put("declined", declined).finish()
+  @post("occupancies/{occupancy}/extend", body)
+}
+
 // The ids of the options that an extension was refused for.
 fn in_way(reply: Reply) -> List<Text> {
   expect refusal(reply) == (409, "option_in_way")
@@ -610,6 +615,7 @@ test "an extension doesn't take the days of another tenant's notice" with scenar
     notice = tower.exercise(bolt)
     tower.go_to("2027-03-02")
     expect in_way(tower.extend(tower.lease, "2028-01-01")) == [cord, bolt]
+    expect in_way(tower.extend_declined(tower.lease, "2028-01-01", [cord, bolt])) == [bolt]
     tower.go_to("2027-03-12")
     expect tower.status(notice) == "firm"
   })
@@ -633,6 +639,29 @@ test "extending an accepted first offer doesn't take the days of a senior option
     expect tower.post("{request}/offers/{bolt}/accept").status() == 200
     taken = tower.get("occupancies").text_at("items.1.id")
     expect in_way(tower.extend(taken, "2032-12-31")) == [cord, bolt]
+    expect in_way(tower.extend_declined(taken, "2032-12-31", [bolt])) == [cord]
     expect tower.status(tower.exercise(cord)) == "firm"
+  })
+}
+
+test "a first offer that's declined lets one extension by, and the lease keeps its options"
+    with scenarios {
+  scenarios.run(main.main, () => {
+    var tower = Tower.without_options()
+    option = tower.record_renewal(last_day: "2028-12-31")
+    expect tower.record_expansion().status() == 201
+    bolt = tower.record_first_offer("Bolt", "400", on: "2024-01-01")
+    notice = tower.exercise(option)
+    term = tower.get(notice).text_at("id")
+    refused = tower.extend(term, "2029-12-31")
+    expect in_way(refused) == [bolt] and refused.text_at("message").contains("declined")
+    expect tower.extend_declined(term, "2029-12-31", [bolt, "no such id", bolt]).status() == 200
+    expect tower.get(notice).text_at("last_day") == "2029-12-31"
+
+    tower.go_to("2029-01-01")
+    expect tower.statuses() == "exercised live live"
+    expect in_way(tower.extend(term, "2030-12-31")) == [bolt]
+    request = tower.post("reservations", dated("Newco", "400", "2030-01-01", "2030-12-31").finish())
+    expect request.text_at("open_offer.option") == bolt
   })
 }
