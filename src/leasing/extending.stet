@@ -2,8 +2,9 @@
 part of book
 
 // Moves an occupancy's last day later, along with the first day of each renewal that rests on it.
-pub fn Book.extend_occupancy(edit self, id: Str, last_day: Date) {
-  claim succeeds == (old self).can_extend(id, last_day)
+// `declined` names the first offers whose tenants have turned down the added days.
+pub fn Book.extend_occupancy(edit self, id: Str, last_day: Date, declined: Set<Text> = Set()) {
+  claim succeeds == (old self).can_extend(id, last_day, declined)
   claim @spares_occupancies(old self, id)
   claim if succeeds { @has_extended(old self, id, last_day) }
   claim if succeeds { @has_moved_renewals(old self, id, last_day) }
@@ -12,23 +13,23 @@ pub fn Book.extend_occupancy(edit self, id: Str, last_day: Date) {
   // No tenant's renewal is left without the occupancy that it follows.
   claim @keeps_next_terms(old self)
 
-  // The occupancy gains no suite on any day that a tenant has a right to.
-  claim @gains_no_claimed_day(old self, id)
+  // The occupancy gains no suite on any day that a tenant has a right to, and hasn't declined.
+  claim @gains_no_claimed_day(old self, id, declined)
 
-  @check_extension(id, last_day)
+  @check_extension(id, last_day, declined)
   moving = @renewals_resting_on(id)
   @occupancies[id].space.last_day = last_day
   move_renewals(edit @rights, moving, last_day)
   follow_renewals(edit @reservations, @rights, moving, @today)
   spec extended = self
-  proof extending_harms_nobody(old self, extended, id, last_day)
+  proof extending_harms_nobody(old self, extended, id, last_day, declined)
   @settle()
   proof cause_survives_extending(old self, extended, self, id, last_day)
-  proof settling_keeps_extension(old self, extended, self, id, last_day)
+  proof settling_keeps_extension(old self, extended, self, id, last_day, declined)
 }
 
-fn Book.check_extension(self, id: Str, last_day: Date) {
-  claim succeeds == @can_extend(id, last_day)
+fn Book.check_extension(self, id: Str, last_day: Date, declined: Set<Text>) {
+  claim succeeds == @can_extend(id, last_day, declined)
 
   term = @occupancies.get(id)?.space else fail Refusal.not_found
   if last_day < term.last_day { fail Refusal.not_later }
@@ -38,13 +39,13 @@ fn Book.check_extension(self, id: Str, last_day: Date) {
     fail Refusal.has_renewal
   }
 
-  if not @options_in_way(id, last_day).is_empty() { fail Refusal.option_in_way }
+  if not @options_in_way(id, last_day, declined).is_empty() { fail Refusal.option_in_way }
 }
 
 // The ids of the rights that keep an occupancy from being extended to this later day, in the order
 // that they were recorded.
-pub fn Book.options_in_way(self, id: Str, last_day: Date) -> List<Text> {
-  claim every key: Text { result.has(key) == @stops_extension(key, id, last_day) }
+pub fn Book.options_in_way(self, id: Str, last_day: Date, declined: Set<Text> = Set()) -> List<Text> {
+  claim every key: Text { result.has(key) == @stops_extension(key, id, last_day, declined) }
 
   (added, moving) = (added_days(@occupancies[id].space, last_day), @renewals_resting_on(id))
   @rights.filter_map<Text>((key, it) => {

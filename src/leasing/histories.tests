@@ -100,16 +100,18 @@ fn History.step(edit self) -> Bool {
   2 < choice < 22
 }
 
-// Asks for a last day that's near the occupancy's own, and may be earlier.
+// Asks for a last day that's near the occupancy's own, and may be earlier. Options of any kind are
+// named as declined.
 fn History.extend(edit self, id: Str) {
   before = copy @book
   was = before.occupancies.get(id) else return
   last_day = was.space.last_day.plus_days(@rng.below(8) - 1) else panic("it's 2027")
-  (expected, moving) = (@extension_refusal(id, last_day), @renewals_resting_on(id))
-  @book.extend_occupancy(id, last_day) catch refusal {
+  declined = Set.of(before.rights.keys().filter(_ => @rng.below(3) > 0))
+  (expected, moving) = (@extension_refusal(id, last_day, declined), @renewals_resting_on(id))
+  @book.extend_occupancy(id, last_day, declined) catch refusal {
     expect refusal == expected and @book == before
     if refusal is :option_in_way {
-      expect @book.options_in_way(id, last_day) == @covering(id, last_day)
+      expect @book.options_in_way(id, last_day, declined) == @covering(id, last_day, declined)
     }
 
     return
@@ -153,14 +155,14 @@ fn History.check_moves(self, before: Book, moving: [Text], first_day: Date) {
   }
 }
 
-fn History.extension_refusal(self, id: Str, last_day: Date) -> Refusal? {
+fn History.extension_refusal(self, id: Str, last_day: Date, declined: Set<Text>) -> Refusal? {
   if last_day < @book.occupancies[id].space.last_day { return :not_later }
   added = @added_cells(id, last_day)
   if added.is_empty() { return none }
   if @book.occupancies.any((_, it) => added.has_any(cells(it.space))) { return :occupied }
   moving = @renewals_resting_on(id)
   if moving.any(key => @book.rights[key].space.last_day <= last_day) { return :has_renewal }
-  if @covering(id, last_day).is_empty() { none } else { :option_in_way }
+  if @covering(id, last_day, declined).is_empty() { none } else { :option_in_way }
 }
 
 fn History.added_cells(self, id: Str, last_day: Date) -> Set<Cell> {
@@ -169,9 +171,11 @@ fn History.added_cells(self, id: Str, last_day: Date) -> Set<Cell> {
 }
 
 // The live and noticed options on the added days that wouldn't move, in the order of their record.
-fn History.covering(self, id: Str, last_day: Date) -> List<Text> {
+// It leaves out the first offers that have declined.
+fn History.covering(self, id: Str, last_day: Date, declined: Set<Text>) -> List<Text> {
   (added, moving) = (@added_cells(id, last_day), @renewals_resting_on(id))
   @book.rights.filter_map<Text>((key, it) => {
+    if it.kind is :first_offer(_) and declined.has(key) { return none }
     is_in_force = it.standing is :noticed or @is_live(it)
     if is_in_force and not moving.has(key) and added.has_any(cells(it.space)) { key } else { none }
   })

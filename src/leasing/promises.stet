@@ -449,23 +449,29 @@ spec fn Book.is_notice_at_stake(self, reservation: Reservation, cut: Text?) -> B
 
 // The day is no earlier than the occupancy's last. If it's later, the added days are vacant, each
 // renewal that rests on the occupancy ends later still, and no other right is in the way.
-spec fn Book.can_extend(self, id: Text, last_day: Date) -> Bool {
+spec fn Book.can_extend(self, id: Text, last_day: Date, declined: Set<Text>) -> Bool {
   term = @occupancies.get(id)?.space else return false
   if last_day <= term.last_day { return last_day == term.last_day }
   (every _, other in @occupancies { not meets_added_days(other.space, term, last_day) })
     and (every right_id, right in @rights {
       if @rests_on(right_id, id) { last_day < right.space.last_day }
     })
-    and every right_id, _ in @rights { not @stops_extension(right_id, id, last_day) }
+    and every right_id, _ in @rights { not @stops_extension(right_id, id, last_day, declined) }
 }
 
-// The right is live or noticed, covers one of the added days, and wouldn't move.
-spec fn Book.stops_extension(self, right_id: Text, id: Text, last_day: Date) -> Bool {
+// The right is live or noticed, covers one of the added days, wouldn't move and hasn't declined.
+spec fn Book.stops_extension(self, right_id: Text, id: Text, last_day: Date, declined: Set<Text>) -> Bool {
   right = @rights.get(right_id) else return false
   term = @occupancies.get(id)?.space else return false
   is_in_force(right, @today)
     and meets_added_days(right.space, term, last_day)
     and not @rests_on(right_id, id)
+    and not has_declined(right_id, right, declined)
+}
+
+// Naming a renewal or an expansion counts for nothing.
+spec fn has_declined(right_id: Text, right: Right, declined: Set<Text>) -> Bool {
+  declined.has(right_id) and right.kind is not :renewal | :expansion
 }
 
 // `other` has one of the term's suites on a day that's after the term, and no later than
@@ -547,13 +553,14 @@ spec fn Book.keeps_next_terms(self, before: Book) -> Bool {
 }
 
 // If the occupancy has a suite on a day that it didn't `before`, no right that was live or noticed
-// still covers that.
-spec fn Book.gains_no_claimed_day(self, before: Book, id: Text) -> Bool {
+// still covers that, unless it has declined.
+spec fn Book.gains_no_claimed_day(self, before: Book, id: Text, declined: Set<Text>) -> Bool {
   was = before.occupancies.get(id) else return true
   now = @occupancies.get(id) else return true
   every right_id, right in before.rights {
     every suite: Text, day: Date {
       if is_in_force(right, before.today)
+          and not has_declined(right_id, right, declined)
           and @rights.get(right_id)?.space is some(claimed)
           and claimed.includes(suite, day)
           and now.space.includes(suite, day) {
