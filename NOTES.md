@@ -1,8 +1,7 @@
 # Notes
 
 ## Open questions
-- Should a first offer be offered the added days of an extension? For now the extension gets
-  `option_in_way`, even for one that was declined for the old days.
+None.
 
 ## Rules that must always hold
 1. No suite has two occupants on any day, whoever exercises an option.
@@ -27,7 +26,7 @@
 16. An option's terms never change, except that extending its own lease moves a renewal's first day
     later.
 17. An extension takes no day that a `live` or `noticed` option covers, apart from its own lease's
-    renewals that move.
+    renewals that move, and first offers that the manager names as declined.
 
 ## Other rules
 **Options**
@@ -88,7 +87,8 @@
   1. `occupied`, if any of the added days is, even by the same tenant.
   2. `has_renewal`, if a renewal that moves would have no days left.
   3. `option_in_way`, if a `live` or `noticed` option that doesn't move covers any of the added days
-     in one of its suites. That goes for an option of any rank, and for the tenant's own.
+     in one of its suites. That goes for an option of any rank, and for the tenant's own. A first
+     offer that's in `declined` doesn't count, but one that only declined the old days does.
 - Otherwise it takes the added days without offering them to anyone, and a pending request that
   wanted them waits or is lost. No quota refuses it.
 

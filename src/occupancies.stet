@@ -18,12 +18,17 @@ pub fn add_routes(edit router: http.Router<Text>) {
   router.read("GET /properties/:property/occupancies", list)
   router.write("POST /properties/:property/occupancies", record)
   router.write("POST /properties/:property/occupancies/:id/end", end)
-  router.write("POST /properties/:property/occupancies/:id/extend", extend)
   router.write("DELETE /properties/:property/occupancies/:id", remove)
+
+  // The ids of a property's 2,000 options don't fit in the usual 64 KiB.
+  router.with(http.Options { max_body: 131_072 }, group => {
+    group.write("POST /properties/:property/occupancies/:id/extend", extend)
+  })
 }
 
 data NewOccupancy is Json { tenant: Name, space: Flat<Space> }
 data Ending is Json { last_day: Date }
+data Extension is Json { last_day: Date, declined: List<Text> = [] }
 data OccupancyView is Json { id: Text, tenant: Text, space: Flat<Space> }
 
 // Without this, an end or a removal that would void options is refused, and told which they are.
@@ -83,15 +88,16 @@ fn extend(
   request: Request,
   property: Str,
   id: Str,
-  ending: Ending,
+  extension: Extension,
 ) -> Response {
+  (last_day, declined) = (extension.last_day, Set.of(extension.declined))
   database.write(request, caller, (state, tx) => {
     viewer = access.manager(state, tx.user_id, property)
     after = state.change_book(viewer, tx, book => {
-      book.extend_occupancy(id, ending.last_day)
+      book.extend_occupancy(id, last_day, declined)
     }) catch e {
       if e.client_code() != Refusal.option_in_way.name { fail e }
-      return with_options(e, state.book(viewer, tx.now).options_in_way(id, ending.last_day))
+      return with_options(e, state.book(viewer, tx.now).options_in_way(id, last_day, declined))
     }
 
     http.json_of(200, view(id, after.occupancies[id]))

@@ -121,7 +121,7 @@ test "the store refuses a firm reservation that differs from its occupancy" {
   expect not is_allowed(before, after => after.occupancies.remove(key))
 }
 
-test "the store refuses to extend an occupancy over a live right, whoever made it" {
+test "the store refuses to extend an occupancy over a live expansion, whoever made it" {
   var before = with_open_offer().0
   before.force_firm()
   if each(false, true) { before.reservations.remove(("tower", "1")) }
@@ -148,6 +148,17 @@ test "an extension that comes before the job doesn't bring back an option that's
   _ = records.change(viewer, at(today), book => book.extend_occupancy("lease", day(50)))
   expect records.rights.get(("tower", "tied"))?.standing
     == if today == 3 { Standing.held } else { Standing.void }
+}
+
+test "a change that comes before the job may make a reservation firm, and extend it too" {
+  (saved, viewer) = with_open_offer()
+  var before = copy saved
+  later = right(:first_offer(5), space("A", 201, 300))
+  _ = before.change(viewer, at(1), book => book.record_right("later", later))
+  var after = copy before, tx = saved_state.fake_tx("ann", day(7).start_of_day())
+  _ = after.change(viewer, at(7), book => book.extend_occupancy("1", day(250), Set.of(["later"])))
+  after.check_rules(before, edit tx, _ => day(7))
+  expect tx.broken_rule is none
 }
 
 test "the store refuses an offer that skips a senior right" {

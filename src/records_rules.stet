@@ -39,9 +39,12 @@ pub fn Records.check_rules(self, before: Records, edit tx: Tx, today_at: fn(Str)
     reservation = row else return true
     if reservation.status is not :firm or was?.status is some(:firm) { return true }
 
-    // A change that's late may make a reservation firm, and only then record a new right.
-    in_way = rights_in_way(live[property], reservation, today_at(property))
-    not in_way.any(rank => before.rights.has((property, rank.id)))
+    // A change that's late may make a reservation firm, and only then record a new right, or extend
+    // it over a first offer.
+    asked_until = was?.space.last_day else reservation.space.last_day
+    not rights_in_way(live[property], reservation, today_at(property)).any(rank => {
+      before.rights.get((property, rank.id)) is some(right) and right.space.first_day <= asked_until
+    })
   })
 
   tx.guard_rule("a reservation becomes firm only when no right is in its way", firm_when_clear)
@@ -54,7 +57,7 @@ pub fn Records.check_rules(self, before: Records, edit tx: Tx, today_at: fn(Str)
       not @gains_claimed_day(property, today_at(property), was?.space, row?.space)
     })
 
-  tx.guard_rule("nothing is extended over a live right", grows_clear)
+  tx.guard_rule("nothing is extended over a live renewal or expansion", grows_clear)
 
   senior_first = @reservations.all_changes(before.reservations, ((property, _), _, row) => {
     reservation = row else return true
@@ -108,7 +111,8 @@ fn Records.is_housed(self, key: Key) -> Bool {
   reservation.status is not :firm or @occupancies.get(key)?.space == reservation.space
 }
 
-// Whether a row's space now ends later than it did, on a day that a live right covers.
+// Whether a row's space now ends later than it did, on a day that a live right covers. The rows
+// don't say which first offers declined an extension, so that's left to the Book.
 fn Records.gains_claimed_day(
   self,
   property: Str,
@@ -119,7 +123,9 @@ fn Records.gains_claimed_day(
   was = before else return false
   now = after else return false
   was.last_day < now.last_day and @live_rights(property, today).any((_, right) => {
-    was.last_day < right.space.last_day and right.space.overlaps(now)
+    right.kind is not :first_offer(_)
+      and was.last_day < right.space.last_day
+      and right.space.overlaps(now)
   })
 }
 

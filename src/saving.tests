@@ -145,9 +145,11 @@ fn Twins.step(edit self, choice: Int) {
     19 | 20 => {
       home = @book.occupancies.get(occupancy)?.space else area
       last_day = home.last_day.plus_days(@rng.below(8) - 1) else panic("it's 2027")
-      reply =
-        @post("occupancies/{occupancy}/extend", json.object().put("last_day", last_day).finish())
-      @mirror(reply, (book, _) => book.extend_occupancy(occupancy, last_day))
+      declined = @book.rights.keys().filter(_ => @rng.below(3) > 0)
+      body = json.object().put("last_day", last_day).put("declined", declined).finish()
+      @mirror(@post("occupancies/{occupancy}/extend", body), (book, _) => {
+        book.extend_occupancy(occupancy, last_day, Set.of(declined))
+      })
     }
     21 => @move_in(suites, 2 + @rng.below(4))
     22..=24 => @grant(occupancy, suites)
@@ -188,9 +190,9 @@ fn Twins.compare(self) {
     == @book.occupancies.map((id, it) => (id, it.tenant))
 
   for row in @list("options") {
-    status = row.at("status").text()
-    standing = @book.rights[row.at("id").text()].standing
-    expect standing.name == if status is "live" | "expired" { "held" } else { status }
+    (status, option) = (row.at("status").text(), @book.rights[row.at("id").text()])
+    expect option.standing.name == if status is "live" | "expired" { "held" } else { status }
+    expect row.at("first_day").text() == "{option.space.first_day}"
   }
 
   query = "suite=A&suite=B&suite=C&first_day={day(@today)}&last_day={day(99)}"

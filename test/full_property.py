@@ -60,8 +60,8 @@ def old_option(suites):
     return {**option(suites, 0, 999), "notice_until": day(-1500)}
 
 
-def extend(path, occupancy_id, last, status=(200,)):
-    body = {"last_day": day(last)}
+def extend(path, occupancy_id, last, status=(200,), declined=()):
+    body = {"last_day": day(last), "declined": declined}
     return call("POST", f"{path}/occupancies/{occupancy_id}/extend", body, status)
 
 
@@ -194,6 +194,20 @@ def long_lease():
     return f"{path}/reservations/{request['id']}"
 
 
+def many_declined():
+    """An extension gets past 2,000 first offers, which have all declined."""
+    path = new_property()
+    firm = call("POST", f"{path}/reservations", lease(names(0, 100), 0, 0))["id"]
+    offers = [
+        grant(path, None, names(n % 20 * 5, 5), 0, 999, kind="first_offer", response_days=1)
+        for n in range(2000)
+    ]
+    assert extend(path, firm, 999, status=(409,))["options"] == offers
+    assert extend(path, firm, 999, status=(409,), declined=offers[1:])["options"] == offers[:1]
+    extend(path, firm, 999, declined=offers)
+    return f"{path}/reservations/{firm}"
+
+
 def many_notices():
     """100 leases' notices each wait for 1,700 first offers, and become firm on different days. Each
     of those days changes when another option ends, so a report has to look at the rest again."""
@@ -242,7 +256,10 @@ def one_leases_notices():
 
 shapes = {
     shape.__name__: shape
-    for shape in [large_rows, many_rows, ended_rows, long_lease, many_notices, one_leases_notices]
+    for shape in [
+        large_rows, many_rows, ended_rows, long_lease, many_declined, many_notices,
+        one_leases_notices,
+    ]
 }
 with open("server.log", "w") as log:
     server = start()

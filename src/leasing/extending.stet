@@ -44,11 +44,19 @@ fn Book.check_extension(self, id: Str, last_day: Date, declined: Set<Text>) {
 
 // The ids of the rights that keep an occupancy from being extended to this later day, in the order
 // that they were recorded.
-pub fn Book.options_in_way(self, id: Str, last_day: Date, declined: Set<Text> = Set()) -> List<Text> {
-  claim every key: Text { result.has(key) == @stops_extension(key, id, last_day, declined) }
+pub fn Book.options_in_way(
+  self,
+  id: Str,
+  last_day: Date,
+  declined: Set<Text> = Set(),
+) -> List<Text> {
+  claim every key: Text {
+    result.has(key) == @stops_extension(key, id, last_day, declined)
+  }
 
   (added, moving) = (added_days(@occupancies[id].space, last_day), @renewals_resting_on(id))
   @rights.filter_map<Text>((key, it) => {
+    if it.kind is :first_offer(_) and declined.has(key) { return none }
     is_covering = it.space.overlaps(added) and not it.has_ended(@today)
     if is_covering and not moving.has(key) { key } else { none }
   }).sorted()

@@ -645,7 +645,13 @@ spec fn Book.is_extending(self, before: Book, id: Text, last_day: Date) -> Bool 
     }
 }
 
-proof fn extending_harms_nobody(before: Book, after: Book, id: Text, last_day: Date, declined: Set<Text>) {
+proof fn extending_harms_nobody(
+  before: Book,
+  after: Book,
+  id: Text,
+  last_day: Date,
+  declined: Set<Text>,
+) {
   require before.can_extend(id, last_day, declined), after.is_extending(before, id, last_day)
   claim if before.has_single_occupants() { after.has_single_occupants() }
   claim after.keeps_next_terms(before)
@@ -662,7 +668,9 @@ proof fn settling_keeps_extension(
 ) {
   require extended.is_extending(first, id, last_day), last.spares_occupancies(extended, none)
   claim if extended.keeps_next_terms(first) { last.keeps_next_terms(first) }
-  claim if extended.gains_no_claimed_day(first, id, declined) { last.gains_no_claimed_day(first, id, declined) }
+  claim if extended.gains_no_claimed_day(first, id, declined) {
+    last.gains_no_claimed_day(first, id, declined)
+  }
 }
 
 // Whatever settling voids after an extension would have had no backing without it either.

@@ -460,7 +460,13 @@ spec fn Book.can_extend(self, id: Text, last_day: Date, declined: Set<Text>) -> 
 }
 
 // The right is live or noticed, covers one of the added days, wouldn't move and hasn't declined.
-spec fn Book.stops_extension(self, right_id: Text, id: Text, last_day: Date, declined: Set<Text>) -> Bool {
+spec fn Book.stops_extension(
+  self,
+  right_id: Text,
+  id: Text,
+  last_day: Date,
+  declined: Set<Text>,
+) -> Bool {
   right = @rights.get(right_id) else return false
   term = @occupancies.get(id)?.space else return false
   is_in_force(right, @today)

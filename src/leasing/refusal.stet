@@ -20,5 +20,5 @@ pub table Refusal    | status: u16 | reason: Literal {
   has_options        | 409         | "that would void the lease's options, so it needs ?void_options=true"
   not_later          | 409         | "that day is before the occupancy's last day"
   has_renewal        | 409         | "that would leave no days for the renewal that comes next"
-  option_in_way      | 409         | "an option covers the added days"
+  option_in_way      | 409         | "options are in the way, so list in `declined` any first offers that said no"
 }
