@@ -520,6 +520,11 @@ test "of an extension and a request that race for the same days, at most one get
 }
 
 const senior = "2020-01-01"
+const keep = "?keep_options=true"
+
+fn Tower.end(self, occupancy: Str, last_day: Str, query: Str = "") -> Reply {
+  @post("occupancies/{occupancy}/end{query}", until(last_day))
+}
 
 // Records Acme's renewal of suite 400 from the start of 2028, and returns its id.
 fn Tower.record_renewal(self, last_day: Str = "2032-12-31") -> Text {
@@ -534,7 +539,7 @@ fn Tower.exercise(self, option: Str) -> Text {
 test "an extension moves the renewal that comes next, and a request still waits for it"
     with scenarios {
   scenarios.run(main.main, () => {
-    tower = Tower.without_options()
+    var tower = Tower.without_options()
     first = tower.record_renewal()
     second = renewal("2033-01-01", "2037-12-31", "2032-06-30")
     expect tower.record(second, tower.lease).status() == 201
@@ -551,6 +556,10 @@ test "an extension moves the renewal that comes next, and a request still waits 
     notice = tower.exercise(first)
     expect tower.status(notice) == "firm" and tower.get(notice).text_at("first_day") == "2028-04-01"
     expect tower.status(newco) == "lost"
+
+    tower.go_to("2029-01-01")
+    expect tower.remove(tower.lease, keep).status() == 204
+    expect tower.statuses() == "exercised live"
   })
 }
 
@@ -567,6 +576,9 @@ test "an extension has to leave the renewal some days" with scenarios {
 
     expect tower.extend(tower.lease, "2028-03-31").status() == 200
     expect tower.status(newco) == "pending" and tower.get(newco).json_at("open_offer") == "null"
+    shortened = tower.end(tower.lease, "2028-01-31", keep)
+    expect refusal(shortened) == (409, "has_options")
+    expect shortened.json_at("options") == json.encode([option])
     expect tower.status(tower.exercise(option)) == "firm"
   })
 }
@@ -663,5 +675,32 @@ test "a first offer that's declined lets one extension by, and the lease keeps i
     expect in_way(tower.extend(term, "2030-12-31")) == [bolt]
     request = tower.post("reservations", dated("Newco", "400", "2030-01-01", "2030-12-31").finish())
     expect request.text_at("open_offer.option") == bolt
+  })
+}
+
+test "a mistyped last day can be put right without giving up the lease's options" with scenarios {
+  scenarios.run(main.main, () => {
+    tower = Tower.without_options()
+    term = dated("Acme", "410", "2028-01-01", "2032-12-31")
+    expect tower.record(granted("expansion", term, "2027-09-30"), tower.lease).status() == 201
+    newco = tower.request("410", "2028-01-01", "2030-12-31")
+    expect tower.extend(tower.lease, "2082-03-31").status() == 200
+    expect refusal(tower.end(tower.lease, "2028-03-31")) == (409, "has_options")
+    both = "{keep}&void_options=true"
+    expect tower.end(tower.lease, "2028-03-31", both).status() == 400
+    expect tower.remove(tower.lease, both).status() == 400
+    expect tower.end(tower.lease, "2028-03-31", keep).status() == 200
+
+    // The lease would have run out.
+    expect refusal(tower.end(tower.lease, "2027-02-28", keep)) == (409, "has_options")
+    expect refusal(tower.remove(tower.lease, keep)) == (409, "has_options")
+    expect tower.get("occupancies").text_at("items.0.last_day") == "2028-03-31"
+    expect tower.statuses() == "live" and tower.status(newco) == "pending"
+
+    // It now runs out by the new date.
+    expect tower.end(tower.lease, "2027-03-01", keep).status() == 200
+    expect tower.statuses() == "live" and tower.clear_on(newco) == "2027-03-02"
+    wait(24h)
+    expect tower.statuses() == "void" and tower.status(newco) == "firm"
   })
 }
