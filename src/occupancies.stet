@@ -6,7 +6,7 @@ import time { Date }
 import server/http { Created, Reply, Request, Response, SignedIn }
 import server/verbs { Verbs }
 import ./access
-import ./leasing/book { Occupancy }
+import ./leasing/book { Consent, Occupancy }
 import ./leasing/refusal { Refusal }
 import ./leasing/space { Space }
 import ./paging { Page, Wanted }
@@ -32,8 +32,12 @@ data Extension is Json { last_day: Date, declined: List<Text> = [] }
 data OccupancyView is Json { id: Text, tenant: Text, space: Flat<Space> }
 
 // Without this, an end or a removal that would void options is refused, and told which they are.
-data Consent is http.Query { void_options: Bool = false }
+data Flags is http.Query { void_options: Bool = false }
 data RefusedView is Json { error: Text, message: Text, options: List<Text> }
+
+fn Flags.consent(self) -> Consent {
+  if @void_options { :void_options } else { :neither }
+}
 
 fn view(id: Str, occupancy: Occupancy) -> OccupancyView {
   OccupancyView { id, tenant: occupancy.tenant, space: Flat(occupancy.space) }
@@ -68,12 +72,12 @@ fn end(
   property: Str,
   id: Str,
   ending: Ending,
-  consent: Consent,
+  flags: Flags,
 ) -> Response {
   database.write(request, caller, (state, tx) => {
     viewer = access.manager(state, tx.user_id, property)
     after = state.change_book(viewer, tx, book => {
-      book.end_occupancy(id, ending.last_day, consent.void_options)
+      book.end_occupancy(id, ending.last_day, flags.consent())
     }) catch e {
       if e.client_code() != Refusal.has_options.name { fail e }
       return with_options(e, state.book(viewer, tx.now).options_of(id))
@@ -109,15 +113,11 @@ fn remove(
   request: Request,
   property: Str,
   id: Str,
-  consent: Consent,
+  flags: Flags,
 ) -> Response {
   database.write(request, caller, (state, tx) => {
     viewer = access.manager(state, tx.user_id, property)
-    _ = state.change_book(
-      viewer,
-      tx,
-      book => book.remove_occupancy(id, consent.void_options),
-    ) catch e {
+    _ = state.change_book(viewer, tx, book => book.remove_occupancy(id, flags.consent())) catch e {
       if e.client_code() != Refusal.has_options.name { fail e }
       return with_options(e, state.book(viewer, tx.now).options_of(id))
     }

@@ -5,7 +5,7 @@ import random { Rng }
 import time
 import server/scenarios { Reply, kill, start, wait }
 import ./clients { Office, lease, open_office }
-import ./leasing/book { Book, Occupancy }
+import ./leasing/book { Book, Consent, Occupancy }
 import ./leasing/refusal { Refusal }
 import ./leasing/report
 import ./leasing/right as rights { Kind, Right }
@@ -87,7 +87,8 @@ fn Twins.step(edit self, choice: Int) {
 
   offered = copy (@book.reservations.get(id)?.offer?.right else "none")
   author = copy @office.manager_id
-  may_void = @rng.below(2) == 0
+  consent = Consent.all[@rng.below(3)]
+  query = "void_options={consent is :void_options}&keep_options={consent is :keep_options}"
   if 9 <= choice <= 12 and id == "none" { return }
   match choice {
     0 => {
@@ -111,13 +112,12 @@ fn Twins.step(edit self, choice: Int) {
     })
     2 => {
       ending = json.object().put("last_day", area.first_day).finish()
-      reply = @post("occupancies/{occupancy}/end?void_options={may_void}", ending)
-      @mirror(reply, (book, _) => book.end_occupancy(occupancy, area.first_day, may_void))
+      reply = @post("occupancies/{occupancy}/end?{query}", ending)
+      @mirror(reply, (book, _) => book.end_occupancy(occupancy, area.first_day, consent))
     }
     3 => {
-      reply =
-        @office.manager.delete("{@office.path}/occupancies/{occupancy}?void_options={may_void}")
-      @mirror(reply, (book, _) => book.remove_occupancy(occupancy, may_void))
+      reply = @office.manager.delete("{@office.path}/occupancies/{occupancy}?{query}")
+      @mirror(reply, (book, _) => book.remove_occupancy(occupancy, consent))
     }
     4 => @mirror(@post("options/{some_right}/waive"), (book, _) => book.waive(some_right))
     5 => @mirror(@post("options/{some_right}/exercise"), (book, new_id) => {

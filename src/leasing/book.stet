@@ -16,6 +16,10 @@ pub data Occupancy {
   renews: Text? = none,  // The id of the lease, if one of its renewals made this.
 }
 
+// What a manager allows an end or a removal to do with its lease's options. With `neither`, it's
+// refused if there are any.
+pub type Consent = neither | void_options | keep_options
+
 pub type Book {
   pub readonly today: Date,
   pub readonly occupancies: Map<Text, Occupancy>,
@@ -91,8 +95,8 @@ pub fn Book.record_occupancy(edit self, id: Str, take occupancy: Occupancy) {
   @settle()
 }
 
-// Moves an occupancy's last day earlier. That voids its lease's options, if `may_void` allows it.
-pub fn Book.end_occupancy(edit self, id: Str, last_day: Date, may_void: Bool = false) {
+// Moves an occupancy's last day earlier. `consent` says what becomes of its lease's options.
+pub fn Book.end_occupancy(edit self, id: Str, last_day: Date, consent: Consent = :neither) {
   spec term = (old @occupancies).get(id)?.space
   spec cut = if term is some(it) and last_day < it.last_day {
     (old self).lease_of(id)
@@ -100,12 +104,17 @@ pub fn Book.end_occupancy(edit self, id: Str, last_day: Date, may_void: Bool = f
     none
   }
 
+  spec voided = if consent is :keep_options { none } else { cut }
   claim succeeds
     == (term is some(it)
       and it.first_day <= last_day <= it.last_day
-      and (old self).may_cut(cut, may_void))
-  claim if succeeds { @has_cut_short(old self, cut) }
-  claim @voids_only_leased(old self, @today, cut)
+      and (cut is none or (old self).may_cut(id, last_day, consent)))
+  claim if succeeds { @has_cut_short(old self, voided) }
+  claim if consent is :keep_options and (old self).has_whole_notices() {
+    @keeps_options(old self, cut)
+  }
+
+  claim @voids_only_leased(old self, @today, voided)
   claim if (old self).has_whole_notices() { @voids_with_cause(old self, cut) }
   claim @spares_occupancies(old self, id)
   claim if succeeds {
@@ -123,7 +132,7 @@ pub fn Book.end_occupancy(edit self, id: Str, last_day: Date, may_void: Bool = f
     fail Refusal.not_in_term
   }
 
-  if last_day < occupancy.space.last_day { @void_options_of(id, may_void) }
+  if last_day < occupancy.space.last_day { @prepare_cut(id, last_day, consent) }
   @occupancies[id].space.last_day = last_day
   prove @is_cutting(old self, cut)
   prove if (old self).has_single_occupants() { @has_single_occupants() }
@@ -133,16 +142,21 @@ pub fn Book.end_occupancy(edit self, id: Str, last_day: Date, may_void: Bool = f
   proof cutting_then_settling(old self, cutting, self, cut)
 }
 
-pub fn Book.remove_occupancy(edit self, id: Str, may_void: Bool = false) {
+pub fn Book.remove_occupancy(edit self, id: Str, consent: Consent = :neither) {
   spec cut = (old self).lease_of(id)
-  claim succeeds == (cut is not none and (old self).may_cut(cut, may_void))
-  claim if succeeds { @has_cut_short(old self, cut) }
-  claim @voids_only_leased(old self, @today, cut)
+  spec voided = if consent is :keep_options { none } else { cut }
+  claim succeeds == (cut is not none and (old self).may_cut(id, none, consent))
+  claim if succeeds { @has_cut_short(old self, voided) }
+  claim if consent is :keep_options and (old self).has_whole_notices() {
+    @keeps_options(old self, cut)
+  }
+
+  claim @voids_only_leased(old self, @today, voided)
   claim if (old self).has_whole_notices() { @voids_with_cause(old self, cut) }
   claim @spares_occupancies(old self, id)
 
   if not @occupancies.has(id) { fail Refusal.not_found }
-  @void_options_of(id, may_void)
+  @prepare_cut(id, none, consent)
   _ = @occupancies.swap_remove(id)
   prove if (old self).offers_what_is_shared() { @offers_what_is_shared() }
   spec cutting = self

@@ -454,6 +454,6 @@ test "the options at stake are just the lease's own, though another lease may lo
   book.exercise("2", "term 1", "ann")
   book.go_to(20)
   expect book.options_of("lease") == ["senior"]
-  book.remove_occupancy("lease", may_void: true)
+  book.remove_occupancy("lease", :void_options)
   expect book.status("2") == "lost" and book.rights["term 2"].standing is :void
 }

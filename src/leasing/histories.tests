@@ -2,7 +2,7 @@
 // looking at every suite on every day, and shares no logic with the code.
 import random { Rng }
 import time { Date }
-import ./book { Book, Occupancy }
+import ./book { Book, Consent, Occupancy }
 import ./forecast as forecasts { Forecast }
 import ./refusal as refusals { Refusal }
 import ./report
@@ -29,7 +29,8 @@ fn next_day(book: Book) -> Book {
 }
 
 // `passes` has a reservation's id and a right's, for each offer that was declined or ran out.
-// `cut_short` is the lease that the latest step removed or shortened an occupancy of.
+// `cut_short` is the lease whose options the latest step gave up, to remove or shorten an
+// occupancy.
 type History {
   book: Book,
   rng: Rng,
@@ -183,15 +184,51 @@ fn History.covering(self, id: Str, last_day: Date, declined: Set<Text>) -> List<
 
 // Ends an occupancy on `last_day`, or removes it if that's none.
 fn History.cut(edit self, id: Str, last_day: Date?) {
-  is_shorter = last_day != @book.occupancies.get(id)?.space.last_day
-  (lease, may_void) = (@lease_of(id), @rng.below(2) == 0)
-  if last_day is some(date) {
-    @book.end_occupancy(id, date, may_void)
-  } else {
-    @book.remove_occupancy(id, may_void)
+  before = copy @book
+  term = before.occupancies.get(id)?.space else return
+  (lease, consent) = (@lease_of(id), Consent.all[@rng.below(3)])
+  expected = @cut_refusal(id, last_day, consent)
+  {
+    if last_day is some(date) {
+      @book.end_occupancy(id, date, consent)
+    } else {
+      @book.remove_occupancy(id, consent)
+    }
+  } catch refusal {
+    expect refusal == expected and @book == before
+    return
   }
 
-  if is_shorter and may_void { @cut_short = lease }
+  expect expected is none and @book.occupancies.get(id)?.space.last_day == last_day
+  if consent is :void_options {
+    if last_day != term.last_day { @cut_short = lease }
+    return
+  }
+
+  // Nobody gave anything up, so every option and every pending notice is just as it was.
+  expect @book.rights == before.rights
+  for key, was in before.reservations {
+    if was.exercises is not none { expect @book.reservations[key] == was }
+  }
+}
+
+fn History.cut_refusal(self, id: Str, last_day: Date?, consent: Consent) -> Refusal? {
+  (term, lease) = (@book.occupancies[id].space, @lease_of(id))
+  var occupancies = copy @book.occupancies
+  if last_day is some(date) {
+    if not term.first_day <= date <= term.last_day { return :not_in_term }
+    occupancies[id].space.last_day = date
+  } else {
+    _ = occupancies.swap_remove(id)
+  }
+
+  options = @book.rights.values()
+    .filter(it => it.lease == lease and (it.standing is :noticed or @is_live(it)))
+  if options.is_empty() or last_day == term.last_day or consent is :void_options { return none }
+  then = History { ..self, book: Book(@book.today, occupancies, @book.rights, @book.reservations) }
+  are_backed = not then.has_run_out(lease)
+    and options.all(it => it.kind is not :renewal or then.follows_on(lease, it.space))
+  if consent is :keep_options and are_backed { none } else { :has_options }
 }
 
 // Tenants who hold suites A, B and C for the first few days get options that end with their leases.
@@ -567,7 +604,7 @@ test "among many notices, each option ends on the day that was forecast" (seed: 
 test "among many options and offers, every change of date keeps the rules" (seed: u64) {
   set_time_limit(5m)
   var start = History { book: Book(day(1)), rng: random.new(seed) }
-  for _ in 0..20 { _ = start.lease_step() }
+  for _ in 0..20 + start.rng.below(20) { _ = start.lease_step() }
   for n in 0..3 {
     first = 4 + start.rng.below(8)
     area = space(start.pick(["A", "B", "C"]), first, first + start.rng.below(8))
@@ -575,10 +612,16 @@ test "among many options and offers, every change of date keeps the rules" (seed
   }
 
   for id in start.book.occupancies.keys() {
-    for _ in 0..8 {
+    for n in 0..16 {
       var history = copy start
       history.cut_short = none
-      history.extend(id)
+      term = start.book.occupancies[id].space
+      match n {
+        0..=7 => history.extend(id)
+        8..=10 => history.cut(id, none)
+        else => history.cut(id, term.last_day.plus_days(-history.rng.below(5)))
+      }
+
       history.check_rules(start.book)
       history.check_voids(start.book)
       history.check_promises(start.book, false)

@@ -419,8 +419,51 @@ spec fn Book.is_at_stake(self, right_id: Text, cut: Text?) -> Bool {
     and is_in_force(right, @today)
 }
 
-spec fn Book.may_cut(self, cut: Text?, may_void: Bool) -> Bool {
-  may_void or every id, _ in @rights { not @is_at_stake(id, cut) }
+// The occupancy may end on `last_day`, or be removed if that's none.
+spec fn Book.may_cut(self, id: Text, last_day: Date?, consent: Consent) -> Bool {
+  lease = @lease_of(id) else return false
+  every right_id, right in @rights {
+    if @is_at_stake(right_id, lease) {
+      consent is :void_options
+        or (consent is :keep_options and @is_backed_after(id, last_day, lease, right))
+    }
+  }
+}
+
+// Like `is_backed`, but as if that occupancy of the lease ended on `last_day`, or had been removed.
+spec fn Book.is_backed_after(self, id: Text, last_day: Date?, lease: Text, right: Right) -> Bool {
+  is_running = (last_day is some(day) and @today <= day)
+    or (any key, it in @occupancies {
+      key != id and is_part_of(lease, key, it) and @today <= it.space.last_day
+    })
+    or any _, it in @rights { it.standing is :noticed and is_renewal_of(lease, it) }
+
+  follows_on = (last_day is some(day)
+      and right.space.first_day.day_number() == day.day_number() + 1)
+    or (any key, it in @occupancies {
+      key != id and is_part_of(lease, key, it) and comes_next(it.space, right.space)
+    })
+    or any _, it in @rights {
+      is_renewal_of(lease, it) and comes_next(it.space, right.space) and is_in_force(it, @today)
+    }
+
+  is_running and (right.kind is not :renewal or follows_on)
+}
+
+// Every right that was at stake still stands, or has been used. That's unless one of the lease's
+// notices came to nothing, as it may in a Book that was due to be settled.
+spec fn Book.keeps_options(self, before: Book, lease: Text?) -> Bool {
+  @has_lost_notice(before, lease) or every id, right in @rights {
+    if before.is_at_stake(id, lease) { is_in_force(right, @today) or right.standing is :exercised }
+  }
+}
+
+spec fn Book.has_lost_notice(self, before: Book, lease: Text?) -> Bool {
+  any id, was in before.rights {
+    was.lease == lease
+      and was.standing is :noticed
+      and @rights.get(id)?.standing is not some(:noticed | :exercised)
+  }
 }
 
 // Each right that was at stake is void, and its pending notice is withdrawn. Every other

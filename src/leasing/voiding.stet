@@ -110,15 +110,16 @@ pub fn Book.options_of(self, occupancy_id: Str) -> List<Text> {
   }).sorted()
 }
 
-// Voids the rights of a lease that's being cut short, and withdraws their notices.
-fn Book.void_options_of(edit self, occupancy_id: Str, may_void: Bool) {
-  spec cut = (old self).lease_of(occupancy_id)
-  claim succeeds == (old self).may_cut(cut, may_void)
+// Deals with a lease's rights before one of its occupancies ends on `last_day`, or is removed if
+// that's none. If they're to be void, their notices are withdrawn.
+fn Book.prepare_cut(edit self, occupancy_id: Str, last_day: Date?, consent: Consent) {
+  spec voided = if consent is :keep_options { none } else { (old self).lease_of(occupancy_id) }
+  claim succeeds == (old self).may_cut(occupancy_id, last_day, consent)
   claim identical(@occupancies, old @occupancies)
-  claim if succeeds { @is_cutting(old self, cut) } else { identical(self, old self) }
+  claim if succeeds { @is_cutting(old self, voided) } else { identical(self, old self) }
 
   ids = Set.of(@options_of(occupancy_id))
-  if not ids.is_empty() and not may_void { fail Refusal.has_options }
+  if not ids.is_empty() and consent is not :void_options { fail Refusal.has_options }
   make_void(edit @rights, ids)
   withdraw_notices(edit @reservations, ids, @today)
 }
