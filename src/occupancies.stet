@@ -30,13 +30,18 @@ data NewOccupancy is Json { tenant: Name, space: Flat<Space> }
 data Ending is Json { last_day: Date }
 data Extension is Json { last_day: Date, declined: List<Text> = [] }
 data OccupancyView is Json { id: Text, tenant: Text, space: Flat<Space> }
-
-// Without this, an end or a removal that would void options is refused, and told which they are.
-data Flags is http.Query { void_options: Bool = false }
 data RefusedView is Json { error: Text, message: Text, options: List<Text> }
 
+// Without one of these, an end or a removal is refused if its lease has options.
+data Flags is http.Query { void_options: Bool = false, keep_options: Bool = false }
+
 fn Flags.consent(self) -> Consent {
-  if @void_options { :void_options } else { :neither }
+  match (@void_options, @keep_options) {
+    (false, false) => :neither
+    (true, false) => :void_options
+    (false, true) => :keep_options
+    (true, true) => fail error.bad_request("void_options and keep_options can't both be true")
+  }
 }
 
 fn view(id: Str, occupancy: Occupancy) -> OccupancyView {
@@ -76,8 +81,9 @@ fn end(
 ) -> Response {
   database.write(request, caller, (state, tx) => {
     viewer = access.manager(state, tx.user_id, property)
+    consent = flags.consent()
     after = state.change_book(viewer, tx, book => {
-      book.end_occupancy(id, ending.last_day, flags.consent())
+      book.end_occupancy(id, ending.last_day, consent)
     }) catch e {
       if e.client_code() != Refusal.has_options.name { fail e }
       return with_options(e, state.book(viewer, tx.now).options_of(id))
@@ -117,7 +123,8 @@ fn remove(
 ) -> Response {
   database.write(request, caller, (state, tx) => {
     viewer = access.manager(state, tx.user_id, property)
-    _ = state.change_book(viewer, tx, book => book.remove_occupancy(id, flags.consent())) catch e {
+    consent = flags.consent()
+    _ = state.change_book(viewer, tx, book => book.remove_occupancy(id, consent)) catch e {
       if e.client_code() != Refusal.has_options.name { fail e }
       return with_options(e, state.book(viewer, tx.now).options_of(id))
     }

@@ -182,6 +182,8 @@ def long_lease():
         over_quota(f"{path}/options", option(suite, 0, 999))
         assert extend(path, lease_id, 6, status=(409,))["error"] == "has_renewal"
         extend(path, lease_id, 5)
+        end = f"{path}/occupancies/{lease_id}/end?keep_options=true"
+        assert len(call("POST", end, {"last_day": day(4)}, status=(409,))["options"]) == 2000
         request = call("POST", f"{path}/reservations", lease(suite, 13_000, 13_999))
         query = f"suite={suite[0]}&first_day={day(12_000)}&last_day={day(12_364)}"
         began = time.monotonic()
@@ -250,6 +252,7 @@ def one_leases_notices():
     call("POST", f"{path}/options/{blocker}/waive")
     refused = call("DELETE", f"{path}/occupancies/{lease_id}", status=(409,))
     assert len(refused["options"]) == 1899
+    call("POST", f"{path}/occupancies/{lease_id}/end?keep_options=true", {"last_day": day(-2)})
     call("DELETE", f"{path}/occupancies/{lease_id}?void_options=true")
     return f"{path}/reservations/{last['id']}"
 

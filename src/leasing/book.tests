@@ -457,3 +457,32 @@ test "the options at stake are just the lease's own, though another lease may lo
   book.remove_occupancy("lease", :void_options)
   expect book.status("2") == "lost" and book.rights["term 2"].standing is :void
 }
+
+test "a pending notice is kept just if its lease would still back it" {
+  var book = book_with_lease()
+  book.exercise("1", "term 1", "ann")
+  book.record_right("senior", right(:expansion, space("A", 299, 299), (1, 250), granted: -200))
+  book.go_to(10)
+  book.exercise("2", "term 2", "ann")
+  book.go_to(210)  // Both occupancies have ended, and only the notice keeps the lease going.
+  before = copy book
+  expect book.end_occupancy("1", day(198), :keep_options) fails :has_options
+  expect book.remove_occupancy("1", :keep_options) fails :has_options
+  book.remove_occupancy("lease", :keep_options)
+  expect book.rights == before.rights and book.reservations["2"] == before.reservations["2"]
+}
+
+test "a renewal is kept if it would follow on from another renewal" {
+  var book = book_with_lease()
+  book.grant("other suite", right(:renewal, space("B", 100, 199)))
+  book.exercise("1", "other suite", "ann")
+  book.remove_occupancy("1", :keep_options)
+  expect book.rights["term 2"].standing is :held
+}
+
+test "keep_options refuses nothing if the lease has no options, or the last day stays" {
+  var book = book_with_lease()
+  book.end_occupancy("lease", day(99), :keep_options)
+  book.waive("term 1")
+  book.remove_occupancy("lease", :keep_options)
+}

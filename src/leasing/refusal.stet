@@ -17,7 +17,7 @@ pub table Refusal    | status: u16 | reason: Literal {
   lease_ended        | 409         | "that lease has run out"
   gap                | 409         | "a renewal has to begin the day after one of its lease's terms ends"
   needs_earlier_term | 409         | "the term before this one has to be renewed first"
-  has_options        | 409         | "that would void the lease's options, so it needs ?void_options=true"
+  has_options        | 409         | "that would void options: ?keep_options=true keeps them if it can, and ?void_options=true gives them up"
   not_later          | 409         | "that day is before the occupancy's last day"
   has_renewal        | 409         | "that would leave no days for the renewal that comes next"
   option_in_way      | 409         | "options are in the way, so list in `declined` any first offers that said no"

@@ -119,9 +119,26 @@ fn Book.prepare_cut(edit self, occupancy_id: Str, last_day: Date?, consent: Cons
   claim if succeeds { @is_cutting(old self, voided) } else { identical(self, old self) }
 
   ids = Set.of(@options_of(occupancy_id))
-  if not ids.is_empty() and consent is not :void_options { fail Refusal.has_options }
+  if ids.is_empty() { return }
+  if consent is :keep_options and @would_back_options(occupancy_id, last_day) { return }
+  if consent is not :void_options { fail Refusal.has_options }
   make_void(edit @rights, ids)
   withdraw_notices(edit @reservations, ids, @today)
+}
+
+// Whether its lease wouldn't have run out if this occupancy ended on `last_day`, or were removed,
+// and each of that lease's live and noticed renewals would follow on.
+fn Book.would_back_options(self, id: Str, last_day: Date?) -> Bool {
+  lease = @occupancies[id].lease(id)
+  ends = @occupancies.filter_map<Date>((key, it) => {
+    if key == id { last_day } else if it.lease(key) == lease { it.space.last_day } else { none }
+  })
+
+  renewals = @rights.filter((_, it) => it.renews() == lease and not it.has_ended(@today))
+  followed =
+    Set.of((ends + renewals.map((_, it) => it.space.last_day)).map(end => end.day_number()))
+  (ends.any(end => @today <= end) or renewals.any((_, it) => it.standing is :noticed))
+    and renewals.all((_, it) => followed.has(it.space.first_day.day_number() - 1))
 }
 
 fn make_void(edit rights: Map<Text, Right>, ids: Set<Text>) {
