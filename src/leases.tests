@@ -51,8 +51,8 @@ data Tower {
   today: Date = day(1),
 }
 
-fn Tower.without_options(name: Str = "ann") -> Tower {
-  office = open_office(name)
+fn Tower.without_options(name: Str = "ann", time_zone: Str = "UTC") -> Tower {
+  office = open_office(name, time_zone)
   expect office.manager.post("{office.path}/suites", `{"suites":["400","410","420"]}`).status()
     == 204
   lease = office.add("occupancies", dated("Acme", "400", "2023-01-01", "2027-12-31"))
@@ -702,5 +702,29 @@ test "a mistyped last day can be put right without giving up the lease's options
     expect tower.statuses() == "live" and tower.clear_on(newco) == "2027-03-02"
     wait(24h)
     expect tower.statuses() == "void" and tower.status(newco) == "firm"
+  })
+}
+
+fn Tower.record_renewal_granted(self, on: Str) -> Reply {
+  term = dated("Acme", "400", "2028-01-01", "2032-12-31")
+  @record(granted("renewal", term, "2027-06-30", on), @lease)
+}
+
+test "an option can't have been granted after today at the property" with scenarios {
+  scenarios.run(main.main, () => {
+    tower = Tower.without_options()
+    for date in ["2201-01-01", "2027-03-02"] {
+      expect tower.record_renewal_granted(date).status() == 400
+    }
+
+    expect tower.statuses() == ""
+    expect tower.record_renewal_granted("2027-03-01").status() == 201
+
+    chicago = Tower.without_options("bo", "America/Chicago")
+    tokyo = Tower.without_options("cy", "Asia/Tokyo")
+    wait(7h)  // It's 16:00 on 2027-03-01 in UTC.
+    expect tokyo.record_renewal_granted("2027-03-02").status() == 201
+    wait(11h)  // It's 03:00 on 2027-03-02.
+    expect chicago.record_renewal_granted("2027-03-02").status() == 400
   })
 }
