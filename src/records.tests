@@ -241,3 +241,13 @@ test "the store lets any change void a lease's right, but none void another or b
   before.rights.put(key, voided)
   expect not is_allowed(before, after => after.rights.put(key, held))
 }
+
+test "the store refuses a right that's granted after today, unless it has it already" {
+  granted = each(0, 1, 2, 99_999)
+  key = ("tower", "option")
+  option = right(:expansion, space("A", 100, 200), granted: granted)
+  var before = Records {}
+  expect is_allowed(before, after => after.rights.put(key, option)) == (granted <= 1)
+  before.rights.put(key, option)
+  expect is_allowed(before, after => after.rights.put(key, Right { ..option, standing: :waived }))
+}

@@ -28,6 +28,14 @@ pub fn Records.check_rules(self, before: Records, edit tx: Tx, today_at: fn(Str)
 
   tx.guard_rule("only a lease's right becomes void, and that's for good", void_by_lease)
 
+  // Older data may have such a right, and that stays as it is.
+  granted_by_now = @rights.all_changes(before.rights, ((property, _), was, row) => {
+    right = row else return true
+    was?.granted_on == right.granted_on or right.granted_on <= today_at(property)
+  })
+
+  tx.guard_rule("no right gets its rank from a day that hasn't come", granted_by_now)
+
   // One change may move every pending reservation on, so a property's rights are read just once.
   var live = Map<Text, Map<Text, Right>>()
   _ = @reservations.all_changes(before.reservations, ((property, _), _, _) => {
