@@ -37,6 +37,8 @@
 - The service contacts no tenant. Managers deliver the open offers and record the answers.
 - A tenant is only a name, so an option also stands in the way of its own tenant's request.
 - The earlier `granted_on` date is senior, and on a tie, the option that was recorded first.
+- A new option's `granted_on` can't be after today at the property. One that's already stored with
+  such a date keeps it, and its rank.
 - A manager may record an occupancy on space that an option covers, or the reverse, since they
   record facts. It opens no offers, and the option can't take space that's occupied.
 - An option ties up its space from when it's recorded until `notice_until`, even before

@@ -34,7 +34,7 @@ data Terms is Json {
   lease: Text? = none,
 }
 
-fn Terms.to_right(self) -> Right {
+fn Terms.to_right(self, today: Date) -> Right {
   kind: Kind = match (@kind, @response_days) {
     (:renewal, none) => :renewal
     (:expansion, none) => :expansion
@@ -43,6 +43,7 @@ fn Terms.to_right(self) -> Right {
   }
 
   Terms { tenant, granted_on, notice_from, notice_until, lease, .. } = self
+  error.check(granted_on <= today, "granted_on can't be after today")
   error.check(notice_from <= notice_until, "notice_until can't be before notice_from")
   error.check(notice_until <= @space.value.last_day, "notice_until can't be after last_day")
   Right { tenant, kind, space: @space.value, granted_on, notice_from, notice_until, lease }
@@ -110,7 +111,7 @@ fn list(
 fn record(caller: SignedIn<Text>, request: Request, property: Str, terms: Terms) -> Response {
   database.write(request, caller, (state, tx) => {
     viewer = access.manager(state, tx.user_id, property)
-    right = terms.to_right()
+    right = terms.to_right(state.time_at(property, tx.now).today)
     suites.check_listed(state, viewer, right.space)
     id = tx.new_id()
     after = state.change_book(viewer, tx, book => book.record_right(id, right))
