@@ -134,12 +134,15 @@ pub fn Book.end_occupancy(edit self, id: Str, last_day: Date, consent: Consent =
 
   if last_day < occupancy.space.last_day { @prepare_cut(id, last_day, consent) }
   @occupancies[id].space.last_day = last_day
-  prove @is_cutting(old self, cut)
+  prove @is_cutting(old self, voided)
   prove if (old self).has_single_occupants() { @has_single_occupants() }
   prove if (old self).offers_what_is_shared() { @offers_what_is_shared() }
   spec cutting = self
   @settle()
-  proof cutting_then_settling(old self, cutting, self, cut)
+  proof cutting_then_settling(old self, cutting, self, cut, voided)
+  proof if consent is :keep_options and (old self).has_whole_notices() and cut is some(lease) {
+    kept_options_stand(old self, cutting, self, id, last_day, lease)
+  }
 }
 
 pub fn Book.remove_occupancy(edit self, id: Str, consent: Consent = :neither) {
@@ -161,7 +164,10 @@ pub fn Book.remove_occupancy(edit self, id: Str, consent: Consent = :neither) {
   prove if (old self).offers_what_is_shared() { @offers_what_is_shared() }
   spec cutting = self
   @settle()
-  proof cutting_then_settling(old self, cutting, self, cut)
+  proof cutting_then_settling(old self, cutting, self, cut, voided)
+  proof if consent is :keep_options and (old self).has_whole_notices() and cut is some(lease) {
+    kept_options_stand(old self, cutting, self, id, none, lease)
+  }
 }
 
 // The right's `lease` may name any of that lease's occupancies.

@@ -8,10 +8,13 @@ pub fn Book.extend_occupancy(edit self, id: Str, last_day: Date, declined: Set<T
   claim @spares_occupancies(old self, id)
   claim if succeeds { @has_extended(old self, id, last_day) }
   claim if succeeds { @has_moved_renewals(old self, id, last_day) }
-  claim if succeeds { @has_moved_notices(old self, id) }
+  claim if succeeds { @has_moved_notices(old self, id, last_day) }
 
-  // No tenant's renewal is left without the occupancy that it follows.
+  // No tenant's renewal is left without the occupancy that it follows, or lost by moving.
   claim @keeps_next_terms(old self)
+  claim if (old @today) <= last_day and (old self).has_whole_notices() {
+    @spares_moved_renewals(old self, id)
+  }
 
   // The occupancy gains no suite on any day that a tenant has a right to, and hasn't declined.
   claim @gains_no_claimed_day(old self, id, declined)
@@ -22,10 +25,10 @@ pub fn Book.extend_occupancy(edit self, id: Str, last_day: Date, declined: Set<T
   move_renewals(edit @rights, moving, last_day)
   follow_renewals(edit @reservations, @rights, moving, @today)
   spec extended = self
-  proof extending_harms_nobody(old self, extended, id, last_day, declined)
+  proof extending_harms_nobody(old self, extended, id, last_day, declined, moving)
   @settle()
-  proof cause_survives_extending(old self, extended, self, id, last_day)
-  proof settling_keeps_extension(old self, extended, self, id, last_day, declined)
+  proof cause_survives_extending(old self, extended, self, id, last_day, moving)
+  proof settling_keeps_extension(old self, extended, self, id, last_day, declined, moving)
 }
 
 fn Book.check_extension(self, id: Str, last_day: Date, declined: Set<Text>) {
@@ -91,27 +94,53 @@ fn Book.renewals_resting_on(self, id: Str) -> Set<Text> {
 
 // Has each of these renewals begin the day after `last_day`.
 fn move_renewals(edit rights: Map<Text, Right>, ids: Set<Text>, last_day: Date) {
+  claim every id, _ in rights { (old rights).has(id) }
+  claim every id, was in old rights {
+    rights.get(id) is some(now) and is_moved_right(was, now, ids.has(id), last_day)
+  }
+
   for id in ids {
+    invariant every key, _ in rights { (old rights).has(key) }
+    invariant every key, was in old rights {
+      rights.get(key) is some(now)
+        and is_moved_right(was, now, ids.has(key) and not _rest.has(key), last_day)
+    }
+
     rights[id].space.first_day = last_day.plus_days(1) else panic("the renewal ends later")
   }
 }
 
-// Gives each pending notice on a renewal that has `moved` its new term. A tenant who would now be
-// offered less loses that offer, and settling makes a new one if it's still needed.
 fn follow_renewals(
   edit reservations: Map<Text, Reservation>,
   rights: Map<Text, Right>,
   moved: Set<Text>,
   today: Date,
 ) {
+  claim every id, _ in old reservations { reservations.has(id) }
+  claim every id, now in reservations {
+    (old reservations).get(id) is some(was) and has_followed(was, now, rights, moved)
+  }
+
   for _, edit reservation in reservations {
-    if reservation.status is :pending and reservation.exercises is some(id) and moved.has(id) {
-      reservation.space = rights[id].space
+    invariant every key, now in reservations {
+      (old reservations).get(key) is some(was)
+        and if _rest.has(key) { identical(now, was) } else { has_followed(was, now, rights, moved) }
     }
 
-    offer = reservation.offer else continue
-    if reservation.space.shared_with(rights[offer.right].space) != offer.space {
-      reservation.close_offer(:withdrawn, today)
-    }
+    follow(edit reservation, rights, moved, today)
   }
+}
+
+// A pending notice on a renewal that has `moved` gets its first day. A tenant who would now be
+// offered less loses that offer, and settling makes a new one if it's still needed.
+fn follow(edit reservation: Reservation, rights: Map<Text, Right>, moved: Set<Text>, today: Date) {
+  claim has_followed(old reservation, reservation, rights, moved)
+
+  if reservation.status is :pending and reservation.exercises is some(id) and moved.has(id) {
+    reservation.space.first_day = rights[id].space.first_day
+  }
+
+  offer = reservation.offer else return
+  shared_from = max(reservation.space.first_day, rights[offer.right].space.first_day)
+  if offer.space.first_day != shared_from { reservation.close_offer(:withdrawn, today) }
 }

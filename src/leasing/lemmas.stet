@@ -593,10 +593,11 @@ proof fn cutting_spares_other_leases(
   cutting: Book,
   last: Book,
   cut: Text?,
+  voided: Text?,
   lease: Text,
   right: Right,
 ) {
-  require cutting.is_cutting(first, cut), cutting.cuts_only(first, cut), cut != lease
+  require cutting.is_cutting(first, voided), cutting.cuts_only(first, cut), cut != lease
   claim if last.is_kept(first, lease, right) { last.is_kept(cutting, lease, right) }
 
   prove every id: Text {
@@ -604,15 +605,16 @@ proof fn cutting_spares_other_leases(
   }
 }
 
-proof fn cutting_then_settling(first: Book, cutting: Book, last: Book, cut: Text?) {
-  require cutting.is_cutting(first, cut), cutting.cuts_only(first, cut)
+proof fn cutting_then_settling(first: Book, cutting: Book, last: Book, cut: Text?, voided: Text?) {
+  require cutting.is_cutting(first, voided), cutting.cuts_only(first, cut)
+  require voided is none or voided == cut
   require last.only_eases(cutting),
     last.spares_reservations(cutting, none),
     last.voids_only_leased(cutting, last.today, none)
   require if cutting.has_whole_notices() { last.voids_with_cause(cutting, none) }
-  claim last.has_cut_short(first, cut)
+  claim last.has_cut_short(first, voided)
   claim last.keeps_terms(first)
-  claim last.voids_only_leased(first, last.today, cut)
+  claim last.voids_only_leased(first, last.today, voided)
   claim if first.has_whole_notices() {
     cutting.has_whole_notices() and last.voids_with_cause(first, cut)
   }
@@ -624,9 +626,69 @@ proof fn cutting_then_settling(first: Book, cutting: Book, last: Book, cut: Text
     }
   } by {
     if right.lease is some(lease) and cut != lease {
-      cutting_spares_other_leases(first, cutting, last, cut, lease, right)
+      cutting_spares_other_leases(first, cutting, last, cut, voided, lease, right)
     }
   }
+}
+
+// The lease backs each of its live and noticed rights.
+spec fn Book.backs_options(self, lease: Text) -> Bool {
+  every id, right in @rights {
+    if @is_at_stake(id, lease) { @is_backed(lease, right) }
+  }
+}
+
+// Nothing has changed in the occupancies of `before`, except that this one ends on `last_day`, or
+// has been removed.
+spec fn Book.has_shortened(self, before: Book, id: Text, last_day: Date?) -> Bool {
+  (every key: Text {
+    key == id or identical(@occupancies.get(key), before.occupancies.get(key))
+  })
+    and if last_day is some(day) {
+      @lease_of(id) == before.lease_of(id) and @occupancies.get(id)?.space.last_day == day
+    } else {
+      true
+    }
+}
+
+proof fn backed_once_shortened(first: Book, cutting: Book, id: Text, last_day: Date?, lease: Text) {
+  require cutting.is_cutting(first, none), cutting.has_shortened(first, id, last_day)
+  require first.lease_of(id) == lease, first.may_cut(id, last_day, :keep_options)
+  claim cutting.backs_options(lease)
+
+  prove every key: Text { identical(cutting.rights.get(key), first.rights.get(key)) }
+}
+
+// A term is backed by an earlier one, so this goes through them by their first days, up to `day`.
+proof fn backed_terms_stay(first: Book, last: Book, lease: Text, day: Int) {
+  require first.backs_options(lease), last.only_eases(first), last.voids_with_cause(first, none)
+  require not last.has_lost_notice(first, lease)
+  claim every id, right in last.rights {
+    if first.is_at_stake(id, lease) and right.space.first_day.day_number() <= day {
+      right.standing is not :void
+    }
+  }
+
+  decreases day + 1_000_000
+
+  if day >= -1_000_000 { backed_terms_stay(first, last, lease, day - 1) }
+}
+
+proof fn kept_options_stand(
+  first: Book,
+  cutting: Book,
+  last: Book,
+  id: Text,
+  last_day: Date?,
+  lease: Text,
+) {
+  require cutting.is_cutting(first, none), cutting.has_shortened(first, id, last_day)
+  require first.lease_of(id) == lease, first.may_cut(id, last_day, :keep_options)
+  require last.only_eases(cutting), last.voids_with_cause(cutting, none)
+  claim last.keeps_options(first, lease)
+
+  backed_once_shortened(first, cutting, id, last_day, lease)
+  if not last.has_lost_notice(cutting, lease) { backed_terms_stay(cutting, last, lease, 3_000_000) }
 }
 
 proof fn cause_survives_moving_in(first: Book, moved_in: Book, last: Book) {
@@ -634,14 +696,59 @@ proof fn cause_survives_moving_in(first: Book, moved_in: Book, last: Book) {
   claim if last.voids_with_cause(moved_in, none) { last.voids_with_cause(first, none) }
 }
 
-// Nothing has changed since `before`, except that this occupancy has been extended.
-spec fn Book.is_extending(self, before: Book, id: Text, last_day: Date) -> Bool {
+// `now` is just `was`, except that if it `moves`, it begins the day after `last_day`.
+spec fn is_moved_right(was: Right, now: Right, moves: Bool, last_day: Date) -> Bool {
+  identical(now, Right { ..was, space: now.space })
+    and if moves {
+      begins_after(last_day, was.space, now.space)
+    } else {
+      identical(now.space, was.space)
+    }
+}
+
+// `now` is just `was`, except that it has its right's first day if it's a notice on one that has
+// `moved`, and that it has kept its offer only if that still begins on the first day that they
+// share.
+spec fn has_followed(
+  was: Reservation,
+  now: Reservation,
+  rights: Map<Text, Right>,
+  moved: Set<Text>,
+) -> Bool {
+  now.status == was.status
+    and passes_the_same(Reservation { ..was, space: now.space }, now)
+    and (if was.status is :pending and was.exercises is some(id) and moved.has(id) {
+      identical(rights.get(id)?.space.first_day, now.space.first_day)
+        and identical(now.space.last_day, was.space.last_day)
+        and identical(now.space.suites, was.space.suites)
+    } else {
+      identical(now.space, was.space)
+    })
+    and if now.offer is some(offer) {
+      identical(now.offer, was.offer)
+        and rights.get(offer.right) is some(right)
+        and offer.space.first_day == max(now.space.first_day, right.space.first_day)
+    } else {
+      true
+    }
+}
+
+// Nothing has changed since `before`, except that this occupancy has been extended, and the
+// renewals that rested on it have `moved`.
+spec fn Book.is_extending(self, before: Book, id: Text, last_day: Date, moved: Set<Text>) -> Bool {
   @today == before.today
-    and identical(@rights, before.rights)
-    and identical(@reservations, before.reservations)
     and @has_extended(before, id, last_day)
-    and every key: Text {
+    and (every key: Text {
       key == id or identical(@occupancies.get(key), before.occupancies.get(key))
+    })
+    and (every key: Text { moved.has(key) == before.rests_on(key, id) })
+    and (every key, _ in @rights { before.rights.has(key) })
+    and (every key, was in before.rights {
+      @rights.get(key) is some(now) and is_moved_right(was, now, moved.has(key), last_day)
+    })
+    and (every key, _ in before.reservations { @reservations.has(key) })
+    and every key, now in @reservations {
+      before.reservations.get(key) is some(was) and has_followed(was, now, @rights, moved)
     }
 }
 
@@ -651,9 +758,12 @@ proof fn extending_harms_nobody(
   id: Text,
   last_day: Date,
   declined: Set<Text>,
+  moved: Set<Text>,
 ) {
-  require before.can_extend(id, last_day, declined), after.is_extending(before, id, last_day)
+  require before.can_extend(id, last_day, declined), after.is_extending(before, id, last_day, moved)
   claim if before.has_single_occupants() { after.has_single_occupants() }
+  claim if before.offers_what_is_shared() { after.offers_what_is_shared() }
+  claim if before.has_whole_notices() { after.has_whole_notices() }
   claim after.keeps_next_terms(before)
   claim after.gains_no_claimed_day(before, id, declined)
 }
@@ -665,8 +775,12 @@ proof fn settling_keeps_extension(
   id: Text,
   last_day: Date,
   declined: Set<Text>,
+  moved: Set<Text>,
 ) {
-  require extended.is_extending(first, id, last_day), last.spares_occupancies(extended, none)
+  require extended.is_extending(first, id, last_day, moved), last.only_eases(extended)
+  require last.spares_occupancies(extended, none), last.spares_reservations(extended, none)
+  claim last.has_moved_renewals(first, id, last_day)
+  claim last.has_moved_notices(first, id, last_day)
   claim if extended.keeps_next_terms(first) { last.keeps_next_terms(first) }
   claim if extended.gains_no_claimed_day(first, id, declined) {
     last.gains_no_claimed_day(first, id, declined)
@@ -680,8 +794,51 @@ proof fn cause_survives_extending(
   last: Book,
   id: Text,
   last_day: Date,
+  moved: Set<Text>,
 ) {
-  require extended.is_extending(first, id, last_day), extended.keeps_next_terms(first)
+  require extended.is_extending(first, id, last_day, moved)
   require last.only_eases(extended), last.voids_only_leased(extended, last.today, none)
   claim if last.voids_with_cause(extended, none) { last.voids_with_cause(first, none) }
+  claim if last.voids_with_cause(extended, none) and first.today <= last_day {
+    last.spares_moved_renewals(first, id)
+  }
+
+  prove every key, right in last.rights {
+    if right.standing is :void
+        and first.rights.get(key)?.standing is not some(:void)
+        and right.lease is some(lease)
+        and last.is_kept(first, lease, right) {
+      last.is_kept(extended, lease, right)
+    }
+  } by {
+    if right.lease is some(lease) {
+      kept_once_extended(first, extended, last, id, last_day, moved, key, lease)
+    }
+  }
+}
+
+proof fn kept_once_extended(
+  first: Book,
+  extended: Book,
+  last: Book,
+  id: Text,
+  last_day: Date,
+  moved: Set<Text>,
+  key: Text,
+  lease: Text,
+) {
+  require extended.is_extending(first, id, last_day, moved), last.only_eases(extended)
+  require last.rights.get(key)?.lease == lease
+  require first.rights.get(key) is some(was) and is_in_force(was, first.today)
+  claim if last.is_kept(first, lease, last.rights[key]) {
+    last.is_kept(extended, lease, last.rights[key])
+  }
+
+  prove every other: Text {
+    last.became_exercised(first, other) == last.became_exercised(extended, other)
+  }
+
+  prove if first.is_next_term(last.rights[key]) { extended.is_next_term(last.rights[key]) } by {
+    cases moved.has(key)
+  }
 }

@@ -422,32 +422,37 @@ spec fn Book.is_at_stake(self, right_id: Text, cut: Text?) -> Bool {
 // The occupancy may end on `last_day`, or be removed if that's none.
 spec fn Book.may_cut(self, id: Text, last_day: Date?, consent: Consent) -> Bool {
   lease = @lease_of(id) else return false
-  every right_id, right in @rights {
+  consent is :void_options or every right_id, right in @rights {
     if @is_at_stake(right_id, lease) {
-      consent is :void_options
-        or (consent is :keep_options and @is_backed_after(id, last_day, lease, right))
+      consent is :keep_options
+        and @is_running_after(id, last_day, lease)
+        and (right.kind is not :renewal
+          or @is_followed_after(id, last_day, lease, right.space.first_day.day_number()))
     }
   }
 }
 
-// Like `is_backed`, but as if that occupancy of the lease ended on `last_day`, or had been removed.
-spec fn Book.is_backed_after(self, id: Text, last_day: Date?, lease: Text, right: Right) -> Bool {
-  is_running = (last_day is some(day) and @today <= day)
+// Like `is_running`, but as if that occupancy of the lease ended on `last_day`, or had been
+// removed.
+spec fn Book.is_running_after(self, id: Text, last_day: Date?, lease: Text) -> Bool {
+  (last_day is some(day) and @today <= day)
     or (any key, it in @occupancies {
       key != id and is_part_of(lease, key, it) and @today <= it.space.last_day
     })
     or any _, it in @rights { it.standing is :noticed and is_renewal_of(lease, it) }
+}
 
-  follows_on = (last_day is some(day)
-      and right.space.first_day.day_number() == day.day_number() + 1)
+// The same for `is_followed_on`, of a term that begins on the day `first`.
+spec fn Book.is_followed_after(self, id: Text, last_day: Date?, lease: Text, first: Int) -> Bool {
+  (last_day is some(day) and day.day_number() == first - 1)
     or (any key, it in @occupancies {
-      key != id and is_part_of(lease, key, it) and comes_next(it.space, right.space)
+      key != id and is_part_of(lease, key, it) and it.space.last_day.day_number() == first - 1
     })
     or any _, it in @rights {
-      is_renewal_of(lease, it) and comes_next(it.space, right.space) and is_in_force(it, @today)
+      is_renewal_of(lease, it)
+        and is_in_force(it, @today)
+        and it.space.last_day.day_number() == first - 1
     }
-
-  is_running and (right.kind is not :renewal or follows_on)
 }
 
 // Every right that was at stake still stands, or has been used. That's unless one of the lease's
@@ -575,9 +580,9 @@ spec fn begins_after(day: Date, was: Space, now: Space) -> Bool {
     and now.first_day.day_number() == day.day_number() + 1
 }
 
-// Like `spares_reservations`, but a pending notice on a renewal that rested on this occupancy has
-// that renewal's new space.
-spec fn Book.has_moved_notices(self, before: Book, id: Text) -> Bool {
+// Like `spares_reservations`, but a pending notice on a renewal that rested on this occupancy now
+// begins the day after `last_day`.
+spec fn Book.has_moved_notices(self, before: Book, id: Text, last_day: Date) -> Bool {
   every key, was in before.reservations {
     @reservations.get(key) is some(now)
       and is_same_request(was, now)
@@ -585,7 +590,7 @@ spec fn Book.has_moved_notices(self, before: Book, id: Text) -> Bool {
       and if was.status is :pending
           and was.exercises is some(right_id)
           and before.rests_on(right_id, id) {
-            identical(@rights.get(right_id)?.space, now.space)
+            begins_after(last_day, was.space, now.space)
           } else {
             identical(now.space, was.space)
           }
@@ -598,6 +603,13 @@ spec fn Book.keeps_next_terms(self, before: Book) -> Bool {
     if is_in_force(was, before.today) and before.is_next_term(was) {
       @rights.get(id) is some(now) and @is_next_term(now)
     }
+  }
+}
+
+// No renewal that rested on this occupancy has become void.
+spec fn Book.spares_moved_renewals(self, before: Book, id: Text) -> Bool {
+  every right_id, right in @rights {
+    if before.rests_on(right_id, id) { right.standing is not :void }
   }
 }
 

@@ -129,16 +129,51 @@ fn Book.prepare_cut(edit self, occupancy_id: Str, last_day: Date?, consent: Cons
 // Whether its lease wouldn't have run out if this occupancy ended on `last_day`, or were removed,
 // and each of that lease's live and noticed renewals would follow on.
 fn Book.would_back_options(self, id: Str, last_day: Date?) -> Bool {
+  claim if @lease_of(id) is some(its) {
+    result
+      == (@is_running_after(id, last_day, its) and every _, right in @rights {
+        if is_renewal_of(its, right) and is_in_force(right, @today) {
+          @is_followed_after(id, last_day, its, right.space.first_day.day_number())
+        }
+      })
+  }
+
   lease = @occupancies[id].lease(id)
-  ends = @occupancies.filter_map<Date>((key, it) => {
-    if key == id { last_day } else if it.lease(key) == lease { it.space.last_day } else { none }
+  occupied_until = @occupancies.filter_map<Int>((key, it) => {
+    end = if key == id { try last_day } else { it.space.last_day }
+    if it.lease(key) == lease { end.day_number() } else { none }
   })
 
   renewals = @rights.filter((_, it) => it.renews() == lease and not it.has_ended(@today))
-  followed =
-    Set.of((ends + renewals.map((_, it) => it.space.last_day)).map(end => end.day_number()))
-  (ends.any(end => @today <= end) or renewals.any((_, it) => it.standing is :noticed))
-    and renewals.all((_, it) => followed.has(it.space.first_day.day_number() - 1))
+  is_running = occupied_until.any(end => @today.day_number() <= end)
+    or renewals.any((_, it) => it.standing is :noticed)
+  prove is_running == @is_running_after(id, last_day, lease)
+  var ends = Set.of(occupied_until)
+  spec occupied = ends
+  prove every end: Int {
+    occupied.has(end)
+      == ((last_day is some(day) and day.day_number() == end) or any key, it in @occupancies {
+        key != id and is_part_of(lease, key, it) and it.space.last_day.day_number() == end
+      })
+  }
+
+  for _, renewal in renewals {
+    invariant every end: Int {
+      ends.has(end)
+        == (occupied.has(end) or any key, it in renewals {
+          not _rest.has(key) and it.space.last_day.day_number() == end
+        })
+    }
+
+    ends.add(renewal.space.last_day.day_number())
+  }
+
+  prove every _, it in renewals {
+    ends.has(it.space.first_day.day_number() - 1)
+      == @is_followed_after(id, last_day, lease, it.space.first_day.day_number())
+  }
+
+  is_running and renewals.all((_, it) => ends.has(it.space.first_day.day_number() - 1))
 }
 
 fn make_void(edit rights: Map<Text, Right>, ids: Set<Text>) {
