@@ -110,6 +110,7 @@ fn move_renewals(edit rights: Map<Text, Right>, ids: Set<Text>, last_day: Date) 
   }
 }
 
+// Brings every reservation into line with the renewals that have `moved`.
 fn follow_renewals(
   edit reservations: Map<Text, Reservation>,
   rights: Map<Text, Right>,

@@ -660,6 +660,7 @@ proof fn backed_once_shortened(first: Book, cutting: Book, id: Text, last_day: D
 }
 
 // A term is backed by an earlier one, so this goes through them by their first days, up to `day`.
+// Every date's number is between -1,000,000 and 3,000,000.
 proof fn backed_terms_stay(first: Book, last: Book, lease: Text, day: Int) {
   require first.backs_options(lease), last.only_eases(first), last.voids_with_cause(first, none)
   require not last.has_lost_notice(first, lease)
@@ -781,6 +782,7 @@ proof fn settling_keeps_extension(
   require last.spares_occupancies(extended, none), last.spares_reservations(extended, none)
   claim last.has_moved_renewals(first, id, last_day)
   claim last.has_moved_notices(first, id, last_day)
+  claim if last.passes_fairly(extended, none) { last.passes_fairly(first, none) }
   claim if extended.keeps_next_terms(first) { last.keeps_next_terms(first) }
   claim if extended.gains_no_claimed_day(first, id, declined) {
     last.gains_no_claimed_day(first, id, declined)

@@ -148,32 +148,23 @@ fn Book.would_back_options(self, id: Str, last_day: Date?) -> Bool {
   is_running = occupied_until.any(end => @today.day_number() <= end)
     or renewals.any((_, it) => it.standing is :noticed)
   prove is_running == @is_running_after(id, last_day, lease)
-  var ends = Set.of(occupied_until)
-  spec occupied = ends
+  (ends, renewal_ends) = (Set.of(occupied_until), last_days_of(renewals))
   prove every end: Int {
-    occupied.has(end)
-      == ((last_day is some(day) and day.day_number() == end) or any key, it in @occupancies {
-        key != id and is_part_of(lease, key, it) and it.space.last_day.day_number() == end
-      })
+    (ends.has(end) or renewal_ends.has(end)) == @is_followed_after(id, last_day, lease, end + 1)
   }
 
-  for _, renewal in renewals {
-    invariant every end: Int {
-      ends.has(end)
-        == (occupied.has(end) or any key, it in renewals {
-          not _rest.has(key) and it.space.last_day.day_number() == end
-        })
-    }
+  is_running and renewals.all((_, it) => {
+    eve = it.space.first_day.day_number() - 1
+    ends.has(eve) or renewal_ends.has(eve)
+  })
+}
 
-    ends.add(renewal.space.last_day.day_number())
+fn last_days_of(rights: Map<Text, Right>) -> Set<Int> {
+  claim every day: Int {
+    result.has(day) == any _, it in rights { it.space.last_day.day_number() == day }
   }
 
-  prove every _, it in renewals {
-    ends.has(it.space.first_day.day_number() - 1)
-      == @is_followed_after(id, last_day, lease, it.space.first_day.day_number())
-  }
-
-  is_running and renewals.all((_, it) => ends.has(it.space.first_day.day_number() - 1))
+  Set.of(rights.map<Int>((_, it) => it.space.last_day.day_number()))
 }
 
 fn make_void(edit rights: Map<Text, Right>, ids: Set<Text>) {
