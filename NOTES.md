@@ -2,8 +2,8 @@
 
 ## Open questions
 - How should a manager take back an extension that moved a renewal? `?keep_options=true` never moves
-  one, so ending the occupancy on an earlier day gets `has_options`. For now the renewal keeps its
-  later first day, unless the manager gives up all of the lease's options.
+  one, so ending the occupancy on an earlier day gets `has_options`. For now a mistyped extension
+  can't be put right while that renewal is `live` or `noticed`, and its first day stays late.
 
 ## Rules that must always hold
 1. No suite has two occupants on any day, whoever exercises an option.
@@ -72,9 +72,9 @@
   2. if it's a `live` renewal that no longer follows on, or
   3. if it's `live` or `noticed`, and one of its lease's occupancies is removed or has its last day
      moved earlier. Its pending notice is withdrawn. This needs `?void_options=true`.
-- `has_options` lists all the `live` and `noticed` options of the occupancy's own lease, even if just
-  one of them couldn't be kept. It lists no others, even if voiding those would go on to cost another
-  lease its options.
+- `has_options` lists all the `live` and `noticed` options of the occupancy's own lease, even if
+  just one of them couldn't be kept. It lists no others, even if voiding those would go on to cost
+  another lease its options.
 - Options that are kept become void later if the lease runs out by its new date.
 - One that expires at the moment when it would become void is `expired`. Its open offers are
   withdrawn when it becomes void, unless they lapse at that moment.
