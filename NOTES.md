@@ -1,10 +1,5 @@
 # Notes
 
-## Open questions
-- How should a manager take back an extension that moved a renewal? `?keep_options=true` never moves
-  one, so ending the occupancy on an earlier day gets `has_options`. For now a mistyped extension
-  can't be put right while that renewal is `live` or `noticed`, and its first day stays late.
-
 ## Rules that must always hold
 1. No suite has two occupants on any day, whoever exercises an option.
 2. A reservation becomes firm only after every conflicting right has expired, been waived or become
