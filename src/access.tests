@@ -3,8 +3,9 @@
 import json
 import server/scenarios { Reply, TestClient, anonymous, as_user }
 import server/two_worlds
-import ./clients { Office, lease, open_office, option, person, sign_up }
-import ./leasing/samples { day, space }
+import ./bodies { option, person, tenancy }
+import ./clients { Office, open_office, sign_up }
+import ./leasing/samples { day, space, summer }
 import ./main
 
 fn with_server(scene: fn()) { scenarios.run(main.main, scene) }
@@ -13,14 +14,16 @@ fn with_server(scene: fn()) { scenarios.run(main.main, scene) }
 // and a rival agent's firm and pending reservations. Returns the list of options.
 fn name_tenants(office: Office, rival: TestClient, name: Str) -> Reply {
   Office { path, manager, .. } = office
-  _ = office.add("occupancies", lease("{name} occupant", "A", 1, 120))
-  first = option("{name} first", "first_offer", "AB", granted: -300).put("response_days", 5)
+  _ = office.add("occupancies", tenancy("{name} occupant", space("A", 1, 120)))
+  first = option("{name} first", "first_offer", summer("AB"), granted_on: day(-300))
+    .put("response_days", 5)
   _ = office.add("options", first)
-  _ = office.add("options", option("{name} senior", "renewal", "C", granted: -200))
-  junior = office.add("options", option("{name} junior", "expansion", "C"))
+  _ = office.add("options", option("{name} senior", "renewal", summer("C"), granted_on: day(-200)))
+  junior = office.add("options", option("{name} junior", "expansion", summer("C")))
   expect manager.post("{path}/options/{junior}/exercise", "").text_at("status") == "pending"
-  firm = rival.post("{path}/reservations", lease("{name} firm", "B", 10, 20).finish())
-  pending = rival.post("{path}/reservations", lease("{name} pending", "B", 190, 200).finish())
+  firm = rival.post("{path}/reservations", tenancy("{name} firm", space("B", 10, 20)).finish())
+  pending =
+    rival.post("{path}/reservations", tenancy("{name} pending", space("B", 190, 200)).finish())
   expect firm.text_at("status") == "firm" and pending.text_at("status") == "pending"
   manager.get("{path}/options")
 }
@@ -32,13 +35,13 @@ fn meet_every_tenant(office: Office, first_offer: Str) {
   reservations = "{path}/reservations"
   query = "suite=A&suite=B&suite=C&first_day={day(1)}&last_day={day(200)}"
   expect agent.get("{path}/availability?{query}").int_at("obstacles.size") == 7
-  expect agent.post(reservations, lease("newco", "ABC", 1, 200).finish()).text_at("error")
+  expect agent.post(reservations, tenancy("newco", space("ABC", 1, 200)).finish()).text_at("error")
     == "occupied"
-  expect agent.post(reservations, lease("newco", "A", 0, 200).finish()).text_at("error")
+  expect agent.post(reservations, tenancy("newco", space("A", 0, 200)).finish()).text_at("error")
     == "in_the_past"
 
   // The request waits behind the notice and the rival, until it's narrowed and opens an offer.
-  created = agent.post(reservations, lease("newco", "BC", 90, 200).finish())
+  created = agent.post(reservations, tenancy("newco", space("BC", 90, 200)).finish())
   own = "{reservations}/{created.text_at("id")}"
   narrow = "{own}/narrow"
   expect agent.post(narrow, json.encode(space("A", 90, 200))).text_at("error") == "not_narrower"
@@ -55,8 +58,8 @@ fn meet_every_tenant(office: Office, first_offer: Str) {
   expect agent.post(narrow, smaller).text_at("error") == "not_pending"
 
   // These are left for two_worlds to work on.
-  expect agent.post(reservations, lease("newco", "AC", 130, 140).finish()).status() == 201
-  expect agent.post(reservations, lease("newco", "C", 10, 20).finish()).status() == 201
+  expect agent.post(reservations, tenancy("newco", space("AC", 130, 140)).finish()).status() == 201
+  expect agent.post(reservations, tenancy("newco", space("C", 10, 20)).finish()).status() == 201
 }
 
 // two_worlds would try these with every pair of words in the scene, which doesn't finish. So
@@ -87,7 +90,8 @@ test "a manager who is made an agent or removed can't replay a reply that names 
   with_server(() => {
     office = open_office()
     (former, former_id) = office.hire("bo", "manager")
-    waive = "{office.path}/options/{office.add("options", option("acme", "renewal", "A"))}/waive"
+    renewal = office.add("options", option("acme", "renewal", summer("A")))
+    waive = "{office.path}/options/{renewal}/waive"
     keyed = former.with_header("idempotency-key", "key-1")
     first = keyed.post(waive, "")
     expect first.text_at("tenant") == "acme" and keyed.post(waive, "").body == first.body
@@ -110,10 +114,10 @@ test "a manager who is made an agent keeps their requests, but not the notices t
     office = open_office()
     Office { path, manager, .. } = office
     (former, former_id) = office.hire("bo", "manager")
-    _ = office.add("options", option("senior", "renewal", "A", granted: -200))
-    junior = office.add("options", option("acme", "expansion", "A"))
+    _ = office.add("options", option("senior", "renewal", summer("A"), granted_on: day(-200)))
+    junior = office.add("options", option("acme", "expansion", summer("A")))
     notice_id = former.post("{path}/options/{junior}/exercise", "").text_at("id")
-    own = former.post("{path}/reservations", lease("newco", "A", 100, 200).finish()).text_at("id")
+    own = former.post("{path}/reservations", tenancy("newco", summer("A")).finish()).text_at("id")
     expect manager.post("{path}/people", person(former_id, "agent")).status() == 200
 
     notice = "{path}/reservations/{notice_id}"
@@ -155,7 +159,7 @@ test "nothing that an agent is sent depends on a colleague's account id" with sc
     )
 
     // The agent's request waits behind the rival's.
-    _ = office.add("options", option("acme", "renewal", "A"))
+    _ = office.add("options", option("acme", "renewal", summer("A")))
     login = anonymous().post("/login", "name=rival&password=rival+password", :form)
     _ = Office { ..office, agent: as_user("rival").with_login(login) }.reserve("A")
     narrow = "{office.reserve("AB")}/narrow"

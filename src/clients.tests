@@ -1,7 +1,8 @@
 // Helpers for the tests that call the server.
 import json
 import server/scenarios { Reply, TestClient, anonymous, as_user }
-import ./leasing/samples { day }
+import ./bodies { person, tenancy }
+import ./leasing/samples { dated, space, summer }
 
 // Returns the new account's client and id.
 pub fn sign_up(name: Str) -> (TestClient, Text) {
@@ -35,34 +36,6 @@ pub fn Office.hire(self, name: Str, role: Str) -> (TestClient, Text) {
   (client, id)
 }
 
-pub fn person(account: Str, role: Str) -> Text {
-  json.object().put("account", account).put("role", role).finish()
-}
-
-// The start of a body that names a tenant and a space. Each letter of `suites` is a suite.
-pub fn lease(tenant: Str, suites: Str, first: Int, last: Int) -> json.Writer {
-  json.object()
-    .put("tenant", tenant)
-    .put("suites", suites.char_list().map(letter => "{letter}"))
-    .put("first_day", day(first))
-    .put("last_day", day(last))
-}
-
-// The start of a body for an option on days 100 to 200, whose notice can be given from day 1.
-pub fn option(
-  tenant: Str,
-  kind: Str,
-  suites: Str,
-  notice_until: Int = 90,
-  granted: Int = -100,
-) -> json.Writer {
-  lease(tenant, suites, 100, 200)
-    .put("kind", kind)
-    .put("granted_on", day(granted))
-    .put("notice_from", day(1))
-    .put("notice_until", day(notice_until))
-}
-
 // Has the manager record an occupancy or an option, and returns its id.
 pub fn Office.add(self, collection: Str, take body: json.Writer) -> Text {
   @manager.post("{@path}/{collection}", body.finish()).text_at("id")
@@ -70,11 +43,11 @@ pub fn Office.add(self, collection: Str, take body: json.Writer) -> Text {
 
 // Has the agent request suites for days 100 to 200, and returns the reservation's path.
 pub fn Office.reserve(self, suites: Str) -> Text {
-  created = @agent.post("{@path}/reservations", lease("newco", suites, 100, 200).finish())
+  created = @agent.post("{@path}/reservations", tenancy("newco", summer(suites)).finish())
   "{@path}/reservations/{created.text_at("id")}"
 }
 
-// An office that also has the suites 400 and 410, for the options in contracts.tests.
+// An office that also has the suites 400 and 410.
 pub fn open_tower() -> Office {
   office = open_office()
   expect office.manager.post("{office.path}/suites", `{"suites":["400","410"]}`).status() == 204
@@ -94,10 +67,6 @@ pub fn Office.use_option(self, id: Str, action: Str) -> Reply {
 }
 
 pub fn Office.request_2035(self, suite: Str) -> Reply {
-  body = json.object()
-    .put("tenant", "Newco")
-    .put("suites", [suite])
-    .put("first_day", "2035-01-01")
-    .put("last_day", "2035-12-31")
+  body = tenancy("Newco", dated([suite], "2035-01-01", "2035-12-31"))
   @agent.post("{@path}/reservations", body.finish())
 }

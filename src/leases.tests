@@ -3,38 +3,13 @@ import json
 import tasks
 import time { Date }
 import server/scenarios { Reply, anonymous, kill, move_clock, start, wait }
+import ./bodies { expansion, first_offer, renewal, senior_grant, tenancy, until }
 import ./clients { Office, open_office }
-import ./leasing/samples { day }
+import ./leasing/samples { date, dated, day }
 import ./main
 
-fn dated(tenant: Str, suite: Str, first_day: Str, last_day: Str) -> json.Writer {
-  json.object()
-    .put("tenant", tenant)
-    .put("suites", [suite])
-    .put("first_day", first_day)
-    .put("last_day", last_day)
-}
-
-// The start of the body of an option. By default, it was granted with Acme's lease.
-fn granted(
-  kind: Str,
-  take term: json.Writer,
-  notice_until: Str,
-  on: Str = "2022-10-01",
-) -> json.Writer {
-  term
-    .put("kind", kind)
-    .put("granted_on", on)
-    .put("notice_from", "2027-01-01")
-    .put("notice_until", notice_until)
-}
-
-fn renewal(first_day: Str, last_day: Str, notice_until: Str, tenant: Str = "Acme") -> json.Writer {
-  granted("renewal", dated(tenant, "400", first_day, last_day), notice_until)
-}
-
 fn expansion_into(suite: Str) -> json.Writer {
-  granted("expansion", dated("Acme", suite, "2030-01-01", "2037-12-31"), "2029-06-30")
+  expansion("Acme", dated([suite], "2030-01-01", "2037-12-31"), "2029-06-30")
 }
 
 fn term_3(tenant: Str = "Acme", first_day: Str = "2038-01-01") -> json.Writer {
@@ -55,7 +30,7 @@ fn Tower.without_options(name: Str = "ann", time_zone: Str = "UTC") -> Tower {
   office = open_office(name, time_zone)
   expect office.manager.post("{office.path}/suites", `{"suites":["400","410","420"]}`).status()
     == 204
-  lease = office.add("occupancies", dated("Acme", "400", "2023-01-01", "2027-12-31"))
+  lease = office.add("occupancies", tenancy("Acme", dated(["400"], "2023-01-01", "2027-12-31")))
   Tower { office, lease }
 }
 
@@ -65,8 +40,8 @@ fn Tower.new(name: Str = "ann") -> Tower {
   second = renewal("2033-01-01", "2037-12-31", "2032-06-30")
   term_1 = office.add("options", first.put("lease", lease))
   term_2 = office.add("options", second.put("lease", lease))
-  expansion = office.add("options", expansion_into("410").put("lease", lease))
-  Tower { office, lease, term_1, term_2, expansion }
+  growth = office.add("options", expansion_into("410").put("lease", lease))
+  Tower { office, lease, term_1, term_2, expansion: growth }
 }
 
 fn Tower.get(self, route: Str) -> Reply { @office.manager.get("{@office.path}/{route}") }
@@ -81,7 +56,7 @@ fn Tower.record(self, take body: json.Writer, lease: Str) -> Reply {
 
 // Returns the route of the new reservation.
 fn Tower.request(self, suite: Str, first_day: Str, last_day: Str) -> Text {
-  body = dated("Newco", suite, first_day, last_day).finish()
+  body = tenancy("Newco", dated([suite], first_day, last_day)).finish()
   "reservations/{@office.agent.post("{@office.path}/reservations", body).text_at("id")}"
 }
 
@@ -106,12 +81,8 @@ fn Tower.statuses(self) -> Text {
 
 // Bolt has an older option on suite 400 for 2028, with no lease.
 fn Tower.record_bolts_option(self) -> Text {
-  body = dated("Bolt", "400", "2028-01-01", "2028-12-31")
-    .put("kind", "expansion")
-    .put("granted_on", "2020-01-01")
-    .put("notice_from", "2027-01-01")
-    .put("notice_until", "2028-01-15")
-  @office.add("options", body)
+  year = dated(["400"], "2028-01-01", "2028-12-31")
+  @office.add("options", expansion("Bolt", year, "2028-01-15", senior_grant))
 }
 
 fn Tower.remove(self, occupancy: Str, query: Str = "") -> Reply {
@@ -119,8 +90,8 @@ fn Tower.remove(self, occupancy: Str, query: Str = "") -> Reply {
 }
 
 // Moves the clock to that day, and gives the job time to notice. Ann's session may have ended.
-fn Tower.go_to(edit self, date: Str) {
-  then = Date.parse(date) else panic("it's a date")
+fn Tower.go_to(edit self, text: Str) {
+  then = date(text)
   move_clock(24h * time.days_between(@today, then))
   @today = then
   wait(5s)
@@ -145,7 +116,8 @@ test "an option has to fit the lease that it names" with scenarios {
   scenarios.run(main.main, () => {
     tower = Tower()
     (elsewhere, late) = (Tower("bo").lease, "2038-01-02")
-    past = tower.office.add("occupancies", dated("Acme", "420", "2020-01-01", "2026-12-31"))
+    past =
+      tower.office.add("occupancies", tenancy("Acme", dated(["420"], "2020-01-01", "2026-12-31")))
     expect refusal(tower.record(term_3(), elsewhere)) == (400, "unknown_lease")
     expect refusal(tower.record(term_3("Bolt"), tower.lease)) == (409, "wrong_tenant")
     expect refusal(tower.record(term_3(), past)) == (409, "lease_ended")
@@ -312,7 +284,7 @@ test "an outage doesn't change whether an option expired or became void first" w
     var tower = Tower()
     (a, b) = tower.request_a_and_b()
     for notice_until in ["2027-12-31", "2028-01-01"] {
-      option = granted("expansion", dated("Acme", "420", "2030-01-01", "2030-12-31"), notice_until)
+      option = expansion("Acme", dated(["420"], "2030-01-01", "2030-12-31"), notice_until)
       expect tower.record(option, tower.lease).status() == 201
     }
 
@@ -329,7 +301,7 @@ test "an option that expired while a notice kept its lease going stays expired" 
   scenarios.run(main.main, () => {
     var tower = Tower()
     _ = tower.record_bolts_option()
-    option = granted("expansion", dated("Acme", "420", "2030-01-01", "2030-12-31"), "2028-01-03")
+    option = expansion("Acme", dated(["420"], "2030-01-01", "2030-12-31"), "2028-01-03")
     expect tower.record(option, tower.lease).status() == 201
     notice = "reservations/{tower.office.use_option(tower.term_1, "exercise").text_at("id")}"
     tower.go_to("2028-01-05")
@@ -364,7 +336,8 @@ test "an option that races its lease's removal is refused, or else stops the rem
   set_time_limit(5m)
   scenarios.run(main.main, () => {
     tower = Tower()
-    other = tower.office.add("occupancies", dated("Acme", "420", "2023-01-01", "2027-12-31"))
+    other =
+      tower.office.add("occupancies", tenancy("Acme", dated(["420"], "2023-01-01", "2027-12-31")))
     _ = simulate(() => tasks.map_index(2, i => {
       if i == 0 { tower.record(expansion_into("420"), other) } else { tower.remove(other) }
     }))
@@ -375,15 +348,13 @@ test "an option that races its lease's removal is refused, or else stops the rem
   })
 }
 
-fn until(last_day: Str) -> Text { json.object().put("last_day", last_day).finish() }
-
 fn Tower.extend(self, occupancy: Str, last_day: Str) -> Reply {
-  @post("occupancies/{occupancy}/extend", until(last_day))
+  @post("occupancies/{occupancy}/extend", until(last_day).finish())
 }
 
 fn Tower.record_expansion(self) -> Reply {
-  term = dated("Acme", "410", "2030-01-01", "2034-12-31")
-  @record(granted("expansion", term, "2029-06-30"), @lease)
+  term = dated(["410"], "2030-01-01", "2034-12-31")
+  @record(expansion("Acme", term, "2029-06-30"), @lease)
 }
 
 test "an extension moves just the last day, outlasts a crash, and takes the added days"
@@ -400,7 +371,7 @@ test "an extension moves just the last day, outlasts a crash, and takes the adde
     inquiry = tower.get("availability?suite=400&first_day=2028-01-01&last_day=2028-12-31")
     expect inquiry.json_at("suites.0.promisable")
       == `[{"first_day":"2028-04-01","last_day":"2028-12-31"}]`
-    year = dated("Newco", "400", "2028-01-01", "2028-12-31").finish()
+    year = tenancy("Newco", dated(["400"], "2028-01-01", "2028-12-31")).finish()
     expect refusal(tower.post("reservations", year)) == (409, "occupied")
   })
 }
@@ -431,7 +402,7 @@ test "a firm reservation follows its occupancy when that's extended" with scenar
     expect tower.status(request) == "firm"
     expect tower.get(request).text_at("last_day") == "2029-06-30"
 
-    ended = tower.post("occupancies/{id}/end", until("2028-06-30"))
+    ended = tower.post("occupancies/{id}/end", until("2028-06-30").finish())
     expect ended.text_at("last_day") == "2028-06-30"
     expect tower.get(request).text_at("last_day") == "2028-06-30"
   })
@@ -458,7 +429,7 @@ test "an extension needs a manager, one of their occupancies and a day that's no
     expect tower.extend(tower.lease, "2027-12-31").status() == 200
     expect refusal(tower.extend(tower.lease, "2027-12-30")) == (409, "not_later")
     expect tower.extend(tower.lease, "2028-02-30").status() == 400
-    (route, later) = ("occupancies/{tower.lease}", until("2028-03-31"))
+    (route, later) = ("occupancies/{tower.lease}", until("2028-03-31").finish())
     by_agent = tower.office.agent.post("{tower.office.path}/{route}/extend", later)
     expect refusal(by_agent) == (403, "managers_only")
     expect tower.extend(Tower.without_options("bo").lease, "2028-03-31").status() == 404
@@ -473,7 +444,8 @@ test "an extension that can't be made says why, and changes nothing" with scenar
     (a, b) = tower.request_a_and_b()
     firm = tower.request("410", "2029-01-01", "2029-12-31")
     newco = tower.get(firm).text_at("id")
-    bolt = tower.office.add("occupancies", dated("Bolt", "410", "2028-01-01", "2028-12-31"))
+    bolt =
+      tower.office.add("occupancies", tenancy("Bolt", dated(["410"], "2028-01-01", "2028-12-31")))
     routes: List<Text> = ["occupancies", "options", "offers", a, b, firm]
     before = routes.map(route => tower.get(route).body)
     expect refusal(tower.extend(bolt, "2029-01-01")) == (409, "occupied")
@@ -501,7 +473,7 @@ test "of an extension and a request that race for the same days, at most one get
   set_time_limit(5m)
   scenarios.run(main.main, () => {
     tower = Tower.without_options()
-    year = dated("Newco", "400", "2028-01-01", "2028-12-31").finish()
+    year = tenancy("Newco", dated(["400"], "2028-01-01", "2028-12-31")).finish()
     replies = simulate(() => tasks.map_index(2, i => {
       if i == 0 {
         tower.extend(tower.lease, "2028-03-31")
@@ -519,11 +491,10 @@ test "of an extension and a request that race for the same days, at most one get
   })
 }
 
-const senior = "2020-01-01"
 const keep = "?keep_options=true"
 
 fn Tower.end(self, occupancy: Str, last_day: Str, query: Str = "") -> Reply {
-  @post("occupancies/{occupancy}/end{query}", until(last_day))
+  @post("occupancies/{occupancy}/end{query}", until(last_day).finish())
 }
 
 // Records Acme's renewal of suite 400 from the start of 2028, and returns its id.
@@ -586,8 +557,8 @@ test "an extension has to leave the renewal some days" with scenarios {
 test "a pending notice moves with its renewal, even after the last day for notice" with scenarios {
   scenarios.run(main.main, () => {
     var tower = Tower.without_options()
-    term = dated("Cord", "400", "2030-01-01", "2030-12-31")
-    _ = tower.office.add("options", granted("expansion", term, "2027-09-30", on: senior))
+    term = dated(["400"], "2030-01-01", "2030-12-31")
+    _ = tower.office.add("options", expansion("Cord", term, "2027-09-30", senior_grant))
     notice = tower.exercise(tower.record_renewal())
     offer = tower.get(notice).json_at("open_offer")
     tower.go_to("2027-07-15")
@@ -603,12 +574,11 @@ test "a pending notice moves with its renewal, even after the last day for notic
 
 // Records a first offer that has 10 days to answer, and returns its id.
 fn Tower.record_first_offer(self, tenant: Str, suite: Str, on: Str = "2022-10-01") -> Text {
-  term = dated(tenant, suite, "2027-01-01", "2040-12-31")
-  @office.add("options", granted("first_offer", term, "2039-12-31", on).put("response_days", 10))
+  @office.add("options", first_offer(tenant, suite, on))
 }
 
 fn Tower.extend_declined(self, occupancy: Str, last_day: Str, declined: [Text]) -> Reply {
-  body = json.object().put("last_day", last_day).put("declined", declined).finish()
+  body = until(last_day).put("declined", declined).finish()
   @post("occupancies/{occupancy}/extend", body)
 }
 
@@ -621,9 +591,9 @@ fn in_way(reply: Reply) -> List<Text> {
 test "an extension doesn't take the days of another tenant's notice" with scenarios {
   scenarios.run(main.main, () => {
     var tower = Tower.without_options()
-    cord = tower.record_first_offer("Cord", "400", on: senior)
-    term = dated("Bolt", "400", "2028-01-01", "2032-12-31")
-    bolt = tower.office.add("options", granted("expansion", term, "2027-03-01"))
+    cord = tower.record_first_offer("Cord", "400", senior_grant)
+    term = dated(["400"], "2028-01-01", "2032-12-31")
+    bolt = tower.office.add("options", expansion("Bolt", term, "2027-03-01"))
     notice = tower.exercise(bolt)
     tower.go_to("2027-03-02")
     expect in_way(tower.extend(tower.lease, "2028-01-01")) == [cord, bolt]
@@ -644,8 +614,8 @@ test "an extension doesn't take the days of a renewal that has no lease" with sc
 test "extending an accepted first offer doesn't take the days of a senior option" with scenarios {
   scenarios.run(main.main, () => {
     tower = Tower.without_options()
-    term = dated("Cord", "410", "2029-01-01", "2033-12-31")
-    cord = tower.office.add("options", granted("expansion", term, "2028-06-30", on: senior))
+    term = dated(["410"], "2029-01-01", "2033-12-31")
+    cord = tower.office.add("options", expansion("Cord", term, "2028-06-30", senior_grant))
     bolt = tower.record_first_offer("Bolt", "410")
     request = tower.request("410", "2028-01-01", "2028-12-31")
     expect tower.post("{request}/offers/{bolt}/accept").status() == 200
@@ -673,7 +643,10 @@ test "a first offer that's declined lets one extension by, and the lease keeps i
     tower.go_to("2029-01-01")
     expect tower.statuses() == "exercised live live"
     expect in_way(tower.extend(term, "2030-12-31")) == [bolt]
-    request = tower.post("reservations", dated("Newco", "400", "2030-01-01", "2030-12-31").finish())
+    request = tower.post(
+      "reservations",
+      tenancy("Newco", dated(["400"], "2030-01-01", "2030-12-31")).finish(),
+    )
     expect request.text_at("open_offer.option") == bolt
   })
 }
@@ -681,8 +654,8 @@ test "a first offer that's declined lets one extension by, and the lease keeps i
 test "a mistyped last day can be put right without giving up the lease's options" with scenarios {
   scenarios.run(main.main, () => {
     tower = Tower.without_options()
-    term = dated("Acme", "410", "2028-01-01", "2032-12-31")
-    expect tower.record(granted("expansion", term, "2027-09-30"), tower.lease).status() == 201
+    term = dated(["410"], "2028-01-01", "2032-12-31")
+    expect tower.record(expansion("Acme", term, "2027-09-30"), tower.lease).status() == 201
     newco = tower.request("410", "2028-01-01", "2030-12-31")
     expect tower.extend(tower.lease, "2082-03-31").status() == 200
     expect refusal(tower.end(tower.lease, "2028-03-31")) == (409, "has_options")
@@ -705,16 +678,13 @@ test "a mistyped last day can be put right without giving up the lease's options
   })
 }
 
-fn Tower.record_renewal_granted(self, on: Str) -> Reply {
-  term = dated("Acme", "400", "2028-01-01", "2032-12-31")
-  @record(granted("renewal", term, "2027-06-30", on), @lease)
-}
+fn Tower.record_renewal_granted(self, on: Str) -> Reply { @record(renewal(granted_on: on), @lease) }
 
 test "an option can't have been granted after today at the property" with scenarios {
   scenarios.run(main.main, () => {
     tower = Tower.without_options()
-    for date in ["2201-01-01", "2027-03-02"] {
-      expect tower.record_renewal_granted(date).status() == 400
+    for future in ["2201-01-01", "2027-03-02"] {
+      expect tower.record_renewal_granted(future).status() == 400
     }
 
     expect tower.statuses() == ""

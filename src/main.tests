@@ -5,8 +5,9 @@ import tasks
 import server/access_test { Customer }
 import server/request_search
 import server/scenarios { Reply, anonymous }
-import ./clients { Office, lease, open_office, option, person, sign_up }
-import ./leasing/samples { space }
+import ./bodies { option, person, tenancy }
+import ./clients { Office, open_office, sign_up }
+import ./leasing/samples { space, summer }
 
 fn with_server(scene: fn()) { scenarios.run(main, scene) }
 
@@ -56,14 +57,17 @@ fn set_up_customer(name: Str) -> Customer {
   Office { path, manager, agent, .. } = office
   (spare, spare_id) = sign_up("{name}-spare")
   expect manager.post("{path}/people", person(spare_id, "manager")).status() == 200
-  home = office.add("occupancies", lease("{name} co", "A", 1, 99))
-  _ = office.add("options", option("{name} co", "renewal", "A"))
-  _ = office.add("options", option("{name} co", "renewal", "A").put("lease", home))
-  _ = office.add("options", option("{name} co", "first_offer", "BC").put("response_days", 2))
+  home = office.add("occupancies", tenancy("{name} co", space("A", 1, 99)))
+  _ = office.add("options", option("{name} co", "renewal", summer("A")))
+  _ = office.add("options", option("{name} co", "renewal", summer("A")).put("lease", home))
+  _ = office.add(
+    "options",
+    option("{name} co", "first_offer", summer("BC")).put("response_days", 2),
+  )
   narrower = json.encode(space("AB", 100, 150))
   expect agent.post("{office.reserve("AB")}/narrow", narrower).status() == 200
   for suites in ["B", "C"] { _ = office.reserve(suites) }
-  expansion = office.add("options", option("{name} co", "expansion", "C"))
+  expansion = office.add("options", option("{name} co", "expansion", summer("C")))
   expect manager.post("{path}/options/{expansion}/exercise", "").status() == 201
   expect agent.get("{path}/availability?suite=A&first_day=2027-03-09&last_day=2027-09-01").status()
     == 200
@@ -96,7 +100,7 @@ test "no sequence of requests breaks a rule" (seed: request_search.Seed) with sc
 }
 
 fn request_suite(office: Office, i: Int) -> Reply {
-  body = lease("newco", ["A", "B", "C"][i], 100, 200).finish()
+  body = tenancy("newco", summer(["A", "B", "C"][i])).finish()
   office.agent.with_header("idempotency-key", "key-{i}").post("{office.path}/reservations", body)
 }
 
@@ -106,7 +110,7 @@ test "whatever fails, an acknowledged reservation is kept and a retry doesn't re
   set_time_limit(5m)
   with_server(() => {
     office = open_office()
-    _ = office.add("options", option("acme", "renewal", "A"))
+    _ = office.add("options", option("acme", "renewal", summer("A")))
     replies = simulate(() => tasks.map_index(3, i => request_suite(office, i)))
     saved = office.agent.get("{office.path}/reservations")
     for reply in replies {

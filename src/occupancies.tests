@@ -1,12 +1,14 @@
 import server/scenarios { kill, start }
-import ./clients { lease, open_office }
+import ./bodies { tenancy }
+import ./clients { open_office }
+import ./leasing/samples { space }
 import ./main
 
 test "an occupancy is recorded, outlasts a crash, and can be ended or removed" with scenarios {
   scenarios.run(main.main, () => {
     office = open_office()
     (manager, path) = (office.manager, "{office.path}/occupancies")
-    id = manager.post(path, lease("acme", "AB", 1, 10).finish()).text_at("id")
+    id = manager.post(path, tenancy("acme", space("AB", 1, 10)).finish()).text_at("id")
     kill()
     start([])
     expect manager.get(path).json_at("items.0")
@@ -16,7 +18,7 @@ test "an occupancy is recorded, outlasts a crash, and can be ended or removed" w
       )
     expect office.agent.get(path).status() == 403
 
-    second = lease("bolt", "B", 10, 20).finish()
+    second = tenancy("bolt", space("B", 10, 20)).finish()
     expect manager.post(path, second).text_at("error") == "occupied"
     expect manager.post("{path}/{id}/end", `{"last_day":"2027-03-09"}`).status() == 200
     expect manager.post(path, second).status() == 201
@@ -28,8 +30,11 @@ test "an occupancy is recorded, outlasts a crash, and can be ended or removed" w
 test "a space needs listed suites, and days that are in order" with scenarios {
   scenarios.run(main.main, () => {
     office = open_office()
-    for body in [lease("acme", "AZ", 1, 2), lease("acme", "", 1, 2), lease("acme", "A", 2, 1)] {
-      expect office.manager.post("{office.path}/occupancies", body.finish()).status() == 400
+    unlisted = tenancy("acme", space("AZ", 1, 2)).finish()
+    empty = tenancy("acme", space("", 1, 2)).finish()
+    backwards = `{"tenant":"acme","suites":["A"],"first_day":"2027-03-02","last_day":"2027-03-01"}`
+    for body in [unlisted, empty, backwards] {
+      expect office.manager.post("{office.path}/occupancies", body).status() == 400
     }
   })
 }

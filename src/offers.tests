@@ -1,6 +1,8 @@
 import tasks
 import server/scenarios { kill, move_clock, start, wait }
-import ./clients { open_office, option }
+import ./bodies { option, tenancy }
+import ./clients { open_office }
+import ./leasing/samples { date, dated, day, space, summer }
 import ./main
 
 test "offers move on by themselves at the property's midnight" with scenarios {
@@ -10,7 +12,8 @@ test "offers move on by themselves at the property's midnight" with scenarios {
     for (tenant, granted) in [("junior", -1), ("senior", -3), ("middle", -2)] {
       _ = office.add(
         "options",
-        option(tenant, "first_offer", "A", granted: granted).put("response_days", 1),
+        option(tenant, "first_offer", summer("A"), granted_on: day(granted))
+          .put("response_days", 1),
       )
     }
 
@@ -36,7 +39,7 @@ test "time that the server spends down isn't taken from the next tenant" with sc
   scenarios.run(main.main, () => {
     office = open_office()
     for tenant in ["senior", "junior"] {
-      _ = office.add("options", option(tenant, "first_offer", "A").put("response_days", 2))
+      _ = office.add("options", option(tenant, "first_offer", summer("A")).put("response_days", 2))
     }
 
     path = office.reserve("A")
@@ -55,9 +58,9 @@ test "a clock that's set back revives an expired option, but takes nothing that'
   scenarios.run(main.main, () => {
     office = open_office()
     (manager, options) = (office.manager, "{office.path}/options")
-    on_firm = office.add("options", option("acme", "renewal", "A", notice_until: 1))
-    on_pending = office.add("options", option("bolt", "renewal", "B", notice_until: 1))
-    _ = office.add("options", option("junior", "first_offer", "B").put("response_days", 5))
+    on_firm = office.add("options", option("acme", "renewal", summer("A"), notice_until: day(1)))
+    on_pending = office.add("options", option("bolt", "renewal", summer("B"), notice_until: day(1)))
+    _ = office.add("options", option("junior", "first_offer", summer("B")).put("response_days", 5))
     (firm, pending) = (office.reserve("A"), office.reserve("B"))
     wait(16h)  // It's 01:00 on day 2.
     expect office.agent.get(firm).text_at("status") == "firm"
@@ -74,9 +77,9 @@ test "putting right a clock that was set forward revives an option, but not its 
     with scenarios {
   scenarios.run(main.main, () => {
     office = open_office()
-    renewal = office.add("options", option("acme", "renewal", "A", notice_until: 1))
-    _ = office.add("options", option("bolt", "renewal", "B", notice_until: 1))
-    _ = office.add("options", option("junior", "first_offer", "B").put("response_days", 5))
+    renewal = office.add("options", option("acme", "renewal", summer("A"), notice_until: day(1)))
+    _ = office.add("options", option("bolt", "renewal", summer("B"), notice_until: day(1)))
+    _ = office.add("options", option("junior", "first_offer", summer("B")).put("response_days", 5))
     (firm, pending) = (office.reserve("A"), office.reserve("B"))
     move_clock(24h)
     wait(1h)
@@ -95,14 +98,10 @@ test "a deadline may be the calendar's last day" with scenarios {
   scenarios.run(main.main, () => {
     office = open_office(time_zone: each("Pacific/Kiritimati", "Pacific/Pago_Pago"))
     last_day = each("9999-12-30", "9999-12-31")
-    space = `"tenant":"acme","suites":["A"],"first_day":"2030-01-01","last_day":"END"`
-    terms = `"kind":"renewal","granted_on":"0000-01-01","notice_from":"END","notice_until":"END"`
-    expect office.manager.post(
-      "{office.path}/options",
-      "\{{space},{terms}}".replace("END", last_day),
-    ).status() == 201
-    reservation =
-      office.agent.post("{office.path}/reservations", "\{{space}}".replace("END", last_day))
+    (area, end) = (dated(["A"], "2030-01-01", last_day), date(last_day))
+    terms = option("acme", "renewal", area, end, granted_on: date("0000-01-01"), notice_from: end)
+    expect office.record(terms.finish()).status() == 201
+    reservation = office.agent.post("{office.path}/reservations", tenancy("acme", area).finish())
     expect reservation.text_at("open_offer.deadline") == last_day
   })
 }
@@ -111,8 +110,9 @@ test "when a senior's acceptance races a junior's notice, the senior gets the su
     with scenarios {
   scenarios.run(main.main, () => {
     office = open_office()
-    senior = office.add("options", option("senior", "first_offer", "A").put("response_days", 5))
-    junior = office.add("options", option("junior", "expansion", "A", granted: -1))
+    senior =
+      office.add("options", option("senior", "first_offer", summer("A")).put("response_days", 5))
+    junior = office.add("options", option("junior", "expansion", summer("A"), granted_on: day(-1)))
     path = office.reserve("A")
     calls = ["{path}/offers/{senior}/accept", "{office.path}/options/{junior}/exercise"]
     replies = simulate(only: [], () => tasks.map_index(2, i => office.manager.post(calls[i], "")))

@@ -1,14 +1,31 @@
 import json
 import server/scenarios { kill, move_clock, start, wait }
-import ./clients { open_office, open_tower, option }
-import ./contracts { expansion, old_option }
+import ./bodies { expansion, option }
+import ./clients { open_office, open_tower }
+import ./leasing/samples { date, dated, day, space, summer }
 import ./main
+
+fn live_option(suite: Str, notice_until: Str = "2034-06-30") -> Text {
+  expansion("Acme", dated([suite], "2035-01-01", "2037-12-31"), notice_until).finish()
+}
+
+// It expired years before the tests begin.
+fn old_option(suite: Str) -> Text {
+  option(
+    "Acme",
+    "expansion",
+    dated([suite], "2020-01-01", "2022-12-31"),
+    notice_until: date("2019-06-30"),
+    granted_on: date("2015-01-01"),
+    notice_from: date("2016-01-01"),
+  ).finish()
+}
 
 test "an option is live until it's waived, or its last day ends at the property" with scenarios {
   scenarios.run(main.main, () => {
     office = open_office(time_zone: "America/Los_Angeles")
     (manager, path) = (office.manager, "{office.path}/options")
-    renewal = option("acme", "renewal", "A", notice_until: 1).finish()
+    renewal = option("acme", "renewal", summer("A"), notice_until: day(1)).finish()
     waived = manager.post(path, renewal).text_at("id")
     expect manager.post(path, renewal).text_at("status") == "live"
     expect office.agent.get(path).status() == 403
@@ -32,7 +49,7 @@ test "an option of any kind can't be waived or exercised once it has ended" with
       ("first_offer", "waive"),
       ("first_offer", "expire"),
     )
-    terms = option("acme", kind, "A", notice_until: 1)
+    terms = option("acme", kind, summer("A"), notice_until: day(1))
     id = office.add(
       "options",
       if kind == "renewal" { terms } else { terms.put("response_days", 2) },
@@ -49,12 +66,12 @@ test "an option's terms have to make sense" with scenarios {
   scenarios.run(main.main, () => {
     office = open_office()
     bad_terms = [
-      option("acme", "first_offer", "A"),
-      option("acme", "first_offer", "A").put("response_days", 0),
-      option("acme", "renewal", "A").put("response_days", 5),
-      option("acme", "renewal", "A", notice_until: 0),
-      option("acme", "renewal", "A", notice_until: 201),
-      option("acme", "renewal", "Z"),
+      option("acme", "first_offer", summer("A")),
+      option("acme", "first_offer", summer("A")).put("response_days", 0),
+      option("acme", "renewal", summer("A")).put("response_days", 5),
+      option("acme", "renewal", summer("A"), notice_until: day(0)),
+      option("acme", "renewal", summer("A"), notice_until: day(201)),
+      option("acme", "renewal", summer("Z")),
     ]
 
     for terms in bad_terms {
@@ -67,8 +84,8 @@ test "2,000 old options are kept, and leave room for one that's honored" with sc
   set_time_limit(5m)
   scenarios.run(main.main, () => {
     office = open_tower()
-    old_ids = office.record_many(2_000, old_option(["410"]))
-    recorded = office.record(expansion(["400"]))
+    old_ids = office.record_many(2_000, old_option("410"))
+    recorded = office.record(live_option("400"))
     expect recorded.status() == 201 and recorded.text_at("status") == "live"
     request = office.request_2035("400")
     expect request.text_at("status") == "pending"
@@ -99,11 +116,11 @@ test "a waived option makes room at once, and one that's noticed doesn't" with s
   set_time_limit(5m)
   scenarios.run(main.main, () => {
     office = open_tower()
-    ids = office.record_many(2_000, expansion(["410"]))
-    another = expansion(["400"])
+    ids = office.record_many(2_000, live_option("410"))
+    another = live_option("400")
     refused = office.record(another)
     expect refused.status() == 409 and refused.text_at("error") == "over_quota"
-    expect office.record(old_option(["400"])).status() == 201
+    expect office.record(old_option("400")).status() == 201
 
     expect office.use_option(ids[9], "exercise").text_at("status") == "pending"
     expect office.manager.get("{office.path}/options").text_at("items.9.status") == "noticed"
@@ -119,9 +136,9 @@ test "an option makes room on the day that it expires" with scenarios {
   set_time_limit(5m)
   scenarios.run(main.main, () => {
     office = open_tower()
-    another = expansion(["410"])
+    another = live_option("410")
     _ = office.record_many(1_999, another)
-    expiring = office.record(expansion(["400"], notice_until: "2027-03-01")).text_at("id")
+    expiring = office.record(live_option("400", notice_until: "2027-03-01")).text_at("id")
     request = office.request_2035("400")
     expect request.text_at("open_offer.option") == expiring
     expect office.record(another).text_at("error") == "over_quota"
@@ -133,6 +150,6 @@ test "an option makes room on the day that it expires" with scenarios {
 
     // A clock that's set back makes 2,001 live, and an old option is still taken.
     move_clock(-2h)
-    expect office.record(old_option(["410"])).status() == 201
+    expect office.record(old_option("410")).status() == 201
   })
 }

@@ -1,14 +1,14 @@
 import tasks
 import server/scenarios { kill, start }
-import ./clients { Office, lease, open_office, open_tower, option }
-import ./contracts { expansion, first_offer }
-import ./leasing/samples { day, space }
+import ./bodies { expansion, first_offer, option, tenancy, until }
+import ./clients { Office, open_office, open_tower }
+import ./leasing/samples { dated, day, space, summer }
 import ./main
 
 test "a reservation is firm once the right in its way is waived" with scenarios {
   scenarios.run(main.main, () => {
     office = open_office()
-    renewal = office.add("options", option("acme", "renewal", "A"))
+    renewal = office.add("options", option("acme", "renewal", summer("A")))
     path = office.reserve("AB")
     kill()
     start([])
@@ -34,10 +34,13 @@ test "a firm reservation ends when its occupancy does" with scenarios {
     office = open_office()
     path = office.reserve("A")
     occupancy = path.replace("reservations", "occupancies")
-    ending = json.object().put("last_day", day(150)).finish()
+    ending = until("{day(150)}").finish()
     expect office.manager.post("{occupancy}/end", ending).status() == 200
 
-    later = office.agent.post("{office.path}/reservations", lease("bolt", "A", 151, 200).finish())
+    later = office.agent.post(
+      "{office.path}/reservations",
+      tenancy("bolt", space("A", 151, 200)).finish(),
+    )
     expect later.text_at("status") == "firm"
     shortened = office.agent.get(path)
     expect shortened.text_at("status") == "firm" and shortened.text_at("last_day") == "{day(150)}"
@@ -48,7 +51,7 @@ test "an agent can't see, narrow or withdraw another's reservation" with scenari
   scenarios.run(main.main, () => {
     office = open_office()
     (rival, _) = office.hire("rival", "agent")
-    _ = office.add("options", option("acme", "renewal", "A"))
+    _ = office.add("options", option("acme", "renewal", summer("A")))
     path = office.reserve("A")
     before = office.agent.get(path)
     expect rival.get(path).status() == 404 and rival.post("{path}/withdraw", "").status() == 404
@@ -72,8 +75,10 @@ test "when several requests race for a free suite, one gets it" with scenarios {
   scenarios.run(main.main, () => {
     office = open_office()
     statuses = simulate(only: [], () => tasks.map_index(3, i => {
-      office.agent.post("{office.path}/reservations", lease("newco", "A", 100 + i, 200).finish())
-        .status()
+      office.agent.post(
+        "{office.path}/reservations",
+        tenancy("newco", space("A", 100 + i, 200)).finish(),
+      ).status()
     }))
 
     expect statuses.sorted() == [201, 409, 409]
@@ -83,8 +88,8 @@ test "when several requests race for a free suite, one gets it" with scenarios {
 test "an inquiry, a refusal and a reservation each say what can be promised" with scenarios {
   scenarios.run(main.main, () => {
     office = open_office()
-    _ = office.add("occupancies", lease("acme", "A", 1, 120))
-    _ = office.add("options", option("acme", "first_offer", "B").put("response_days", 5))
+    _ = office.add("occupancies", tenancy("acme", space("A", 1, 120)))
+    _ = office.add("options", option("acme", "first_offer", summer("B")).put("response_days", 5))
     availability = "{office.path}/availability?suite=A&suite=B&suite=C"
     inquiry = office.agent.get("{availability}&first_day={day(100)}&last_day={day(200)}")
     expect inquiry.text_at("suites.0.promisable.0.first_day") == "{day(121)}"
@@ -95,7 +100,7 @@ test "an inquiry, a refusal and a reservation each say what can be promised" wit
     expect office.agent.get("{availability}&first_day={day(0)}&last_day={day(1)}").status() == 400
 
     refused =
-      office.agent.post("{office.path}/reservations", lease("newco", "ABC", 100, 200).finish())
+      office.agent.post("{office.path}/reservations", tenancy("newco", summer("ABC")).finish())
     expect refused.status() == 409 and refused.text_at("error") == "occupied"
     expect refused.json_at("report") == inquiry.body
     expect office.manager.get("{office.path}/offers").int_at("items.size") == 0
@@ -105,6 +110,10 @@ test "an inquiry, a refusal and a reservation each say what can be promised" wit
     narrowed = office.agent.post("{path}/narrow", json.encode(space("C", 100, 200)))
     expect narrowed.text_at("status") == "firm" and narrowed.json_at("report") == "null"
   })
+}
+
+fn expansion_in_2035(suites: [Str], granted_on: Str = "2025-01-01") -> Text {
+  expansion("Acme", dated(suites, "2035-01-01", "2037-12-31"), "2034-06-30", granted_on).finish()
 }
 
 // Returns the date of an inquiry for 410 in 2035, and each obstacle's id and date.
@@ -122,8 +131,8 @@ fn dates_for_410(office: Office) -> (Text?, List<(Text, Text?)>) {
 test "an option has no date while its notice is going to be firm" with scenarios {
   scenarios.run(main.main, () => {
     office = open_tower()
-    senior = office.record(first_offer(["410"])).text_at("id")
-    junior = office.record(expansion(["410"])).text_at("id")
+    senior = office.record(first_offer("Acme", "410").finish()).text_at("id")
+    junior = office.record(expansion_in_2035(["410"])).text_at("id")
     notice = office.use_option(junior, "exercise").text_at("id")
     expect dates_for_410(office) == (none, [(notice, none), (senior, none), (junior, none)])
 
@@ -135,9 +144,9 @@ test "an option has no date while its notice is going to be firm" with scenarios
 test "an option keeps its date while its notice is going to be lost" with scenarios {
   scenarios.run(main.main, () => {
     office = open_tower()
-    expect office.record(first_offer(["400"])).status() == 201
-    senior = office.record(expansion(["400"], granted_on: "2024-01-01")).text_at("id")
-    junior = office.record(expansion(["400", "410"])).text_at("id")
+    expect office.record(first_offer("Acme", "400").finish()).status() == 201
+    senior = office.record(expansion_in_2035(["400"], granted_on: "2024-01-01")).text_at("id")
+    junior = office.record(expansion_in_2035(["400", "410"])).text_at("id")
     expect office.use_option(senior, "exercise").status() == 201
     notice = office.use_option(junior, "exercise").text_at("id")
     expect dates_for_410(office) == ("2034-07-01", [(notice, "2027-03-12"), (junior, "2034-07-01")])
@@ -151,13 +160,13 @@ test "a reply is kept for its repeat only if it's no larger than a request may b
     names = List.filled_by(100, n => n.zero_pad(40))
     expect manager.post("{path}/suites", json.object().put("suites", names).finish()).status()
       == 204
-    all_suites = json.encode(names)
-    terms = option("acme", "renewal", "").finish().replace("[]", all_suites)
+    floor = Space { suites: Set.of(names), first_day: day(100), last_day: day(200) }
+    terms = option("acme", "renewal", floor).finish()
     (options, is_kept) = each((5, true), (20, false))
     for _ in 0..options { expect manager.post("{path}/options", terms).status() == 201 }
 
     keyed = agent.with_header("idempotency-key", "key-1")
-    wanted = lease("newco", "", 100, 200).finish().replace("[]", all_suites)
+    wanted = tenancy("newco", floor).finish()
     first = keyed.post("{path}/reservations", wanted)
     expect first.status() == 201 and (first.body.size <= 65_536) == is_kept
     repeat = keyed.post("{path}/reservations", wanted)

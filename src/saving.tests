@@ -4,7 +4,8 @@ import json
 import random { Rng }
 import time
 import server/scenarios { Reply, kill, start, wait }
-import ./clients { Office, lease, open_office }
+import ./bodies { option, tenancy, until }
+import ./clients { Office, open_office }
 import ./leasing/book { Book, Consent, Occupancy }
 import ./leasing/refusal { Refusal }
 import ./leasing/report
@@ -40,8 +41,9 @@ fn Twins.mirror(edit self, reply: Reply, change: fn(edit Book, Str) fails Refusa
 }
 
 fn Twins.move_in(edit self, suites: Str, last: Int) {
-  @mirror(@post("occupancies", lease("holder", suites, 1, last).finish()), (book, new_id) => {
-    book.record_occupancy(new_id, Occupancy { tenant: "holder", space: space(suites, 1, last) })
+  home = space(suites, 1, last)
+  @mirror(@post("occupancies", tenancy("holder", home).finish()), (book, new_id) => {
+    book.record_occupancy(new_id, Occupancy { tenant: "holder", space: home })
   })
 }
 
@@ -52,31 +54,24 @@ fn Twins.grant(edit self, occupancy: Str, suites: Str) {
   earlier = @rng.choice(options.map(it => it.space) + [home.space]) else panic("it has the home")
   first = time.days_between(day(0), earlier.last_day) + 1
   (last, granted) = (first + @rng.below(6), -@rng.below(3))
-  until = 1 + @rng.below(last)
+  notice_until = 1 + @rng.below(last)
   (kind, name): (Kind, Str) = if @rng.below(3) == 0 {
     (:expansion, "expansion")
   } else {
     (:renewal, "renewal")
   }
 
-  body = lease("holder", suites, first, last)
-    .put("kind", name)
-    .put("granted_on", day(granted))
-    .put("notice_from", day(1))
-    .put("notice_until", day(until))
-    .put("lease", occupancy)
-  option = Right {
-    ..right(kind, space(suites, first, last), (1, until), granted),
-    lease: occupancy,
-  }
-
-  @mirror(@post("options", body.finish()), (book, new_id) => book.record_right(new_id, option))
+  area = space(suites, first, last)
+  body = option("holder", name, area, day(notice_until), day(granted)).put("lease", occupancy)
+  leased = Right { ..right(kind, area, (1, notice_until), granted), lease: occupancy }
+  @mirror(@post("options", body.finish()), (book, new_id) => book.record_right(new_id, leased))
 }
 
 fn Twins.step(edit self, choice: Int) {
   (suites, first) = (@pick(["A", "B", "C", "AB", "BC"]), 8 + @rng.below(8))
   last = first + @rng.below(8)
-  (area, terms) = (space(suites, first, last), lease("holder", suites, first, last))
+  area = space(suites, first, last)
+  terms = tenancy("holder", area)
   some_right = @pick(@book.rights.keys())
   occupancy = @pick(@book.occupancies.keys())
   id = @pick(@book.reservations.filter_map((key, it) => if it.status is :pending {
@@ -92,26 +87,20 @@ fn Twins.step(edit self, choice: Int) {
   if 9 <= choice <= 12 and id == "none" { return }
   match choice {
     0 => {
-      (granted, until) = (-@rng.below(3), 1 + @rng.below(last))
-      dated = terms
-        .put("granted_on", day(granted))
-        .put("notice_from", day(1))
-        .put("notice_until", day(until))
-      (kind, body): (Kind, Text) = if @rng.below(2) == 0 {
-        (:expansion, dated.put("kind", "expansion").finish())
-      } else {
-        (:first_offer(2), dated.put("kind", "first_offer").put("response_days", 2).finish())
-      }
-
-      @mirror(@post("options", body), (book, new_id) => {
-        book.record_right(new_id, right(kind, area, (1, until), granted))
+      (granted, notice_until) = (-@rng.below(3), 1 + @rng.below(last))
+      kind: Kind = if @rng.below(2) == 0 { :expansion } else { :first_offer(2) }
+      name = if kind is :expansion { "expansion" } else { "first_offer" }
+      var body = option("holder", name, area, day(notice_until), day(granted))
+      if kind is :first_offer(days) { body = body.put("response_days", days) }
+      @mirror(@post("options", body.finish()), (book, new_id) => {
+        book.record_right(new_id, right(kind, area, (1, notice_until), granted))
       })
     }
     1 => @mirror(@post("occupancies", terms.finish()), (book, new_id) => {
       book.record_occupancy(new_id, Occupancy { tenant: "holder", space: area })
     })
     2 => {
-      ending = json.object().put("last_day", area.first_day).finish()
+      ending = until("{area.first_day}").finish()
       reply = @post("occupancies/{occupancy}/end?{query}", ending)
       @mirror(reply, (book, _) => book.end_occupancy(occupancy, area.first_day, consent))
     }
@@ -146,7 +135,7 @@ fn Twins.step(edit self, choice: Int) {
       home = @book.occupancies.get(occupancy)?.space else area
       last_day = home.last_day.plus_days(@rng.below(8) - 1) else panic("it's 2027")
       declined = @book.rights.keys().filter(_ => @rng.below(3) > 0)
-      body = json.object().put("last_day", last_day).put("declined", declined).finish()
+      body = until("{last_day}").put("declined", declined).finish()
       @mirror(@post("occupancies/{occupancy}/extend", body), (book, _) => {
         book.extend_occupancy(occupancy, last_day, Set.of(declined))
       })
@@ -190,9 +179,9 @@ fn Twins.compare(self) {
     == @book.occupancies.map((id, it) => (id, it.tenant))
 
   for row in @list("options") {
-    (status, option) = (row.at("status").text(), @book.rights[row.at("id").text()])
-    expect option.standing.name == if status is "live" | "expired" { "held" } else { status }
-    expect row.at("first_day").text() == "{option.space.first_day}"
+    (status, expected) = (row.at("status").text(), @book.rights[row.at("id").text()])
+    expect expected.standing.name == if status is "live" | "expired" { "held" } else { status }
+    expect row.at("first_day").text() == "{expected.space.first_day}"
   }
 
   query = "suite=A&suite=B&suite=C&first_day={day(@today)}&last_day={day(99)}"

@@ -8,10 +8,20 @@ pub fn day(number: Int) -> Date {
   Date { year: 2027, month: 2, day: 28 }.plus_days(number) else panic("it's off the calendar")
 }
 
-// Each letter of `suites` is a suite.
+pub fn date(text: Str) -> Date { Date.parse(text) else panic("it isn't a date") }
+
+// Each letter of `suites` is a suite, and the days are numbered as above.
 pub fn space(suites: Str, first: Int, last: Int) -> Space {
   names = Set.of(suites.char_list().map(letter => "{letter}"))
   Space { suites: names, first_day: day(first), last_day: day(last) }
+}
+
+// Days 100 to 200, which most of the server's tests compete for.
+pub fn summer(suites: Str) -> Space { space(suites, 100, 200) }
+
+pub fn dated(suites: [Str], first_day: Str, last_day: Str) -> Space {
+  names = Set.of(suites.map(name => "{name}"))
+  Space { suites: names, first_day: date(first_day), last_day: date(last_day) }
 }
 
 // `notice` is the first and the last day for notice.
