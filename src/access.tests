@@ -1,10 +1,10 @@
 // What one of a property's people can learn of the others, or do to them. main.tests keeps whole
 // properties apart.
 import json
-import server/scenarios { Reply, TestClient, anonymous, as_user }
+import server/scenarios { Reply, TestClient }
 import server/two_worlds
 import ./bodies { option, person, tenancy }
-import ./clients { Office, open_office, sign_up }
+import ./clients { Office, log_in, open_office, sign_up }
 import ./leasing/samples { day, space, summer }
 import ./main
 
@@ -160,8 +160,7 @@ test "nothing that an agent is sent depends on a colleague's account id" with sc
 
     // The agent's request waits behind the rival's.
     _ = office.add("options", option("acme", "renewal", summer("A")))
-    login = anonymous().post("/login", "name=rival&password=rival+password", :form)
-    _ = Office { ..office, agent: as_user("rival").with_login(login) }.reserve("A")
+    _ = Office { ..office, agent: log_in("rival") }.reserve("A")
     narrow = "{office.reserve("AB")}/narrow"
     expect office.agent.post(narrow, json.encode(space("A", 100, 150))).status() == 200
 

@@ -24,7 +24,7 @@ test "a property needs an account, a name and a real time zone" with scenarios {
 
 test "managers choose a property's people, and one manager always stays" with scenarios {
   with_server(() => {
-    Office { path, manager, manager_id, agent, agent_id } = open_office()
+    Office { path, manager, manager_id, agent, agent_id, .. } = open_office()
     people = "{path}/people"
     expect agent.get("/properties").text_at("items.0.role") == "agent"
     expect agent.get(people).int_at("items.size") == 2

@@ -100,7 +100,7 @@ test "a deadline may be the calendar's last day" with scenarios {
     last_day = each("9999-12-30", "9999-12-31")
     (area, end) = (dated(["A"], "2030-01-01", last_day), date(last_day))
     terms = option("acme", "renewal", area, end, granted_on: date("0000-01-01"), notice_from: end)
-    expect office.record(terms.finish()).status() == 201
+    expect office.record(terms).status() == 201
     reservation = office.agent.post("{office.path}/reservations", tenancy("acme", area).finish())
     expect reservation.text_at("open_offer.deadline") == last_day
   })

@@ -1,16 +1,17 @@
 import json
 import server/scenarios { kill, move_clock, start, wait }
 import ./bodies { expansion, option }
-import ./clients { open_office, open_tower }
+import ./clients { Office, open_office }
 import ./leasing/samples { date, dated, day, space, summer }
 import ./main
+import ./tower { open_tower }
 
-fn live_option(suite: Str, notice_until: Str = "2034-06-30") -> Text {
-  expansion("Acme", dated([suite], "2035-01-01", "2037-12-31"), notice_until).finish()
+fn live_option(suite: Str, notice_until: Str = "2034-06-30") -> json.Writer {
+  expansion("Acme", dated([suite], "2035-01-01", "2037-12-31"), notice_until)
 }
 
 // It expired years before the tests begin.
-fn old_option(suite: Str) -> Text {
+fn old_option(suite: Str) -> json.Writer {
   option(
     "Acme",
     "expansion",
@@ -18,7 +19,12 @@ fn old_option(suite: Str) -> Text {
     notice_until: date("2019-06-30"),
     granted_on: date("2015-01-01"),
     notice_from: date("2016-01-01"),
-  ).finish()
+  )
+}
+
+// Records that many copies of an option, and returns their ids.
+fn record_many(office: Office, count: Size, body: json.Writer) -> List<Text> {
+  List.filled_by(count, _ => office.add("options", body))
 }
 
 test "an option is live until it's waived, or its last day ends at the property" with scenarios {
@@ -84,10 +90,10 @@ test "2,000 old options are kept, and leave room for one that's honored" with sc
   set_time_limit(5m)
   scenarios.run(main.main, () => {
     office = open_tower()
-    old_ids = office.record_many(2_000, old_option("410"))
+    old_ids = record_many(office, 2_000, old_option("410"))
     recorded = office.record(live_option("400"))
     expect recorded.status() == 201 and recorded.text_at("status") == "live"
-    request = office.request_2035("400")
+    request = office.ask_for(dated(["400"], "2035-01-01", "2035-12-31"))
     expect request.text_at("status") == "pending"
     expect request.text_at("open_offer.option") == recorded.text_at("id")
     expect request.text_at("open_offer.deadline") == "2034-06-30"
@@ -95,14 +101,7 @@ test "2,000 old options are kept, and leave room for one that's honored" with sc
 
     kill()
     start([])
-    var statuses = List<Text>(), from = ""
-    loop {
-      page = json.parse(office.manager.get("{office.path}/options?limit=200&from={from}").body)
-      for item in page.at("items").items() { statuses.push(item.at("status").text()) }
-      from = page.at("next").opt_text() else break
-    }
-
-    expect statuses.size == 2_001 and statuses.count(status => status == "expired") == 2_000
+    expect office.statuses() == "expired ".repeat(2_000) + "live"
     for action in ["waive", "exercise"] {
       refused = office.use_option(old_ids[0], action)
       expect refused.status() == 409 and refused.text_at("error") == "option_ended"
@@ -116,7 +115,7 @@ test "a waived option makes room at once, and one that's noticed doesn't" with s
   set_time_limit(5m)
   scenarios.run(main.main, () => {
     office = open_tower()
-    ids = office.record_many(2_000, live_option("410"))
+    ids = record_many(office, 2_000, live_option("410"))
     another = live_option("400")
     refused = office.record(another)
     expect refused.status() == 409 and refused.text_at("error") == "over_quota"
@@ -137,9 +136,9 @@ test "an option makes room on the day that it expires" with scenarios {
   scenarios.run(main.main, () => {
     office = open_tower()
     another = live_option("410")
-    _ = office.record_many(1_999, another)
+    _ = record_many(office, 1_999, another)
     expiring = office.record(live_option("400", notice_until: "2027-03-01")).text_at("id")
-    request = office.request_2035("400")
+    request = office.ask_for(dated(["400"], "2035-01-01", "2035-12-31"))
     expect request.text_at("open_offer.option") == expiring
     expect office.record(another).text_at("error") == "over_quota"
 

@@ -1,9 +1,10 @@
 import tasks
 import server/scenarios { kill, start }
 import ./bodies { expansion, first_offer, option, tenancy, until }
-import ./clients { Office, open_office, open_tower }
+import ./clients { Office, open_office }
 import ./leasing/samples { dated, day, space, summer }
 import ./main
+import ./tower { open_tower }
 
 test "a reservation is firm once the right in its way is waived" with scenarios {
   scenarios.run(main.main, () => {
@@ -112,8 +113,8 @@ test "an inquiry, a refusal and a reservation each say what can be promised" wit
   })
 }
 
-fn expansion_in_2035(suites: [Str], granted_on: Str = "2025-01-01") -> Text {
-  expansion("Acme", dated(suites, "2035-01-01", "2037-12-31"), "2034-06-30", granted_on).finish()
+fn expansion_in_2035(suites: [Str], granted_on: Str = "2025-01-01") -> json.Writer {
+  expansion("Acme", dated(suites, "2035-01-01", "2037-12-31"), "2034-06-30", granted_on)
 }
 
 // Returns the date of an inquiry for 410 in 2035, and each obstacle's id and date.
@@ -131,7 +132,7 @@ fn dates_for_410(office: Office) -> (Text?, List<(Text, Text?)>) {
 test "an option has no date while its notice is going to be firm" with scenarios {
   scenarios.run(main.main, () => {
     office = open_tower()
-    senior = office.record(first_offer("Acme", "410").finish()).text_at("id")
+    senior = office.record(first_offer("Acme", "410")).text_at("id")
     junior = office.record(expansion_in_2035(["410"])).text_at("id")
     notice = office.use_option(junior, "exercise").text_at("id")
     expect dates_for_410(office) == (none, [(notice, none), (senior, none), (junior, none)])
@@ -144,7 +145,7 @@ test "an option has no date while its notice is going to be firm" with scenarios
 test "an option keeps its date while its notice is going to be lost" with scenarios {
   scenarios.run(main.main, () => {
     office = open_tower()
-    expect office.record(first_offer("Acme", "400").finish()).status() == 201
+    expect office.record(first_offer("Acme", "400")).status() == 201
     senior = office.record(expansion_in_2035(["400"], granted_on: "2024-01-01")).text_at("id")
     junior = office.record(expansion_in_2035(["400", "410"])).text_at("id")
     expect office.use_option(senior, "exercise").status() == 201

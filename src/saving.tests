@@ -18,19 +18,10 @@ type Twins { office: Office, book: Book, rng: Rng, today: Int = 1 }
 
 fn Twins.pick(edit self, ids: [Text]) -> Text { copy (@rng.choice(ids) else "none") }
 
-fn Twins.post(self, route: Str, body: Str = "") -> Reply {
-  @office.manager.post("{@office.path}/{route}", body)
-}
-
-fn Twins.list(self, collection: Str) -> List<json.Tree> {
-  page = json.parse(@office.manager.get("{@office.path}/{collection}?limit=200").body)
-  page.at("items").decode<List<json.Tree>>()
-}
-
 // Makes the change that the server was just asked for, and expects the same outcome. `change` is
 // given the server's latest id, since a reply doesn't always have the one that it made.
 fn Twins.mirror(edit self, reply: Reply, change: fn(edit Book, Str) fails Refusal) {
-  rows = @list("occupancies") + @list("options") + @list("reservations")
+  rows = @office.list("occupancies") + @office.list("options") + @office.list("reservations")
   latest = rows.map(row => copy row.at("id").text()).max() else ""
   change(edit @book, if reply.status() < 300 { latest } else { "unused" }) catch refusal {
     expect reply.text_at("error") == refusal.name
@@ -42,7 +33,7 @@ fn Twins.mirror(edit self, reply: Reply, change: fn(edit Book, Str) fails Refusa
 
 fn Twins.move_in(edit self, suites: Str, last: Int) {
   home = space(suites, 1, last)
-  @mirror(@post("occupancies", tenancy("holder", home).finish()), (book, new_id) => {
+  @mirror(@office.post("occupancies", tenancy("holder", home).finish()), (book, new_id) => {
     book.record_occupancy(new_id, Occupancy { tenant: "holder", space: home })
   })
 }
@@ -64,7 +55,10 @@ fn Twins.grant(edit self, occupancy: Str, suites: Str) {
   area = space(suites, first, last)
   body = option("holder", name, area, day(notice_until), day(granted)).put("lease", occupancy)
   leased = Right { ..right(kind, area, (1, notice_until), granted), lease: occupancy }
-  @mirror(@post("options", body.finish()), (book, new_id) => book.record_right(new_id, leased))
+  @mirror(
+    @office.post("options", body.finish()),
+    (book, new_id) => book.record_right(new_id, leased),
+  )
 }
 
 fn Twins.step(edit self, choice: Int) {
@@ -83,7 +77,7 @@ fn Twins.step(edit self, choice: Int) {
   offered = copy (@book.reservations.get(id)?.offer?.right else "none")
   author = copy @office.manager_id
   consent = Consent.all[@rng.below(3)]
-  query = "void_options={consent is :void_options}&keep_options={consent is :keep_options}"
+  query = "?void_options={consent is :void_options}&keep_options={consent is :keep_options}"
   if 9 <= choice <= 12 and id == "none" { return }
   match choice {
     0 => {
@@ -92,39 +86,38 @@ fn Twins.step(edit self, choice: Int) {
       name = if kind is :expansion { "expansion" } else { "first_offer" }
       var body = option("holder", name, area, day(notice_until), day(granted))
       if kind is :first_offer(days) { body = body.put("response_days", days) }
-      @mirror(@post("options", body.finish()), (book, new_id) => {
+      @mirror(@office.post("options", body.finish()), (book, new_id) => {
         book.record_right(new_id, right(kind, area, (1, notice_until), granted))
       })
     }
-    1 => @mirror(@post("occupancies", terms.finish()), (book, new_id) => {
+    1 => @mirror(@office.post("occupancies", terms.finish()), (book, new_id) => {
       book.record_occupancy(new_id, Occupancy { tenant: "holder", space: area })
     })
     2 => {
-      ending = until("{area.first_day}").finish()
-      reply = @post("occupancies/{occupancy}/end?{query}", ending)
+      reply = @office.end(occupancy, "{area.first_day}", query)
       @mirror(reply, (book, _) => book.end_occupancy(occupancy, area.first_day, consent))
     }
     3 => {
-      reply = @office.manager.delete("{@office.path}/occupancies/{occupancy}?{query}")
+      reply = @office.remove(occupancy, query)
       @mirror(reply, (book, _) => book.remove_occupancy(occupancy, consent))
     }
-    4 => @mirror(@post("options/{some_right}/waive"), (book, _) => book.waive(some_right))
-    5 => @mirror(@post("options/{some_right}/exercise"), (book, new_id) => {
+    4 => @mirror(@office.post("options/{some_right}/waive"), (book, _) => book.waive(some_right))
+    5 => @mirror(@office.post("options/{some_right}/exercise"), (book, new_id) => {
       book.exercise(new_id, some_right, author)
     })
-    6..=8 => @mirror(@post("reservations", terms.finish()), (book, new_id) => {
+    6..=8 => @mirror(@office.post("reservations", terms.finish()), (book, new_id) => {
       book.request(new_id, "holder", area, author)
     })
-    9 => @mirror(@post("reservations/{id}/withdraw"), (book, _) => book.withdraw(id))
+    9 => @mirror(@office.post("reservations/{id}/withdraw"), (book, _) => book.withdraw(id))
     10 => {
       smaller = @book.reservations[id].space.shared_with(area) else area
-      reply = @post("reservations/{id}/narrow", json.encode(smaller))
+      reply = @office.post("reservations/{id}/narrow", json.encode(smaller))
       @mirror(reply, (book, _) => book.narrow(id, smaller))
     }
-    11 => @mirror(@post("reservations/{id}/offers/{offered}/accept"), (book, new_id) => {
+    11 => @mirror(@office.post("reservations/{id}/offers/{offered}/accept"), (book, new_id) => {
       book.accept(new_id, id, offered, author)
     })
-    12 => @mirror(@post("reservations/{id}/offers/{offered}/decline"), (book, _) => {
+    12 => @mirror(@office.post("reservations/{id}/offers/{offered}/decline"), (book, _) => {
       book.decline(id, offered)
     })
     13 => {
@@ -136,7 +129,7 @@ fn Twins.step(edit self, choice: Int) {
       last_day = home.last_day.plus_days(@rng.below(8) - 1) else panic("it's 2027")
       declined = @book.rights.keys().filter(_ => @rng.below(3) > 0)
       body = until("{last_day}").put("declined", declined).finish()
-      @mirror(@post("occupancies/{occupancy}/extend", body), (book, _) => {
+      @mirror(@office.post("occupancies/{occupancy}/extend", body), (book, _) => {
         book.extend_occupancy(occupancy, last_day, Set.of(declined))
       })
     }
@@ -174,11 +167,12 @@ fn Twins.compare(self) {
       == json.encode(reservations.view(id, reservation, @book))
   }
 
-  expect @list("reservations").size == @book.reservations.size
-  expect @list("occupancies").map(row => (copy row.at("id").text(), copy row.at("tenant").text()))
+  expect @office.list("reservations").size == @book.reservations.size
+  expect @office.list("occupancies")
+      .map(row => (copy row.at("id").text(), copy row.at("tenant").text()))
     == @book.occupancies.map((id, it) => (id, it.tenant))
 
-  for row in @list("options") {
+  for row in @office.list("options") {
     (status, expected) = (row.at("status").text(), @book.rights[row.at("id").text()])
     expect expected.standing.name == if status is "live" | "expired" { "held" } else { status }
     expect row.at("first_day").text() == "{expected.space.first_day}"
