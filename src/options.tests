@@ -1,10 +1,10 @@
 import json
 import server/scenarios { kill, move_clock, start, wait }
-import ./bodies { expansion, option }
+import ./bodies { expansion, option, renewal }
 import ./clients { Office, open_office }
 import ./leasing/samples { date, dated, day, space, summer }
 import ./main
-import ./tower { open_tower }
+import ./tower { let_to_acme, open_tower }
 
 fn live_option(suite: Str, notice_until: Str = "2034-06-30") -> json.Writer {
   expansion("Acme", dated([suite], "2035-01-01", "2037-12-31"), notice_until)
@@ -31,9 +31,9 @@ test "an option is live until it's waived, or its last day ends at the property"
   scenarios.run(main.main, () => {
     office = open_office(time_zone: "America/Los_Angeles")
     (manager, path) = (office.manager, "{office.path}/options")
-    renewal = option("acme", "renewal", summer("A"), notice_until: day(1)).finish()
-    waived = manager.post(path, renewal).text_at("id")
-    expect manager.post(path, renewal).text_at("status") == "live"
+    terms = option("acme", "renewal", summer("A"), notice_until: day(1)).finish()
+    waived = manager.post(path, terms).text_at("id")
+    expect manager.post(path, terms).text_at("status") == "live"
     expect office.agent.get(path).status() == 403
     expect manager.post("{path}/{waived}/waive", "").text_at("status") == "waived"
     expect manager.post("{path}/{waived}/waive", "").text_at("error") == "option_ended"
@@ -83,6 +83,26 @@ test "an option's terms have to make sense" with scenarios {
     for terms in bad_terms {
       expect office.manager.post("{office.path}/options", terms.finish()).status() == 400
     }
+  })
+}
+
+test "an option can't have been granted after today at the property" with scenarios {
+  scenarios.run(main.main, () => {
+    tower = open_tower()
+    lease = let_to_acme(tower)
+    for future in ["2201-01-01", "2027-03-02"] {
+      expect tower.record(renewal(granted_on: future), lease).status() == 400
+    }
+
+    expect tower.statuses() == ""
+    expect tower.record(renewal(granted_on: "2027-03-01"), lease).status() == 201
+
+    (chicago, tokyo) = (open_tower("bo", "America/Chicago"), open_tower("cy", "Asia/Tokyo"))
+    (chicago_lease, tokyo_lease) = (let_to_acme(chicago), let_to_acme(tokyo))
+    wait(7h)  // It's 16:00 on 2027-03-01 in UTC.
+    expect tokyo.record(renewal(granted_on: "2027-03-02"), tokyo_lease).status() == 201
+    wait(11h)  // It's 03:00 on 2027-03-02.
+    expect chicago.record(renewal(granted_on: "2027-03-02"), chicago_lease).status() == 400
   })
 }
 

@@ -1,7 +1,7 @@
 // The property that the tests with real dates share, and Acme's lease there. Each of those tests
 // begins on 2027-03-01.
 import json
-import ./bodies { expansion, renewal, tenancy }
+import ./bodies { expansion, renewal, senior_grant, tenancy }
 import ./clients { Office, open_office }
 import ./leasing/samples { dated }
 
@@ -32,6 +32,12 @@ pub fn second_term() -> json.Writer { renewal("2033-01-01", "2037-12-31", "2032-
 
 pub fn expansion_into(suite: Str) -> json.Writer {
   expansion("Acme", dated([suite], "2030-01-01", "2037-12-31"), "2029-06-30")
+}
+
+// Bolt has an older option on suite 400 for 2028, with no lease.
+pub fn record_bolts_option(tower: Office) {
+  year = dated(["400"], "2028-01-01", "2028-12-31")
+  _ = tower.add("options", expansion("Bolt", year, "2028-01-15", senior_grant))
 }
 
 // Request A meets term 2, and request B meets the expansion. Returns their routes.
