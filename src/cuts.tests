@@ -2,12 +2,13 @@
 import json
 import tasks
 import server/scenarios { wait }
-import ./bodies { expansion, tenancy }
+import ./bodies { expansion, renewal, tenancy }
 import ./clients { refusal }
 import ./leasing/samples { dated }
 import ./main
 import ./tower {
   expansion_into, let_to_acme, let_with_options, open_tower, record_bolts_option, request_a_and_b,
+  second_term,
 }
 
 const keep = "?keep_options=true"
@@ -56,6 +57,30 @@ test "removing a lease's occupancy withdraws its pending notice" with scenarios 
   })
 }
 
+test "removing a renewed term withdraws its notice, and the option stays used" with scenarios {
+  scenarios.run(main.main, () => {
+    tower = open_tower()
+    option = tower.record(renewal(), let_to_acme(tower)).text_at("id")
+    notice = tower.exercise(option)
+    expect tower.remove(tower.get(notice).text_at("id")).status() == 204
+    expect tower.status(notice) == "withdrawn" and tower.statuses() == "exercised"
+    expect refusal(tower.use_option(option, "exercise")) == (409, "option_ended")
+  })
+}
+
+test "a lease keeps the id of its first occupancy, even once that's removed" with scenarios {
+  scenarios.run(main.main, () => {
+    tower = open_tower()
+    lease = let_to_acme(tower)
+    option = tower.record(renewal(), lease).text_at("id")
+    renewed = tower.use_option(option, "exercise").text_at("id")
+    expect tower.remove(lease).status() == 204
+    expect refusal(tower.record(second_term(), lease)) == (400, "unknown_lease")
+    recorded = tower.record(second_term(), renewed)
+    expect recorded.status() == 201 and recorded.text_at("lease") == lease
+  })
+}
+
 test "a mistyped last day can be put right without giving up the lease's options" with scenarios {
   scenarios.run(main.main, () => {
     tower = open_tower()
@@ -81,6 +106,24 @@ test "a mistyped last day can be put right without giving up the lease's options
     expect tower.statuses() == "live" and tower.clear_on(newco) == "2027-03-02"
     wait(24h)
     expect tower.statuses() == "void" and tower.status(newco) == "firm"
+  })
+}
+
+// README.md gives these steps. The copy with no lease holds Acme's place while the renewal is void.
+test "an extension that moved a renewal can be taken back by recording the renewal again"
+    with scenarios {
+  scenarios.run(main.main, () => {
+    tower = open_tower()
+    lease = let_to_acme(tower)
+    expect tower.record(renewal(), lease).status() == 201
+    expect tower.extend(lease, "2029-03-31").status() == 200
+    newco = tower.request(dated(["400"], "2030-01-01", "2030-12-31"))
+    corrected = renewal(first_day: "2028-04-01")
+    stand_in = tower.add("options", corrected)
+    expect tower.end(lease, "2028-03-31", "?void_options=true").status() == 200
+    expect tower.record(corrected, lease).status() == 201
+    expect tower.use_option(stand_in, "waive").status() == 200
+    expect tower.statuses() == "void waived live" and tower.status(newco) == "pending"
   })
 }
 

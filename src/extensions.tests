@@ -295,3 +295,21 @@ test "a first offer that's declined lets one extension by, and the lease keeps i
     expect request.text_at("open_offer.option") == bolt
   })
 }
+
+test "declined has to be a list of ids, which may be as many as a property's options"
+    with scenarios {
+  scenarios.run(main.main, () => {
+    tower = open_tower()
+    lease = let_to_acme(tower)
+    bolt = tower.add("options", first_offer("Bolt", "400"))
+    for malformed in ["null", "[7]", json.quote(bolt)] {
+      body = until("2028-03-31").raw("declined", malformed).finish()
+      expect tower.post("occupancies/{lease}/extend", body).status() == 400
+    }
+
+    expect in_way(extend_declined(tower, lease, "2028-03-31", [])) == [bolt]
+    expect extend_declined(tower, lease, "2028-03-31", List.filled(4_000, bolt)).status() == 413
+    expect tower.get("occupancies").text_at("items.0.last_day") == "2027-12-31"
+    expect extend_declined(tower, lease, "2028-03-31", List.filled(2_000, bolt)).status() == 200
+  })
+}

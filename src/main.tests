@@ -6,10 +6,20 @@ import server/access_test { Customer }
 import server/request_search
 import server/scenarios { Reply, anonymous }
 import ./bodies { option, person, tenancy }
-import ./clients { Office, open_office, sign_up }
+import ./clients { Office, log_in, open_office, refusal, sign_up }
 import ./leasing/samples { space, summer }
+import ./tower { open_tower }
 
 fn with_server(scene: fn()) { scenarios.run(main, scene) }
+
+test "logging out ends just that token" with scenarios {
+  with_server(() => {
+    first = open_tower("ann").manager
+    second = log_in("ann")
+    expect second.post("/logout", "").status() == 204
+    expect second.get("/properties").status() == 401 and first.get("/properties").status() == 200
+  })
+}
 
 test "a property needs an account, a name and a real time zone" with scenarios {
   with_server(() => {
@@ -19,6 +29,18 @@ test "a property needs an account, a name and a real time zone" with scenarios {
     expect ann.post("/properties", tower).text_at("time_zone") == "America/Chicago"
     expect ann.post("/properties", tower.replace("Tower", " ")).status() == 400
     expect ann.post("/properties", tower.replace("Chicago", "Gotham")).status() == 400
+  })
+}
+
+test "an account may create 100 properties, and still be added to another" with scenarios {
+  with_server(() => {
+    tower = open_tower()
+    (bo, bo_id) = sign_up("bo")
+    annex = `{"name":"Annex","time_zone":"UTC"}`
+    for _ in 0..100 { expect bo.post("/properties", annex).status() == 201 }
+    expect refusal(bo.post("/properties", annex)) == (409, "over_quota")
+    expect tower.post("people", person(bo_id, "agent")).status() == 200
+    expect bo.get("/properties?limit=200").int_at("items.size") == 101
   })
 }
 
@@ -48,6 +70,14 @@ test "suites are listed once each, in pages" with scenarios {
     expect first.json_at("items") == `["A","B","C"]`
     rest = agent.get("{path}/suites?from={first.text_at("next")}")
     expect rest.body == `{"items":["D"],"next":null}`
+  })
+}
+
+test "a page has 1 to 200 items" with scenarios {
+  with_server(() => {
+    tower = open_tower()
+    statuses = [0, 1, 200, 201].map(limit => tower.get("suites?limit={limit}").status())
+    expect statuses == [400, 200, 200, 400]
   })
 }
 

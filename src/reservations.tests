@@ -1,10 +1,10 @@
 import tasks
 import server/scenarios { kill, start }
 import ./bodies { expansion, first_offer, option, tenancy, until }
-import ./clients { Office, open_office }
-import ./leasing/samples { dated, day, space, summer }
+import ./clients { Office, open_office, refusal }
+import ./leasing/samples { date, dated, day, space, summer }
 import ./main
-import ./tower { open_tower }
+import ./tower { let_to_acme, open_tower }
 
 test "a reservation is firm once the right in its way is waived" with scenarios {
   scenarios.run(main.main, () => {
@@ -69,6 +69,32 @@ test "an agent can't see, narrow or withdraw another's reservation" with scenari
     expect rival.get("{office.path}/reservations").int_at("items.size") == 0
     expect office.manager.get("{office.path}/reservations").int_at("items.size") == 1
     expect office.agent.post("{path}/withdraw", "").text_at("status") == "withdrawn"
+  })
+}
+
+test "a request may name 100 suites, and no more" with scenarios {
+  scenarios.run(main.main, () => {
+    tower = open_tower()
+    names = List.filled_by(101, n => "{500 + n}")
+    expect tower.post("suites", json.object().put("suites", names).finish()).status() == 204
+    (first_day, last_day) = (date("2028-01-01"), date("2028-12-31"))
+    too_many = tower.ask_for(Space { suites: Set.of(names), first_day, last_day })
+    expect refusal(too_many) == (400, "bad_suite_count")
+    most = tower.ask_for(Space { suites: Set.of(names[..100]), first_day, last_day })
+    expect most.text_at("status") == "firm"
+  })
+}
+
+test "an agent who is removed leaves their request for a manager to handle" with scenarios {
+  scenarios.run(main.main, () => {
+    tower = open_tower()
+    _ = let_to_acme(tower)
+    bolt = tower.add("options", first_offer("Bolt", "410"))
+    request = tower.request(dated(["410"], "2028-01-01", "2028-12-31"))
+    expect tower.delete("people/{tower.agent_id}").status() == 204
+    expect tower.agent.get("{tower.path}/{request}").status() == 404
+    expect tower.status(request) == "pending"
+    expect tower.post("{request}/offers/{bolt}/decline").text_at("status") == "firm"
   })
 }
 
