@@ -30,9 +30,8 @@ claim before Records.change(_, viewer, _, _) inside Database.write {
 
 // Only a manager records an occupancy or a right, or speaks for a tenant.
 claim before Book.record_occupancy inside Database.write { access.manager returned _ }
-claim before Book.end_occupancy inside Database.write { access.manager returned _ }
+claim before Book.cut_occupancy inside Database.write { access.manager returned _ }
 claim before Book.extend_occupancy inside Database.write { access.manager returned _ }
-claim before Book.remove_occupancy inside Database.write { access.manager returned _ }
 claim before Book.record_right inside Database.write { access.manager returned _ }
 claim before Book.waive inside Database.write { access.manager returned _ }
 claim before Book.exercise inside Database.write { access.manager returned _ }

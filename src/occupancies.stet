@@ -83,10 +83,13 @@ fn end(
     viewer = access.manager(state, tx.user_id, property)
     consent = flags.consent()
     after = state.change_book(viewer, tx, book => {
-      book.end_occupancy(id, ending.last_day, consent)
+      book.cut_occupancy(id, :end_on(ending.last_day), consent)
     }) catch e {
       if e.client_code() != Refusal.has_options.name { fail e }
-      return with_options(e, state.book(viewer, tx.now).options_of(id))
+      return with_options(
+        e,
+        state.book(viewer, tx.now).options_at_stake(id, :end_on(ending.last_day)),
+      )
     }
 
     http.json_of(200, view(id, after.occupancies[id]))
@@ -124,9 +127,9 @@ fn remove(
   database.write(request, caller, (state, tx) => {
     viewer = access.manager(state, tx.user_id, property)
     consent = flags.consent()
-    _ = state.change_book(viewer, tx, book => book.remove_occupancy(id, consent)) catch e {
+    _ = state.change_book(viewer, tx, book => book.cut_occupancy(id, :remove, consent)) catch e {
       if e.client_code() != Refusal.has_options.name { fail e }
-      return with_options(e, state.book(viewer, tx.now).options_of(id))
+      return with_options(e, state.book(viewer, tx.now).options_at_stake(id, :remove))
     }
 
     http.empty(204)

@@ -39,7 +39,7 @@ fn with_open_offer() -> (Records, Viewer) {
 test "a change that comes before the job sees that a deadline has passed" {
   (pending, viewer) = with_open_offer()
   var records = copy pending
-  _ = records.change(viewer, at(7), book => book.remove_occupancy("1"))
+  _ = records.change(viewer, at(7), book => book.cut_occupancy("1", :remove))
   expect records.reservation(viewer, "1").status is :withdrawn
 }
 

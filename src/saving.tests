@@ -95,11 +95,11 @@ fn Twins.step(edit self, choice: Int) {
     })
     2 => {
       reply = @office.end(occupancy, "{area.first_day}", query)
-      @mirror(reply, (book, _) => book.end_occupancy(occupancy, area.first_day, consent))
+      @mirror(reply, (book, _) => book.cut_occupancy(occupancy, :end_on(area.first_day), consent))
     }
     3 => {
       reply = @office.remove(occupancy, query)
-      @mirror(reply, (book, _) => book.remove_occupancy(occupancy, consent))
+      @mirror(reply, (book, _) => book.cut_occupancy(occupancy, :remove, consent))
     }
     4 => @mirror(@office.post("options/{some_right}/waive"), (book, _) => book.waive(some_right))
     5 => @mirror(@office.post("options/{some_right}/exercise"), (book, new_id) => {

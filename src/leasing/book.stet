@@ -1,6 +1,6 @@
 // A Book is what's been promised in one property. It's a plain value that uses no clock or disk,
 // and its methods are the only way to change it.
-part exercising, extending, lemmas, promises, settling, voiding
+part cutting, exercising, extending, lemmas, promises, settling, voiding
 
 import time { Date, DayNumber }
 import ./backing { is_gone }
@@ -15,10 +15,6 @@ pub data Occupancy {
   space: Space,
   renews: Text? = none,  // The id of the lease, if one of its renewals made this.
 }
-
-// What a manager allows an end or a removal to do with its lease's options. With `neither`, it's
-// refused if there are any.
-pub type Consent = neither | void_options | keep_options
 
 pub type Book {
   pub readonly today: Date,
@@ -48,26 +44,18 @@ pub type Book {
   }
   // Each method that's left out below makes the same claim of all but the rows that it's about.
   claim every pub method except [extend_occupancy] { @keeps_terms(old self) }
-  claim every pub method except [
-    narrow,
-    withdraw,
-    end_occupancy,
-    extend_occupancy,
-    remove_occupancy,
-  ] { @spares_reservations(old self, none) }
+  claim every pub method except [narrow, withdraw, cut_occupancy, extend_occupancy] {
+    @spares_reservations(old self, none)
+  }
   claim every pub method except [decline] { @passes_fairly(old self, none) }
   claim every pub method except [waive, decline] { @waives_only(old self, none) }
-  claim every pub method except [
-    record_occupancy,
-    end_occupancy,
-    extend_occupancy,
-    remove_occupancy,
-    accept,
-  ] { @spares_occupancies(old self, none) }
-  claim every pub method except [end_occupancy, remove_occupancy, catch_up] {
+  claim every pub method except [record_occupancy, cut_occupancy, extend_occupancy, accept] {
+    @spares_occupancies(old self, none)
+  }
+  claim every pub method except [cut_occupancy, catch_up] {
     @voids_only_leased(old self, @today, none)
   }
-  claim every pub method except [end_occupancy, remove_occupancy] {
+  claim every pub method except [cut_occupancy] {
     if (old self).has_whole_notices() { @voids_with_cause(old self, none) }
   }
 
@@ -93,81 +81,6 @@ pub fn Book.record_occupancy(edit self, id: Str, take occupancy: Occupancy) {
   if @is_occupied(occupancy.space) { fail Refusal.occupied }
   @occupancies[id] = occupancy
   @settle()
-}
-
-// Moves an occupancy's last day earlier. `consent` says what becomes of its lease's options.
-pub fn Book.end_occupancy(edit self, id: Str, last_day: Date, consent: Consent = :neither) {
-  spec term = (old @occupancies).get(id)?.space
-  spec cut = if term is some(it) and last_day < it.last_day {
-    (old self).lease_of(id)
-  } else {
-    none
-  }
-
-  spec voided = if consent is :keep_options { none } else { cut }
-  claim succeeds
-    == (term is some(it)
-      and it.first_day <= last_day <= it.last_day
-      and (cut is none or (old self).may_cut(id, last_day, consent)))
-  claim if succeeds { @has_cut_short(old self, voided) }
-  claim if consent is :keep_options and (old self).has_whole_notices() {
-    @keeps_options(old self, cut)
-  }
-
-  claim @voids_only_leased(old self, @today, voided)
-  claim if (old self).has_whole_notices() { @voids_with_cause(old self, cut) }
-  claim @spares_occupancies(old self, id)
-  claim if succeeds {
-    (old @occupancies).get(id) is some(was)
-      and @occupancies.get(id) is some(now)
-      and now.tenant == was.tenant
-      and now.space.last_day == last_day
-      and now.space.first_day == was.space.first_day
-      and identical(now.space.suites, was.space.suites)
-      and last_day <= was.space.last_day
-  }
-
-  occupancy = @occupancies.get(id) else fail Refusal.not_found
-  if not occupancy.space.first_day <= last_day <= occupancy.space.last_day {
-    fail Refusal.not_in_term
-  }
-
-  if last_day < occupancy.space.last_day { @prepare_cut(id, last_day, consent) }
-  @occupancies[id].space.last_day = last_day
-  prove @is_cutting(old self, voided)
-  prove if (old self).has_single_occupants() { @has_single_occupants() }
-  prove if (old self).offers_what_is_shared() { @offers_what_is_shared() }
-  spec cutting = self
-  @settle()
-  proof cutting_then_settling(old self, cutting, self, cut, voided)
-  proof if consent is :keep_options and (old self).has_whole_notices() and cut is some(lease) {
-    kept_options_stand(old self, cutting, self, id, last_day, lease)
-  }
-}
-
-pub fn Book.remove_occupancy(edit self, id: Str, consent: Consent = :neither) {
-  spec cut = (old self).lease_of(id)
-  spec voided = if consent is :keep_options { none } else { cut }
-  claim succeeds == (cut is not none and (old self).may_cut(id, none, consent))
-  claim if succeeds { @has_cut_short(old self, voided) }
-  claim if consent is :keep_options and (old self).has_whole_notices() {
-    @keeps_options(old self, cut)
-  }
-
-  claim @voids_only_leased(old self, @today, voided)
-  claim if (old self).has_whole_notices() { @voids_with_cause(old self, cut) }
-  claim @spares_occupancies(old self, id)
-
-  if not @occupancies.has(id) { fail Refusal.not_found }
-  @prepare_cut(id, none, consent)
-  _ = @occupancies.swap_remove(id)
-  prove if (old self).offers_what_is_shared() { @offers_what_is_shared() }
-  spec cutting = self
-  @settle()
-  proof cutting_then_settling(old self, cutting, self, cut, voided)
-  proof if consent is :keep_options and (old self).has_whole_notices() and cut is some(lease) {
-    kept_options_stand(old self, cutting, self, id, none, lease)
-  }
 }
 
 // The right's `lease` may name any of that lease's occupancies.

@@ -14,12 +14,12 @@ test "a suite's next occupant can start the day after the last one leaves" {
 test "ending or removing an occupancy frees its space" {
   var book = Book(day(1))
   book.move_in("acme", space("A", 2, 10))
-  expect book.end_occupancy("acme", day(each(1, 11))) fails :not_in_term
-  book.end_occupancy("acme", day(5))
+  expect book.cut_occupancy("acme", :end_on(day(each(1, 11)))) fails :not_in_term
+  book.cut_occupancy("acme", :end_on(day(5)))
   expect book.is_occupied(space("A", 5, 5)) and not book.is_occupied(space("A", 6, 10))
-  book.remove_occupancy("acme")
+  book.cut_occupancy("acme", :remove)
   expect not book.is_occupied(space("A", 2, 10))
-  expect book.remove_occupancy("acme") fails :not_found
+  expect book.cut_occupancy("acme", :remove) fails :not_found
 }
 
 // Requests are served in the order of their ids.
@@ -453,8 +453,8 @@ test "the options at stake are just the lease's own, though another lease may lo
   book.exercise("1", "middle", "ann")
   book.exercise("2", "term 1", "ann")
   book.go_to(20)
-  expect book.options_of("lease") == ["senior"]
-  book.remove_occupancy("lease", :void_options)
+  expect book.options_at_stake("lease", :remove) == ["senior"]
+  book.cut_occupancy("lease", :remove, :void_options)
   expect book.status("2") == "lost" and book.rights["term 2"].standing is :void
 }
 
@@ -466,9 +466,9 @@ test "a pending notice is kept just if its lease would still back it" {
   book.exercise("2", "term 2", "ann")
   book.go_to(210)  // Both occupancies have ended, and only the notice keeps the lease going.
   before = copy book
-  expect book.end_occupancy("1", day(198), :keep_options) fails :has_options
-  expect book.remove_occupancy("1", :keep_options) fails :has_options
-  book.remove_occupancy("lease", :keep_options)
+  expect book.cut_occupancy("1", :end_on(day(198)), :keep_options) fails :has_options
+  expect book.cut_occupancy("1", :remove, :keep_options) fails :has_options
+  book.cut_occupancy("lease", :remove, :keep_options)
   expect book.rights == before.rights and book.reservations["2"] == before.reservations["2"]
 }
 
@@ -476,13 +476,13 @@ test "a renewal is kept if it would follow on from another renewal" {
   var book = book_with_lease()
   book.grant("other suite", right(:renewal, space("B", 100, 199)))
   book.exercise("1", "other suite", "ann")
-  book.remove_occupancy("1", :keep_options)
+  book.cut_occupancy("1", :remove, :keep_options)
   expect book.rights["term 2"].standing is :held
 }
 
 test "keep_options refuses nothing if the lease has no options, or the last day stays" {
   var book = book_with_lease()
-  book.end_occupancy("lease", day(99), :keep_options)
+  book.cut_occupancy("lease", :end_on(day(99)), :keep_options)
   book.waive("term 1")
-  book.remove_occupancy("lease", :keep_options)
+  book.cut_occupancy("lease", :remove, :keep_options)
 }

@@ -2,7 +2,7 @@
 // looking at every suite on every day, and shares no logic with the code.
 import random { Rng }
 import time { Date }
-import ./book { Book, Consent, Occupancy }
+import ./book { Book, Consent, Cut, Occupancy }
 import ./forecast as forecasts { Forecast }
 import ./refusal as refusals { Refusal }
 import ./report
@@ -81,8 +81,8 @@ fn History.step(edit self) -> Bool {
         @book.record_right(id, right(kinds[@rng.below(4)], area, notice, granted: -@rng.below(3)))
       }
       2 => @book.record_occupancy(id, Occupancy { tenant: "acme", space: area })
-      3 => @cut(@pick(@book.occupancies.keys()), none)
-      4 => @cut(@pick(@book.occupancies.keys()), area.first_day)
+      3 => @cut(@pick(@book.occupancies.keys()), :remove)
+      4 => @cut(@pick(@book.occupancies.keys()), :end_on(area.first_day))
       5 => @book.waive(some_right)
       6 => @book.withdraw(pending)
       7 => @book.narrow(pending, @book.reservations.get(pending)?.space.shared_with(area) else area)
@@ -182,26 +182,24 @@ fn History.covering(self, id: Str, last_day: Date, declined: Set<Text>) -> List<
   })
 }
 
-// Ends an occupancy on `last_day`, or removes it if that's none.
-fn History.cut(edit self, id: Str, last_day: Date?) {
+fn History.cut(edit self, id: Str, cut: Cut) {
   before = copy @book
   term = before.occupancies.get(id)?.space else return
   (lease, consent) = (@lease_of(id), Consent.all[@rng.below(3)])
-  expected = @cut_refusal(id, last_day, consent)
-  {
-    if last_day is some(date) {
-      @book.end_occupancy(id, date, consent)
-    } else {
-      @book.remove_occupancy(id, consent)
-    }
-  } catch refusal {
+  expected = @cut_refusal(id, cut, consent)
+  @book.cut_occupancy(id, cut, consent) catch refusal {
     expect refusal == expected and @book == before
     return
   }
 
-  expect expected is none and @book.occupancies.get(id)?.space.last_day == last_day
+  expect expected is none
+  match cut {
+    :end_on(last_day) => expect @book.occupancies[id].space.last_day == last_day
+    :remove => expect not @book.occupancies.has(id)
+  }
+
   if consent is :void_options {
-    if last_day != term.last_day { @cut_short = lease }
+    if cut != :end_on(term.last_day) { @cut_short = lease }
     return
   }
 
@@ -212,10 +210,10 @@ fn History.cut(edit self, id: Str, last_day: Date?) {
   }
 }
 
-fn History.cut_refusal(self, id: Str, last_day: Date?, consent: Consent) -> Refusal? {
+fn History.cut_refusal(self, id: Str, cut: Cut, consent: Consent) -> Refusal? {
   (term, lease) = (@book.occupancies[id].space, @lease_of(id))
   var occupancies = copy @book.occupancies
-  if last_day is some(date) {
+  if cut is :end_on(date) {
     if not term.first_day <= date <= term.last_day { return :not_in_term }
     occupancies[id].space.last_day = date
   } else {
@@ -224,7 +222,7 @@ fn History.cut_refusal(self, id: Str, last_day: Date?, consent: Consent) -> Refu
 
   options = @book.rights.values()
     .filter(it => it.lease == lease and (it.standing is :noticed or @is_live(it)))
-  if options.is_empty() or last_day == term.last_day or consent is :void_options { return none }
+  if options.is_empty() or cut == :end_on(term.last_day) or consent is :void_options { return none }
   then = History { ..self, book: Book(@book.today, occupancies, @book.rights, @book.reservations) }
   are_backed = not then.has_run_out(lease)
     and options.all(it => it.kind is not :renewal or then.follows_on(lease, it.space))
@@ -618,8 +616,11 @@ test "among many options and offers, every change of date keeps the rules" (seed
       term = start.book.occupancies[id].space
       match n {
         0..=7 => history.extend(id)
-        8..=10 => history.cut(id, none)
-        else => history.cut(id, term.last_day.plus_days(-history.rng.below(5)))
+        8..=10 => history.cut(id, :remove)
+        else => {
+          last_day = term.last_day.plus_days(-history.rng.below(5)) else panic("it's 2027")
+          history.cut(id, :end_on(last_day))
+        }
       }
 
       history.check_rules(start.book)

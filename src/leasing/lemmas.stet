@@ -497,23 +497,41 @@ proof fn voiding_restores_backing(
 
 // No right or reservation has changed since `before`, except that the rights at stake are void, and
 // their notices are withdrawn.
-spec fn Book.is_cutting(self, before: Book, cut: Text?) -> Bool {
+spec fn Book.is_giving_up(self, before: Book, cut_lease: Text?) -> Bool {
   @today == before.today
     and (every id, _ in @rights { before.rights.has(id) })
     and (every id, was in before.rights {
       identical(
         @rights.get(id),
-        if before.is_at_stake(id, cut) { Right { ..was, standing: :void } } else { was },
+        if before.is_at_stake(id, cut_lease) { Right { ..was, standing: :void } } else { was },
       )
     })
     and (every id, _ in @reservations { before.reservations.has(id) })
     and every id, was in before.reservations {
       @reservations.get(id) is some(now)
-        and if before.is_notice_at_stake(was, cut) {
+        and if before.is_notice_at_stake(was, cut_lease) {
           now.status is :withdrawn and now.offer is none and passes_the_same(was, now)
         } else {
           identical(now, was)
         }
+    }
+}
+
+// Nothing has changed since `before`, except that this occupancy has been cut, and that its lease's
+// options have been given up if the manager said so.
+spec fn Book.is_cutting(self, before: Book, id: Text, cut: Cut, consent: Consent) -> Bool {
+  @today == before.today
+    and (every key: Text {
+      key == id or identical(@occupancies.get(key), before.occupancies.get(key))
+    })
+    and (if cut is :end_on(day) {
+      @has_ended_early(before, id, day)
+        and @occupancies.get(id)?.renews == before.occupancies.get(id)?.renews
+    })
+    and if consent is :void_options {
+      @is_giving_up(before, before.lease_cut_short(id, cut))
+    } else {
+      identical(@rights, before.rights) and identical(@reservations, before.reservations)
     }
 }
 
@@ -579,9 +597,9 @@ proof fn catching_up_has_cause(
 }
 
 // Every occupancy of `before` is still there with the same last day, apart from those of one lease.
-spec fn Book.cuts_only(self, before: Book, cut: Text?) -> Bool {
+spec fn Book.cuts_only(self, before: Book, cut_lease: Text?) -> Bool {
   every id, was in before.occupancies {
-    before.lease_of(id) == cut
+    before.lease_of(id) == cut_lease
       or (@occupancies.get(id) is some(now)
         and now.renews == was.renews
         and now.space.last_day.day_number() == was.space.last_day.day_number())
@@ -592,41 +610,57 @@ proof fn cutting_spares_other_leases(
   first: Book,
   cutting: Book,
   last: Book,
-  cut: Text?,
-  voided: Text?,
+  id: Text,
+  cut: Cut,
+  consent: Consent,
   lease: Text,
   right: Right,
 ) {
-  require cutting.is_cutting(first, voided), cutting.cuts_only(first, cut), cut != lease
+  require cutting.is_cutting(first, id, cut, consent), first.lease_cut_short(id, cut) != lease
   claim if last.is_kept(first, lease, right) { last.is_kept(cutting, lease, right) }
 
-  prove every id: Text {
-    last.became_exercised(first, id) == last.became_exercised(cutting, id)
+  prove cutting.cuts_only(first, first.lease_cut_short(id, cut))
+  prove every key: Text {
+    last.became_exercised(first, key) == last.became_exercised(cutting, key)
   }
 }
 
-proof fn cutting_then_settling(first: Book, cutting: Book, last: Book, cut: Text?, voided: Text?) {
-  require cutting.is_cutting(first, voided), cutting.cuts_only(first, cut)
-  require voided is none or voided == cut
+proof fn cutting_then_settling(
+  first: Book,
+  cutting: Book,
+  last: Book,
+  id: Text,
+  cut: Cut,
+  consent: Consent,
+) {
+  spec cut_lease = first.lease_cut_short(id, cut)
+
+  require cutting.is_cutting(first, id, cut, consent)
   require last.only_eases(cutting),
     last.spares_reservations(cutting, none),
     last.voids_only_leased(cutting, last.today, none)
   require if cutting.has_whole_notices() { last.voids_with_cause(cutting, none) }
-  claim last.has_cut_short(first, voided)
+
   claim last.keeps_terms(first)
-  claim last.voids_only_leased(first, last.today, voided)
+  claim if consent is :void_options {
+    last.has_given_up_options(first, cut_lease)
+      and last.voids_only_leased(first, last.today, cut_lease)
+  } else {
+    last.spares_reservations(first, none) and last.voids_only_leased(first, last.today, none)
+  }
+
   claim if first.has_whole_notices() {
-    cutting.has_whole_notices() and last.voids_with_cause(first, cut)
+    cutting.has_whole_notices() and last.voids_with_cause(first, cut_lease)
   }
 
   prove if first.has_whole_notices() { cutting.has_whole_notices() }
   prove every _, right in last.rights {
-    if right.lease is some(lease) and cut != lease and last.is_kept(first, lease, right) {
+    if right.lease is some(lease) and cut_lease != lease and last.is_kept(first, lease, right) {
       last.is_kept(cutting, lease, right)
     }
   } by {
-    if right.lease is some(lease) and cut != lease {
-      cutting_spares_other_leases(first, cutting, last, cut, voided, lease, right)
+    if right.lease is some(lease) and cut_lease != lease {
+      cutting_spares_other_leases(first, cutting, last, id, cut, consent, lease, right)
     }
   }
 }
@@ -638,25 +672,10 @@ spec fn Book.backs_options(self, lease: Text) -> Bool {
   }
 }
 
-// Nothing has changed in the occupancies of `before`, except that this one ends on `last_day`, or
-// has been removed.
-spec fn Book.has_shortened(self, before: Book, id: Text, last_day: Date?) -> Bool {
-  (every key: Text {
-    key == id or identical(@occupancies.get(key), before.occupancies.get(key))
-  })
-    and if last_day is some(day) {
-      @lease_of(id) == before.lease_of(id) and @occupancies.get(id)?.space.last_day == day
-    } else {
-      true
-    }
-}
-
-proof fn backed_once_shortened(first: Book, cutting: Book, id: Text, last_day: Date?, lease: Text) {
-  require cutting.is_cutting(first, none), cutting.has_shortened(first, id, last_day)
-  require first.lease_of(id) == lease, first.may_cut(id, last_day, :keep_options)
+proof fn backed_once_cut(first: Book, cutting: Book, id: Text, cut: Cut, lease: Text) {
+  require first.can_cut(id, cut, :keep_options), cutting.is_cutting(first, id, cut, :keep_options)
+  require first.lease_cut_short(id, cut) == lease
   claim cutting.backs_options(lease)
-
-  prove every key: Text { identical(cutting.rights.get(key), first.rights.get(key)) }
 }
 
 // A term is backed by an earlier one, so this goes through them by their first days, up to `day`.
@@ -675,21 +694,17 @@ proof fn backed_terms_stay(first: Book, last: Book, lease: Text, day: Int) {
   if day >= -1_000_000 { backed_terms_stay(first, last, lease, day - 1) }
 }
 
-proof fn kept_options_stand(
-  first: Book,
-  cutting: Book,
-  last: Book,
-  id: Text,
-  last_day: Date?,
-  lease: Text,
-) {
-  require cutting.is_cutting(first, none), cutting.has_shortened(first, id, last_day)
-  require first.lease_of(id) == lease, first.may_cut(id, last_day, :keep_options)
+proof fn kept_options_stand(first: Book, cutting: Book, last: Book, id: Text, cut: Cut) {
+  require first.can_cut(id, cut, :keep_options), cutting.is_cutting(first, id, cut, :keep_options)
   require last.only_eases(cutting), last.voids_with_cause(cutting, none)
-  claim last.keeps_options(first, lease)
+  claim last.keeps_options(first, first.lease_cut_short(id, cut))
 
-  backed_once_shortened(first, cutting, id, last_day, lease)
-  if not last.has_lost_notice(cutting, lease) { backed_terms_stay(cutting, last, lease, 3_000_000) }
+  if first.lease_cut_short(id, cut) is some(lease) {
+    backed_once_cut(first, cutting, id, cut, lease)
+    if not last.has_lost_notice(cutting, lease) {
+      backed_terms_stay(cutting, last, lease, 3_000_000)
+    }
+  }
 }
 
 proof fn cause_survives_moving_in(first: Book, moved_in: Book, last: Book) {

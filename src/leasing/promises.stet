@@ -348,26 +348,26 @@ spec fn Book.backs_live_rights(self) -> Bool {
   }
 }
 
-// Each right that has become void since `before` has a lease. Unless that's the one that was `cut`
-// short, the right hadn't expired by the day `since`.
-spec fn Book.voids_only_leased(self, before: Book, since: Date, cut: Text?) -> Bool {
+// Each right that has become void since `before` has a lease. Unless that's the `cut_lease`,
+// the right hadn't expired by the day `since`.
+spec fn Book.voids_only_leased(self, before: Book, since: Date, cut_lease: Text?) -> Bool {
   every id, right in @rights {
     if right.standing is :void and before.rights.get(id)?.standing is not some(:void) {
       right.lease is not none
         and (since <= right.notice_until
-          or (right.lease == cut and before.rights.get(id)?.standing is some(:noticed)))
+          or (right.lease == cut_lease and before.rights.get(id)?.standing is some(:noticed)))
     }
   }
 }
 
-// Each right that has become void since `before` belongs to the lease that was `cut` short, or its
+// Each right that has become void since `before` belongs to the `cut_lease`, or its
 // lease has run out, or it's a renewal that no longer follows on.
-spec fn Book.voids_with_cause(self, before: Book, cut: Text?) -> Bool {
+spec fn Book.voids_with_cause(self, before: Book, cut_lease: Text?) -> Bool {
   every id, right in @rights {
     if right.standing is :void
         and before.rights.get(id)?.standing is not some(:void)
         and right.lease is some(lease) {
-      cut == lease or not @is_kept(before, lease, right)
+      cut_lease == lease or not @is_kept(before, lease, right)
     }
   }
 }
@@ -411,31 +411,39 @@ spec fn Book.has_whole_notices(self) -> Bool {
 // The id of the lease that this occupancy is part of.
 spec fn Book.lease_of(self, id: Text) -> Text? { (try @occupancies.get(id)).renews else id }
 
-// This right is live or noticed, and belongs to the lease that's being `cut` short.
-spec fn Book.is_at_stake(self, right_id: Text, cut: Text?) -> Bool {
+// This right is live or noticed, and belongs to the lease that's being cut short.
+spec fn Book.is_at_stake(self, right_id: Text, cut_lease: Text?) -> Bool {
   @rights.get(right_id) is some(right)
-    and cut is not none
-    and right.lease == cut
+    and cut_lease is not none
+    and right.lease == cut_lease
     and is_in_force(right, @today)
 }
 
-// The occupancy may end on `last_day`, or be removed if that's none.
-spec fn Book.may_cut(self, id: Text, last_day: Date?, consent: Consent) -> Bool {
-  lease = @lease_of(id) else return false
+// The lease that this cut makes shorter. Ending on the same last day leaves it as it was.
+spec fn Book.lease_cut_short(self, id: Text, cut: Cut) -> Text? {
+  term = try @occupancies.get(id)?.space
+  if cut is :end_on(day) and term.last_day <= day { none } else { @lease_of(id) }
+}
+
+// Any new last day is in the occupancy's term. Each option that's at stake is to be voided, or else
+// is to be kept and would still be backed.
+spec fn Book.can_cut(self, id: Text, cut: Cut, consent: Consent) -> Bool {
+  term = @occupancies.get(id)?.space else return false
+  if cut is :end_on(day) and not term.first_day <= day <= term.last_day { return false }
+  lease = @lease_cut_short(id, cut) else return true
   consent is :void_options or every right_id, right in @rights {
     if @is_at_stake(right_id, lease) {
       consent is :keep_options
-        and @is_running_after(id, last_day, lease)
+        and @is_running_after(id, cut, lease)
         and (right.kind is not :renewal
-          or @is_followed_after(id, last_day, lease, right.space.first_day.day_number()))
+          or @is_followed_after(id, cut, lease, right.space.first_day.day_number()))
     }
   }
 }
 
-// Like `is_running`, but as if that occupancy of the lease ended on `last_day`, or had been
-// removed.
-spec fn Book.is_running_after(self, id: Text, last_day: Date?, lease: Text) -> Bool {
-  (last_day is some(day) and @today <= day)
+// Like `is_running`, but as if that occupancy of the lease had been cut.
+spec fn Book.is_running_after(self, id: Text, cut: Cut, lease: Text) -> Bool {
+  (cut is :end_on(day) and @today <= day)
     or (any key, it in @occupancies {
       key != id and is_part_of(lease, key, it) and @today <= it.space.last_day
     })
@@ -443,8 +451,8 @@ spec fn Book.is_running_after(self, id: Text, last_day: Date?, lease: Text) -> B
 }
 
 // The same for `is_followed_on`, of a term that begins on the day `first`.
-spec fn Book.is_followed_after(self, id: Text, last_day: Date?, lease: Text, first: Int) -> Bool {
-  (last_day is some(day) and day.day_number() == first - 1)
+spec fn Book.is_followed_after(self, id: Text, cut: Cut, lease: Text, first: Int) -> Bool {
+  (cut is :end_on(day) and day.day_number() == first - 1)
     or (any key, it in @occupancies {
       key != id and is_part_of(lease, key, it) and it.space.last_day.day_number() == first - 1
     })
@@ -453,6 +461,18 @@ spec fn Book.is_followed_after(self, id: Text, last_day: Date?, lease: Text, fir
         and is_in_force(it, @today)
         and it.space.last_day.day_number() == first - 1
     }
+}
+
+// The occupancy has the tenant, the suites and the first day that it had `before`, and ends on this
+// day, which is no later.
+spec fn Book.has_ended_early(self, before: Book, id: Text, last_day: Date) -> Bool {
+  before.occupancies.get(id) is some(was)
+    and @occupancies.get(id) is some(now)
+    and now.tenant == was.tenant
+    and now.space.last_day == last_day
+    and now.space.first_day == was.space.first_day
+    and identical(now.space.suites, was.space.suites)
+    and last_day <= was.space.last_day
 }
 
 // Every right that was at stake still stands, or has been used. That's unless one of the lease's
@@ -473,15 +493,15 @@ spec fn Book.has_lost_notice(self, before: Book, lease: Text?) -> Bool {
 
 // Each right that was at stake is void, and its pending notice is withdrawn. Every other
 // reservation is spared, as in `spares_reservations`.
-spec fn Book.has_cut_short(self, before: Book, cut: Text?) -> Bool {
+spec fn Book.has_given_up_options(self, before: Book, cut_lease: Text?) -> Bool {
   (every id: Text {
-    if before.is_at_stake(id, cut) { @rights.get(id)?.standing is some(:void) }
+    if before.is_at_stake(id, cut_lease) { @rights.get(id)?.standing is some(:void) }
   })
     and every id, was in before.reservations {
       @reservations.get(id) is some(now)
         and is_same_request(was, now)
         and identical(now.space, was.space)
-        and if before.is_notice_at_stake(was, cut) {
+        and if before.is_notice_at_stake(was, cut_lease) {
           now.status is :withdrawn
         } else {
           now.status == was.status or (was.status is :pending and @has_cause_to_end(now))
@@ -489,10 +509,10 @@ spec fn Book.has_cut_short(self, before: Book, cut: Text?) -> Bool {
     }
 }
 
-spec fn Book.is_notice_at_stake(self, reservation: Reservation, cut: Text?) -> Bool {
+spec fn Book.is_notice_at_stake(self, reservation: Reservation, cut_lease: Text?) -> Bool {
   reservation.status is :pending
     and reservation.exercises is some(right_id)
-    and @is_at_stake(right_id, cut)
+    and @is_at_stake(right_id, cut_lease)
 }
 
 // The day is no earlier than the occupancy's last. If it's later, the added days are vacant, each

@@ -99,74 +99,6 @@ fn withdraw_offers(
   }
 }
 
-// The ids of the live and noticed rights of an occupancy's lease, in the order that they were
-// recorded.
-pub fn Book.options_of(self, occupancy_id: Str) -> List<Text> {
-  claim every id: Text { result.has(id) == @is_at_stake(id, @lease_of(occupancy_id)) }
-
-  lease = @occupancies[occupancy_id].lease(occupancy_id)
-  @rights.filter_map<Text>((id, it) => {
-    if it.lease == lease and not it.has_ended(@today) { id } else { none }
-  }).sorted()
-}
-
-// Deals with a lease's rights before one of its occupancies ends on `last_day`, or is removed if
-// that's none. If they're to be void, their notices are withdrawn.
-fn Book.prepare_cut(edit self, occupancy_id: Str, last_day: Date?, consent: Consent) {
-  spec voided = if consent is :keep_options { none } else { (old self).lease_of(occupancy_id) }
-  claim succeeds == (old self).may_cut(occupancy_id, last_day, consent)
-  claim identical(@occupancies, old @occupancies)
-  claim if succeeds { @is_cutting(old self, voided) } else { identical(self, old self) }
-
-  ids = Set.of(@options_of(occupancy_id))
-  if ids.is_empty() { return }
-  if consent is :keep_options and @would_back_options(occupancy_id, last_day) { return }
-  if consent is not :void_options { fail Refusal.has_options }
-  make_void(edit @rights, ids)
-  withdraw_notices(edit @reservations, ids, @today)
-}
-
-// Whether its lease wouldn't have run out if this occupancy ended on `last_day`, or were removed,
-// and each of that lease's live and noticed renewals would follow on.
-fn Book.would_back_options(self, id: Str, last_day: Date?) -> Bool {
-  claim if @lease_of(id) is some(its) {
-    result
-      == (@is_running_after(id, last_day, its) and every _, right in @rights {
-        if is_renewal_of(its, right) and is_in_force(right, @today) {
-          @is_followed_after(id, last_day, its, right.space.first_day.day_number())
-        }
-      })
-  }
-
-  lease = @occupancies[id].lease(id)
-  occupied_until = @occupancies.filter_map<Int>((key, it) => {
-    end = if key == id { try last_day } else { it.space.last_day }
-    if it.lease(key) == lease { end.day_number() } else { none }
-  })
-
-  renewals = @rights.filter((_, it) => it.renews() == lease and not it.has_ended(@today))
-  is_running = occupied_until.any(end => @today.day_number() <= end)
-    or renewals.any((_, it) => it.standing is :noticed)
-  prove is_running == @is_running_after(id, last_day, lease)
-  (ends, renewal_ends) = (Set.of(occupied_until), last_days_of(renewals))
-  prove every end: Int {
-    (ends.has(end) or renewal_ends.has(end)) == @is_followed_after(id, last_day, lease, end + 1)
-  }
-
-  is_running and renewals.all((_, it) => {
-    eve = it.space.first_day.day_number() - 1
-    ends.has(eve) or renewal_ends.has(eve)
-  })
-}
-
-fn last_days_of(rights: Map<Text, Right>) -> Set<Int> {
-  claim every day: Int {
-    result.has(day) == any _, it in rights { it.space.last_day.day_number() == day }
-  }
-
-  Set.of(rights.map<Int>((_, it) => it.space.last_day.day_number()))
-}
-
 fn make_void(edit rights: Map<Text, Right>, ids: Set<Text>) {
   claim every id, _ in rights { (old rights).has(id) }
   claim every id, was in old rights {
@@ -183,38 +115,5 @@ fn make_void(edit rights: Map<Text, Right>, ids: Set<Text>) {
     }
 
     rights[id].standing = :void
-  }
-}
-
-fn withdraw_notices(edit reservations: Map<Text, Reservation>, right_ids: Set<Text>, today: Date) {
-  claim every id, _ in old reservations { reservations.has(id) }
-  claim every id, now in reservations {
-    (old reservations).get(id) is some(was)
-      and if was.status is :pending
-          and was.exercises is some(right_id)
-          and right_ids.has(right_id) {
-            now.status is :withdrawn and now.offer is none and passes_the_same(was, now)
-          } else {
-            identical(now, was)
-          }
-  }
-
-  for _, edit notice in reservations {
-    invariant every key, now in reservations {
-      (old reservations).get(key) is some(was)
-        and if not _rest.has(key)
-            and was.status is :pending
-            and was.exercises is some(right_id)
-            and right_ids.has(right_id) {
-              now.status is :withdrawn and now.offer is none and passes_the_same(was, now)
-            } else {
-              identical(now, was)
-            }
-    }
-
-    if notice.status is :pending and notice.exercises is some(id) and right_ids.has(id) {
-      notice.close_offer(:withdrawn, today)
-      notice.status = :withdrawn
-    }
   }
 }
