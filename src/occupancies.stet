@@ -4,14 +4,15 @@ import format { Flat }
 import json { Json }
 import time { Date }
 import server/http { Created, Reply, Request, Response, SignedIn }
+import server/saved_state { Tx }
 import server/verbs { Verbs }
-import ./access
-import ./leasing/book { Consent, Occupancy }
+import ./access { Viewer }
+import ./leasing/book { Book, Consent, Cut, Occupancy }
 import ./leasing/refusal { Refusal }
 import ./leasing/space { Space }
 import ./paging { Page, Wanted }
 import ./quotas
-import ./state { database, Name }
+import ./state { database, Name, State }
 import ./suites
 
 pub fn add_routes(edit router: http.Router<Text>) {
@@ -79,20 +80,41 @@ fn end(
   ending: Ending,
   flags: Flags,
 ) -> Response {
+  cut_short(caller, request, property, id, :end_on(ending.last_day), flags)
+}
+
+fn remove(
+  caller: SignedIn<Text>,
+  request: Request,
+  property: Str,
+  id: Str,
+  flags: Flags,
+) -> Response {
+  cut_short(caller, request, property, id, :remove, flags)
+}
+
+fn cut_short(
+  caller: SignedIn<Text>,
+  request: Request,
+  property: Str,
+  id: Str,
+  cut: Cut,
+  flags: Flags,
+) -> Response {
   database.write(request, caller, (state, tx) => {
     viewer = access.manager(state, tx.user_id, property)
     consent = flags.consent()
-    after = state.change_book(viewer, tx, book => {
-      book.cut_occupancy(id, :end_on(ending.last_day), consent)
-    }) catch e {
-      if e.client_code() != Refusal.has_options.name { fail e }
-      return with_options(
-        e,
-        state.book(viewer, tx.now).options_at_stake(id, :end_on(ending.last_day)),
-      )
-    }
-
-    http.json_of(200, view(id, after.occupancies[id]))
+    change_or_list_options(
+      edit state,
+      viewer,
+      tx,
+      change: book => book.cut_occupancy(id, cut, consent),
+      reply: after => match cut {
+        :end_on(_) => http.json_of(200, view(id, after.occupancies[id]))
+        :remove => http.empty(204)
+      },
+      options: book => book.options_at_stake(id, cut),
+    )
   })
 }
 
@@ -106,38 +128,37 @@ fn extend(
   (last_day, declined) = (extension.last_day, Set.of(extension.declined))
   database.write(request, caller, (state, tx) => {
     viewer = access.manager(state, tx.user_id, property)
-    after = state.change_book(viewer, tx, book => {
-      book.extend_occupancy(id, last_day, declined)
-    }) catch e {
-      if e.client_code() != Refusal.option_in_way.name { fail e }
-      return with_options(e, state.book(viewer, tx.now).options_in_way(id, last_day, declined))
-    }
-
-    http.json_of(200, view(id, after.occupancies[id]))
+    change_or_list_options(
+      edit state,
+      viewer,
+      tx,
+      change: book => book.extend_occupancy(id, last_day, declined),
+      reply: after => http.json_of(200, view(id, after.occupancies[id])),
+      options: book => book.options_in_way(id, last_day, declined),
+    )
   })
 }
 
-fn remove(
-  caller: SignedIn<Text>,
-  request: Request,
-  property: Str,
-  id: Str,
-  flags: Flags,
+// Makes the change and replies. If it's refused because of some options, the error says which.
+// `options` finds them in the unchanged Book.
+fn change_or_list_options(
+  edit state: State,
+  viewer: Viewer,
+  tx: Tx,
+  change: fn(edit Book) fails Refusal,
+  reply: fn(Book) -> Response,
+  options: fn(Book) -> List<Text>,
 ) -> Response {
-  database.write(request, caller, (state, tx) => {
-    viewer = access.manager(state, tx.user_id, property)
-    consent = flags.consent()
-    _ = state.change_book(viewer, tx, book => book.cut_occupancy(id, :remove, consent)) catch e {
-      if e.client_code() != Refusal.has_options.name { fail e }
-      return with_options(e, state.book(viewer, tx.now).options_at_stake(id, :remove))
-    }
+  after = state.change_book(viewer, tx, change) catch e {
+    code = e.client_code()
+    if Refusal.from_name(code) is not some(:has_options | :option_in_way) { fail e }
+    ids = options(state.book(viewer, tx.now))
+    return http.json(409, json.encode(RefusedView {
+      error: code,
+      message: e.public_message(),
+      options: ids,
+    }))
+  }
 
-    http.empty(204)
-  })
-}
-
-// A refusal that says which options it's about.
-fn with_options(refusal: error.Error, take options: List<Text>) -> Response {
-  refused = RefusedView { error: refusal.client_code(), message: refusal.public_message(), options }
-  http.json(409, json.encode(refused))
+  reply(after)
 }
