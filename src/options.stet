@@ -117,7 +117,7 @@ fn record(caller: SignedIn<Text>, request: Request, property: Str, terms: Terms)
     after = state.change_book(viewer, tx, book => book.record_right(id, right))
 
     // One that has already expired takes up no room, so it's taken however full the property is.
-    if not right.has_ended(after.today) { quotas.check_new_option(after) }
+    if right.is_live_or_noticed(after.today) { quotas.check_new_option(after) }
     Created(view(id, after.rights[id], after.today)).respond()
   })
 }

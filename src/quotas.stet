@@ -2,7 +2,7 @@
 // how long other writers wait for it.
 import error
 import time { Date }
-import ./leasing/book { Book }
+import ./leasing/book { Book, is_in_force }
 import ./leasing/right { Right }
 
 pub const properties_per_creator = 100
@@ -17,7 +17,8 @@ const occupancies = 5_000
 const pending_requests = 100
 const pending_notices = 100
 
-// A suite counts once for each occupancy, live option and pending reservation that names it.
+// A suite counts once for each occupancy and pending reservation that names it, and for each
+// option that ties it up.
 const suite_mentions = 30_000
 
 // Options may have this many even if that's used up, so that agents can't crowd out a tenant.
@@ -32,7 +33,7 @@ pub fn enforce(total: Int, quota: Int, what: Literal) {
 
 // Each of these is given the Book as it is after the addition.
 pub fn check_new_option(book: Book) {
-  spec in_use = book.rights.count((_, it) => not it.has_ended(book.today))
+  spec in_use = book.rights.count((_, it) => is_in_force(it, book.today))
 
   // No occupancy, reservation or ended option can keep an option out of the room that's kept for
   // options.
@@ -43,7 +44,7 @@ pub fn check_new_option(book: Book) {
 
   claim if in_use > options { fails }
 
-  counted = book.rights.count((_, it) => it.is_live(book.today) or it.standing is :noticed)
+  counted = book.rights.count((_, it) => it.is_live_or_noticed(book.today))
   enforce(counted, options, "options for each property")
   if option_mentions(book.rights, book.today) > mentions_kept_for_options { check_mentions(book) }
 }
@@ -76,5 +77,5 @@ fn check_mentions(book: Book) {
 }
 
 fn option_mentions(rights: Map<Text, Right>, today: Date) -> Int {
-  rights.map((_, it) => if it.is_live(today) { it.space.suites.size } else { 0 }).sum()
+  rights.map((_, it) => if it.ties_up_space(today) { it.space.suites.size } else { 0 }).sum()
 }

@@ -19,7 +19,8 @@ import ./quotas
 // The property's id, and the row's.
 type Key = (Text, Text)
 
-// Options that have ended pile up without limit, so only their list may walk the whole table.
+// Options that have ended pile up without limit, so only their list may walk the whole table. In
+// spite of its name, which is in the saved layout, this index has noticed rights too.
 data RightIndexes { live_until: store.Index<(Text, Date)> }
 
 RightIndexes is store.Indexes<Key, Right> {
@@ -184,7 +185,7 @@ fn Records.due_since(self, property: Str, now: Now) -> Date? {
 // The Book has the rights that hadn't ended by the day `since`.
 fn Records.load(self, property: Str, now: Now, since: Date) -> Book {
   pending = by_id(@reservations.all_with_key(it => it.pending, property).to_list())
-  var rights = @live_rights(property, since)
+  var rights = @rights_tying_up_space(property, since)
 
   // A notice may outlast its right's last day, and so may an offer that's about to lapse.
   for _, reservation in pending {
@@ -198,7 +199,7 @@ fn Records.load(self, property: Str, now: Now, since: Date) -> Book {
   Book(now.today, by_id(@occupancies.all().under(property).to_list()), rights, pending)
 }
 
-fn Records.live_rights(self, property: Str, today: Date) -> Map<Text, Right> {
+fn Records.rights_tying_up_space(self, property: Str, today: Date) -> Map<Text, Right> {
   by_id(@rights.all_by(it => it.live_until).under(property).from((property, today)).to_list())
 }
 

@@ -39,7 +39,10 @@ pub fn Records.check_rules(self, before: Records, edit tx: Tx, today_at: fn(Str)
   // One change may move every pending reservation on, so a property's rights are read just once.
   var live = Map<Text, Map<Text, Right>>()
   _ = @reservations.all_changes(before.reservations, ((property, _), _, _) => {
-    if not live.has(property) { live[property] = @live_rights(property, today_at(property)) }
+    if not live.has(property) {
+      live[property] = @rights_tying_up_space(property, today_at(property))
+    }
+
     true
   })
 
@@ -130,7 +133,7 @@ fn Records.gains_claimed_day(
 ) -> Bool {
   was = before else return false
   now = after else return false
-  was.last_day < now.last_day and @live_rights(property, today).any((_, right) => {
+  was.last_day < now.last_day and @rights_tying_up_space(property, today).any((_, right) => {
     right.kind is not :first_offer(_)
       and was.last_day < right.space.last_day
       and right.space.overlaps(now)

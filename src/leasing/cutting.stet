@@ -68,7 +68,7 @@ pub fn Book.options_at_stake(self, id: Str, cut: Cut) -> List<Text> {
   if cut is :end_on(last_day) and last_day >= occupancy.space.last_day { return [] }
   lease = occupancy.lease(id)
   @rights.filter_map<Text>((key, it) => {
-    if it.lease == lease and not it.has_ended(@today) { key } else { none }
+    if it.lease == lease and it.is_live_or_noticed(@today) { key } else { none }
   }).sorted()
 }
 
@@ -97,7 +97,7 @@ fn Book.would_back_options(self, id: Str, cut: Cut) -> Bool {
     if it.lease(key) == lease { end.day_number() } else { none }
   })
 
-  renewals = @rights.filter((_, it) => it.renews() == lease and not it.has_ended(@today))
+  renewals = @rights.filter((_, it) => it.renews() == lease and it.is_live_or_noticed(@today))
   is_running = occupied_until.any(end => @today.day_number() <= end)
     or renewals.any((_, it) => it.standing is :noticed)
   prove is_running == @is_running_after(id, cut, lease)

@@ -16,7 +16,7 @@ pub fn Book.exercise(edit self, new_id: Str, right_id: Str, manager: Str) {
   claim if succeeds { @has_notice(new_id, right_id) }
 
   right = @rights.get(right_id) else fail Refusal.option_ended
-  if right.has_ended(@today) { fail Refusal.option_ended }
+  if not right.is_live_or_noticed(@today) { fail Refusal.option_ended }
   if right.kind is :first_offer(_) { fail Refusal.needs_offer }
   if right.notice_refusal(@today) is some(refusal) { fail refusal }
   if right.renews() is some(lease) and not @follows_occupancy(lease, right.space) {

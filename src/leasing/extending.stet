@@ -60,7 +60,7 @@ pub fn Book.options_in_way(
   (added, moving) = (added_days(@occupancies[id].space, last_day), @renewals_resting_on(id))
   @rights.filter_map<Text>((key, it) => {
     if it.kind is :first_offer(_) and declined.has(key) { return none }
-    is_covering = it.space.overlaps(added) and not it.has_ended(@today)
+    is_covering = it.space.overlaps(added) and it.is_live_or_noticed(@today)
     if is_covering and not moving.has(key) { key } else { none }
   }).sorted()
 }
@@ -88,7 +88,7 @@ fn Book.renewals_resting_on(self, id: Str) -> Set<Text> {
   if ends_with_another { return Set() }
   Set.of(@rights.filter_map<Text>((key, it) => {
     is_next = it.space.follows(term) and it.renews() == lease
-    if is_next and not it.has_ended(@today) { key } else { none }
+    if is_next and it.is_live_or_noticed(@today) { key } else { none }
   }))
 }
 

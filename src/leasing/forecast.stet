@@ -19,7 +19,8 @@ data Hurdles { occupants: List<Text>, ahead: List<Text>, rights: List<Int> }
 // A space that another tenant will occupy, and the last day before that's settled.
 data Taken { space: read Space, after: Date }
 
-// `seniority` has the live rights, and the most senior is first. `turns` is in the same order.
+// `seniority` has the rights that tie up space, and the most senior is first. `turns` is in the
+// same order.
 pub type Forecast {
   book: read Book,
   yesterday: Date,
@@ -33,7 +34,7 @@ pub type Forecast {
 pub fn Forecast.new(book: Book) -> Forecast {
   var seniority = List<Holder>()
   for id, right in book.rights {
-    if right.is_live(book.today) { seniority.push(Holder { id, right }) }
+    if right.ties_up_space(book.today) { seniority.push(Holder { id, right }) }
   }
 
   seniority.sort_by(holder => holder.right.rank(holder.id))
@@ -43,7 +44,7 @@ pub fn Forecast.new(book: Book) -> Forecast {
   forecast
 }
 
-// The last day before a live right expires or becomes void.
+// The last day before a right that ties up space expires or becomes void.
 pub fn Forecast.last_day_of(self, id: Str, right: Right) -> Date {
   Date.from_day_number(@void_after.get(id) else return right.notice_until)
 }
@@ -154,7 +155,7 @@ fn lost_after(reservation: Reservation, taken: [Taken]) -> Date? {
   if is_all { days.max() } else { none }
 }
 
-// All that a live right's turn depends on. `last_day` is the last before it expires or is void. A
+// All that a right's turn depends on. `last_day` is the last before it expires or is void. A
 // forecast may take millions of turns, so their days are numbers, which are faster than Dates.
 pub data Turn { id: Str, notice_from: DayNumber, response_days: Int?, last_day: DayNumber }
 

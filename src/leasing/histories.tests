@@ -585,8 +585,8 @@ test "among many notices, each option ends on the day that was forecast" (seed: 
   forecast = Forecast(book)
   for id, option in book.rights {
     var later = copy book
-    while later.rights[id].is_live(later.today) { later = next_day(later) }
-    if later.rights[id].standing is :exercised or not option.is_live(book.today) { continue }
+    while later.rights[id].ties_up_space(later.today) { later = next_day(later) }
+    if later.rights[id].standing is :exercised or not option.ties_up_space(book.today) { continue }
     expect forecast.last_day_of(id, option).plus_days(1) == later.today
   }
 

@@ -335,7 +335,7 @@ spec fn Book.is_followed_on(self, lease: Text, term: Space) -> Bool {
 }
 
 // It's live or noticed.
-spec fn is_in_force(right: Right, today: Date) -> Bool {
+pub spec fn is_in_force(right: Right, today: Date) -> Bool {
   right.standing is :noticed or (right.standing is :held and today <= right.notice_until)
 }
 

@@ -35,7 +35,7 @@ pub fn Reservation.was_passed_by(self, right_id: Str) -> Bool {
 }
 
 pub fn Reservation.must_clear(self, right_id: Str, right: Right, today: Date) -> Bool {
-  right.is_live(today)
+  right.ties_up_space(today)
     and right.space.overlaps(@space)
     and right.rank(right_id) < @rank
     and not @was_passed_by(right_id)

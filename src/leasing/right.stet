@@ -45,14 +45,19 @@ pub fn Right.renews(self) -> Str? {
   if @kind is :renewal and @lease is some(lease) { lease } else { none }
 }
 
-// A live right ties up its space, even before its dates for notice have begun.
-pub fn Right.is_live(self, today: Date) -> Bool {
-  @standing is :held | :noticed and today <= @notice_until
+// The API's status `live`. A right is live even before its dates for notice have begun.
+pub fn Right.is_live(self, today: Date) -> Bool { @standing is :held and today <= @notice_until }
+
+// Any other right has ended. A notice keeps its right from ending, even after the last day for
+// notice.
+pub fn Right.is_live_or_noticed(self, today: Date) -> Bool {
+  @standing is :noticed or @is_live(today)
 }
 
-// A notice keeps its right from ending, even after the last day for notice.
-pub fn Right.has_ended(self, today: Date) -> Bool {
-  @standing is not :noticed and not @is_live(today)
+// Whether a reservation has to clear it. A noticed right does this only until its last day for
+// notice, and then just its notice holds its place.
+pub fn Right.ties_up_space(self, today: Date) -> Bool {
+  @standing is :held | :noticed and today <= @notice_until
 }
 
 // Why the tenant can't claim the space today, or none if they can.

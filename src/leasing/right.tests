@@ -1,11 +1,18 @@
 import ./samples { day, right, space }
 
-test "a right is live up to and including its last day for notice" {
-  renewal = right(:renewal, space("A", 100, 200), notice: (20, 30))
-  expect renewal.is_live(day(each(1, 20, 30))) and not renewal.is_live(day(31))
-  expect not Right { ..renewal, standing: each(Standing.waived, Standing.exercised) }.is_live(
-    day(25)
-  )
+test "a right is live, and ties up its space, up to and including its last day for notice" {
+  standing = each(Standing.held, Standing.waived, Standing.exercised, Standing.void)
+  renewal = Right { ..right(:renewal, space("A", 100, 200), notice: (20, 30)), standing }
+  today = each(1, 20, 25, 30, 31)
+  expected = standing is :held and today <= 30
+  expect renewal.is_live(day(today)) == expected and renewal.ties_up_space(day(today)) == expected
+}
+
+test "a noticed right isn't live, and ties up its space only until its last day for notice" {
+  noticed = Right { ..right(:renewal, space("A", 100, 200), notice: (20, 30)), standing: :noticed }
+  today = each(30, 31)
+  expect not noticed.is_live(day(today)) and noticed.is_live_or_noticed(day(today))
+  expect noticed.ties_up_space(day(today)) == (today == 30)
 }
 
 test "an offer can't hurry a tenant who may renew or expand" {

@@ -80,7 +80,10 @@ fn Book.due_again(self, id: Str, ended: Reservation, edit to_clear: Map<Text, Li
     if waiting.must_clear(right_id, right, @today) { right_id } else { none }
   }))
 
-  while left.last() is some(right_id) and not @rights[right_id].is_live(@today) { _ = left.pop() }
+  while left.last() is some(right_id) and not @rights[right_id].ties_up_space(@today) {
+    _ = left.pop()
+  }
+
   if left.is_empty() { :now } else { :last }
 }
 

@@ -27,7 +27,7 @@ fn Book.follows_on(self, lease: Str, term: Space) -> Bool {
   claim result == @is_followed_on(lease, term)
 
   @follows_occupancy(lease, term) or @rights.any((_, it) => {
-    term.follows(it.space) and it.renews() == lease and not it.has_ended(@today)
+    term.follows(it.space) and it.renews() == lease and it.is_live_or_noticed(@today)
   })
 }
 
