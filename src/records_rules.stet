@@ -96,7 +96,7 @@ pub fn Records.check_author(self, before: Records, edit tx: Tx, manages: fn(Str)
     manages(key.0) or (was is none and @reservations.get(key)?.status is some(:firm))
   })
 
-  tx.guard_rule("only a manager records, ends or removes an occupancy", occupancies)
+  tx.guard_rule("only a manager records, ends, extends or removes an occupancy", occupancies)
 
   answers = @reservations.all_changes(before.reservations, ((property, _), was, row) => {
     now = row else return true

@@ -205,8 +205,8 @@ fn Backing.new(book: Book, leases: Set<Text>, floor: DayNumber, fates: Map<Text,
 
     lease = occupancy.lease(id)
     if not leases.has(lease) { continue }
-    backing.extend_lease(lease, occupancy.space.last_day.day_number())
-    backing.extend_term(lease, next_day(occupancy.space), forever)
+    backing.let_run_until(lease, occupancy.space.last_day.day_number())
+    backing.let_follow_until(lease, next_day(occupancy.space), forever)
   }
 
   spec occupied = backing
@@ -234,11 +234,11 @@ fn Backing.new(book: Book, leases: Set<Text>, floor: DayNumber, fates: Map<Text,
     if right.standing is not :noticed or not leases.has(lease) { continue }
     fate = fates.get(id)
     is_firm = fate?.is_firm is some(true)
-    backing.extend_lease(
+    backing.let_run_until(
       lease,
       if is_firm { right.space.last_day.day_number() } else { noticed_until(fate) },
     )
-    backing.extend_term(lease, next_day(right.space), noticed_until(fate))
+    backing.let_follow_until(lease, next_day(right.space), noticed_until(fate))
   }
 
   backing
@@ -254,7 +254,7 @@ fn Backing.add_renewals(edit self, holders: [Holder], fates: Map<Text, Fate>) {
 
     lease = right.renews() else continue
     spec earlier = self
-    @extend_term(lease, next_day(right.space), @ends_after(lease, right, fates.get(id)))
+    @let_follow_until(lease, next_day(right.space), @ends_after(lease, right, fates.get(id)))
     prove every i in 0..=done {
       every its: Text {
         @ends_after(its, holders[i].right, fates.get(holders[i].id))
@@ -270,11 +270,11 @@ fn Backing.follows_until(self, lease: Str, first: Int) -> DayNumber {
   max(@floor, @next_terms.get((lease, first)) else @floor)
 }
 
-fn Backing.extend_lease(edit self, lease: Str, until: DayNumber) {
+fn Backing.let_run_until(edit self, lease: Str, until: DayNumber) {
   @leases[lease] = max(@runs_until(lease), until)
 }
 
-fn Backing.extend_term(edit self, lease: Str, first: Int, until: DayNumber) {
+fn Backing.let_follow_until(edit self, lease: Str, first: Int, until: DayNumber) {
   @next_terms[(lease, first)] = max(@follows_until(lease, first), until)
 }
 

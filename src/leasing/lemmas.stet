@@ -303,9 +303,11 @@ proof fn step_voids_nothing(first: Book, second: Book, third: Book, id: Text) {
 }
 
 // Easing gives no right its backing back.
-proof fn stays_unkept(first: Book, second: Book, third: Book, lease: Text, right: Right) {
+proof fn stays_unbacked(first: Book, second: Book, third: Book, lease: Text, right: Right) {
   require third.only_eases(second), second.only_eases(first)
-  claim if third.is_kept(first, lease, right) { second.is_kept(first, lease, right) }
+  claim if third.is_still_backed(first, lease, right) {
+    second.is_still_backed(first, lease, right)
+  }
 }
 
 proof fn stays_with_cause(first: Book, second: Book, third: Book) {
@@ -314,7 +316,7 @@ proof fn stays_with_cause(first: Book, second: Book, third: Book) {
     if right.standing is :void
         and second.rights.get(id)?.standing is not some(:void)
         and right.lease is some(lease) {
-      not third.is_kept(first, lease, right)
+      not third.is_still_backed(first, lease, right)
     }
   }
 
@@ -325,10 +327,12 @@ proof fn stays_with_cause(first: Book, second: Book, third: Book) {
         and second.rights.get(id)?.standing is some(:void)
         and first.rights.get(id)?.standing is not some(:void)
         and right.lease is some(lease) {
-      not third.is_kept(first, lease, right)
+      not third.is_still_backed(first, lease, right)
     }
   } by {
-    if right.lease is some(lease) { stays_unkept(first, second, third, lease, second.rights[id]) }
+    if right.lease is some(lease) {
+      stays_unbacked(first, second, third, lease, second.rights[id])
+    }
   }
 }
 
@@ -389,9 +393,9 @@ spec fn Book.backs(self, leases: Set<Text>) -> Bool {
   }
 }
 
-proof fn kept_is_backed(first: Book, book: Book, lease: Text, right: Right) {
+proof fn still_backed_is_backed(first: Book, book: Book, lease: Text, right: Right) {
   require book.houses_renewals(first), book.spares_occupancies(first, none)
-  claim if book.is_kept(first, lease, right) { book.is_backed(lease, right) }
+  claim if book.is_still_backed(first, lease, right) { book.is_backed(lease, right) }
 }
 
 proof fn voiding_eases(before: Book, after: Book, leases: Set<Text>, since: Date) {
@@ -417,10 +421,10 @@ proof fn voiding_has_cause(first: Book, second: Book, third: Book, leases: Set<T
     if right.standing is :void
         and second.rights.get(id)?.standing is not some(:void)
         and right.lease is some(lease) {
-      not third.is_kept(first, lease, right)
+      not third.is_still_backed(first, lease, right)
     }
   } by {
-    if right.lease is some(lease) { kept_is_backed(first, third, lease, right) }
+    if right.lease is some(lease) { still_backed_is_backed(first, third, lease, right) }
   }
 
   stays_with_cause(first, second, third)
@@ -446,7 +450,7 @@ spec fn Book.lease_of_ended(self, id: Text) -> Text? {
 }
 
 // A lease's backing rests on its own rights and occupancies alone.
-spec fn Book.keeps_lease(self, before: Book, lease: Text) -> Bool {
+spec fn Book.leaves_lease_alone(self, before: Book, lease: Text) -> Bool {
   @today == before.today
     and (every id, it in before.occupancies { identical(@occupancies.get(id), it) })
     and (every id, it in before.rights {
@@ -459,14 +463,17 @@ spec fn Book.keeps_lease(self, before: Book, lease: Text) -> Bool {
 
 proof fn stays_backed(before: Book, after: Book, changed: Set<Text>) {
   require before.backs_live_rights(), after.backs(changed)
-  require every lease: Text { changed.has(lease) or after.keeps_lease(before, lease) }
+  require every lease: Text {
+    changed.has(lease) or after.leaves_lease_alone(before, lease)
+  }
+
   claim after.backs_live_rights()
 }
 
-proof fn step_keeps_other_leases(before: Book, after: Book, id: Text) {
+proof fn step_spares_other_leases(before: Book, after: Book, id: Text) {
   require after.moves_only(before, id)
   claim every lease: Text {
-    after.lease_of_ended(id) == lease or after.keeps_lease(before, lease)
+    after.lease_of_ended(id) == lease or after.leaves_lease_alone(before, lease)
   }
 }
 
@@ -474,7 +481,7 @@ proof fn step_keeps_backing(before: Book, after: Book, id: Text) {
   require before.backs_live_rights(), after.moves_only(before, id)
   claim if after.lease_of_ended(id) is none { after.backs_live_rights() }
 
-  step_keeps_other_leases(before, after, id)
+  step_spares_other_leases(before, after, id)
   if after.lease_of_ended(id) is none { stays_backed(before, after, Set()) }
 }
 
@@ -490,8 +497,8 @@ proof fn voiding_restores_backing(
   require third.is_voiding(second, leases, second.today), third.backs(leases)
   claim third.backs_live_rights()
 
-  step_keeps_other_leases(first, second, id)
-  prove every lease: Text { leases.has(lease) or third.keeps_lease(second, lease) }
+  step_spares_other_leases(first, second, id)
+  prove every lease: Text { leases.has(lease) or third.leaves_lease_alone(second, lease) }
   stays_backed(first, third, leases)
 }
 
@@ -581,15 +588,15 @@ proof fn catching_up_has_cause(
     if right.standing is :void
         and first.rights.get(id)?.standing is not some(:void)
         and right.lease is some(lease) {
-      not withdrawn.is_kept(first, lease, right)
+      not withdrawn.is_still_backed(first, lease, right)
     }
   } by {
-    if right.lease is some(lease) { kept_is_backed(first, withdrawn, lease, right) }
+    if right.lease is some(lease) { still_backed_is_backed(first, withdrawn, lease, right) }
   }
 
   prove every _, right in last.rights {
     if right.lease is some(lease) {
-      last.is_kept(first, lease, right) == last.is_kept(withdrawn, lease, right)
+      last.is_still_backed(first, lease, right) == last.is_still_backed(withdrawn, lease, right)
     }
   }
 
@@ -617,7 +624,7 @@ proof fn cutting_spares_other_leases(
   right: Right,
 ) {
   require cutting.is_cutting(first, id, cut, consent), first.lease_cut_short(id, cut) != lease
-  claim if last.is_kept(first, lease, right) { last.is_kept(cutting, lease, right) }
+  claim if last.is_still_backed(first, lease, right) { last.is_still_backed(cutting, lease, right) }
 
   prove cutting.cuts_only(first, first.lease_cut_short(id, cut))
   prove every key: Text {
@@ -655,8 +662,10 @@ proof fn cutting_then_settling(
 
   prove if first.has_whole_notices() { cutting.has_whole_notices() }
   prove every _, right in last.rights {
-    if right.lease is some(lease) and cut_lease != lease and last.is_kept(first, lease, right) {
-      last.is_kept(cutting, lease, right)
+    if right.lease is some(lease)
+        and cut_lease != lease
+        and last.is_still_backed(first, lease, right) {
+      last.is_still_backed(cutting, lease, right)
     }
   } by {
     if right.lease is some(lease) and cut_lease != lease {
@@ -824,17 +833,17 @@ proof fn cause_survives_extending(
     if right.standing is :void
         and first.rights.get(key)?.standing is not some(:void)
         and right.lease is some(lease)
-        and last.is_kept(first, lease, right) {
-      last.is_kept(extended, lease, right)
+        and last.is_still_backed(first, lease, right) {
+      last.is_still_backed(extended, lease, right)
     }
   } by {
     if right.lease is some(lease) {
-      kept_once_extended(first, extended, last, id, last_day, moved, key, lease)
+      still_backed_once_extended(first, extended, last, id, last_day, moved, key, lease)
     }
   }
 }
 
-proof fn kept_once_extended(
+proof fn still_backed_once_extended(
   first: Book,
   extended: Book,
   last: Book,
@@ -847,8 +856,8 @@ proof fn kept_once_extended(
   require extended.is_extending(first, id, last_day, moved), last.only_eases(extended)
   require last.rights.get(key)?.lease == lease
   require first.rights.get(key) is some(was) and is_in_force(was, first.today)
-  claim if last.is_kept(first, lease, last.rights[key]) {
-    last.is_kept(extended, lease, last.rights[key])
+  claim if last.is_still_backed(first, lease, last.rights[key]) {
+    last.is_still_backed(extended, lease, last.rights[key])
   }
 
   prove every other: Text {

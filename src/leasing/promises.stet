@@ -367,14 +367,14 @@ spec fn Book.voids_with_cause(self, before: Book, cut_lease: Text?) -> Bool {
     if right.standing is :void
         and before.rights.get(id)?.standing is not some(:void)
         and right.lease is some(lease) {
-      cut_lease == lease or not @is_kept(before, lease, right)
+      cut_lease == lease or not @is_still_backed(before, lease, right)
     }
   }
 }
 
 // Like `is_backed`, but a lease's occupancies are those that it had `before`, and the terms that
 // have been renewed since.
-spec fn Book.is_kept(self, before: Book, lease: Text, right: Right) -> Bool {
+spec fn Book.is_still_backed(self, before: Book, lease: Text, right: Right) -> Bool {
   is_running = (any id, it in before.occupancies {
     is_part_of(lease, id, it) and @today <= it.space.last_day
   })
