@@ -1,6 +1,13 @@
 // A Book is what's been promised in one property. It's a plain value that uses no clock or disk,
 // and its methods are the only way to change it.
-part cutting, exercising, extending, lemmas, promises, settling, voiding
+//
+// Each subject has its code in one part, and the proof of that in the one that ends in _lemmas.
+part promises
+part settling, settling_lemmas
+part exercising
+part voiding, voiding_lemmas
+part cutting, cutting_lemmas
+part extending, extending_lemmas
 
 import time { Date, DayNumber }
 import ./backing { is_gone }
