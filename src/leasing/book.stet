@@ -1,13 +1,14 @@
 // A Book is what's been promised in one property. It's a plain value that uses no clock or disk,
 // and its methods are the only way to change it.
 //
-// Each subject has its code in one part, and the proof of that in the one that ends in _lemmas.
+// Each subject has its code in one part. The part that ends in _promises says what its claims mean,
+// and the one that ends in _lemmas has the steps of their proofs.
 part promises
 part settling, settling_lemmas
-part exercising
-part voiding, voiding_lemmas
-part cutting, cutting_lemmas
-part extending, extending_lemmas
+part exercising, exercising_promises
+part voiding, voiding_promises, voiding_lemmas
+part cutting, cutting_promises, cutting_lemmas
+part extending, extending_promises, extending_lemmas
 
 import time { Date, DayNumber }
 import ./backing { is_gone }
