@@ -136,6 +136,20 @@ test "the store refuses to extend an occupancy over a live expansion, whoever ma
   expect is_saved == (suite == "B" or last == 209)
 }
 
+test "the store judges each property's extensions by its own rights" {
+  var before = Records {}
+  for property in ["annex", "tower"] {
+    before.occupancies.put((property, "1"), Occupancy { tenant: "acme", space: space("A", 1, 10) })
+  }
+
+  before.rights.put((each("annex", "tower"), "later"), right(:expansion, space("A", 11, 200)))
+  expect not is_allowed(before, after => {
+    for property in ["annex", "tower"] {
+      _ = after.occupancies.update((property, "1"), it => { it.space = space("A", 1, 11) })
+    }
+  })
+}
+
 test "an extension that comes before the job doesn't bring back an option that's due to be void" {
   (saved, viewer) = with_open_offer()
   var records = copy saved

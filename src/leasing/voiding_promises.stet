@@ -47,8 +47,8 @@ spec fn Book.backs_live_rights(self) -> Bool {
 
 // When a right may become void.
 
-// Each right that has become void since `before` has a lease. Unless that's the `cut_lease`,
-// the right hadn't expired by the day `since`.
+// Each right that has become void since `before` has a lease. Unless that's the `cut_lease`, the
+// right hadn't expired by the day `since`.
 spec fn Book.voids_only_leased(self, before: Book, since: Date, cut_lease: Text?) -> Bool {
   every id, right in @rights {
     if right.standing is :void and before.rights.get(id)?.standing is not some(:void) {
@@ -59,8 +59,8 @@ spec fn Book.voids_only_leased(self, before: Book, since: Date, cut_lease: Text?
   }
 }
 
-// Each right that has become void since `before` belongs to the `cut_lease`, or its
-// lease has run out, or it's a renewal that no longer follows on.
+// Each right that has become void since `before` belongs to the `cut_lease`, or its lease has run
+// out, or it's a renewal that no longer follows on.
 spec fn Book.voids_with_cause(self, before: Book, cut_lease: Text?) -> Bool {
   every id, right in @rights {
     if right.standing is :void
