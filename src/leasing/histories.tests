@@ -8,7 +8,7 @@ import ./refusal as refusals { Refusal }
 import ./report
 import ./reservation { Reservation }
 import ./right as rights { Kind, Right }
-import ./samples { day, right, space }
+import ./samples { day, draw, right, space }
 import ./space as spaces { Space }
 
 type Cell = (Text, Date)
@@ -26,6 +26,27 @@ fn next_day(book: Book) -> Book {
   var later = Book(tomorrow, book.occupancies, book.rights, book.reservations)
   later.settle()
   later
+}
+
+// What a step of a history does. `odds` says how often in 24 steps, and `lease_odds` how often in
+// 48 when options belong to leases. Only a manager's new record or extension may take space that
+// was promisable.
+table Action       | odds: Int | lease_odds: Int | keeps_promises: Bool {
+  begin_lease      | 0         | 0               | false
+  grant_on_lease   | 0         | 5               | false
+  record_right     | 2         | 2               | false
+  record_occupancy | 1         | 1               | false
+  extend           | 2         | 2               | false
+  end              | 1         | 1               | true
+  remove           | 1         | 1               | true
+  waive            | 1         | 1               | true
+  exercise         | 2         | 16              | true
+  request          | 4         | 4               | true
+  withdraw         | 1         | 1               | true
+  narrow           | 1         | 1               | true
+  accept           | 1         | 1               | true
+  decline          | 2         | 2               | true
+  pass_day         | 5         | 10              | true
 }
 
 // `passes` has a reservation's id and a right's, for each offer that was declined or ran out.
@@ -56,9 +77,28 @@ fn History.pass_day(edit self) {
   @book = next_day(@book)
 }
 
-// Returns false if the step was a manager's new record or extension, which may take space that was
-// promisable.
-fn History.step(edit self) -> Bool {
+// Takes the next step of a history that begins with five options, and returns what it was.
+fn History.step(edit self) -> Action {
+  action = if @steps < 5 { Action.record_right } else { draw(edit @rng, Action.all, it => it.odds) }
+  @act(action)
+  action
+}
+
+// The same for one that begins with three leases, and eleven options that end with those.
+fn History.lease_step(edit self) -> Action {
+  action: Action = if @steps < 3 {
+    :begin_lease
+  } else if @steps < 14 {
+    :grant_on_lease
+  } else {
+    draw(edit @rng, Action.all, it => it.lease_odds)
+  }
+
+  @act(action)
+  action
+}
+
+fn History.act(edit self, action: Action) {
   @steps += 1
   @cut_short = none
   id = @steps.zero_pad(3)  // Later ids sort later, as the server's do.
@@ -70,35 +110,44 @@ fn History.step(edit self) -> Bool {
 
   offered = @book.reservations.get(pending)?.offer?.right else "none"
   some_right = @pick(@book.rights.keys())
+  occupancy = @pick(@book.occupancies.keys())
   area = @any_space()
-  choice = if @steps <= 5 { 0 } else { @rng.below(24) }
   {
-    match choice {
-      0 | 1 => {
+    match action {
+      :begin_lease => {
+        home = space(["A", "B", "C"][@book.occupancies.size], 1, 3 + @rng.below(6))
+        @book.record_occupancy(id, Occupancy { tenant: "holder", space: home })
+      }
+      :grant_on_lease => @grant(id)
+      :record_right => {
         kinds: List<Kind> = [:renewal, :expansion, :first_offer(1), :first_offer(3)]
         from = @rng.below(6)
         notice = (from, from + @rng.below(14))
         @book.record_right(id, right(kinds[@rng.below(4)], area, notice, granted: -@rng.below(3)))
       }
-      2 => @book.record_occupancy(id, Occupancy { tenant: "acme", space: area })
-      3 => @cut(@pick(@book.occupancies.keys()), :remove)
-      4 => @cut(@pick(@book.occupancies.keys()), :end_on(area.first_day))
-      5 => @book.waive(some_right)
-      6 => @book.withdraw(pending)
-      7 => @book.narrow(pending, @book.reservations.get(pending)?.space.shared_with(area) else area)
-      8 | 9 => @book.exercise(id, some_right, "ann")
-      10 => @book.accept(id, pending, offered, "ann")
-      11 | 12 => {
+      :record_occupancy => @book.record_occupancy(id, Occupancy { tenant: "acme", space: area })
+      :extend => @extend(occupancy)
+      :end => @cut(occupancy, :end_on(area.first_day))
+      :remove => @cut(occupancy, :remove)
+      :waive => @book.waive(some_right)
+      :exercise => @book.exercise(id, some_right, "ann")
+      :request => @book.request(id, "newco", area, "agent")
+      :withdraw => @book.withdraw(pending)
+      :narrow => {
+        smaller = @book.reservations.get(pending)?.space.shared_with(area) else area
+        @book.narrow(pending, smaller)
+      }
+      :accept => @book.accept(id, pending, offered, "ann")
+      :decline => {
         @book.decline(pending, offered)
         @passes.add((pending, offered))
       }
-      13..=16 => @book.request(id, "newco", area, "agent")
-      22 | 23 => @extend(@pick(@book.occupancies.keys()))
-      else => @pass_day()
+      :pass_day => @pass_day()
     }
-  } catch _ {}  // A refused step has to keep the rules too.
-
-  2 < choice < 22
+  } catch _ {
+    // A refused step has to keep the rules too.
+    expect action is not :begin_lease
+  }
 }
 
 // Asks for a last day that's near the occupancy's own, and may be earlier. Options of any kind are
@@ -227,27 +276,6 @@ fn History.cut_refusal(self, id: Str, cut: Cut, consent: Consent) -> Refusal? {
   are_backed = not then.has_run_out(lease)
     and options.all(it => it.kind is not :renewal or then.follows_on(lease, it.space))
   if consent is :keep_options and are_backed { none } else { :has_options }
-}
-
-// Tenants who hold suites A, B and C for the first few days get options that end with their leases.
-// Returns the same as `step`.
-fn History.lease_step(edit self) -> Bool {
-  choice = if @steps < 3 { 0 } else if @steps < 14 { 1 } else { @rng.below(10) }
-  if choice > 4 { return @step() }
-  @steps += 1
-  @cut_short = none
-  id = @steps.zero_pad(3)
-  match choice {
-    0 if @steps <= 3 => {
-      home = space(["A", "B", "C"][@steps - 1], 1, 3 + @rng.below(6))
-      @book.record_occupancy(id, Occupancy { tenant: "holder", space: home })
-    }
-    0 => @pass_day()
-    1 => @grant(id)
-    else => @book.exercise(id, @pick(@book.rights.keys()), "ann") catch _ {}
-  }
-
-  choice > 1
 }
 
 // Most renewals begin on the day after one of the lease's occupancies or options ends.
@@ -519,14 +547,14 @@ fn check_inquiry(take book: Book, area: Space) {
   }
 }
 
-fn play(seed: u64, step: fn(edit History) -> Bool) {
+fn play(seed: u64, step: fn(edit History) -> Action) {
   var history = History { book: Book(day(1)), rng: random.new(seed) }
   for _ in 0..50 {
     before = copy history.book
-    keeps_promises = step(edit history)
+    action = step(edit history)
     history.check_rules(before)
     history.check_voids(before)
-    history.check_promises(before, keeps_promises)
+    history.check_promises(before, action.keeps_promises)
     area = history.any_space()
     check_inquiry(history.book, area)
     for id, reservation in history.book.reservations {
@@ -609,18 +637,16 @@ test "among many options and offers, every change of date keeps the rules" (seed
     start.book.request("900 {n}", "newco", area, "agent") catch _ {}
   }
 
-  for id in start.book.occupancies.keys() {
-    for n in 0..16 {
+  tries = List.filled(8, Action.extend) + List.filled(3, Action.remove) + List.filled(5, Action.end)
+  for id, occupancy in copy start.book.occupancies {
+    for action in tries {
       var history = copy start
       history.cut_short = none
-      term = start.book.occupancies[id].space
-      match n {
-        0..=7 => history.extend(id)
-        8..=10 => history.cut(id, :remove)
-        else => {
-          last_day = term.last_day.plus_days(-history.rng.below(5)) else panic("it's 2027")
-          history.cut(id, :end_on(last_day))
-        }
+      earlier = occupancy.space.last_day.plus_days(-history.rng.below(5)) else panic("it's 2027")
+      match action {
+        :end => history.cut(id, :end_on(earlier))
+        :remove => history.cut(id, :remove)
+        else => history.extend(id)
       }
 
       history.check_rules(start.book)

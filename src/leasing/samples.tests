@@ -1,4 +1,5 @@
 // Short ways to write the values that the tests of leasing need.
+import random { Rng }
 import time { Date }
 import ./right { Kind, Right }
 import ./space { Space }
@@ -39,4 +40,9 @@ pub fn right(
     notice_from: day(notice.0),
     notice_until: day(notice.1),
   }
+}
+
+// Picks one of the choices, each as often as its share of the odds.
+pub fn draw<T: Copy>(edit rng: Rng, choices: [T], odds: fn(T) -> Int) -> T {
+  copy choices[rng.weighted(choices.map(it => F64(odds(it)))) else panic("none has any odds")]
 }
