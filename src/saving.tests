@@ -10,9 +10,31 @@ import ./leasing/book { Book, Consent, Occupancy }
 import ./leasing/refusal { Refusal }
 import ./leasing/report
 import ./leasing/right as rights { Kind, Right }
-import ./leasing/samples { day, right, space }
+import ./leasing/samples { day, draw, right, space }
+import ./leasing/space as spaces { Space }
 import ./main
 import ./reservations
+
+// What a step does. `odds` says how often in 21 steps, and `lease_odds` how often in 30 when
+// options belong to leases.
+table Action       | odds: Int | lease_odds: Int {
+  begin_lease      | 0         | 1
+  grant_on_lease   | 0         | 3
+  record_right     | 1         | 1
+  record_occupancy | 1         | 1
+  extend           | 2         | 2
+  end              | 1         | 1
+  remove           | 1         | 1
+  waive            | 1         | 1
+  exercise         | 1         | 1
+  request          | 3         | 3
+  withdraw         | 1         | 1
+  narrow           | 1         | 1
+  accept           | 1         | 1
+  decline          | 1         | 1
+  restart          | 1         | 1
+  pass_day         | 5         | 10
+}
 
 type Twins { office: Office, book: Book, rng: Rng, today: Int = 1 }
 
@@ -31,11 +53,25 @@ fn Twins.mirror(edit self, reply: Reply, change: fn(edit Book, Str) fails Refusa
   expect reply.status() < 300
 }
 
-fn Twins.move_in(edit self, suites: Str, last: Int) {
-  home = space(suites, 1, last)
+fn Twins.move_in(edit self, home: Space) {
   @mirror(@office.post("occupancies", tenancy("holder", home).finish()), (book, new_id) => {
     book.record_occupancy(new_id, Occupancy { tenant: "holder", space: home })
   })
+}
+
+// Records an option whose dates for notice end on any day up to its last.
+fn Twins.record(edit self, kind: Kind, area: Space, lease: Str? = none) {
+  notice_until = 1 + @rng.below(time.days_between(day(0), area.last_day))
+  terms = Right { ..right(kind, area, (1, notice_until), granted: -@rng.below(3)), lease }
+  name = match kind {
+    :renewal => "renewal"
+    :expansion => "expansion"
+    :first_offer(_) => "first_offer"
+  }
+
+  var body = option("holder", name, area, terms.notice_until, terms.granted_on)
+  if kind is :first_offer(days) { body = body.put("response_days", days) }
+  @mirror(@office.record(body, lease), (book, new_id) => book.record_right(new_id, terms))
 }
 
 // Records an option on a lease, for the days after that occupancy or one of its options.
@@ -44,103 +80,80 @@ fn Twins.grant(edit self, occupancy: Str, suites: Str) {
   options = @book.rights.values().filter(it => it.lease == occupancy)
   earlier = @rng.choice(options.map(it => it.space) + [home.space]) else panic("it has the home")
   first = time.days_between(day(0), earlier.last_day) + 1
-  (last, granted) = (first + @rng.below(6), -@rng.below(3))
-  notice_until = 1 + @rng.below(last)
-  (kind, name): (Kind, Str) = if @rng.below(3) == 0 {
-    (:expansion, "expansion")
-  } else {
-    (:renewal, "renewal")
-  }
-
-  area = space(suites, first, last)
-  body = option("holder", name, area, day(notice_until), day(granted)).put("lease", occupancy)
-  leased = Right { ..right(kind, area, (1, notice_until), granted), lease: occupancy }
-  @mirror(
-    @office.post("options", body.finish()),
-    (book, new_id) => book.record_right(new_id, leased),
-  )
+  kind: Kind = if @rng.below(3) == 0 { :expansion } else { :renewal }
+  @record(kind, space(suites, first, first + @rng.below(6)), occupancy)
 }
 
-fn Twins.step(edit self, choice: Int) {
+// Asks for a last day that's near the end of `term`, and may be earlier.
+fn Twins.extend(edit self, occupancy: Str, term: Space) {
+  last_day = term.last_day.plus_days(@rng.below(8) - 1) else panic("it's 2027")
+  declined = @book.rights.keys().filter(_ => @rng.below(3) > 0)
+  body = until("{last_day}").put("declined", declined).finish()
+  @mirror(@office.post("occupancies/{occupancy}/extend", body), (book, _) => {
+    book.extend_occupancy(occupancy, last_day, Set.of(declined))
+  })
+}
+
+fn Twins.step(edit self, action: Action) {
   (suites, first) = (@pick(["A", "B", "C", "AB", "BC"]), 8 + @rng.below(8))
-  last = first + @rng.below(8)
-  area = space(suites, first, last)
-  terms = tenancy("holder", area)
+  area = space(suites, first, first + @rng.below(8))
   some_right = @pick(@book.rights.keys())
   occupancy = @pick(@book.occupancies.keys())
-  id = @pick(@book.reservations.filter_map((key, it) => if it.status is :pending {
-    key
-  } else {
-    none
-  }))
-
+  id = @pick(@book.reservations.filter((_, it) => it.status is :pending).keys())
   offered = copy (@book.reservations.get(id)?.offer?.right else "none")
   author = copy @office.manager_id
   consent = Consent.all[@rng.below(3)]
   query = "?void_options={consent is :void_options}&keep_options={consent is :keep_options}"
-  if 9 <= choice <= 12 and id == "none" { return }
-  match choice {
-    0 => {
-      (granted, notice_until) = (-@rng.below(3), 1 + @rng.below(last))
-      kind: Kind = if @rng.below(2) == 0 { :expansion } else { :first_offer(2) }
-      name = if kind is :expansion { "expansion" } else { "first_offer" }
-      var body = option("holder", name, area, day(notice_until), day(granted))
-      if kind is :first_offer(days) { body = body.put("response_days", days) }
-      @mirror(@office.post("options", body.finish()), (book, new_id) => {
-        book.record_right(new_id, right(kind, area, (1, notice_until), granted))
-      })
-    }
-    1 => @mirror(@office.post("occupancies", terms.finish()), (book, new_id) => {
-      book.record_occupancy(new_id, Occupancy { tenant: "holder", space: area })
+  if action is :withdraw | :narrow | :accept | :decline and id == "none" { return }
+  match action {
+    :begin_lease => @move_in(space(suites, 1, 2 + @rng.below(4)))
+    :grant_on_lease => @grant(occupancy, suites)
+    :record_right => @record(if @rng.below(2) == 0 { :expansion } else { :first_offer(2) }, area)
+    :record_occupancy => @move_in(area)
+    :extend => @extend(occupancy, @book.occupancies.get(occupancy)?.space else area)
+    :end => @mirror(@office.end(occupancy, "{area.first_day}", query), (book, _) => {
+      book.cut_occupancy(occupancy, :end_on(area.first_day), consent)
     })
-    2 => {
-      reply = @office.end(occupancy, "{area.first_day}", query)
-      @mirror(reply, (book, _) => book.cut_occupancy(occupancy, :end_on(area.first_day), consent))
-    }
-    3 => {
-      reply = @office.remove(occupancy, query)
-      @mirror(reply, (book, _) => book.cut_occupancy(occupancy, :remove, consent))
-    }
-    4 => @mirror(@office.post("options/{some_right}/waive"), (book, _) => book.waive(some_right))
-    5 => @mirror(@office.post("options/{some_right}/exercise"), (book, new_id) => {
+    :remove => @mirror(@office.remove(occupancy, query), (book, _) => {
+      book.cut_occupancy(occupancy, :remove, consent)
+    })
+    :waive => @mirror(@office.use_option(some_right, "waive"), (book, _) => book.waive(some_right))
+    :exercise => @mirror(@office.use_option(some_right, "exercise"), (book, new_id) => {
       book.exercise(new_id, some_right, author)
     })
-    6..=8 => @mirror(@office.post("reservations", terms.finish()), (book, new_id) => {
-      book.request(new_id, "holder", area, author)
-    })
-    9 => @mirror(@office.post("reservations/{id}/withdraw"), (book, _) => book.withdraw(id))
-    10 => {
+    :request => {
+      reply = @office.post("reservations", tenancy("holder", area).finish())
+      @mirror(reply, (book, new_id) => book.request(new_id, "holder", area, author))
+    }
+    :withdraw => @mirror(@office.post("reservations/{id}/withdraw"), (book, _) => book.withdraw(id))
+    :narrow => {
       smaller = @book.reservations[id].space.shared_with(area) else area
       reply = @office.post("reservations/{id}/narrow", json.encode(smaller))
       @mirror(reply, (book, _) => book.narrow(id, smaller))
     }
-    11 => @mirror(@office.post("reservations/{id}/offers/{offered}/accept"), (book, new_id) => {
-      book.accept(new_id, id, offered, author)
-    })
-    12 => @mirror(@office.post("reservations/{id}/offers/{offered}/decline"), (book, _) => {
-      book.decline(id, offered)
-    })
-    13 => {
+    :accept => {
+      reply = @office.post("reservations/{id}/offers/{offered}/accept")
+      @mirror(reply, (book, new_id) => book.accept(new_id, id, offered, author))
+    }
+    :decline => {
+      reply = @office.post("reservations/{id}/offers/{offered}/decline")
+      @mirror(reply, (book, _) => book.decline(id, offered))
+    }
+    :restart => {
       kill()
       start([])
     }
-    19 | 20 => {
-      home = @book.occupancies.get(occupancy)?.space else area
-      last_day = home.last_day.plus_days(@rng.below(8) - 1) else panic("it's 2027")
-      declined = @book.rights.keys().filter(_ => @rng.below(3) > 0)
-      body = until("{last_day}").put("declined", declined).finish()
-      @mirror(@office.post("occupancies/{occupancy}/extend", body), (book, _) => {
-        book.extend_occupancy(occupancy, last_day, Set.of(declined))
-      })
-    }
-    21 => @move_in(suites, 2 + @rng.below(4))
-    22..=24 => @grant(occupancy, suites)
-    else => {
+    :pass_day => {
       wait(24h)
       @today += 1
     }
   }
 
+  @catch_up()
+}
+
+// Does for the Book what the server does outside of one.
+fn Twins.catch_up(edit self) {
   // A firm reservation follows its occupancy, and is withdrawn if that's removed.
   var kept = copy @book.reservations
   for key, edit it in kept {
@@ -183,28 +196,26 @@ fn Twins.compare(self) {
     == json.encode(report.on_inquiry(@book, space("ABC", @today, 99)))
 }
 
-test "the server agrees with a Book that's never saved" (seed: u64) with scenarios {
-  set_time_limit(5m)
+// Plays 40 steps, which begin with the `opening` ones, and compares the two after each.
+fn play(seed: u64, opening: [Action], odds: fn(Action) -> Int) {
   scenarios.run(main.main, () => {
     office = open_office(time_zone: "Asia/Tokyo")
     var twins = Twins { office, book: Book(day(1)), rng: random.new(seed) }
     for step in 0..40 {
-      choice = if step < 5 { 0 } else { twins.rng.below(21) }
-      twins.step(choice)
+      action = opening.get(step) else draw(edit twins.rng, Action.all, odds)
+      twins.step(action)
       twins.compare()
     }
   })
 }
 
+test "the server agrees with a Book that's never saved" (seed: u64) with scenarios {
+  set_time_limit(5m)
+  play(seed, opening: List.filled(5, Action.record_right), odds: it => it.odds)
+}
+
 test "so it does when options belong to leases" (seed: u64) with scenarios {
   set_time_limit(5m)
-  scenarios.run(main.main, () => {
-    office = open_office(time_zone: "Asia/Tokyo")
-    var twins = Twins { office, book: Book(day(1)), rng: random.new(seed) }
-    for step in 0..40 {
-      choice = if step < 2 { 21 } else if step < 8 { 22 } else { twins.rng.below(30) }
-      twins.step(choice)
-      twins.compare()
-    }
-  })
+  opening = List.filled(2, Action.begin_lease) + List.filled(6, Action.grant_on_lease)
+  play(seed, opening, odds: it => it.lease_odds)
 }
