@@ -109,7 +109,7 @@ test "a mistyped last day can be put right without giving up the lease's options
   })
 }
 
-// README.md gives these steps. The copy with no lease holds Acme's place while the renewal is void.
+// The copy with no lease holds Acme's place while the renewal is void.
 test "an extension that moved a renewal can be taken back by recording the renewal again"
     with scenarios {
   scenarios.run(main.main, () => {
