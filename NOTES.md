@@ -43,8 +43,8 @@ These are the ones that neither SPEC.md nor README.md gives.
 - Notice that's given in time keeps its place after `notice_until`, while it waits for senior
   options. If it's lost or withdrawn, the option isn't used up. It has to be withdrawn before a
   waiver.
-- A first offer's deadline is `response_days` after it opens, or after `notice_from` if that's later,
-  and never after `notice_until`. It can be declined before `notice_from`, but not accepted.
+- A first offer's deadline is `response_days` after it opens, or after `notice_from` if that's
+  later, and never after `notice_until`. It can be declined before `notice_from`, but not accepted.
 - A tenant who accepts a first offer keeps the option.
 
 **Leases**
